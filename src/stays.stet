@@ -1,0 +1,72 @@
+// Turns an animal's reported arrivals and departures into the spans that it spent at each place.
+// Reports come late, twice or not at all, and from clocks that disagree.
+import json { Json }
+import sql { Row }
+
+pub type Movement = arrived | left
+pub Movement is Json
+pub Movement is Row
+
+// What one report says of one animal.
+pub data Sighting is Row { place_id: Int, is_property: Bool, movement: Movement, at: Moment }
+
+// Both ends are included, so an animal that leaves just as another arrives has met it.
+pub data Stay is Row { tag: Text, place_id: Int, starts_at: Moment, ends_at: Moment }
+  where starts_at <= ends_at
+
+// The ends of a stay that no report bounds. Every report's time lies strictly between them.
+pub const no_start = Moment.epoch()
+pub const no_end = Moment.from_seconds(253_402_300_799)  // the end of the year 9999
+
+// How far two places' times may disagree. A farmer often knows only the day.
+const clock_slack = 24h
+
+// The sightings may be in any order. The stays are in order of place and then time, and those at
+// one place don't touch.
+pub fn of_animal(tag: Str, sightings: [Sighting]) -> List<Stay> {
+  history = sightings.sorted_by(sighting => sighting.at)
+  var stays = List<Stay>()
+  for index, sighting in history {
+    (starts_at, ends_at) = match sighting.movement {
+      :arrived => {
+        next = history[index + 1..].first_where(other => sighting.is_bounded_by(other))
+        (sighting.at, next?.at else no_end)
+      }
+      :left => {
+        previous = history[..index].last_where(other => sighting.is_bounded_by(other))
+        (previous?.at else no_start, sighting.at)
+      }
+    }
+
+    stays.push(Stay { tag, place_id: sighting.place_id, starts_at, ends_at })
+  }
+
+  merged(stays)
+}
+
+// Whether `other` marks the far end of the stay that this sighting begins or ends. Another place's
+// report stands in for a missing one, unless it may only be out of order. Otherwise a carrier whose
+// clock is fast would take an animal off the property that it has just delivered it to.
+fn Sighting.is_bounded_by(self, other: Sighting) -> Bool {
+  if other.at == @at { return false }
+  if other.place_id == @place_id or (other.at - @at).abs() > clock_slack { return true }
+
+  // A stay on a truck or in a yard lasts only hours, so the next arrival anywhere has to end it.
+  not @is_property and other.movement == @movement
+}
+
+fn merged(take stays: List<Stay>) -> List<Stay> {
+  stays.sort_by(stay => (stay.place_id, stay.starts_at))
+  var joined = List<Stay>()
+  for stay in take stays {
+    if edit joined.last() is some(last)
+        and last.place_id == stay.place_id
+        and stay.starts_at <= last.ends_at {
+      last.ends_at = max(last.ends_at, stay.ends_at)
+    } else {
+      joined.push(stay)
+    }
+  }
+
+  joined
+}

@@ -1,0 +1,98 @@
+import random
+
+const farm = 1
+const buyer = 2
+const truck = 3
+
+fn hour(n: Int) -> Moment { Moment.from_seconds(1_800_000_000) + 1h * n }
+
+fn seen(place_id: Int, movement: Movement, n: Int) -> Sighting {
+  Sighting { place_id, is_property: place_id != truck, movement, at: hour(n) }
+}
+
+fn spans(sightings: [Sighting]) -> List<(Int, Moment, Moment)> {
+  of_animal("A", sightings).map(stay => (stay.place_id, stay.starts_at, stay.ends_at))
+}
+
+test "a homebred animal has always been home, and stays where it last arrived" {
+  expect spans([]).is_empty()
+  trip = [
+    seen(farm, :left, 1),
+    seen(truck, :arrived, 1),
+    seen(truck, :left, 3),
+    seen(buyer, :arrived, 3),
+  ]
+  expect spans(trip)
+    == [(farm, no_start, hour(1)), (buyer, hour(3), no_end), (truck, hour(1), hour(3))]
+}
+
+test "an animal isn't there between leaving and coming back" {
+  expect spans([seen(farm, :left, 1), seen(farm, :arrived, 5)])
+    == [(farm, no_start, hour(1)), (farm, hour(5), no_end)]
+}
+
+test "an arrival elsewhere stands in for a missing departure" {
+  expect spans([seen(farm, :arrived, 0), seen(truck, :arrived, 100), seen(buyer, :arrived, 102)])
+    == [(farm, hour(0), hour(100)), (buyer, hour(102), no_end), (truck, hour(100), hour(102))]
+}
+
+test "a departure elsewhere stands in for a missing arrival" {
+  expect spans([seen(farm, :left, 1), seen(truck, :left, 3)])
+    == [(farm, no_start, hour(1)), (truck, hour(1), hour(3))]
+}
+
+test "a carrier's times don't take an animal off the property that it was delivered to" {
+  late = each(1, 22)
+  trip = [seen(buyer, :arrived, 0), seen(truck, :arrived, late), seen(truck, :left, late + 2)]
+  expect spans(trip).has((buyer, hour(0), no_end))
+}
+
+// ## Against a model
+
+// A tick is 12 hours, so that gaps fall on both sides of a day, and on it.
+type Tick = Int where 0 <= it <= 7
+type PlaceId = Int where 1 <= it <= 3
+type Drawn = (PlaceId, Movement, Tick)
+
+fn sightings_of(drawn: [Drawn]) -> List<Sighting> {
+  drawn.map(((place_id, movement, tick)) => seen(place_id, movement, tick * 12))
+}
+
+// The animal is there if a report says so, and none between that and the hour says otherwise.
+fn is_there(drawn: [Drawn], place_id: Int, n: Int) -> Bool {
+  drawn.any(((place, movement, tick)) => {
+    own = tick * 12
+    is_overruled = drawn.any(((other_place, other_movement, other_tick)) => {
+      min(own, n) < other_tick * 12 < max(own, n)
+        and (other_place == place
+          or (other_tick - tick).abs() > 2
+          or (place == truck and other_movement == movement))
+    })
+
+    place == place_id
+      and not is_overruled
+      and if movement == :arrived { own <= n } else { n <= own }
+  })
+}
+
+test "one stay covers each hour that the animal was there, and none covers another" (
+  drawn: List<Drawn>,
+) {
+  found = spans(sightings_of(drawn))
+  for place_id in 1..=3 {
+    for n in -6..=90 by 6 {
+      covering = found.count(((place, from, to)) => place == place_id and from <= hour(n) <= to)
+      expect covering == if is_there(drawn, place_id, n) { 1 } else { 0 }
+    }
+  }
+}
+
+test "the order of reports, and repeats of them, make no difference" (
+  drawn: List<Drawn>,
+  seed: u32,
+) {
+  sightings = sightings_of(drawn)
+  var jumbled = sightings + sightings, rng = random.new(seed)
+  rng.shuffle(edit jumbled)
+  expect spans(jumbled) == spans(sightings)
+}
