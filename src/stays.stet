@@ -14,6 +14,12 @@ pub data Sighting is Row { place_id: Int, is_property: Bool, movement: Movement,
 pub data Stay is Row { tag: Text, place_id: Int, starts_at: Moment, ends_at: Moment }
   where starts_at <= ends_at
 
+// The part of this stay that isn't before `start`.
+pub fn Stay.since(self, start: Moment) -> Stay? {
+  if @ends_at < start { return none }
+  Stay { ..self, starts_at: max(@starts_at, start) }
+}
+
 // The ends of a stay that no report bounds. Every report's time lies strictly between them.
 pub const no_start = Moment.epoch()
 pub const no_end = Moment.from_seconds(253_402_300_799)  // the end of the year 9999
