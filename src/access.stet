@@ -5,11 +5,13 @@ import json { Json }
 import keys
 import sql { Row }
 import server/auth
-import server/http { Staff }
+import server/http { MaybeStaff, Staff }
+import server/row_ids
 import server/tables
 
 // ## Callers
 
+pub type User = MaybeStaff<Text>
 pub type Officer = Staff<Text>
 
 // In order of rank, since the library knows a role by its number.
@@ -44,3 +46,26 @@ pub type Accounts {}
 Accounts is tables.Shared { name = "account" }
 
 pub fn accounts(_: Officer) -> sql.Writable<Accounts, sql.Everyone> { Accounts.rows() }
+
+// ## Places
+
+pub type Places {}
+Places is tables.Shared { name = "place" }
+
+pub Places is row_ids.Table {
+  Key = Int
+  fn column() -> row_ids.Column { Places.whole().ids_in("id") }
+}
+
+pub fn all_places(_: Officer) -> sql.Writable<Places, sql.Everyone> { Places.rows() }
+
+// An officer reaches every place, and anyone else only those that they keep. All else that a keeper
+// can see is narrowed by this.
+pub fn places(user: User) -> sql.Rows<Places> {
+  if user.staff is not none { return Places.rows().read_only() }
+  Places.rows().where("keeper_id = {account_id(user)}").read_only()
+}
+
+pub fn account_id(user: User) -> Int {
+  user.caller.id.to_int() else panic("sign_in only gives out account numbers")
+}

@@ -21,5 +21,17 @@ pub Migrations is db.Schema {
         insert into account (name, role) values ('admin', 'officer')
         """,
     ),
+    db.step(
+      "create_place",
+      """
+        create table place (
+          id bigserial primary key,
+          kind text not null,
+          code text not null unique,
+          name text not null,
+          keeper_id bigint not null references account);
+        create index place_by_keeper on place (keeper_id, id)
+        """,
+    ),
   ]
 }

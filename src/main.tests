@@ -4,7 +4,7 @@ import keys { FakeKeys }
 import server/db { Schema }
 import server/scenarios { anonymous }
 import server/test_db
-import ./scenes { add_account, admin_token, officer }
+import ./scenes { add_account, add_site, admin_token, officer, post_place }
 
 with scenarios
 
@@ -30,5 +30,26 @@ test "only officers add accounts and hand out tokens, and a new token ends the l
     expect vet.client.post("/accounts", body).status() == 201
     expect officer().post("/accounts/{vet.id}/token", "").status() == 201
     expect vet.client.post("/accounts", body).status() == 401
+  })
+}
+
+// ## Places
+
+test "an officer sees every place, and a keeper only their own" {
+  with_server(() => {
+    (_, truck) = (add_site("Wattle Downs"), add_site("Road train", "truck"))
+    expect officer().get("/places").int_at("items.size") == 2
+    own = truck.keeper.get("/places")
+    expect own.int_at("items.size") == 1 and own.text_at("items.0.name") == "Road train"
+  })
+}
+
+test "a place needs a keeper of the right role, and a code of its own" {
+  with_server(() => {
+    farmer = add_account("ann", "farmer")
+    expect post_place("truck", "T1", "Ute", farmer.id).status() == 400
+    expect post_place("property", "P1", "Home", 99).status() == 400
+    expect post_place("property", "qabc 1234", "Home", farmer.id).text_at("code") == "QABC1234"
+    expect post_place("property", "QABC1234", "Other", farmer.id).status() == 409
   })
 }

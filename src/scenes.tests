@@ -1,6 +1,6 @@
 // What the tests of the whole server share: its callers, and the requests that set a scene.
 import json
-import server/scenarios { TestClient, as_user }
+import server/scenarios { Reply, TestClient, as_user }
 
 pub const admin_token: Str = "the admin's token for tests"
 
@@ -17,4 +17,27 @@ pub fn add_account(name: Str, role: Str) -> Account {
   id = officer().post("/accounts", body).int_at("id")
   token = officer().post("/accounts/{id}/token", "").text_at("token")
   Account { id, client: with_token(name, token) }
+}
+
+pub fn post_place(kind: Str, code: Str, name: Str, keeper_id: Int) -> Reply {
+  body =
+    json.object().put("kind", kind).put("code", code).put("name", name).put("keeper_id", keeper_id)
+  officer().post("/places", body.finish())
+}
+
+pub data Site { id: Int, keeper: TestClient }
+
+// Adds a place, with a keeper of its own.
+pub fn add_site(name: Str, kind: Str = "property") -> Site {
+  role = match kind {
+    "property" => "farmer"
+    "truck" => "carrier"
+    else => "saleyard"
+  }
+
+  account = add_account("keeper of {name}", role)
+  Site {
+    id: post_place(kind, "PIC{account.id}", name, account.id).int_at("id"),
+    keeper: account.client,
+  }
 }

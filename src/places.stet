@@ -1,0 +1,49 @@
+// Officers register properties, trucks and saleyards, each with the account that reports for it.
+import error
+import json { Json }
+import sql { Row }
+import server/db { Page, Tx }
+import server/http { Created }
+import server/owned
+import server/row_ids { Id }
+import server/verbs { Verbs }
+import ./access { Officer, Places, Role, User }
+import ./codes { Code }
+
+pub fn add_routes(edit router: http.Router<Text>) {
+  router.change("POST /places", add_place)
+  router.read("GET /places", list_places)
+}
+
+table Kind | keeper: Role {
+  property | :farmer
+  truck    | :carrier
+  saleyard | :saleyard
+}
+
+Kind is Json
+Kind is Row
+
+type Name = Text where 1 <= it.char_count() <= 100
+
+// `code` is a Property Identification Code, or a truck's registration.
+data NewPlace is Json { kind: Kind, code: Code, name: Name, keeper_id: Int }
+data Place is Json, Row { id: Id<Places>, kind: Kind, code: Text, name: Text, keeper_id: Int }
+
+fn add_place(officer: Officer, edit tx: Tx, new: NewPlace) -> Created<Place> {
+  role = tx.one<Role>("select role from {access.accounts(officer)} where id = {new.keeper_id}")
+  if role != new.kind.keeper {
+    fail error.bad_request("keeper_id must be an account whose role suits this kind of place")
+  }
+
+  added = tx.execute_one<Place>("""
+    insert into {access.all_places(officer)} (kind, code, name, keeper_id)
+    values ({new.kind}, {new.code}, {new.name}, {new.keeper_id})
+    on conflict (code) do nothing returning *
+    """)
+  Created(added else fail error.conflict(code: "code_taken"))
+}
+
+fn list_places(user: User, paging: owned.Wanted<1000>) -> Page<Place> {
+  db.page<Place>(access.places(user), "id", paging.page())
+}
