@@ -69,3 +69,46 @@ pub fn places(user: User) -> sql.Rows<Places> {
 pub fn account_id(user: User) -> Int {
   user.caller.id.to_int() else panic("sign_in only gives out account numbers")
 }
+
+// ## Reports
+
+pub type Reports {}
+
+Reports is tables.Shared {
+  name = "report"
+  fixed = ["place_id", "movement", "at", "tags"]
+}
+
+pub fn reports(user: User) -> sql.Writable<Reports, sql.Everyone> {
+  Reports.rows().restrict_to("place_id in (select id from {places(user)})")
+}
+
+// ## The register
+
+pub type Animals {}
+Animals is tables.Shared { name = "animal" }
+
+pub type Mentions {}
+Mentions is tables.Shared { name = "mention" }
+
+pub type Stays {}
+Stays is tables.Shared { name = "stay" }
+
+pub data Register {
+  places: sql.Rows<Places>,
+  reports: sql.Rows<Reports>,
+  animals: sql.Writable<Animals, sql.Everyone>,
+  mentions: sql.Writable<Mentions, sql.Everyone>,
+  stays: sql.Writable<Stays, sql.Everyone>,
+}
+
+// Everyone's rows, with no caller. package.stet lets only register.stet call this.
+pub fn register() -> Register {
+  Register {
+    places: Places.rows().read_only(),
+    reports: Reports.rows().read_only(),
+    animals: Animals.rows(),
+    mentions: Mentions.rows(),
+    stays: Stays.rows(),
+  }
+}

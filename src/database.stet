@@ -33,5 +33,38 @@ pub Migrations is db.Schema {
         create index place_by_keeper on place (keeper_id, id)
         """,
     ),
+    db.step(
+      "create_report",
+      """
+        create table report (
+          id bigserial primary key,
+          place_id bigint not null references place,
+          movement text not null,
+          at timestamptz not null,
+          tags text[] not null,
+          reported_by bigint not null references account,
+          reported_at timestamptz not null default now(),
+          withdrawn_at timestamptz);
+        create index report_by_place on report (place_id, id)
+        """,
+    ),
+    // All of this is worked out from the reports.
+    db.step(
+      "create_register",
+      """
+        create table animal (tag text collate "C" primary key);
+        create table mention (
+          tag text collate "C",
+          report_id bigint references report,
+          primary key (tag, report_id));
+        create table stay (
+          tag text collate "C",
+          place_id bigint,
+          starts_at timestamptz,
+          ends_at timestamptz not null check (starts_at <= ends_at),
+          primary key (tag, place_id, starts_at));
+        create index stay_by_place on stay (place_id, ends_at, starts_at)
+        """,
+    ),
   ]
 }

@@ -12,10 +12,12 @@ import ./access { Role }
 import ./accounts
 import ./database
 import ./places
+import ./reports
 
 fn add_routes(edit router: http.Router<Text>) {
   accounts.add_routes(edit router)
   places.add_routes(edit router)
+  reports.add_routes(edit router)
   router.health("/healthz", () => true)
 }
 
@@ -34,9 +36,9 @@ fn main() {
   // Check the settings first, since a migration can't be undone.
   http_config.validate(host)
 
-  // Transactions behave as if they ran one at a time, across all copies of the server. So what a
-  // handler has checked is still true when it commits.
-  var opened = db.open_from_settings(db.all_serializable())
+  // Large reports would often conflict if they were serializable. They take turns by locking their
+  // animals instead, in `register.revise`.
+  var opened = db.open_from_settings(db.all_read_committed())
   opened.migrate<database.Migrations>()
 
   // Up to four cores serve requests. They share what's created above, and the database's

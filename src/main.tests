@@ -1,10 +1,11 @@
 // These tests run the real server beside an empty database, on a simulated network and clock. The
 // clock starts on 2027-03-01, just after 09:00 UTC.
 import keys { FakeKeys }
+import tasks
 import server/db { Schema }
 import server/scenarios { anonymous }
 import server/test_db
-import ./scenes { add_account, add_site, admin_token, officer, post_place }
+import ./scenes { Site, add_account, add_site, admin_token, feb, officer, post_place }
 
 with scenarios
 
@@ -51,5 +52,92 @@ test "a place needs a keeper of the right role, and a code of its own" {
     expect post_place("property", "P1", "Home", 99).status() == 400
     expect post_place("property", "qabc 1234", "Home", farmer.id).text_at("code") == "QABC1234"
     expect post_place("property", "QABC1234", "Other", farmer.id).status() == 409
+  })
+}
+
+// ## Reports
+
+// Each stay in the register, as its tag, its place, and the days that it starts and ends.
+fn saved_stays() -> List<Text> {
+  test_db.rows("""
+    select concat_ws(' ', tag, place_id, to_char(starts_at at time zone 'UTC', 'YYYY-MM-DD'),
+      to_char(ends_at at time zone 'UTC', 'YYYY-MM-DD'))
+    from stay order by tag, starts_at
+    """)
+    .filter_map(row => row[0])
+}
+
+test "a late report splits a stay, and withdrawing it puts the stay back" {
+  with_server(() => {
+    farm = add_site("Home")
+    farm.arrive(feb(1), ["a 1", "A1"])
+    farm.arrive(feb(9), ["A-1"])
+    late = farm.report("left", feb(5), ["A1"]).int_at("id")
+    expect saved_stays() == ["A1 1 2027-02-01 2027-02-05", "A1 1 2027-02-09 9999-12-31"]
+
+    expect farm.keeper.delete("/reports/{late}").status() == 204
+    expect saved_stays() == ["A1 1 2027-02-01 9999-12-31"]
+    expect farm.keeper.delete("/reports/{late}").status() == 404
+    listed = farm.keeper.get("/places/{farm.id}/reports")
+    expect listed.text_at("items.2.withdrawn_at").starts_with("2027-03-01")
+  })
+}
+
+test "only a place's keeper and officers can make, read or withdraw its reports" {
+  with_server(() => {
+    (farm, other) = (add_site("Home"), add_site("Next door").keeper)
+    id = Site { ..farm, keeper: officer() }.report("left", feb(1), ["A"]).int_at("id")
+    expect Site { ..farm, keeper: other }.report("left", feb(2), ["A"]).status() == 404
+    expect other.get("/places/{farm.id}/reports").status() == 404
+    expect other.delete("/reports/{id}").status() == 404
+    expect officer().delete("/reports/{id}").status() == 204
+    expect saved_stays().is_empty()
+  })
+}
+
+test "a report that can't be right is refused whole" {
+  with_server(() => {
+    farm = add_site("Home")
+    for at in [
+      "2027-03-01T09:30:00Z", "9999-01-01T00:00:00Z", "1970-01-01T00:00:00Z", "2027-02-01",
+    ] {
+      expect farm.report("left", at, ["A"]).status() == 400
+    }
+
+    expect farm.report("left", feb(1), []).status() == 400
+    expect farm.report("left", feb(1), ["A", "?"]).status() == 400
+    expect farm.report("left", feb(1), List.filled_by(5001, n => "A{n}")).status() == 400
+
+    farm.leave("2027-02-01T10:00:00+10:00", ["A"])
+    expect farm.report("arrived", feb(1), ["B", "A"]).status() == 409
+    expect saved_stays() == ["A 1 1970-01-01 2027-02-01"]
+  })
+}
+
+test "reports of the same animals that are sent at once all count" {
+  with_server(() => {
+    farms = ["One", "Two", "Three"].map(name => add_site(name))
+    simulate(only: [], () => {
+      _ = tasks.map_index(
+        3,
+        n => farms[n].arrive(feb(1 + 3 * n), if n == 1 { ["B", "A"] } else { ["A", "B"] }),
+      )
+    })
+
+    expect saved_stays() == ["A", "B"].flat_map(tag => [
+      "{tag} 1 2027-02-01 2027-02-04",
+      "{tag} 2 2027-02-04 2027-02-07",
+      "{tag} 3 2027-02-07 9999-12-31",
+    ])
+  })
+}
+
+test "a retry doesn't report twice, even if a reply is lost" {
+  with_server(() => {
+    var farm = add_site("Home")
+    farm.keeper = farm.keeper.with_header("idempotency-key", "k")
+    _ = simulate(only: [:lost_reply], () => farm.report("left", feb(1), ["A"]))
+    farm.leave(feb(1), ["A"])
+    expect farm.keeper.get("/places/{farm.id}/reports").int_at("items.size") == 1
   })
 }

@@ -41,3 +41,19 @@ pub fn add_site(name: Str, kind: Str = "property") -> Site {
     keeper: account.client,
   }
 }
+
+// A time in the month before the scene begins.
+pub fn feb(day: Int, hour: Int = 0) -> Text {
+  "2027-02-{day.zero_pad(2)}T{hour.zero_pad(2)}:00:00.000Z"
+}
+
+pub fn Site.report(self, movement: Str, at: Str, tags: [Text]) -> Reply {
+  body = json.object().put("movement", movement).put("at", at).put("tags", tags).finish()
+  @keeper.post("/places/{@id}/reports", body)
+}
+
+pub fn Site.arrive(self, at: Str, tags: [Text]) {
+  expect @report("arrived", at, tags).status() == 201
+}
+
+pub fn Site.leave(self, at: Str, tags: [Text]) { expect @report("left", at, tags).status() == 201 }

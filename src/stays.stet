@@ -50,6 +50,14 @@ pub fn of_animal(tag: Str, sightings: [Sighting]) -> List<Stay> {
   merged(stays)
 }
 
+// An animal that arrives at a place and leaves it at one instant may have passed through, or gone
+// out and come back. Guessing wrongly would lose it from its herd.
+pub fn is_ambiguous(sightings: [Sighting]) -> Bool {
+  sightings.group_by(sighting => (sighting.place_id, sighting.at)).any((_, group) => {
+    group.any(sighting => sighting.movement != group[0].movement)
+  })
+}
+
 // Whether `other` marks the far end of the stay that this sighting begins or ends. Another place's
 // report stands in for a missing one, unless it may only be out of order. Otherwise a carrier whose
 // clock is fast would take an animal off the property that it has just delivered it to.

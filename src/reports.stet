@@ -1,0 +1,72 @@
+// Keepers report animals arriving at their places and leaving them. An officer may report for any
+// place.
+import error
+import json { Json }
+import sql { Row }
+import server/db { Page, Tx }
+import server/http { Created }
+import server/owned
+import server/row
+import server/verbs { Verbs }
+import ./access { User }
+import ./codes { Code }
+import ./register
+import ./stays { Movement }
+import ./times
+
+pub fn add_routes(edit router: http.Router<Text>) {
+  router.with(http.Options { max_body: 256 << 10, cpu: 2s }, group => {
+    group.change("POST /places/:place_id/reports", add_report)
+    group.query("GET /places/:place_id/reports", list_reports)
+    group.change("DELETE /reports/:id", withdraw_report)
+  })
+}
+
+type Tags = List<Code> where 1 <= it.size <= 5000
+
+data NewReport is Json { movement: Movement, at: Moment, tags: Tags }
+data Added is Json { id: Int, animals: Int }
+
+fn add_report(user: User, edit tx: Tx, place_id: Int, new: NewReport) -> Created<Added> {
+  check_place(edit tx, user, place_id)
+  times.check_past("at", new.at)
+
+  tags = Set.of(new.tags.map(tag => tag.text())).keys()
+  id = row.required(tx.execute_one<Int>("""
+    insert into {access.reports(user)} (place_id, movement, at, tags, reported_by)
+    values ({place_id}, {new.movement}, {new.at}, {tags}::text[], {access.account_id(user)})
+    returning id
+    """))
+
+  register.add(edit tx, id, tags)
+  Created(Added { id, animals: tags.size })
+}
+
+data Report is Json, Row {
+  id: Int,
+  movement: Movement,
+  at: Moment,
+  tags: List<Text>,
+  reported_at: Moment,
+  withdrawn_at: Moment?,
+}
+
+fn list_reports(user: User, edit tx: Tx, place_id: Int, paging: owned.Wanted<50>) -> Page<Report> {
+  check_place(edit tx, user, place_id)
+  tx.page<Report>(access.reports(user).where("place_id = {place_id}"), "id", paging.page())
+}
+
+// A mistaken report stays on record, but no longer counts.
+fn withdraw_report(user: User, edit tx: Tx, id: Int) {
+  report = error.found(tx.execute_one<Report>("""
+    update {access.reports(user)} set withdrawn_at = now()
+    where id = {id} and withdrawn_at is null returning *
+    """))
+
+  register.revise(edit tx, report.tags)
+}
+
+// Someone else's place gets 404, as if it didn't exist.
+fn check_place(edit tx: Tx, user: User, place_id: Int) {
+  _ = error.found(tx.one<Int>("select id from {access.places(user)} where id = {place_id}"))
+}
