@@ -8,4 +8,5 @@ limits src/main.stet
   // One file says which rows a statement can reach. Plain SQL can reach any (stet doc POSTGRES).
   only src/access may use server/tables
   only src/register may use src/access.register
+  only src/revisions may use src/access.results
   nobody may use db.unchecked

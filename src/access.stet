@@ -94,12 +94,18 @@ Mentions is tables.Shared { name = "mention" }
 pub type Stays {}
 Stays is tables.Shared { name = "stay" }
 
+pub type Edition {}
+Edition is tables.Shared { name = "edition" }
+
+pub fn edition() -> sql.Rows<Edition> { Edition.rows().read_only() }
+
 pub data Register {
   places: sql.Rows<Places>,
   reports: sql.Rows<Reports>,
   animals: sql.Writable<Animals, sql.Everyone>,
   mentions: sql.Writable<Mentions, sql.Everyone>,
   stays: sql.Writable<Stays, sql.Everyone>,
+  edition: sql.Writable<Edition, sql.Everyone>,
 }
 
 // Everyone's rows, with no caller. package.stet lets only register.stet call this.
@@ -110,5 +116,26 @@ pub fn register() -> Register {
     animals: Animals.rows(),
     mentions: Mentions.rows(),
     stays: Stays.rows(),
+    edition: Edition.rows(),
   }
 }
+
+// ## Cases
+
+pub type Cases {}
+Cases is tables.Shared { name = "trace_case" }
+
+pub type Listings {}
+Listings is tables.Shared { name = "listing" }
+
+pub fn cases(_: Officer) -> sql.Writable<Cases, sql.Everyone> { Cases.rows() }
+
+pub fn listings(_: Officer) -> sql.Rows<Listings> { Listings.rows().read_only() }
+
+pub data Results {
+  cases: sql.Writable<Cases, sql.Everyone>,
+  listings: sql.Writable<Listings, sql.Everyone>,
+}
+
+// Every case's, with no caller. package.stet lets only revisions.stet call this.
+pub fn results() -> Results { Results { cases: Cases.rows(), listings: Listings.rows() } }

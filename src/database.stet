@@ -1,6 +1,7 @@
 // The tables.
 import server/db
 import server/idempotency_sql
+import server/jobs_sql
 
 pub type Migrations {}
 
@@ -64,6 +65,40 @@ pub Migrations is db.Schema {
           ends_at timestamptz not null check (starts_at <= ends_at),
           primary key (tag, place_id, starts_at));
         create index stay_by_place on stay (place_id, ends_at, starts_at)
+        """,
+    ),
+    jobs_sql.create_calls_table,
+    // The edition's one row counts the changes to the register.
+    db.step(
+      "create_case",
+      """
+        create table edition (number bigint not null);
+        insert into edition values (1);
+        create table trace_case (
+          id bigserial primary key,
+          tag text not null,
+          place_id bigint not null references place,
+          sources_from timestamptz not null,
+          infectious_from timestamptz not null,
+          found_at timestamptz not null,
+          closed_at timestamptz,
+          revision bigint not null default 0,
+          traced_edition bigint not null default 0,
+          traced_at timestamptz,
+          animals bigint not null default 0);
+        create index open_case on trace_case (id) where closed_at is null;
+        create table listing (
+          case_id bigint references trace_case,
+          place_id bigint references place,
+          rank bigint not null,
+          urgency text not null,
+          earliest_contact timestamptz not null,
+          exposed_from timestamptz,
+          source_from timestamptz,
+          animals bigint not null,
+          added_in_revision bigint not null,
+          primary key (case_id, place_id));
+        create index listing_by_place on listing (place_id, case_id)
         """,
     ),
   ]

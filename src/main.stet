@@ -10,14 +10,18 @@ import server/db { Db, Tx }
 import server/http
 import ./access { Role }
 import ./accounts
+import ./cases
 import ./database
 import ./places
 import ./reports
+import ./revisions
 
 fn add_routes(edit router: http.Router<Text>) {
   accounts.add_routes(edit router)
   places.add_routes(edit router)
   reports.add_routes(edit router)
+  cases.add_routes(edit router)
+  router.background(revisions.run)
   router.health("/healthz", () => true)
 }
 

@@ -3,9 +3,12 @@
 import keys { FakeKeys }
 import tasks
 import server/db { Schema }
-import server/scenarios { anonymous }
+import server/scenarios { anonymous, wait }
 import server/test_db
-import ./scenes { Site, add_account, add_site, admin_token, feb, officer, post_place }
+import ./scenes {
+  Site, add_account, add_site, admin_token, feb, officer, outbreak, post_case, post_place, traced,
+  visits,
+}
 
 with scenarios
 
@@ -139,5 +142,78 @@ test "a retry doesn't report twice, even if a reply is lost" {
     _ = simulate(only: [:lost_reply], () => farm.report("left", feb(1), ["A"]))
     farm.leave(feb(1), ["A"])
     expect farm.keeper.get("/places/{farm.id}/reports").int_at("items.size") == 1
+  })
+}
+
+// ## Cases
+
+fn first_list() -> List<Text> {
+  [
+    "Homestead critical {feb(10, 10)}",
+    "Buyer Creek high {feb(10, 12)}",
+    "Vendor Plains medium {feb(2)}",
+  ]
+}
+
+test "a case lists where companions went and where sources came from, most urgent first" {
+  with_server(() => {
+    id = outbreak().case_id
+    expect visits(id) == first_list()
+    expect officer().get("/cases").int_at("items.0.animals") == 3
+  })
+}
+
+test "late reports add a property and take it off again, and others leave the revision alone" {
+  with_server(() => {
+    scene = outbreak()
+    expect traced(scene.case_id).int_at("case.revision") == 1
+
+    scene.clear.arrive(feb(14), ["CALF"])
+    expect traced(scene.case_id).int_at("case.revision") == 1
+
+    scene.buyer.leave(feb(13), ["CALF"])
+    at_once = officer().get("/cases/{scene.case_id}")
+    expect at_once.contains("Clearwater") == at_once.contains(`"is_current":true`)
+    expect visits(scene.case_id) == first_list() + ["Clearwater medium {feb(14)}"]
+    revised = traced(scene.case_id)
+    expect [0, 3].map(n => revised.int_at("properties.{n}.added_in_revision")) == [1, 2]
+
+    // The calf turns out to have come only after MATE had gone.
+    scene.buyer.leave(feb(11), ["MATE"])
+    scene.buyer.arrive(feb(12), ["CALF"])
+    expect visits(scene.case_id) == first_list()
+  })
+}
+
+test "a sick animal that was never reported is traced from where it was found" {
+  with_server(() => {
+    (home, buyer) = (add_site("Home"), add_site("Buyer"))
+    home.leave(feb(9), ["SOLD"])
+    buyer.arrive(feb(9, 5), ["SOLD"])
+    expect visits(post_case("HOMEBRED", home.id, 2, 8, 20).int_at("id"))
+      == ["Home critical {feb(2)}", "Buyer high {feb(9, 5)}"]
+  })
+}
+
+test "a case needs a real place, and times in order" {
+  with_server(() => {
+    home = add_site("Home")
+    expect post_case("A", 99, 2, 8, 20).status() == 400
+    expect post_case("A", home.id, 9, 8, 20).status() == 400
+    expect post_case("A", home.id, 2, 8, 7).status() == 400
+    expect post_case("A", home.id, 8, 8, 8).status() == 201
+    expect officer().get("/cases/99").status() == 404
+  })
+}
+
+test "a closed case keeps its last list" {
+  with_server(() => {
+    scene = outbreak()
+    _ = traced(scene.case_id)
+    expect officer().post("/cases/{scene.case_id}/close", "").status() == 204
+    scene.clear.arrive(feb(14), ["MATE"])
+    wait(10s)
+    kept = officer().get("/cases/{scene.case_id}")
+    expect kept.int_at("properties.size") == 3 and kept.json_at("case.is_current") == "false"
   })
 }

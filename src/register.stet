@@ -3,7 +3,9 @@
 import error
 import sql { Row }
 import server/db { Tx }
+import server/row
 import ./access
+import ./chains { Wanted }
 import ./stays { Sighting, Stay }
 
 data Animal is Row { tag: Text }
@@ -35,6 +37,50 @@ pub fn revise(edit tx: Tx, tags: [Text]) {
 
   tx.execute("delete from {tables.stays} where tag = any({tags})")
   _ = tx.insert_all(tables.stays, revised)
+
+  // This row stays locked until the commit, so editions are committed in order.
+  tx.execute("update {tables.edition} set number = number + 1")
+}
+
+// Two snapshots with the same edition have the same stays.
+pub fn edition(edit tx: Tx) -> Int {
+  row.required(tx.one<Int>("select number from {access.edition()}"))
+}
+
+// The order settles ties between chains, so it mustn't depend on when the reports came.
+pub fn look_up(edit tx: Tx, wanted: Wanted) -> List<Stay> {
+  rows = access.register().stays
+  match wanted {
+    :of_animals(tags) => tx.all<Stay>("select * from {rows} where tag = any({tags}) order by tag")
+    :during(windows) => tx.all<Stay>("""
+      select stay.*
+      from unnest(
+        {windows.map(window => window.place_id)}::bigint[],
+        {windows.map(window => window.starts_at)}::timestamptz[],
+        {windows.map(window => window.ends_at)}::timestamptz[]
+      ) as span (place_id, starts_at, ends_at)
+      join {rows} on stay.place_id = span.place_id
+        and stay.ends_at >= span.starts_at and stay.starts_at <= span.ends_at
+      order by stay.place_id
+      """)
+  }
+}
+
+// An animal's stays, given that it was at this place at this time, whatever its reports say.
+pub fn stays_if_found(edit tx: Tx, tag: Text, place_id: Int, at: Moment) -> List<Stay> {
+  is_property = properties_among(edit tx, [place_id]).has(place_id)
+
+  // A departure puts it there up to that time, and an arrival from then on.
+  found = stays.Movement.all.map(movement => Sighting { place_id, is_property, movement, at })
+  stays.of_animal(tag, found + (histories(edit tx, [tag]).get(tag) else []))
+}
+
+pub fn properties_among(edit tx: Tx, place_ids: [Int]) -> Set<Int> {
+  Set.of(
+    tx.all<Int>(
+      "select id from {access.register().places} where id = any({place_ids}) and kind = 'property'"
+    )
+  )
 }
 
 fn histories(edit tx: Tx, tags: [Text]) -> Map<Text, List<Sighting>> {

@@ -1,6 +1,6 @@
 // What the tests of the whole server share: its callers, and the requests that set a scene.
 import json
-import server/scenarios { Reply, TestClient, as_user }
+import server/scenarios { Reply, TestClient, as_user, becomes_true }
 
 pub const admin_token: Str = "the admin's token for tests"
 
@@ -57,3 +57,68 @@ pub fn Site.arrive(self, at: Str, tags: [Text]) {
 }
 
 pub fn Site.leave(self, at: Str, tags: [Text]) { expect @report("left", at, tags).status() == 201 }
+
+// The times are days of February.
+pub fn post_case(
+  tag: Str,
+  place_id: Int,
+  sources_from: Int,
+  infectious_from: Int,
+  found_at: Int,
+) -> Reply {
+  body = json.object()
+    .put("tag", tag)
+    .put("place_id", place_id)
+    .put("sources_from", feb(sources_from))
+    .put("infectious_from", feb(infectious_from))
+    .put("found_at", feb(found_at))
+  officer().post("/cases", body.finish())
+}
+
+// Waits until the case has taken in every report.
+pub fn traced(case_id: Int) -> Reply {
+  expect becomes_true(10m, () => officer().get("/cases/{case_id}").contains(`"is_current":true`))
+  officer().get("/cases/{case_id}")
+}
+
+// Each property's name, urgency and earliest contact.
+pub fn visits(case_id: Int) -> List<Text> {
+  reply = traced(case_id)
+  List.filled_by(reply.int_at("properties.size"), n => {
+    ["name", "urgency", "earliest_contact"]
+      .map(field => reply.text_at("properties.{n}.{field}"))
+      .join(" ")
+  })
+}
+
+pub data Outbreak { case_id: Int, vendor: Site, yard: Site, home: Site, buyer: Site, clear: Site }
+
+// SICK meets SOURCE at a sale on the 5th, after EARLY has left for Clearwater. It's infectious by
+// the 10th, when it shares a truck with MATE, and it's found at Homestead on the 20th.
+pub fn outbreak() -> Outbreak {
+  (vendor, yard, truck) =
+    (add_site("Vendor Plains"), add_site("Roma", "saleyard"), add_site("Kenworth", "truck"))
+  (home, buyer, clear) = (add_site("Homestead"), add_site("Buyer Creek"), add_site("Clearwater"))
+
+  vendor.leave(feb(5, 6), ["SOURCE"])
+  yard.arrive(feb(4), ["EARLY"])
+  yard.leave(feb(5, 7), ["EARLY"])
+  clear.arrive(feb(5, 9), ["EARLY"])
+  yard.arrive(feb(5, 8), ["SOURCE", "SICK"])
+  yard.leave(feb(5, 16), ["SOURCE", "SICK"])
+
+  truck.arrive(feb(10, 8), ["SICK", "MATE"])
+  truck.leave(feb(10, 10), ["SICK"])
+  home.arrive(feb(10, 10), ["SICK"])
+  truck.leave(feb(10, 12), ["MATE"])
+  buyer.arrive(feb(10, 12), ["MATE"])
+
+  Outbreak {
+    case_id: post_case("sick", home.id, 2, 8, 20).int_at("id"),
+    vendor,
+    yard,
+    home,
+    buyer,
+    clear,
+  }
+}

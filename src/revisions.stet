@@ -1,0 +1,82 @@
+// Traces each open case whenever the register has changed, and saves what it finds. It's all traced
+// afresh, because a late report can break chains as well as make them.
+import sql { Row }
+import tasks
+import server/db { Tx }
+import server/jobs
+import server/jobs_sql
+import ./access
+import ./register
+import ./tracing { SickAnimal, Trace, TracedPlace }
+
+data Case is Row { id: Int, sick: SickAnimal, place_id: Int, closed_at: Moment?, revision: Int }
+
+pub fn run() {
+  jobs_sql.run_due(
+    "trace cases",
+    () => access.results().cases
+      .where("closed_at is null and traced_edition < (select number from {access.edition()})"),
+    none,
+    once_per: "traced_edition",
+    begin,
+    job => db.snapshot(tx => trace_case(edit tx, job.value)),
+    save,
+    jobs.Options { max_concurrent: 2, try_timeout: 10m, limits: tasks.Limits { cpu: :total(5m) } },
+  )
+}
+
+// Tracing only reads, so an attempt that was cut short is simply made again.
+fn begin(edit _tx: Tx, case: Case, _was_cut_short: Bool) -> Case? { copy case }
+
+data Traced { trace: Trace, edition: Int, at: Moment }
+
+fn trace_case(edit tx: Tx, case: Case) -> Traced {
+  at = Clock.now()
+  edition = register.edition(edit tx)
+
+  // The case knows where the sick animal was found, which the register may not.
+  own_stays = register.stays_if_found(edit tx, case.sick.tag, case.place_id, case.sick.found_at)
+  var found = tracing.of(case.sick, wanted => {
+    var stays = register.look_up(edit tx, wanted)
+    stays.retain(stay => stay.tag != case.sick.tag)
+    stays + own_stays
+  })
+
+  properties = register.properties_among(edit tx, found.places.map(place => place.place_id))
+  found.places.retain(place => properties.has(place.place_id))
+  Traced { trace: found, edition, at }
+}
+
+fn save(edit tx: Tx, found: Case?, traced: Traced) {
+  case = found else panic("a case is never deleted")
+  if case.closed_at is not none { return }
+
+  revision = save_list(edit tx, case, traced.trace.places)
+  tx.must_change("""
+    update {access.results().cases}
+    set revision = {revision}, traced_edition = {traced.edition}, traced_at = {traced.at},
+      animals = {traced.trace.animals.size}
+    where id = {case.id}
+    """)
+}
+
+data Listing is Row { case_id: Int, rank: Int, place: TracedPlace, added_in_revision: Int }
+
+// Returns the list's revision, which only goes up if the list has changed.
+fn save_list(edit tx: Tx, case: Case, places: [TracedPlace]) -> Int {
+  listings = access.results().listings
+  before = tx.all<Listing>("select * from {listings} where case_id = {case.id} order by rank")
+  if case.revision > 0 and before.map(listing => listing.place) == places { return case.revision }
+
+  revision = case.revision + 1
+  added_in = Map.of(before, listing => (listing.place.place_id, listing.added_in_revision))
+  tx.execute("delete from {listings} where case_id = {case.id}")
+  _ = tx.insert_all(listings, List.filled_by(places.size, rank => Listing {
+    case_id: case.id,
+    rank,
+    place: places[rank],
+    added_in_revision: added_in.get(places[rank].place_id) else revision,
+  }))
+
+  revision
+}
