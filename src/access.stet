@@ -8,6 +8,7 @@ import server/auth
 import server/http { MaybeStaff, Staff }
 import server/row_ids
 import server/tables
+import ./tracing { Urgency }
 
 // ## Callers
 
@@ -131,6 +132,27 @@ Listings is tables.Shared { name = "listing" }
 pub fn cases(_: Officer) -> sql.Writable<Cases, sql.Everyone> { Cases.rows() }
 
 pub fn listings(_: Officer) -> sql.Rows<Listings> { Listings.rows().read_only() }
+
+// A property has one notice, however many open cases list it. It names no case, and no animal,
+// since a printed tag begins with the code of the property that bred it.
+pub data Notice is Json, Row {
+  place_id: Int,
+  name: Text,
+  urgency: Urgency,
+  earliest_contact: Moment,
+}
+
+pub fn notices(user: User) -> sql.Rows<Notice> {
+  """
+    select place.id as place_id, place.name, min(earliest_contact) as earliest_contact,
+      (array_agg(urgency order by array_position({Urgency.all}::text[], urgency)))[1] as urgency
+    from {places(user)}
+    join {Listings.rows()} on listing.place_id = place.id
+    join {Cases.rows()} on trace_case.id = listing.case_id
+    where trace_case.closed_at is null
+    group by place.id, place.name
+    """
+}
 
 pub data Results {
   cases: sql.Writable<Cases, sql.Everyone>,

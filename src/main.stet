@@ -12,6 +12,7 @@ import ./access { Role }
 import ./accounts
 import ./cases
 import ./database
+import ./notices
 import ./places
 import ./reports
 import ./revisions
@@ -21,6 +22,7 @@ fn add_routes(edit router: http.Router<Text>) {
   places.add_routes(edit router)
   reports.add_routes(edit router)
   cases.add_routes(edit router)
+  notices.add_routes(edit router)
   router.background(revisions.run)
   router.health("/healthz", () => true)
 }

@@ -2,9 +2,11 @@
 // clock starts on 2027-03-01, just after 09:00 UTC.
 import keys { FakeKeys }
 import tasks
+import server/access_test { Customer }
 import server/db { Schema }
 import server/scenarios { anonymous, wait }
 import server/test_db
+import server/two_worlds
 import ./scenes {
   Site, add_account, add_site, admin_token, feb, officer, outbreak, post_case, post_place, traced,
   visits,
@@ -216,4 +218,82 @@ test "a closed case keeps its last list" {
     kept = officer().get("/cases/{scene.case_id}")
     expect kept.int_at("properties.size") == 3 and kept.json_at("case.is_current") == "false"
   })
+}
+
+// ## What keepers see
+
+test "a farmer is told of their own property for as long as an open case lists it" {
+  with_server(() => {
+    scene = outbreak()
+    _ = traced(scene.case_id)
+    expect scene.buyer.keeper.get("/notices").json_at("items")
+      == `[{"place_id":5,"name":"Buyer Creek","urgency":"high",`
+        + `"earliest_contact":"2027-02-10T12:00:00.000Z"}]`
+    expect scene.clear.keeper.get("/notices").int_at("items.size") == 0
+
+    // With two cases, the notice has the greater urgency and the earliest contact.
+    second = post_case("HOMEBRED", scene.home.id, 2, 8, 20).int_at("id")
+    scene.buyer.leave(feb(3), ["SICK"])
+    _ = (traced(scene.case_id), traced(second))
+    both = scene.buyer.keeper.get("/notices")
+    expect both.int_at("items.size") == 1 and both.text_at("items.0.urgency") == "high"
+    expect both.text_at("items.0.earliest_contact") == feb(2)
+
+    _ = officer().post("/cases/{scene.case_id}/close", "")
+    expect scene.buyer.keeper.get("/notices").text_at("items.0.urgency") == "medium"
+    _ = officer().post("/cases/{second}/close", "")
+    expect scene.buyer.keeper.get("/notices").int_at("items.size") == 0
+  })
+}
+
+test "keepers are sent the same replies whether or not another property is traced" {
+  set_time_limit(5m)
+  two_worlds.run(with_server, worlds => {
+    scene = outbreak()
+    _ = worlds.secretly_either(
+      owner: scene.clear.keeper,
+      outsiders: [scene.buyer.keeper, scene.home.keeper, scene.yard.keeper],
+      () => scene.clear.report("arrived", feb(25), ["MATE"]),
+      () => scene.clear.report("arrived", feb(25), ["STRAY"]),
+    )
+    _ = traced(scene.case_id)
+  })
+}
+
+// Each farmer has their own sick animal. The tests above cover farms that are on the same list.
+fn set_up_farmer(name: Str) -> Customer {
+  farmer = add_account(name, "farmer")
+  farms = ["{name} Downs", "{name} Creek"].map(title => {
+    id = post_place("property", title, title, farmer.id).int_at("id")
+    Site { id, keeper: farmer.client }
+  })
+
+  farm = farms[0]
+  farm.arrive(feb(10), [name])
+  farm.leave(feb(12), [name])
+  farms[1].arrive(feb(12), [name])
+  _ = post_case(name, farm.id, 2, 8, 11)
+  wait(3s)  // Both set-ups have to send the same requests, so this can't poll.
+
+  for path in ["/notices", "/places/{farm.id}/reports"] {
+    _ = farm.keeper.get("{path}?after={farm.keeper.get("{path}?limit=1").text_at("next")}")
+  }
+
+  Customer {
+    people: [farm.keeper],
+    staff: [officer()],
+    staff_only: ["/accounts/*", "POST /places", "/cases/*"],
+  }
+}
+
+// This finds each route by itself, including any that's added later.
+test "each route keeps farmers apart" {
+  set_time_limit(5m)
+
+  // These are worked out from everyone's reports, as an arrival on one farm ends a stay on another.
+  access_test.run(with_server, set_up_farmer, [
+    :shared_table("edition"),
+    :shared_table("stay"),
+    :shared_table("listing"),
+  ])
 }
