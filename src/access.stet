@@ -100,6 +100,8 @@ Edition is tables.Shared { name = "edition" }
 
 pub fn edition() -> sql.Rows<Edition> { Edition.rows().read_only() }
 
+pub fn all_stays(_: Officer) -> sql.Rows<Stays> { Stays.rows().read_only() }
+
 pub data Register {
   places: sql.Rows<Places>,
   reports: sql.Rows<Reports>,
@@ -129,9 +131,14 @@ Cases is tables.Shared { name = "trace_case" }
 pub type Listings {}
 Listings is tables.Shared { name = "listing" }
 
+pub type TracedAnimals {}
+TracedAnimals is tables.Shared { name = "traced_animal" }
+
 pub fn cases(_: Officer) -> sql.Writable<Cases, sql.Everyone> { Cases.rows() }
 
 pub fn listings(_: Officer) -> sql.Rows<Listings> { Listings.rows().read_only() }
+
+pub fn traced_animals(_: Officer) -> sql.Rows<TracedAnimals> { TracedAnimals.rows().read_only() }
 
 // A property has one notice, however many open cases list it. It names no case, and no animal,
 // since a printed tag begins with the code of the property that bred it.
@@ -157,7 +164,10 @@ pub fn notices(user: User) -> sql.Rows<Notice> {
 pub data Results {
   cases: sql.Writable<Cases, sql.Everyone>,
   listings: sql.Writable<Listings, sql.Everyone>,
+  animals: sql.Writable<TracedAnimals, sql.Everyone>,
 }
 
 // Every case's, with no caller. package.stet lets only revisions.stet call this.
-pub fn results() -> Results { Results { cases: Cases.rows(), listings: Listings.rows() } }
+pub fn results() -> Results {
+  Results { cases: Cases.rows(), listings: Listings.rows(), animals: TracedAnimals.rows() }
+}

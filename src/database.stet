@@ -101,5 +101,20 @@ pub Migrations is db.Schema {
         create index listing_by_place on listing (place_id, case_id)
         """,
     ),
+    db.step(
+      "create_traced_animal",
+      """
+        create table traced_animal (
+          case_id bigint,
+          tag text collate "C",
+          exposed_at timestamptz,
+          exposed_by text,
+          exposed_place_id bigint,
+          source_at timestamptz,
+          source_to text,
+          source_place_id bigint,
+          constraint counted_once primary key (case_id, tag))
+        """,
+    ),
   ]
 }

@@ -10,6 +10,7 @@ import server/db { Db, Tx }
 import server/http
 import ./access { Role }
 import ./accounts
+import ./animals
 import ./cases
 import ./database
 import ./notices
@@ -22,6 +23,7 @@ fn add_routes(edit router: http.Router<Text>) {
   places.add_routes(edit router)
   reports.add_routes(edit router)
   cases.add_routes(edit router)
+  animals.add_routes(edit router)
   notices.add_routes(edit router)
   router.background(revisions.run)
   router.health("/healthz", () => true)

@@ -220,6 +220,52 @@ test "a closed case keeps its last list" {
   })
 }
 
+// ## Animals
+
+test "an officer sees each traced animal once, with where it went" {
+  with_server(() => {
+    scene = outbreak()
+    _ = traced(scene.case_id)
+    path = "/cases/{scene.case_id}/animals"
+    all = officer().get(path)
+    expect all.int_at("items.size") == 3
+    expect [0, 1, 2].map(n => all.text_at("items.{n}.tag")) == ["MATE", "SICK", "SOURCE"]
+    expect all.int_at("items.2.last_place_id") == scene.yard.id
+      and all.text_at("items.2.left_at") == feb(5, 16)
+    expect officer().get("{path}?last_place_id={scene.buyer.id}").json_at("items")
+      == `[{"tag":"MATE","exposed_at":"2027-02-10T08:00:00.000Z","exposed_by":"SICK",`
+        + `"exposed_place_id":3,"source_at":"2027-02-10T10:00:00.000Z","source_to":"SICK",`
+        + `"source_place_id":3,"last_place_id":5}]`
+    expect officer().get("/cases/99/animals").status() == 404
+  })
+}
+
+fn chain(case_id: Int, tag: Str, direction: Str) -> List<Text> {
+  _ = traced(case_id)
+  reply = officer().get("/cases/{case_id}/animals/{tag}")
+  List.filled_by(reply.int_at("{direction}.size"), n => {
+    ["from", "to", "at"].map(field => reply.text_at("{direction}.{n}.{field}")).join(" ")
+  })
+}
+
+test "an animal's chains run forward in time, and change with late reports" {
+  with_server(() => {
+    scene = outbreak()
+    id = scene.case_id
+    scene.vendor.leave(feb(3), ["BULL"])
+    scene.buyer.leave(feb(13), ["CALF"])
+    expect chain(id, "bull", "to_sick") == ["BULL SOURCE {feb(3)}", "SOURCE SICK {feb(5, 16)}"]
+    expect chain(id, "CALF", "from_sick") == ["SICK MATE {feb(10, 8)}", "MATE CALF {feb(10, 12)}"]
+
+    scene.buyer.arrive(feb(12), ["CALF"])
+    expect chain(id, "CALF", "from_sick") == ["SICK MATE {feb(10, 8)}", "MATE CALF {feb(12)}"]
+
+    scene.buyer.leave(feb(11), ["MATE"])
+    expect traced(id).int_at("case.animals") == 4
+    expect officer().get("/cases/{id}/animals/CALF").status() == 404
+  })
+}
+
 // ## What keepers see
 
 test "a farmer is told of their own property for as long as an open case lists it" {

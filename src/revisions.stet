@@ -1,5 +1,6 @@
 // Traces each open case whenever the register has changed, and saves what it finds. It's all traced
 // afresh, because a late report can break chains as well as make them.
+import json { Json }
 import sql { Row }
 import tasks
 import server/db { Tx }
@@ -7,7 +8,7 @@ import server/jobs
 import server/jobs_sql
 import ./access
 import ./register
-import ./tracing { SickAnimal, Trace, TracedPlace }
+import ./tracing { SickAnimal, Trace, TracedAnimal, TracedPlace }
 
 data Case is Row { id: Int, sick: SickAnimal, place_id: Int, closed_at: Moment?, revision: Int }
 
@@ -51,6 +52,7 @@ fn save(edit tx: Tx, found: Case?, traced: Traced) {
   case = found else panic("a case is never deleted")
   if case.closed_at is not none { return }
 
+  save_animals(edit tx, case.id, traced.trace.animals)
   revision = save_list(edit tx, case, traced.trace.places)
   tx.must_change("""
     update {access.results().cases}
@@ -79,4 +81,46 @@ fn save_list(edit tx: Tx, case: Case, places: [TracedPlace]) -> Int {
   }))
 
   revision
+}
+
+// A `tracing.TracedAnimal`, as it's saved and shown.
+pub data AnimalLinks is Json {
+  tag: Text,
+  exposed_at: Moment?,
+  exposed_by: Text?,
+  exposed_place_id: Int?,
+  source_at: Moment?,
+  source_to: Text?,
+  source_place_id: Int?,
+}
+
+pub AnimalLinks is Row { keyed_by = ["tag"] }
+
+fn links_of(tag: Text, animal: TracedAnimal) -> AnimalLinks {
+  AnimalLinks {
+    tag,
+    exposed_at: animal.exposure?.at,
+    exposed_by: animal.exposure?.via?.tag,
+    exposed_place_id: animal.exposure?.via?.place_id,
+    source_at: animal.source?.at,
+    source_to: animal.source?.via?.tag,
+    source_place_id: animal.source?.via?.place_id,
+  }
+}
+
+data NewAnimal is Row { case_id: Int, links: AnimalLinks }
+
+// Most reports change few of a case's animals or none, so this writes only those that differ.
+fn save_animals(edit tx: Tx, case_id: Int, animals: Map<Text, TracedAnimal>) {
+  rows = access.results().animals
+  var kept = Set<Text>(), stale = List<Text>()
+  for saved in tx.all<AnimalLinks>("select * from {rows} where case_id = {case_id}") {
+    is_same = animals.get(saved.tag) is some(animal) and links_of(saved.tag, animal) == saved
+    if is_same { kept.add(saved.tag) } else { stale.push(saved.tag) }
+  }
+
+  tx.execute("delete from {rows} where case_id = {case_id} and tag = any({stale})")
+  _ = tx.insert_all(rows, animals.filter_map((tag, animal) => {
+    if kept.has(tag) { none } else { some(NewAnimal { case_id, links: links_of(tag, animal) }) }
+  }))
 }

@@ -1,0 +1,96 @@
+// Shows an officer the animals that a case has traced: how each is linked, and where it went.
+import error
+import format
+import json { Json }
+import sql { Row }
+import server/db { Page, Tx }
+import server/http
+import server/owned
+import server/verbs { Verbs }
+import ./access { Officer }
+import ./codes { Code }
+import ./revisions { AnimalLinks }
+import ./stays
+
+pub fn add_routes(edit router: http.Router<Text>) {
+  router.query("GET /cases/:id/animals", list_animals)
+  router.query("GET /cases/:id/animals/:tag", show_chains)
+}
+
+// `left_at` is set if the animal has left its last place, and nobody has reported where it went.
+data Animal is Json, Row { links: format.Flat<AnimalLinks>, last_place_id: Int?, left_at: Moment? }
+data Filter is http.Query { last_place_id: Int? = none }
+
+fn list_animals(
+  officer: Officer,
+  edit tx: Tx,
+  id: Int,
+  filter: Filter,
+  paging: owned.Wanted<1000>,
+) -> Page<Animal> {
+  _ = error.found(tx.one<Int>("select id from {access.cases(officer)} where id = {id}"))
+  var rows: sql.Rows<Animal> = """
+    select traced_animal.*, latest.place_id as last_place_id,
+      nullif(latest.ends_at, {stays.no_end}) as left_at
+    from {access.traced_animals(officer)}
+    left join lateral (
+      select * from {access.all_stays(officer)} where stay.tag = traced_animal.tag
+      order by ends_at desc, starts_at desc, place_id limit 1
+    ) latest on true
+    where case_id = {id}
+    """
+
+  if filter.last_place_id is some(place_id) { rows = rows.where("last_place_id = {place_id}") }
+  tx.page<Animal>(rows, "tag", paging.page())
+}
+
+data Link is Json { from: Text, to: Text, place_id: Int, at: Moment }
+
+// Each is in time order. One is left out if the animal wasn't traced in that direction.
+data Chains is Json { from_sick: List<Link>?, to_sick: List<Link>? }
+
+fn show_chains(officer: Officer, edit tx: Tx, id: Int, tag: Code) -> Chains {
+  rows = access.traced_animals(officer).where("case_id = {id}")
+  animal = error.found(tx.find<AnimalLinks>(rows, tag))
+  from_sick = walk(edit tx, rows, animal, link_in).reversed()
+  to_sick = walk(edit tx, rows, animal, link_out)
+  Chains {
+    from_sick: if animal.exposed_at is none { none } else { from_sick },
+    to_sick: if animal.source_at is none { none } else { to_sick },
+  }
+}
+
+fn link_in(animal: AnimalLinks) -> Link? {
+  Link {
+    from: try animal.exposed_by,
+    to: animal.tag,
+    place_id: try animal.exposed_place_id,
+    at: try animal.exposed_at,
+  }
+}
+
+fn link_out(animal: AnimalLinks) -> Link? {
+  Link {
+    from: animal.tag,
+    to: try animal.source_to,
+    place_id: try animal.source_place_id,
+    at: try animal.source_at,
+  }
+}
+
+// Follows one kind of link until it comes to the sick animal, which has none.
+fn walk(
+  edit tx: Tx,
+  rows: sql.Rows<access.TracedAnimals>,
+  take animal: AnimalLinks,
+  link_of: fn(AnimalLinks) -> Link?,
+) -> List<Link> {
+  var links = List<Link>()
+  while link_of(animal) is some(link) {
+    other = if link.to == animal.tag { link.from } else { link.to }
+    animal = tx.find<AnimalLinks>(rows, other) else panic("both ends of a link are saved together")
+    links.push(link)
+  }
+
+  links
+}
