@@ -4,7 +4,7 @@ import keys { FakeKeys }
 import tasks
 import server/access_test { Customer }
 import server/db { Schema }
-import server/scenarios { anonymous, wait }
+import server/scenarios { anonymous, becomes_true, wait }
 import server/test_db
 import server/two_worlds
 import ./scenes {
@@ -217,6 +217,31 @@ test "a closed case keeps its last list" {
     wait(10s)
     kept = officer().get("/cases/{scene.case_id}")
     expect kept.int_at("properties.size") == 3 and kept.json_at("case.is_current") == "false"
+  })
+}
+
+test "whatever fails while a case is revised, its list ends up with every report" {
+  set_time_limit(5m)
+  with_server(() => {
+    (home, buyer) = (add_site("Home"), add_site("Buyer"))
+    id = post_case("SICK", home.id, 2, 8, 20).int_at("id")
+    reports = [(home, "left"), (buyer, "arrived")]
+    replies = simulate(() => tasks.map_index(2, n => {
+      reply = reports[n].0.report(reports[n].1, feb(9), ["SOLD"])
+      wait(1s)
+      reply
+    }))
+
+    for n, reply in replies {
+      if reply.end is :status(201) { continue }
+      expect becomes_true(
+        10m,
+        () => reports[n].0.report(reports[n].1, feb(9), ["SOLD"]).end is :status(201),
+      )
+    }
+
+    expect visits(id) == ["Home critical {feb(2)}", "Buyer high {feb(9)}"]
+    expect officer().get("/cases/{id}/animals").int_at("items.size") == 2
   })
 }
 

@@ -1,0 +1,120 @@
+#!/usr/bin/env python3
+"""Runs a large outbreak through two copies of the built server, which share a database.
+
+Each sale takes 5,000 head from 20 properties, and sends them to 20 others, which sell at the next.
+The reports are sent in a random order, several at once, after the case has been opened.
+"""
+import json
+import os
+import random
+import subprocess
+import time
+import urllib.request
+from concurrent.futures import ThreadPoolExecutor
+from datetime import datetime, timedelta, timezone
+
+SALES = int(os.environ.get("SALES", 8))
+FARMS, MOB = 20, 250
+TOKEN = "a-token-for-this-test-alone"
+PORTS = [int(os.environ["PORT"]) + n for n in range(2)]
+
+
+def call(path, body=None, port=None):
+    request = urllib.request.Request(
+        f"http://127.0.0.1:{port or random.choice(PORTS)}{path}",
+        data=None if body is None else json.dumps(body).encode(),
+        headers={"Authorization": f"Bearer {TOKEN}", "Content-Type": "application/json"},
+    )
+    with urllib.request.urlopen(request, timeout=60) as reply:
+        return json.load(reply)
+
+
+def wait_until(is_done):
+    deadline = time.monotonic() + 300
+    while not is_done():
+        assert time.monotonic() < deadline, "gave up waiting"
+        time.sleep(0.2)
+
+
+def is_up(port):
+    try:
+        return call("/places", port=port)
+    except OSError:
+        return False
+
+
+def at(sale, hour):
+    return datetime(2025, 1, 1, tzinfo=timezone.utc) + timedelta(days=2 * sale, hours=hour)
+
+
+def tags(sale):
+    """These are as long and as many as a report may have."""
+    return [f"{sale * FARMS * MOB + n:032}" for n in range(FARMS * MOB)]
+
+
+def add_places(kind, role, count):
+    keeper = call("/accounts", {"name": role, "role": role})["id"]
+    names = [f"{kind} {n}" for n in range(count)]
+    bodies = [{"kind": kind, "code": name, "name": name, "keeper_id": keeper} for name in names]
+    return [call("/places", body)["id"] for body in bodies]
+
+
+def reports_of(sale, yard, farms):
+    head = tags(sale)
+    yield yard, "arrived", at(sale, 8), head
+    yield yard, "left", at(sale, 16), head
+    for n in range(FARMS):
+        yield farms[sale * FARMS + n], "left", at(sale, 6), head[n * MOB : (n + 1) * MOB]
+        yield farms[(sale + 1) * FARMS + n], "arrived", at(sale, 18), head[n::FARMS]
+
+
+def send(report):
+    place, movement, when, head = report
+    call(f"/places/{place}/reports", {"movement": movement, "at": when.isoformat(), "tags": head})
+
+
+def check_outbreak():
+    [yard] = add_places("saleyard", "saleyard", 1)
+    farms = add_places("property", "farmer", FARMS * (SALES + 1))
+    times = dict.fromkeys(["sources_from", "infectious_from", "found_at"], at(0, 0).isoformat())
+    case = "/cases/%d" % call("/cases", {"tag": "SICK", "place_id": farms[0], **times})["id"]
+
+    reports = [report for sale in range(SALES) for report in reports_of(sale, yard, farms)]
+    random.Random(1).shuffle(reports)
+    started = time.monotonic()
+    with ThreadPoolExecutor(6) as pool:
+        list(pool.map(send, reports))
+    sent = time.monotonic()
+    wait_until(lambda: call(case)["case"]["is_current"])
+    print(f"reported in {sent - started:.1f} s, and current {time.monotonic() - sent:.1f} s later")
+
+    # Each buyer at the first sale gets some of the sick animal's own companions.
+    urgencies = ["high", "medium"] + ["low"] * SALES
+    expected = [(farms[0], "critical", at(0, 0), MOB + 1)]
+    for n, farm in enumerate(farms[FARMS:]):
+        sale = n // FARMS
+        bought_and_bred = MOB if sale == SALES - 1 else 2 * MOB
+        expected.append((farm, urgencies[sale], at(sale, 18), bought_and_bred))
+
+    found = call(case)
+    assert found["case"]["animals"] == SALES * FARMS * MOB + 1
+    for wanted, got in zip(expected, found["properties"], strict=True):
+        contact = datetime.fromisoformat(got["earliest_contact"])
+        assert wanted == (got["place_id"], got["urgency"], contact, got["animals"]), (wanted, got)
+
+    assert len(call(f"{case}/animals/{tags(SALES - 1)[0]}")["from_sick"]) == SALES
+    assert len(call(f"{case}/animals?last_place_id={farms[-1]}")["items"]) == MOB
+    assert len(call(f"/places/{yard}/reports")["items"]) == min(2 * SALES, 50)
+
+
+servers = [
+    subprocess.Popen(os.environ["PROGRAM"], env={**os.environ, "PORT": str(port), "ADMIN_TOKEN": TOKEN})
+    for port in PORTS
+]
+try:
+    wait_until(lambda: all(map(is_up, PORTS)))
+    check_outbreak()
+finally:
+    for server in servers:
+        server.terminate()
+        server.wait()
