@@ -47,6 +47,9 @@ fn main() {
   // Large reports would often conflict if they were serializable. They take turns by locking their
   // animals instead, in `register.revise`.
   var opened = db.open_from_settings(db.all_read_committed())
+
+  // A large trace computes for seconds between the reads of its snapshot.
+  opened.idle_transaction_timeout = 30s
   opened.migrate<database.Migrations>()
 
   // Up to four cores serve requests. They share what's created above, and the database's

@@ -26,6 +26,14 @@ pub fn revise(edit tx: Tx, tags: [Text]) {
   animals = tags.sorted().map(tag => Animal { tag })
   _ = tx.insert_all(tables.animals, animals, "(tag) do update set tag = excluded.tag")
 
+  // Batches keep a large mob with a long history from holding up other requests.
+  for batch in tags.chunks(500) { replace_stays(edit tx, batch) }
+
+  // This row stays locked until the commit, so editions are committed in order.
+  tx.execute("update {tables.edition} set number = number + 1")
+}
+
+fn replace_stays(edit tx: Tx, tags: [Text]) {
   var revised = List<Stay>()
   for tag, history in histories(edit tx, tags) {
     if stays.is_ambiguous(history) {
@@ -35,11 +43,9 @@ pub fn revise(edit tx: Tx, tags: [Text]) {
     revised.append(stays.of_animal(tag, history))
   }
 
-  tx.execute("delete from {tables.stays} where tag = any({tags})")
-  _ = tx.insert_all(tables.stays, revised)
-
-  // This row stays locked until the commit, so editions are committed in order.
-  tx.execute("update {tables.edition} set number = number + 1")
+  rows = access.register().stays
+  tx.execute("delete from {rows} where tag = any({tags})")
+  _ = tx.insert_all(rows, revised)
 }
 
 // Two snapshots with the same edition have the same stays.

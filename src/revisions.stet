@@ -1,6 +1,7 @@
 // Traces each open case whenever the register has changed, and saves what it finds. It's all traced
 // afresh, because a late report can break chains as well as make them.
 import json { Json }
+import serving
 import sql { Row }
 import tasks
 import server/db { Tx }
@@ -20,7 +21,9 @@ pub fn run() {
     none,
     once_per: "traced_edition",
     begin,
-    job => db.snapshot(tx => trace_case(edit tx, job.value)),
+
+    // A large case takes seconds, and requests on this core shouldn't wait for it.
+    job => db.snapshot(tx => serving.yielding(() => trace_case(edit tx, job.value))),
     save,
     jobs.Options { max_concurrent: 2, try_timeout: 10m, limits: tasks.Limits { cpu: :total(5m) } },
   )
