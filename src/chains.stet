@@ -4,6 +4,8 @@
 // on the size of the register.
 import ./stays { Stay }
 
+part proofs/chains
+
 // The animal that a chain came through last, and where the two met.
 pub data Meeting { tag: Text, place_id: Int }
 
@@ -24,30 +26,166 @@ pub data Window { place_id: Int, starts_at: Moment, ends_at: Moment }
 // The stays of these animals, or those that overlap these windows. Extra ones do no harm.
 pub type Wanted = of_animals(List<Text>) | during(List<Window>)
 
-pub fn follow<E>(tag: Str, since: Moment, fetch: fn(Wanted) -> List<Stay> fails E) -> Chains
+pub fn follow<E>(tag: Text, since: Moment, fetch: fn(Wanted) -> List<Stay> fails E) -> Chains
     fails E {
+  claim every register: List<Stay> {
+    if succeeds and was_fetched_from(register) {
+      is_reached_by(result.reached, tag, since)
+        and runs_forward(register, tag, since, result.reached)
+        and misses_no_contact(register, result.reached)
+        and misses_no_place(register, result)
+    }
+  }
+
   var reached = Map<Text, Contact>(), presences = List<Presence>()
   reached[tag] = Contact { at: since, via: none, round: 0 }
   var round: Size = 0
   loop {
+    invariant is_reached_by(reached, tag, since)
+    invariant every _, contact in reached { contact.round <= round }
+    invariant every register: List<Stay> {
+      if was_fetched_from(register) {
+        runs_forward(register, tag, since, reached)
+          and has_followed(register, reached, presences, round)
+      }
+    }
+
     newest = reached_in(reached, round)
     if newest.is_empty() { return Chains { reached, presences } }
 
-    risky = after_contact(reached, fetch(:of_animals(newest)))
-    for stay in risky { presences.push(Presence { stay, links: round }) }
+    spec before = reached
+    spec listed = presences
+    own = ask(:of_animals(copy newest), fetch)
+    risky = after_contact(reached, own)
+    presences += risky.map(stay => Presence { stay, links: round })
 
     hosts = hosts_by_place(risky)
+    spans = windows(hosts)
+    visitors = ask(:during(copy spans), fetch)
+    meet(edit reached, round + 1, hosts, visitors)
+
+    prove every register: List<Stay> {
+      if was_fetched_from(register) {
+        runs_forward(register, tag, since, reached)
+          and has_followed(register, reached, presences, round + 1)
+      }
+    } by {
+      round_runs_forward(register, tag, since, before, reached, round, own, risky, hosts, visitors)
+      round_is_followed(
+        register, before, reached, listed, presences, round, newest, own, risky, hosts, spans,
+        visitors,
+      )
+    }
+
     round += 1
-    meet(edit reached, round, hosts, fetch(:during(windows(hosts))))
   }
 }
 
+// Every fetch goes through this, so that `was_fetched_from` can name them.
+fn ask<E>(wanted: Wanted, fetch: fn(Wanted) -> List<Stay> fails E) -> List<Stay> fails E {
+  fetch(wanted)
+}
+
+// ## What `follow` promises
+
+spec fn was_fetched_from(register: [Stay]) -> Bool {
+  every ask(wanted, _) returned stays { answers(register, wanted, stays) }
+}
+
+spec fn answers(register: [Stay], wanted: Wanted, stays: [Stay]) -> Bool {
+  (every stay in stays { register.has(stay) }) and every stay in register {
+    if is_wanted(wanted, stay) { stays.has(stay) }
+  }
+}
+
+spec fn is_wanted(wanted: Wanted, stay: Stay) -> Bool {
+  match wanted {
+    :of_animals(tags) => tags.has(stay.tag)
+    :during(spans) => any span in spans {
+      span.place_id == stay.place_id
+        and span.starts_at <= stay.ends_at
+        and stay.starts_at <= span.ends_at
+    }
+  }
+}
+
+// Each animal but the first was reached at an instant when it shared a place with one that had
+// already been reached. The rounds break ties, so no chain goes in a circle.
+spec fn runs_forward(
+  register: [Stay],
+  first: Text,
+  since: Moment,
+  reached: Map<Text, Contact>,
+) -> Bool {
+  every tag, contact in reached {
+    match contact.via {
+      none => tag == first and contact.at == since
+      some(via) => was_at(register, tag, via.place_id, contact.at)
+        and was_at(register, via.tag, via.place_id, contact.at)
+        and reached.get(via.tag) is some(earlier)
+        and (earlier.at < contact.at
+          or (earlier.at == contact.at and earlier.round < contact.round))
+    }
+  }
+}
+
+// Whoever shared a place with an animal that had been reached was reached by then too.
+spec fn misses_no_contact(register: [Stay], reached: Map<Text, Contact>) -> Bool {
+  every giver in register {
+    every taker in register { passes_on(reached, giver, taker) }
+  }
+}
+
+spec fn passes_on(reached: Map<Text, Contact>, giver: Stay, taker: Stay) -> Bool {
+  contact = reached.get(giver.tag) else return true
+  at = max(contact.at, max(giver.starts_at, taker.starts_at))
+  giver.place_id != taker.place_id
+    or at > min(giver.ends_at, taker.ends_at)
+    or is_reached_by(reached, taker.tag, at)
+}
+
+// Wherever an animal was once it had been reached, it has a presence from that first instant.
+spec fn misses_no_place(register: [Stay], found: Chains) -> Bool {
+  every stay in register { is_listed(found.reached, found.presences, stay) }
+}
+
+spec fn is_listed(reached: Map<Text, Contact>, presences: [Presence], stay: Stay) -> Bool {
+  not is_reached_by(reached, stay.tag, stay.ends_at)
+    or any presence in presences { is_risky_part(reached, stay, presence.stay) }
+}
+
+spec fn was_at(stays: [Stay], tag: Text, place_id: Int, at: Moment) -> Bool {
+  any stay in stays {
+    stay.tag == tag and stay.place_id == place_id and stay.starts_at <= at <= stay.ends_at
+  }
+}
+
+spec fn is_reached_by(reached: Map<Text, Contact>, tag: Text, at: Moment) -> Bool {
+  reached.get(tag) is some(contact) and contact.at <= at
+}
+
+// ## The steps of a round
+
 fn reached_in(reached: Map<Text, Contact>, round: Size) -> List<Text> {
+  claim every tag, contact in reached {
+    if contact.round == round { result.has(tag) }
+  }
+
   reached.filter_map((tag, contact) => if contact.round == round { some(copy tag) } else { none })
 }
 
 // Cuts off the part of each stay that came before its animal was reached.
 fn after_contact(reached: Map<Text, Contact>, stays: [Stay]) -> List<Stay> {
+  claim every risky in result {
+    any stay in stays { is_risky_part(reached, stay, risky) }
+  }
+
+  claim every stay in stays {
+    if is_reached_by(reached, stay.tag, stay.ends_at) {
+      any risky in result { is_risky_part(reached, stay, risky) }
+    }
+  }
+
   stays.filter_map(stay => {
     contact = try reached.get(stay.tag)
     stay.since(contact.at)
@@ -61,8 +199,16 @@ type Hosts = Map<Int, List<Stay>>
 // A stay that lies inside another is left out, since whoever meets it has met the other as early.
 // So a mob of a thousand that moves together costs no more than one animal.
 fn hosts_by_place(risky: [Stay]) -> Hosts {
+  claim are_in_order(result) and are_among(result, risky)
+  claim every stay in risky { has_host_around(result, stay) }
+
   var hosts = Hosts()
-  for stay in risky.sorted_by(stay => stay.starts_at) {
+  by_start = risky.sorted_by(stay => stay.starts_at)
+  for index, stay in by_start {
+    invariant are_in_order(hosts)
+    invariant are_among(hosts, by_start[..index])
+    invariant every done in by_start[..index] { has_host_around(hosts, done) }
+
     edit here = hosts.get_or_insert(stay.place_id, [])
     if here.last() is some(last) and stay.ends_at <= last.ends_at { continue }
     here.push(stay)
@@ -72,6 +218,13 @@ fn hosts_by_place(risky: [Stay]) -> Hosts {
 }
 
 fn windows(hosts: Hosts) -> List<Window> {
+  proved require are_in_order(hosts)
+  claim every _, here in hosts {
+    every host in here {
+      any window in result { window.surrounds(host) }
+    }
+  }
+
   hosts.map((place_id, here) => {
     Window { place_id, starts_at: here[0].starts_at, ends_at: here[here.size - 1].ends_at }
   })
@@ -79,13 +232,39 @@ fn windows(hosts: Hosts) -> List<Window> {
 
 // Of the hosts that this stay overlaps, the one that it meets first.
 fn first_met(hosts: Hosts, visitor: Stay) -> read Stay? {
+  proved require are_in_order(hosts)
+  claim if result is some(first) {
+    hosts_at(hosts, visitor.place_id).has(first) and overlap(first, visitor)
+  }
+
+  claim every other in hosts_at(hosts, visitor.place_id) {
+    if overlap(other, visitor) { result is some(first) and first.starts_at <= other.starts_at }
+  }
+
   here = try hosts.get(visitor.place_id)
   host = try here.get(here.partition_point(host => host.ends_at < visitor.starts_at))
   if host.starts_at <= visitor.ends_at { host } else { none }
 }
 
 fn meet(edit reached: Map<Text, Contact>, round: Size, hosts: Hosts, visitors: [Stay]) {
-  for visitor in visitors {
+  proved require are_in_order(hosts)
+  claim only_gets_earlier(old reached, reached)
+  claim every tag, contact in reached {
+    (old reached).get(tag) == contact
+      or (contact.round == round and is_meeting(hosts, visitors, tag, contact))
+  }
+
+  claim every visitor in visitors { has_met_hosts(reached, hosts, visitor) }
+
+  for index, visitor in visitors {
+    invariant only_gets_earlier(old reached, reached)
+    invariant every tag, contact in reached {
+      (old reached).get(tag) == contact
+        or (contact.round == round and is_meeting(hosts, visitors, tag, contact))
+    }
+
+    invariant every done in visitors[..index] { has_met_hosts(reached, hosts, done) }
+
     host = first_met(hosts, visitor) else continue
     at = max(host.starts_at, visitor.starts_at)
     if reached.get(visitor.tag) is some(known) and known.at <= at { continue }
