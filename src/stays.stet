@@ -30,9 +30,18 @@ const clock_slack = 24h
 // The sightings may be in any order. The stays are in order of place and then time, and those at
 // one place don't touch.
 pub fn of_animal(tag: Str, sightings: [Sighting]) -> List<Stay> {
+  // Whatever other reports say, an animal is where it was reported, when it was reported.
+  claim every sighting in sightings {
+    any stay in result { stay.covers(sighting.place_id, sighting.at, sighting.at) }
+  }
+
   history = sightings.sorted_by(sighting => sighting.at)
   var stays = List<Stay>()
   for index, sighting in history {
+    invariant every done in history[..index] {
+      any stay in stays { stay.covers(done.place_id, done.at, done.at) }
+    }
+
     (starts_at, ends_at) = match sighting.movement {
       :arrived => {
         next = history[index + 1..].first_where(other => sighting.is_bounded_by(other))
@@ -69,10 +78,28 @@ fn Sighting.is_bounded_by(self, other: Sighting) -> Bool {
   not @is_property and other.movement == @movement
 }
 
-fn merged(take stays: List<Stay>) -> List<Stay> {
-  stays.sort_by(stay => (stay.place_id, stay.starts_at))
+spec fn Stay.covers(self, place_id: Int, from: Moment, to: Moment) -> Bool {
+  @place_id == place_id and @starts_at <= from and to <= @ends_at
+}
+
+fn merged(stays: [Stay]) -> List<Stay> {
+  claim every part in stays {
+    any whole in result { whole.covers(part.place_id, part.starts_at, part.ends_at) }
+  }
+
+  in_order = stays.sorted_by(stay => (stay.place_id, stay.starts_at))
   var joined = List<Stay>()
-  for stay in take stays {
+  for index, stay in in_order {
+    invariant every part in in_order[..index] {
+      any whole in joined { whole.covers(part.place_id, part.starts_at, part.ends_at) }
+    }
+
+    invariant if joined.last() is some(whole) {
+      index > 0
+        and whole.place_id == in_order[index - 1].place_id
+        and whole.starts_at <= in_order[index - 1].starts_at
+    }
+
     if edit joined.last() is some(last)
         and last.place_id == stay.place_id
         and stay.starts_at <= last.ends_at {

@@ -45,6 +45,8 @@ pub data TracedAnimal { exposure: Contact? = none, source: Contact? = none }
 pub data Trace { places: List<TracedPlace>, animals: Map<Text, TracedAnimal> }
 
 pub fn of<E>(sick: SickAnimal, fetch: fn(Wanted) -> List<Stay> fails E) -> Trace fails E {
+  claim if succeeds { is_most_urgent_first(result.places) }
+
   forward = chains.follow(sick.tag, sick.infectious_from, fetch)
   backward = follow_backward(sick, fetch)
 
@@ -55,6 +57,15 @@ pub fn of<E>(sick: SickAnimal, fetch: fn(Wanted) -> List<Stay> fails E) -> Trace
   }
 
   Trace { places: ranked(places_of(forward.presences, backward.presences)), animals }
+}
+
+spec fn is_most_urgent_first(places: [TracedPlace]) -> Bool {
+  every i, lower in places {
+    every upper in places[..i] {
+      Int(upper.urgency) < Int(lower.urgency)
+        or (upper.urgency == lower.urgency and upper.earliest_contact <= lower.earliest_contact)
+    }
+  }
 }
 
 // ## Backward
@@ -71,7 +82,11 @@ fn follow_backward<E>(sick: SickAnimal, fetch: fn(Wanted) -> List<Stay> fails E)
   found
 }
 
-fn mirror(at: Moment) -> Moment { Moment.epoch() - (at - Moment.epoch()) }
+fn mirror(at: Moment) -> Moment {
+  claim result.micros() == -at.micros()
+
+  Moment.epoch() - (at - Moment.epoch())
+}
 
 fn mirror_stay(stay: Stay) -> Stay {
   Stay { ..stay, starts_at: mirror(stay.ends_at), ends_at: mirror(stay.starts_at) }
@@ -87,11 +102,45 @@ fn mirror_wanted(wanted: Wanted) -> Wanted {
 // ## Places
 
 fn places_of(forward: [Presence], backward: [Presence]) -> List<TracedPlace> {
+  claim every presence in forward {
+    any place in result { place.accounts_for(:forward, presence) }
+  }
+
+  claim every presence in backward {
+    any place in result { place.accounts_for(:backward, presence) }
+  }
+
   var tallies = Map<Int, Tally>()
-  for presence in forward { tally(edit tallies, :forward, presence) }
-  for presence in backward { tally(edit tallies, :backward, presence) }
+  for index, presence in forward {
+    invariant every place_id, found in tallies { found.place.place_id == place_id }
+    invariant are_tallied(tallies, :forward, forward[..index])
+
+    tally(edit tallies, :forward, presence)
+  }
+
+  for index, presence in backward {
+    invariant every place_id, found in tallies { found.place.place_id == place_id }
+    invariant are_tallied(tallies, :forward, forward)
+    invariant are_tallied(tallies, :backward, backward[..index])
+
+    tally(edit tallies, :backward, presence)
+  }
 
   tallies.map((_, each) => TracedPlace { ..each.place, animals: each.tags.size })
+}
+
+// The place is listed no later, and no less urgently, than this presence calls for.
+spec fn TracedPlace.accounts_for(self, direction: Direction, presence: Presence) -> Bool {
+  @place_id == presence.stay.place_id
+    and @earliest_contact <= presence.stay.starts_at
+    and Int(@urgency) <= Int(urgency(direction, presence.links))
+}
+
+spec fn are_tallied(tallies: Map<Int, Tally>, direction: Direction, presences: [Presence]) -> Bool {
+  every presence in presences {
+    tallies.get(presence.stay.place_id) is some(found)
+      and found.place.accounts_for(direction, presence)
+  }
 }
 
 data Tally { place: TracedPlace, tags: Set<Text> = Set() }
@@ -122,5 +171,7 @@ fn tally(edit tallies: Map<Int, Tally>, direction: Direction, presence: Presence
 
 // Of two places that are as urgent, the disease has had longer to spread at the earlier one.
 fn ranked(places: [TracedPlace]) -> List<TracedPlace> {
+  claim is_permutation(result, places) and is_most_urgent_first(result)
+
   places.sorted_by(place => (Int(place.urgency), place.earliest_contact, place.place_id))
 }
