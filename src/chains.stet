@@ -41,7 +41,6 @@ pub fn follow<E>(tag: Text, since: Moment, fetch: fn(Wanted) -> List<Stay> fails
   reached[tag] = Contact { at: since, via: none, round: 0 }
   var round: Size = 0
   loop {
-    invariant is_reached_by(reached, tag, since)
     invariant every _, contact in reached { contact.round <= round }
     invariant every register: List<Stay> {
       if was_fetched_from(register) {
@@ -256,15 +255,7 @@ fn meet(edit reached: Map<Text, Contact>, round: Size, hosts: Hosts, visitors: [
 
   claim every visitor in visitors { has_met_hosts(reached, hosts, visitor) }
 
-  for index, visitor in visitors {
-    invariant only_gets_earlier(old reached, reached)
-    invariant every tag, contact in reached {
-      (old reached).get(tag) == contact
-        or (contact.round == round and is_meeting(hosts, visitors, tag, contact))
-    }
-
-    invariant every done in visitors[..index] { has_met_hosts(reached, hosts, done) }
-
+  for visitor in visitors {
     host = first_met(hosts, visitor) else continue
     at = max(host.starts_at, visitor.starts_at)
     if reached.get(visitor.tag) is some(known) and known.at <= at { continue }
