@@ -197,6 +197,16 @@ test "a sick animal that was never reported is traced from where it was found" {
   })
 }
 
+test "an animal that's found sick as it arrives isn't linked to one that had already left" {
+  with_server(() => {
+    (home, buyer) = (add_site("Home"), add_site("Buyer"))
+    home.leave(feb(9), ["SOLD"])
+    buyer.arrive(feb(9, 5), ["SOLD"])
+    home.arrive(feb(20), ["SICK"])
+    expect visits(post_case("SICK", home.id, 2, 8, 20).int_at("id")) == ["Home critical {feb(20)}"]
+  })
+}
+
 test "a case needs a real place, and times in order" {
   with_server(() => {
     home = add_site("Home")
