@@ -349,6 +349,11 @@ fn set_up_farmer(name: Str) -> Customer {
     Site { id, keeper: farmer.client }
   })
 
+  for (kind, role) in [("truck", "carrier"), ("saleyard", "saleyard")] {
+    title = "{name} {kind}"
+    _ = post_place(kind, title, title, add_account(title, role).id)
+  }
+
   farm = farms[0]
   farm.arrive(feb(10), [name])
   farm.leave(feb(12), [name])
