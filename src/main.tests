@@ -1,7 +1,9 @@
 // These tests run the real server beside an empty database, on a simulated network and clock. The
 // clock starts on 2027-03-01, just after 09:00 UTC.
+import json { Json }
 import keys { FakeKeys }
 import tasks
+import time
 import server/access_test { Customer }
 import server/db { Schema }
 import server/scenarios { anonymous, becomes_true, wait }
@@ -298,6 +300,110 @@ test "an animal's chains run forward in time, and change with late reports" {
     scene.buyer.leave(feb(11), ["MATE"])
     expect traced(id).int_at("case.animals") == 4
     expect officer().get("/cases/{id}/animals/CALF").status() == 404
+  })
+}
+
+// ## Where the sick animal is listed
+
+data Listed is Json { tag: Text, last_place_id: Int?, left_at: Moment? }
+data ListedPage is Json { items: List<Listed> }
+
+// A case's animals, once it's current. `?last_place_id=` has to agree with them at each site.
+fn listed_animals(case_id: Int, sites: [Site]) -> List<Listed> {
+  _ = traced(case_id)
+  path = "/cases/{case_id}/animals"
+  all = json.decode<ListedPage>(officer().get(path).body).items
+  for site in sites {
+    expect json.decode<ListedPage>(officer().get("{path}?last_place_id={site.id}").body).items
+      == all.filter(animal => animal.last_place_id == site.id)
+  }
+
+  all
+}
+
+fn still_at(tag: Str, site: Site) -> Listed {
+  Listed { tag, last_place_id: site.id, left_at: none }
+}
+
+fn gone_from(tag: Str, site: Site, at: Str) -> Listed {
+  Listed { tag, last_place_id: site.id, left_at: time.parse(at) }
+}
+
+fn home_buyer_and_yard() -> (Site, Site, Site) {
+  (add_site("Home"), add_site("Buyer"), add_site("Yard", "saleyard"))
+}
+
+fn found_on_12th(tag: Str, site: Site) -> Int { post_case(tag, site.id, 1, 5, 12).int_at("id") }
+
+test "a sick animal that no report mentions is listed where it was found" {
+  with_server(() => {
+    (home, buyer, yard) = home_buyer_and_yard()
+    expect listed_animals(found_on_12th("S", home), [home, buyer, yard]) == [still_at("S", home)]
+  })
+}
+
+test "a sick animal whose arrival wasn't reported is listed where it was found, in its own case" {
+  with_server(() => {
+    (home, buyer, yard) = home_buyer_and_yard()
+    home.leave(feb(9, 7), ["S", "M"])
+    own = found_on_12th("S", buyer)
+    expected = [gone_from("M", home, feb(9, 7)), still_at("S", buyer)]
+    expect listed_animals(own, [home, buyer, yard]) == expected
+
+    other = post_case("M", home.id, 1, 5, 8).int_at("id")
+    expect listed_animals(other, [home, buyer, yard])
+      == ["M", "S"].map(tag => gone_from(tag, home, feb(9, 7)))
+    expect listed_animals(own, [home, buyer, yard]) == expected
+  })
+}
+
+test "a sick animal is listed where it was found, and not where it last arrived" {
+  with_server(() => {
+    (home, buyer, yard) = home_buyer_and_yard()
+    home.arrive(feb(2), ["S"])
+    expect listed_animals(found_on_12th("S", buyer), [home, buyer, yard]) == [still_at("S", buyer)]
+  })
+}
+
+test "a sick animal is listed where it was found, though its reports also have it in a yard" {
+  with_server(() => {
+    (home, buyer, yard) = home_buyer_and_yard()
+    buyer.arrive(feb(9), ["S"])
+    yard.arrive(feb(9, 8), ["S"])
+    expect listed_animals(found_on_12th("S", buyer), [home, buyer, yard]) == [still_at("S", buyer)]
+  })
+}
+
+test "a sick animal that moves on is listed by its reports, until they're withdrawn" {
+  with_server(() => {
+    (home, buyer, yard) = home_buyer_and_yard()
+    id = found_on_12th("S", home)
+    departure = home.report("left", feb(14), ["S"]).int_at("id")
+    arrival = buyer.report("arrived", feb(14, 6), ["S"]).int_at("id")
+    expect listed_animals(id, [home, buyer, yard]) == [still_at("S", buyer)]
+
+    expect buyer.keeper.delete("/reports/{arrival}").status() == 204
+    expect listed_animals(id, [home, buyer, yard]) == [gone_from("S", home, feb(14))]
+
+    expect home.keeper.delete("/reports/{departure}").status() == 204
+    expect listed_animals(id, [home, buyer, yard]) == [still_at("S", home)]
+  })
+}
+
+test "a sick animal that leaves a place just as it's found there is listed as gone" {
+  with_server(() => {
+    (home, buyer, yard) = home_buyer_and_yard()
+    home.leave(feb(12), ["S"])
+    expect listed_animals(found_on_12th("S", home), [home, buyer, yard])
+      == [gone_from("S", home, feb(12))]
+  })
+}
+
+test "a sick animal that leaves another place just as it's found is listed where it was found" {
+  with_server(() => {
+    (home, buyer, yard) = home_buyer_and_yard()
+    home.leave(feb(12), ["S"])
+    expect listed_animals(found_on_12th("S", buyer), [home, buyer, yard]) == [still_at("S", buyer)]
   })
 }
 
