@@ -13,6 +13,7 @@ import ./scenes {
   Site, add_account, add_site, admin_token, feb, officer, outbreak, post_case, post_place, traced,
   visits,
 }
+import ./stays { Movement }
 
 with scenarios
 
@@ -308,13 +309,15 @@ test "an animal's chains run forward in time, and change with late reports" {
 data Listed is Json { tag: Text, last_place_id: Int?, left_at: Moment? }
 data ListedPage is Json { items: List<Listed> }
 
+fn read_list(path: Str) -> List<Listed> { json.decode<ListedPage>(officer().get(path).body).items }
+
 // A case's animals, once it's current. `?last_place_id=` has to agree with them at each site.
 fn listed_animals(case_id: Int, sites: [Site]) -> List<Listed> {
   _ = traced(case_id)
   path = "/cases/{case_id}/animals"
-  all = json.decode<ListedPage>(officer().get(path).body).items
+  all = read_list(path)
   for site in sites {
-    expect json.decode<ListedPage>(officer().get("{path}?last_place_id={site.id}").body).items
+    expect read_list("{path}?last_place_id={site.id}")
       == all.filter(animal => animal.last_place_id == site.id)
   }
 
@@ -404,6 +407,109 @@ test "a sick animal that leaves another place just as it's found is listed where
     (home, buyer, yard) = home_buyer_and_yard()
     home.leave(feb(12), ["S"])
     expect listed_animals(found_on_12th("S", buyer), [home, buyer, yard]) == [still_at("S", buyer)]
+  })
+}
+
+test "a sick animal that arrives just as it's found hasn't moved, whoever else reports it then" {
+  with_server(() => {
+    (home, buyer, yard) = home_buyer_and_yard()
+    for site in [home, buyer, yard] { site.arrive(feb(12), ["S"]) }
+    expect listed_animals(found_on_12th("S", buyer), [home, buyer, yard]) == [still_at("S", buyer)]
+  })
+}
+
+test "a closed case lists its sick animal where it was found, until it moves" {
+  with_server(() => {
+    home = add_site("Home")
+    id = found_on_12th("S", home)
+    _ = traced(id)
+    expect officer().post("/cases/{id}/close", "").status() == 204
+    path = "/cases/{id}/animals"
+    expect read_list(path) == [still_at("S", home)]
+
+    home.leave(feb(14), ["S"])
+    expect read_list(path) == [gone_from("S", home, feb(14))]
+  })
+}
+
+// With so few of each, ties are common, and gaps fall on a day and past it.
+type Beast = steer | mate
+type SiteIndex = Int where 0 <= it <= 2
+type Day = Int where 11 <= it <= 13
+
+data Finding { beast: Beast, site: SiteIndex, day: Day }
+data Move { beast: Beast, site: SiteIndex, movement: Movement, day: Day }
+type Step = report(Move) | withdraw_latest | open(Finding)
+type Steps = List<Step> where it.size <= 8
+
+fn Beast.tag(self) -> Text { @name.upper_ascii() }
+
+// Where a case should list an animal, given the reports that haven't been withdrawn.
+fn model_listed(tag: Str, found: Finding, reports: [Move], sites: [Site]) -> Listed {
+  own = reports.filter(move => move.beast.tag() == tag)
+  has_moved = own.any(move => move.day > found.day)
+    or own.has(Move { beast: found.beast, site: found.site, movement: :left, day: found.day })
+  if tag == found.beast.tag() and not has_moved { return still_at(tag, sites[found.site]) }
+
+  // Its reports decide. stays.tests checks the stays that they give.
+  sightings = own.map(move => stays.Sighting {
+    place_id: sites[move.site].id,
+    is_property: move.site != 2,
+    movement: move.movement,
+    at: time.parse(feb(move.day)) else panic("a Day is in February"),
+  })
+
+  last = stays.of_animal(tag, sightings)
+      .max_by(stay => (stay.ends_at, stay.starts_at, -stay.place_id))
+    else panic("only a report can bring another animal into a case")
+  left_at = if last.ends_at == stays.no_end { none } else { some(last.ends_at) }
+  Listed { tag, last_place_id: last.place_id, left_at }
+}
+
+fn all_shown_of(case_id: Int) -> List<Text> {
+  [traced(case_id).body, officer().get("/cases/{case_id}/animals").body]
+}
+
+test "each case lists its animals where the model has them, and opening one changes no other" (
+  first: Finding,
+  steps: Steps,
+) {
+  set_time_limit(5m)
+  with_server(() => {
+    (home, buyer, yard) = home_buyer_and_yard()
+    sites = [home, buyer, yard]
+    var cases = Map<Int, Finding>(), reports = Map<Int, Move>()
+    for step in [Step.open(first)] + steps {
+      match step {
+        :report(move) => {
+          reply = sites[move.site].report(move.movement.name, feb(move.day), [move.beast.tag()])
+          clashes = reports.any((_, other) => {
+            other != move and Move { ..other, movement: move.movement } == move
+          })
+
+          expect reply.status() == if clashes { 409 } else { 201 }
+          if not clashes { reports[reply.int_at("id")] = move }
+        }
+        :withdraw_latest => if reports.keys().max() is some(id) {
+          expect officer().delete("/reports/{id}").status() == 204
+          _ = reports.swap_remove(id)
+        }
+        :open(found) => {
+          before = cases.map((id, _) => all_shown_of(id))
+          id = post_case(found.beast.tag(), sites[found.site].id, 1, 5, found.day).int_at("id")
+          _ = traced(id)
+          expect cases.map((other, _) => all_shown_of(other)) == before
+          cases[id] = found
+        }
+      }
+
+      for id, found in cases {
+        animals = listed_animals(id, sites)
+        expect animals.count(animal => animal.tag == found.beast.tag()) == 1
+        expect animals
+          == animals.map(animal => model_listed(animal.tag, found, reports.values(), sites))
+      }
+    }
   })
 }
 

@@ -104,6 +104,8 @@ def check_outbreak():
 
     assert len(call(f"{case}/animals/{tags(SALES - 1)[0]}")["from_sick"]) == SALES
     assert len(call(f"{case}/animals?last_place_id={farms[-1]}")["items"]) == MOB
+    [sick] = call(f"{case}/animals?last_place_id={farms[0]}")["items"]
+    assert sick["tag"] == "SICK" and "left_at" not in sick, sick
     assert len(call(f"/places/{yard}/reports")["items"]) == min(2 * SALES, 50)
 
 
