@@ -61,7 +61,9 @@ Within one urgency, the `earliest_contact` comes first. That's the earlier of `e
 
 Cases are traced in the background. `is_current` is false until the list has every report, and `traced_at` says how far it has got. `revision` is 0 before the first trace, and goes up whenever the list changes. A property's `added_in_revision` shows which are new.
 
-An animal's `exposed_at` is the earliest that it could have caught the disease, and its `source_at` the latest that it could have passed it toward the sick one. It has a `left_at` if nobody has reported where it went next.
+An animal's `exposed_at` is the earliest that it could have caught the disease, and its `source_at` the latest that it could have passed it toward the sick one. Its `last_place_id` comes from its reports, and it has a `left_at` if nobody has reported where it went next.
+
+In its own case, the sick animal's last place is where it was found, with no `left_at`, until it moves. It has moved if a report that isn't withdrawn is dated after `found_at`, or has it leaving that place at `found_at` exactly. Then its reports decide, as they do in every other case.
 
 On four cores, a case of 40,000 animals was current 2 s after its last report. One of 500,000 animals on 2,000 properties took 8 to 25 s, and about 550 MB.
 
@@ -77,5 +79,6 @@ On four cores, a case of 40,000 animals was current 2 s after its last report. O
 
 **Only tested:**
 - Against slow models: how long stays last when reports are missing, the backward trace (the same search with time reversed), counting links, the urgency table, and counting each animal once. The database also refuses to list an animal twice in a case.
+- Against a model, on drawn reports, withdrawals and cases: where each animal is listed, the sick one included, and that opening a case changes no other.
 - On the whole server: all the SQL and the replies, late and withdrawn reports, races, crashes and lost replies, and a large outbreak on two copies.
 - That farmers never see another property's name. Every route is tried as another farmer, and keepers' replies are compared with and without another property being traced.

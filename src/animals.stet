@@ -9,6 +9,7 @@ import server/owned
 import server/verbs { Verbs }
 import ./access { Officer }
 import ./codes { Code }
+import ./register
 import ./revisions { AnimalLinks }
 import ./stays
 
@@ -21,6 +22,8 @@ pub fn add_routes(edit router: http.Router<Text>) {
 data Animal is Json, Row { links: format.Flat<AnimalLinks>, last_place_id: Int?, left_at: Moment? }
 data Filter is http.Query { last_place_id: Int? = none }
 
+data Case is Row { tag: Text, place_id: Int, found_at: Moment }
+
 fn list_animals(
   officer: Officer,
   edit tx: Tx,
@@ -28,10 +31,17 @@ fn list_animals(
   filter: Filter,
   paging: owned.Wanted<1000>,
 ) -> Page<Animal> {
-  _ = error.found(tx.one<Int>("select id from {access.cases(officer)} where id = {id}"))
+  sick = error.found(tx.one<Case>("select * from {access.cases(officer)} where id = {id}"))
+
+  // The sick animal is where it was found until it moves. Only this case knows that place, so the
+  // stays, which all cases share, don't have it.
+  has_moved = register.has_moved_since(edit tx, sick.tag, sick.place_id, sick.found_at)
+  is_where_found: sql.Fragment<Animal> = "traced_animal.tag = {sick.tag} and not {has_moved}"
   var rows: sql.Rows<Animal> = """
-    select traced_animal.*, latest.place_id as last_place_id,
-      nullif(latest.ends_at, {stays.no_end}) as left_at
+    select traced_animal.*,
+      case when {is_where_found} then {sick.place_id} else latest.place_id end as last_place_id,
+      case when {is_where_found} then null
+        else nullif(latest.ends_at, {stays.no_end}) end as left_at
     from {access.traced_animals(officer)}
     left join lateral (
       select * from {access.all_stays(officer)} where stay.tag = traced_animal.tag

@@ -86,6 +86,14 @@ pub fn stays_if_found(edit tx: Tx, tag: Text, place_id: Int, at: Moment) -> List
   stays.of_animal(tag, history + found)
 }
 
+// Whether an animal that was at this place at this time has moved since. Any later report counts.
+pub fn has_moved_since(edit tx: Tx, tag: Text, place_id: Int, at: Moment) -> Bool {
+  history = histories(edit tx, [tag]).get(tag) else []
+  history.any(seen => {
+    seen.at > at or (seen.at == at and seen.place_id == place_id and seen.movement == :left)
+  })
+}
+
 pub fn properties_among(edit tx: Tx, place_ids: [Int]) -> Set<Int> {
   Set.of(
     tx.all<Int>(
