@@ -1,11 +1,7 @@
 # Notes
 
 ## Open questions
-- **What makes a property urgent?** The spec doesn't say. Here it's how few contacts lie between it and the sick animal, and then how early its contact was. A vet should confirm that.
-- **Can an empty truck or yard pass the disease on?** The spec says that an animal that left first is never linked, so here it can't. For foot-and-mouth it can, and the list would then be too short.
-- **What if a report is missing?** The animal is taken to have been there for as long as it could have been, since a needless visit costs less than a missed one.
-- **Can an animal have two numbers?** Here one tag is one animal. A replacement tag, or a tag's printed number in place of its electronic one, counts as another animal and breaks the chain.
-- **Are keepers trusted?** Here they are. Anyone can report any tag at their own place, so a mistyped tag can end that animal's stay on someone else's property until the report is withdrawn. A farmer who falsely reports a neighbour's tag could also tell from their own notice that the animal is traced. Every report stays on record, with who made it.
+None.
 
 ## Rules that must always hold
 1. Every chain runs forward in time. An animal that left before a contact arrived is never linked through it.
@@ -18,6 +14,11 @@
 8. Opening a case changes nothing in another case.
 
 ## Other rules
+- Urgency goes by how few links lie between a property and the sick animal, and then by how early its contact was. README.md has the scale.
+- An empty truck or yard passes nothing on.
+- A missing report is filled in toward more visits, since a needless visit costs less than a missed one.
+- One tag is one animal.
+- Keepers are trusted, and may report any tag at their own places. Every report stays on record, with who made it, even once it's withdrawn.
 - An animal that leaves at the very instant that another arrives has met it.
 - An animal with no reported departure stays until it's next reported elsewhere, or for good. One with no reported arrival has been there since it was last reported elsewhere, or always.
 - Places' times may disagree by a day, so a report from elsewhere within 24 hours doesn't stand in for a missing one. On a truck or in a saleyard, the next arrival or the last departure anywhere always does.

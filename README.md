@@ -67,6 +67,14 @@ In its own case, the sick animal's last place is where it was found, with no `le
 
 On four cores, a case of 40,000 animals was current 2 s after its last report. One of 500,000 animals on 2,000 properties took 8 to 25 s, and about 550 MB.
 
+## Limits that an officer should know
+
+- **Urgency counts only links and time.** It takes no account of the disease, the size of a herd or how long a contact lasted.
+- **An empty truck or yard passes nothing on.** Animals are linked only if they were there together. For a disease that lingers in a place, such as foot-and-mouth, the list will be too short.
+- **A missing report is filled in toward more visits.** An animal is taken to have been at a place for as long as it could have been, so some visits will be needless, and a late report can take a property off the list. A place where the animal was never reported or found can't be filled in.
+- **One tag is one animal.** A replacement tag, or a tag's printed number in place of its electronic one, counts as another animal and breaks the chain.
+- **Keepers are trusted.** They can report any tag at their own places, so a mistyped tag can end that animal's stay on someone else's property until the report is withdrawn. A farmer who falsely reports a neighbour's tag could tell from their own notice that the animal is traced. Every report stays on record, even once it's withdrawn. The database keeps who made it, though no route shows that.
+
 ## What's proved, and what's tested
 
 **Proved,** of the search, whenever it finishes and the database gives it the stays that it asks for:
