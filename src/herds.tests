@@ -2,6 +2,7 @@
 import random
 import ./chains { Wanted }
 import ./stays { Stay }
+import ./tracing { TracedPlace, Urgency }
 
 pub fn hour(n: Int) -> Moment { Moment.from_seconds(1_800_000_000) + 1h * n }
 
@@ -61,3 +62,27 @@ pub fn model(register: [Stay], sick_tag: Str, hours: [Int]) -> List<Mark> {
 }
 
 pub fn hours(from: Int, to: Int) -> List<Int> { List.filled_by(to - from + 1, n => from + n) }
+
+pub fn times(marks: [Mark]) -> List<Moment> { marks.map(mark => mark.at) }
+
+fn model_place(place_id: Int, forward: [Mark], backward: [Mark]) -> TracedPlace? {
+  exposed = forward.filter(mark => mark.place_id == place_id)
+  sources = backward.filter(mark => mark.place_id == place_id)
+  steps = try (exposed.map(mark => mark.links) + sources.map(mark => mark.links + 1)).min()
+  TracedPlace {
+    place_id,
+    urgency: [Urgency.critical, :high, :medium].get(steps) else :low,
+    earliest_contact: try times(exposed + sources).min(),
+    exposed_from: times(exposed).min(),
+    source_from: times(sources).min(),
+    animals: Set.of((exposed + sources).map(mark => copy mark.tag)).size,
+  }
+}
+
+// Those of these places that have a mark, most urgent first.
+pub fn model_list(place_ids: [Int], forward: [Mark], backward: [Mark]) -> List<TracedPlace> {
+  places = place_ids.filter_map(place_id => model_place(place_id, forward, backward))
+  [Urgency.critical, :high, :medium, :low].flat_map(level => {
+    places.filter(place => place.urgency == level).sorted_by(place => place.earliest_contact)
+  })
+}

@@ -2,6 +2,7 @@
 // clock starts on 2027-03-01, just after 09:00 UTC.
 import json { Json }
 import keys { FakeKeys }
+import random
 import tasks
 import time
 import server/access_test { Customer }
@@ -9,6 +10,7 @@ import server/db { Schema }
 import server/scenarios { anonymous, becomes_true, wait }
 import server/test_db
 import server/two_worlds
+import ./district { District }
 import ./scenes {
   Site, add_account, add_site, admin_token, feb, officer, outbreak, post_case, post_place, traced,
   visits,
@@ -510,6 +512,26 @@ test "each case lists its animals where the model has them, and opening one chan
           == animals.map(animal => model_listed(animal.tag, found, reports.values(), sites))
       }
     }
+  })
+}
+
+// ## The whole server, against a model
+
+test "the properties, animals, chains and notices agree with the model, as reports come and go" (
+  seed: u32,
+) {
+  set_time_limit(5m)
+  with_server(() => {
+    var rng = random.new(seed), scene = District.set_up()
+    reports = district.drawn_reports(edit rng)
+    for round, batch in reports.chunks(reports.size.ceil_div(3)).list() {
+      if round < 2 { scene.open(district.drawn_case(edit rng, reports)) }
+      for report in batch { scene.send(report) }
+      scene.check()
+    }
+
+    for _ in 0..4 { scene.withdraw_one(edit rng) }
+    scene.check()
   })
 }
 

@@ -1,4 +1,6 @@
-import ./herds { Mark, drawn_register, hour, hours, last_hour, look_up, model, stay_at }
+import ./herds {
+  drawn_register, hour, hours, last_hour, look_up, model, model_list, stay_at, times,
+}
 
 fn trace_a0(register: [Stay], sources_from: Int, infectious_from: Int, found_at: Int) -> Trace {
   sick = SickAnimal {
@@ -31,34 +33,15 @@ test "an animal that many chains reach, in both directions, is counted once" {
   expect found.animals.size == 3 and found.places.map(place => place.animals) == [3]
 }
 
-fn times(marks: [Mark]) -> List<Moment> { marks.map(mark => mark.at) }
-
-fn model_place(place_id: Int, forward: [Mark], backward: [Mark]) -> TracedPlace? {
-  exposed = forward.filter(mark => mark.place_id == place_id)
-  sources = backward.filter(mark => mark.place_id == place_id)
-  steps = try (exposed.map(mark => mark.links) + sources.map(mark => mark.links + 1)).min()
-  TracedPlace {
-    place_id,
-    urgency: [Urgency.critical, :high, :medium].get(steps) else :low,
-    earliest_contact: try times(exposed + sources).min(),
-    exposed_from: times(exposed).min(),
-    source_from: times(sources).min(),
-    animals: Set.of((exposed + sources).map(mark => copy mark.tag)).size,
-  }
-}
-
 test "the places, their order and the animals agree with the model" {
   for seed in 0..300 {
     register = drawn_register(seed)
     (sources_from, infectious_from, found_at) = (seed % 5, 4 + seed % 7, 10 + seed % 11)
     forward = model(register, "A0", hours(infectious_from, last_hour))
     backward = model(register, "A0", hours(sources_from, found_at).reversed())
-    places = [1, 2, 3, 4, 5].filter_map(place_id => model_place(place_id, forward, backward))
 
     found = trace_a0(register, sources_from, infectious_from, found_at)
-    expect found.places == [Urgency.critical, :high, :medium, :low].flat_map(level => {
-      places.filter(place => place.urgency == level).sorted_by(place => place.earliest_contact)
-    })
+    expect found.places == model_list([1, 2, 3, 4, 5], forward, backward)
 
     for n in 1..8 {
       tag = "A{n}"

@@ -1,0 +1,260 @@
+// A model of the whole service, which works out every answer from the reports alone, and a scene
+// that holds the server to it. It calls none of the service's own code.
+import json { Json }
+import random { Rng }
+import time
+import ./herds { Mark, hour, stay_at, times }
+import ./scenes { Site, add_site, officer, traced }
+import ./stays { Movement, Stay }
+import ./tracing { TracedPlace, Urgency }
+
+// ## What's drawn
+// Times are in hours, and are multiples of 12. So ties are common, and gaps fall on both sides of a
+// day, and on it.
+
+const properties = [1, 2, 3, 4, 5, 6]
+const truck = 7
+const yard = 8
+const tags: List<Text> = ["A", "B", "C", "D", "E", "F", "G"]
+const last_tick = 22
+
+pub data Report { place_id: Int, movement: Movement, at: Int, tags: List<Text> }
+pub data Case { tag: Text, place_id: Int, sources_from: Int, infectious_from: Int, found_at: Int }
+
+// The places lie along a road, and each animal mostly goes to and fro on its own stretch, so that
+// chains get long. Some reports are missing, some have the wrong time, and they come in any order.
+pub fn drawn_reports(edit rng: Rng) -> List<Report> {
+  var reports = List<Report>(), road = List.filled_by(yard, n => n + 1)
+  rng.shuffle(edit road)
+  for n, tag in tags {
+    var tick = 1 + rng.below(6), place_id = road[n]
+    for trip in 1..=3 {
+      next = if rng.chance(0.05) { 1 + rng.below(yard) } else { road[n + trip % 2] }
+      mob = tags.filter(other => other == tag or rng.chance(0.01))
+      reports.push(Report { place_id, movement: :left, at: 12 * tick, tags: mob })
+      at = 12 * (tick + rng.between(-1, 1))
+      reports.push(Report { place_id: next, movement: :arrived, at, tags: mob })
+      (tick, place_id) = (tick + rng.between(1, 6), next)
+    }
+  }
+
+  rng.shuffle(edit reports)
+  reports.truncate(36)
+  reports
+}
+
+// Most animals are found where one of their reports was made, and at about that time.
+pub fn drawn_case(edit rng: Rng, reports: [Report]) -> Case {
+  near = reports[rng.below(reports.size)]
+  found = near.at / 12 + rng.below(3)
+  infectious = rng.between(0, found)
+  Case {
+    tag: near.tags[0],
+    place_id: if rng.chance(0.7) { near.place_id } else { 1 + rng.below(yard) },
+    sources_from: 12 * rng.between(0, infectious),
+    infectious_from: 12 * infectious,
+    found_at: 12 * found,
+  }
+}
+
+// ## The model
+
+// An animal is there if one of its reports says so, and none in between says otherwise.
+fn is_there(own: [Report], place_id: Int, at: Int) -> Bool {
+  own.any(report => {
+    report.place_id == place_id
+      and (if report.movement == :arrived { report.at <= at } else { at <= report.at })
+      and not own.any(other => {
+        min(report.at, at) < other.at < max(report.at, at)
+          and (other.place_id == place_id
+            or (other.at - report.at).abs() > 24
+            or (not properties.has(place_id) and other.movement == report.movement))
+      })
+  })
+}
+
+fn ticks(from: Int, to: Int) -> List<Int> { herds.hours(from / 12, to / 12).map(tick => 12 * tick) }
+
+// A stay of one instant for each place that an animal is at in each tick, as this case has it.
+fn whereabouts(reports: [Report], case: Case) -> List<Stay> {
+  var found = List<Stay>()
+  for tag in tags {
+    var own = reports.filter(report => report.tags.has(tag))
+    if tag == case.tag and not is_there(own, case.place_id, case.found_at) {
+      for movement in Movement.all {
+        own.push(Report { place_id: case.place_id, movement, at: case.found_at, tags: [tag] })
+      }
+    }
+
+    for place_id in 1..=yard {
+      for at in ticks(0, 12 * last_tick) {
+        if is_there(own, place_id, at) { found.push(stay_at(tag, place_id, at, at)) }
+      }
+    }
+  }
+
+  found
+}
+
+data Expected { case: Case, stays: List<Stay>, forward: List<Mark>, backward: List<Mark> }
+
+fn Expected.new(reports: [Report], case: Case) -> Expected {
+  found = whereabouts(reports, case)
+  forward = herds.model(found, case.tag, ticks(case.infectious_from, 12 * last_tick))
+  backward = herds.model(found, case.tag, ticks(case.sources_from, case.found_at).reversed())
+  Expected { case, stays: found, forward, backward }
+}
+
+fn Expected.list(self) -> List<TracedPlace> { herds.model_list(properties, @forward, @backward) }
+
+data Animal is Json { tag: Text, exposed_at: Moment?, source_at: Moment? }
+
+fn Expected.animals(self) -> List<Animal> {
+  all = tags.map(tag => {
+    first = times(@forward.filter(mark => mark.tag == tag)).min()
+    Animal {
+      tag,
+      exposed_at: if tag == @case.tag { some(hour(@case.infectious_from)) } else { first },
+      source_at: times(@backward.filter(mark => mark.tag == tag)).max(),
+    }
+  })
+
+  all.filter(animal => animal.exposed_at is not none or animal.source_at is not none)
+}
+
+data Notice is Json { place_id: Int, name: Text, urgency: Urgency, earliest_contact: Moment }
+
+fn notice_for(place_id: Int, listed: [TracedPlace]) -> Notice? {
+  own = listed.filter(place => place.place_id == place_id)
+  Notice {
+    place_id,
+    name: "Place {place_id}",
+    urgency: try own.min_by(place => Int(place.urgency))?.urgency,
+    earliest_contact: try own.map(place => place.earliest_contact).min(),
+  }
+}
+
+// ## The scene
+
+// The reports that stand and the open cases, by their ids. A site's id is one more than its index.
+pub type District { sites: List<Site>, reports: Map<Int, Report>, cases: Map<Int, Case> }
+
+pub fn District.set_up() -> District {
+  sites = properties.map(id => add_site("Place {id}"))
+    + [add_site("Place {truck}", "truck"), add_site("Place {yard}", "saleyard")]
+  District { sites, reports: Map(), cases: Map() }
+}
+
+pub fn District.send(edit self, report: Report) {
+  clashes = @reports.any((_, other) => {
+    (other.place_id, other.at) == (report.place_id, report.at)
+      and other.movement != report.movement
+      and other.tags.any(tag => report.tags.has(tag))
+  })
+
+  site = @sites[report.place_id - 1]
+  reply = site.report(report.movement.name, time.format(hour(report.at)), report.tags)
+  expect reply.status() == if clashes { 409 } else { 201 }
+  if not clashes { @reports[reply.int_at("id")] = report }
+}
+
+pub fn District.withdraw_one(edit self, edit rng: Rng) {
+  id = rng.choice(@reports.keys()) else panic("there's a report left")
+  expect @sites[@reports[id].place_id - 1].keeper.delete("/reports/{id}").status() == 204
+  _ = @reports.swap_remove(id)
+}
+
+pub fn District.open(edit self, case: Case) {
+  body = json.object()
+    .put("tag", case.tag)
+    .put("place_id", case.place_id)
+    .put("sources_from", hour(case.sources_from))
+    .put("infectious_from", hour(case.infectious_from))
+    .put("found_at", hour(case.found_at))
+  @cases[officer().post("/cases", body.finish()).int_at("id")] = case
+}
+
+data Page<T> { items: List<T> }
+Page<T: Json> is Json
+
+pub fn District.check(self) {
+  // A list may be behind the reports at first, but then it has to say so.
+  at_once = Map.of(@cases.keys(), id => (id, officer().get("/cases/{id}").body))
+  var listed = List<TracedPlace>()
+  for id, case in @cases {
+    expected = Expected(@reports.values(), case)
+    if at_once[id].contains(`"is_current":true`) { check_list(at_once[id], expected) }
+    check_list(traced(id).body, expected)
+    check_animals(id, expected)
+    listed += expected.list()
+  }
+
+  notices = properties.filter_map(place_id => notice_for(place_id, listed))
+  expect json.decode<Page<Notice>>(officer().get("/notices").body).items == notices
+  for site in @sites {
+    expect json.decode<Page<Notice>>(site.keeper.get("/notices").body).items
+      == notices.filter(notice => notice.place_id == site.id)
+  }
+}
+
+data Total { animals: Int }
+
+data Property {
+  place_id: Int,
+  name: Text,
+  urgency: Urgency,
+  earliest_contact: Moment,
+  exposed_from: Moment?,
+  source_from: Moment?,
+  animals: Int,
+}
+
+data Visits is Json { case: Total, properties: List<Property> }
+
+fn check_list(body: Str, expected: Expected) {
+  shown = json.decode<Visits>(body)
+  expect shown.case.animals == expected.animals().size
+  expect shown.properties == expected.list().map(place => Property {
+    place_id: place.place_id,
+    name: "Place {place.place_id}",
+    urgency: place.urgency,
+    earliest_contact: place.earliest_contact,
+    exposed_from: place.exposed_from,
+    source_from: place.source_from,
+    animals: place.animals,
+  })
+}
+
+data Link { from: Text, to: Text, place_id: Int, at: Moment }
+data Chains is Json { from_sick: List<Link>?, to_sick: List<Link>? }
+
+// Several chains may tie, so any will do that's real and gets there at the model's time.
+fn check_animals(id: Int, expected: Expected) {
+  (case, animals) = (expected.case, expected.animals())
+  expect json.decode<Page<Animal>>(officer().get("/cases/{id}/animals").body).items == animals
+  for animal in animals {
+    shown = json.decode<Chains>(officer().get("/cases/{id}/animals/{animal.tag}").body)
+    (start, end) = (hour(case.infectious_from), hour(case.found_at))
+    expect shown.from_sick.map(links => links.last()?.at else start) == animal.exposed_at
+    expect shown.to_sick.map(links => links.first()?.at else end) == animal.source_at
+    if shown.from_sick is some(links) {
+      check_chain(links, case.tag, animal.tag, expected.stays)
+      expect links.all(link => start <= link.at)
+    }
+
+    if shown.to_sick is some(links) {
+      check_chain(links, animal.tag, case.tag, expected.stays)
+      expect links.all(link => hour(case.sources_from) <= link.at <= end)
+    }
+  }
+}
+
+fn check_chain(links: [Link], from: Text, to: Text, found: [Stay]) {
+  expect [copy from] + links.map(link => copy link.to) == links.map(link => copy link.from) + [to]
+  expect links.map(link => link.at).is_sorted()
+  for link in links {
+    for tag in [link.from, link.to] {
+      expect found.has(Stay { tag, place_id: link.place_id, starts_at: link.at, ends_at: link.at })
+    }
+  }
+}
