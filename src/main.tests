@@ -10,12 +10,15 @@ import server/db { Schema }
 import server/scenarios { anonymous, becomes_true, wait }
 import server/test_db
 import server/two_worlds
+import ./chains { Wanted, Window }
 import ./district { District }
+import ./herds
+import ./register
 import ./scenes {
   Site, add_account, add_site, admin_token, feb, officer, outbreak, post_case, post_place, traced,
   visits,
 }
-import ./stays { Movement }
+import ./stays { Movement, Stay }
 
 with scenarios
 
@@ -532,6 +535,38 @@ test "the properties, animals, chains and notices agree with the model, as repor
 
     for _ in 0..4 { scene.withdraw_one(edit rng) }
     scene.check()
+  })
+}
+
+fn in_order(found: [Stay]) -> List<Stay> {
+  found.sorted_by(stay => (stay.tag[..], stay.place_id, stay.starts_at))
+}
+
+// The proofs of the search assume this.
+test "the look-up returns the stays that it's asked for, to the microsecond" {
+  with_server(() => {
+    var rng = random.new(1), scene = District.set_up()
+    for report in district.drawn_reports(edit rng) { scene.send(report) }
+
+    with db.Pool = db.new_pool(), Db = test_db.of_scene() {
+      all = db.all<Stay>("select * from {access.register().stays}")
+      expect all.size > 20
+
+      var asks: List<Wanted> = [:of_animals([]), :of_animals(["A", "G", "UNKNOWN"]), :during([])]
+      for stay in all {
+        for at in [stay.starts_at - 1us, stay.starts_at, stay.ends_at, stay.ends_at + 1us] {
+          asks.push(:during([
+            Window { place_id: stay.place_id, starts_at: at, ends_at: at },
+            Window { place_id: stay.place_id + 1, starts_at: at - 48h, ends_at: at - 12h },
+          ]))
+        }
+      }
+
+      for wanted in asks {
+        found = db.snapshot(tx => register.look_up(edit tx, wanted))
+        expect in_order(found) == in_order(herds.look_up(all, wanted))
+      }
+    }
   })
 }
 
