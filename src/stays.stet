@@ -3,6 +3,8 @@
 import json { Json }
 import sql { Row }
 
+part proofs/stays
+
 pub type Movement = arrived | left
 pub Movement is Json
 pub Movement is Row
@@ -24,39 +26,69 @@ pub fn Stay.since(self, start: Moment) -> Stay? {
 pub const no_start = Moment.epoch()
 pub const no_end = Moment.from_seconds(253_402_300_799)  // the end of the year 9999
 
+pub type Instant = Moment where no_start <= it <= no_end
+
 // How far two places' times may disagree. A farmer often knows only the day.
 const clock_slack = 24h
 
-// The sightings may be in any order. The stays are in order of place and then time, and those at
-// one place don't touch.
+// The sightings may be in any order.
 pub fn of_animal(tag: Str, sightings: [Sighting]) -> List<Stay> {
   // Whatever other reports say, an animal is where it was reported, when it was reported.
   claim every sighting in sightings {
     any stay in result { stay.covers(sighting.place_id, sighting.at, sighting.at) }
   }
 
+  // Its stays cover every instant at which its reports put it at a place, and no other.
+  claim every place_id: Int {
+    every at: Instant {
+      has_stay_at(result, place_id, at) == is_placed(sightings, place_id, at)
+    }
+  }
+
+  claim are_apart(result) and every stay in result { stay.tag == tag }
+
   history = sightings.sorted_by(sighting => sighting.at)
-  var stays = List<Stay>()
-  for index, sighting in history {
-    invariant every done in history[..index] {
-      any stay in stays { stay.covers(done.place_id, done.at, done.at) }
-    }
+  stays = List.filled_by(history.size, index => stay_from(tag, history, index))
+  prove every index, sighting in history { stays[index].is_given_by(sighting, sightings) }
+  prove every sighting in sightings {
+    any stay in stays { stay.is_given_by(sighting, sightings) }
+  }
 
-    (starts_at, ends_at) = match sighting.movement {
-      :arrived => {
-        next = history[index + 1..].first_where(other => sighting.is_bounded_by(other))
-        (sighting.at, next?.at else no_end)
-      }
-      :left => {
-        previous = history[..index].last_where(other => sighting.is_bounded_by(other))
-        (previous?.at else no_start, sighting.at)
-      }
-    }
+  prove every stay in stays {
+    any sighting in sightings { stay.is_given_by(sighting, sightings) }
+  }
 
-    stays.push(Stay { tag, place_id: sighting.place_id, starts_at, ends_at })
+  prove every place_id: Int {
+    every at: Instant {
+      has_stay_at(stays, place_id, at) == is_placed(sightings, place_id, at)
+    }
   }
 
   merged(stays)
+}
+
+// The stay that one sighting begins or ends.
+fn stay_from(tag: Str, history: [Sighting], index: Size) -> Stay {
+  require index < history.size
+  proved require every j, later in history {
+    every earlier in history[..j] { earlier.at <= later.at }
+  }
+
+  claim result.tag == tag and result.is_given_by(history[index], history)
+
+  sighting = history[index]
+  (starts_at, ends_at) = match sighting.movement {
+    :arrived => {
+      next = history[index + 1..].first_where(other => sighting.is_bounded_by(other))
+      (sighting.at, next?.at else no_end)
+    }
+    :left => {
+      previous = history[..index].last_where(other => sighting.is_bounded_by(other))
+      (previous?.at else no_start, sighting.at)
+    }
+  }
+
+  Stay { tag, place_id: sighting.place_id, starts_at, ends_at }
 }
 
 // An animal that arrives at a place and leaves it at one instant may have passed through, or gone
@@ -78,14 +110,12 @@ fn Sighting.is_bounded_by(self, other: Sighting) -> Bool {
   not @is_property and other.movement == @movement
 }
 
-spec fn Stay.covers(self, place_id: Int, from: Moment, to: Moment) -> Bool {
-  @place_id == place_id and @starts_at <= from and to <= @ends_at
-}
-
 fn merged(stays: [Stay]) -> List<Stay> {
   claim every part in stays {
     any whole in result { whole.covers(part.place_id, part.starts_at, part.ends_at) }
   }
+
+  claim are_apart(result) and is_made_of(result, stays)
 
   in_order = stays.sorted_by(stay => (stay.place_id, stay.starts_at))
   var joined = List<Stay>()
@@ -94,6 +124,8 @@ fn merged(stays: [Stay]) -> List<Stay> {
       any whole in joined { whole.covers(part.place_id, part.starts_at, part.ends_at) }
     }
 
+    invariant are_apart(joined)
+    invariant is_made_of(joined, in_order)
     invariant if joined.last() is some(whole) {
       index > 0
         and whole.place_id == in_order[index - 1].place_id
@@ -110,4 +142,46 @@ fn merged(stays: [Stay]) -> List<Stay> {
   }
 
   joined
+}
+
+// ## What's promised of stays
+
+spec fn Stay.covers(self, place_id: Int, from: Moment, to: Moment) -> Bool {
+  @place_id == place_id and @starts_at <= from and to <= @ends_at
+}
+
+pub spec fn has_stay_at(stays: [Stay], place_id: Int, at: Moment) -> Bool {
+  any stay in stays { stay.covers(place_id, at, at) }
+}
+
+// They're in order of place and then time, and those at one place don't touch.
+spec fn are_apart(stays: [Stay]) -> Bool {
+  every j in 0..stays.size {
+    every i in 0..j {
+      stays[i].place_id < stays[j].place_id
+        or (stays[i].place_id == stays[j].place_id and stays[i].ends_at < stays[j].starts_at)
+    }
+  }
+}
+
+spec fn is_placed(sightings: [Sighting], place_id: Int, at: Moment) -> Bool {
+  any sighting in sightings {
+    sighting.place_id == place_id and sighting.holds_at(at, sightings)
+  }
+}
+
+// An arrival holds from then on, and a departure up to then, unless a report in between overrules
+// it.
+spec fn Sighting.holds_at(self, at: Moment, sightings: [Sighting]) -> Bool {
+  (if @movement == :arrived { @at <= at } else { at <= @at }) and every other in sightings {
+    if @at < other.at < at or at < other.at < @at { not other.overrules(self) }
+  }
+}
+
+// This is NOTES.md's rule, so it shares nothing with `is_bounded_by`.
+spec fn Sighting.overrules(self, other: Sighting) -> Bool {
+  @place_id == other.place_id
+    or @at > other.at + 24h
+    or @at < other.at - 24h
+    or (not other.is_property and @movement == other.movement)
 }
