@@ -9,6 +9,7 @@ import server/owned
 import server/verbs { Verbs }
 import ./access { Officer }
 import ./codes { Code }
+import ./findings { Finding }
 import ./register
 import ./revisions { AnimalLinks }
 import ./stays
@@ -22,8 +23,6 @@ pub fn add_routes(edit router: http.Router<Text>) {
 data Animal is Json, Row { links: format.Flat<AnimalLinks>, last_place_id: Int?, left_at: Moment? }
 data Filter is http.Query { last_place_id: Int? = none }
 
-data Case is Row { tag: Text, place_id: Int, found_at: Moment }
-
 fn list_animals(
   officer: Officer,
   edit tx: Tx,
@@ -31,27 +30,58 @@ fn list_animals(
   filter: Filter,
   paging: owned.Wanted<1000>,
 ) -> Page<Animal> {
-  sick = error.found(tx.one<Case>("select * from {access.cases(officer)} where id = {id}"))
+  // A sick animal that hasn't moved is shown where it was found, and never as having left.
+  claim if succeeds {
+    any finding_of(_, _, case_id) returned sick {
+      any register.history_of(_, tag) returned history {
+        case_id == id and tag == sick.tag and every animal in result.items {
+          if animal.links.value.tag == sick.tag and sick.is_unmoved(history) {
+            animal.last_place_id == sick.place_id and animal.left_at is none
+          }
+        }
+      }
+    }
+  }
 
   // The sick animal is where it was found until it moves. Only this case knows that place, so the
   // stays, which all cases share, don't have it.
-  has_moved = register.has_moved_since(edit tx, sick.tag, sick.place_id, sick.found_at)
-  is_where_found: sql.Fragment<Animal> = "traced_animal.tag = {sick.tag} and not {has_moved}"
-  var rows: sql.Rows<Animal> = """
-    select traced_animal.*,
-      case when {is_where_found} then {sick.place_id} else latest.place_id end as last_place_id,
-      case when {is_where_found} then null
-        else nullif(latest.ends_at, {stays.no_end}) end as left_at
+  sick = finding_of(edit tx, officer, id)
+  is_where_found = not sick.has_moved_since(register.history_of(edit tx, sick.tag))
+
+  var rows = as_reported(officer, id)
+  if filter.last_place_id is some(place_id) {
+    rows = rows.where("""
+      {place_id} = case when {is_where_found} and tag = {sick.tag} then {sick.place_id}
+        else last_place_id end
+      """)
+  }
+
+  var page = tx.page<Animal>(rows, "tag", paging.page())
+  for edit animal in page.items {
+    if is_where_found and animal.links.value.tag == sick.tag {
+      (animal.last_place_id, animal.left_at) = (sick.place_id, none)
+    }
+  }
+
+  page
+}
+
+fn finding_of(edit tx: Tx, officer: Officer, case_id: Int) -> Finding {
+  error.found(tx.one<Finding>("select * from {access.cases(officer)} where id = {case_id}"))
+}
+
+// A case's animals, each with the last place that its reports give it.
+fn as_reported(officer: Officer, case_id: Int) -> sql.Rows<Animal> {
+  """
+    select traced_animal.*, latest.place_id as last_place_id,
+      nullif(latest.ends_at, {stays.no_end}) as left_at
     from {access.traced_animals(officer)}
     left join lateral (
       select * from {access.all_stays(officer)} where stay.tag = traced_animal.tag
       order by ends_at desc, starts_at desc, place_id limit 1
     ) latest on true
-    where case_id = {id}
+    where case_id = {case_id}
     """
-
-  if filter.last_place_id is some(place_id) { rows = rows.where("last_place_id = {place_id}") }
-  tx.page<Animal>(rows, "tag", paging.page())
 }
 
 data Link is Json { from: Text, to: Text, place_id: Int, at: Moment }

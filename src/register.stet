@@ -72,26 +72,9 @@ pub fn look_up(edit tx: Tx, wanted: Wanted) -> List<Stay> {
   }
 }
 
-// An animal's stays, given that it was at this place at this time, whatever its reports say.
-pub fn stays_if_found(edit tx: Tx, tag: Text, place_id: Int, at: Moment) -> List<Stay> {
-  history = histories(edit tx, [tag]).get(tag) else []
-  reported = stays.of_animal(tag, history)
-  if reported.any(stay => stay.place_id == place_id and stay.starts_at <= at <= stay.ends_at) {
-    return reported
-  }
-
-  // A departure puts it there up to that time, and an arrival from then on.
-  is_property = properties_among(edit tx, [place_id]).has(place_id)
-  found = stays.Movement.all.map(movement => Sighting { place_id, is_property, movement, at })
-  stays.of_animal(tag, history + found)
-}
-
-// Whether an animal that was at this place at this time has moved since. Any later report counts.
-pub fn has_moved_since(edit tx: Tx, tag: Text, place_id: Int, at: Moment) -> Bool {
-  history = histories(edit tx, [tag]).get(tag) else []
-  history.any(seen => {
-    seen.at > at or (seen.at == at and seen.place_id == place_id and seen.movement == :left)
-  })
+// What an animal's reports say, apart from those that have been withdrawn.
+pub fn history_of(edit tx: Tx, tag: Text) -> List<Sighting> {
+  histories(edit tx, [tag]).get(tag) else []
 }
 
 pub fn properties_among(edit tx: Tx, place_ids: [Int]) -> Set<Int> {

@@ -8,7 +8,9 @@ import server/db { Tx }
 import server/jobs
 import server/jobs_sql
 import ./access
+import ./findings { Finding }
 import ./register
+import ./stays { Stay }
 import ./tracing { SickAnimal, Trace, TracedAnimal, TracedPlace }
 
 data Case is Row { id: Int, sick: SickAnimal, place_id: Int, closed_at: Moment?, revision: Int }
@@ -39,16 +41,22 @@ fn trace_case(edit tx: Tx, case: Case) -> Traced {
   edition = register.edition(edit tx)
 
   // The case knows where the sick animal was found, which the register may not.
-  own_stays = register.stays_if_found(edit tx, case.sick.tag, case.place_id, case.sick.found_at)
+  own_stays = sick_stays(edit tx, case)
   var found = tracing.of(case.sick, wanted => {
-    var stays = register.look_up(edit tx, wanted)
-    stays.retain(stay => stay.tag != case.sick.tag)
-    stays + own_stays
+    var others = register.look_up(edit tx, wanted)
+    others.retain(stay => stay.tag != case.sick.tag)
+    others + own_stays
   })
 
   properties = register.properties_among(edit tx, found.places.map(place => place.place_id))
   found.places.retain(place => properties.has(place.place_id))
   Traced { trace: found, edition, at }
+}
+
+fn sick_stays(edit tx: Tx, case: Case) -> List<Stay> {
+  finding = Finding { tag: case.sick.tag, place_id: case.place_id, found_at: case.sick.found_at }
+  is_property = register.properties_among(edit tx, [case.place_id]).has(case.place_id)
+  finding.stays(is_property, register.history_of(edit tx, finding.tag))
 }
 
 fn save(edit tx: Tx, found: Case?, traced: Traced) {
