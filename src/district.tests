@@ -73,6 +73,15 @@ fn is_there(own: [Report], place_id: Int, at: Int) -> Bool {
   })
 }
 
+// The sick animal's reports have it where it was found, and either leaving then or staying on.
+fn account_for(own: [Report], case: Case) -> Bool {
+  leaves = own.any(report => {
+    (report.place_id, report.movement, report.at) == (case.place_id, :left, case.found_at)
+  })
+
+  leaves or [0, 1].all(hours => is_there(own, case.place_id, case.found_at + hours))
+}
+
 fn ticks(from: Int, to: Int) -> List<Int> { herds.hours(from / 12, to / 12).map(tick => 12 * tick) }
 
 // A stay of one instant for each place that an animal is at in each tick, as this case has it.
@@ -80,7 +89,7 @@ fn whereabouts(reports: [Report], case: Case) -> List<Stay> {
   var found = List<Stay>()
   for tag in tags {
     var own = reports.filter(report => report.tags.has(tag))
-    if tag == case.tag and not is_there(own, case.place_id, case.found_at) {
+    if tag == case.tag and not account_for(own, case) {
       for movement in Movement.all {
         own.push(Report { place_id: case.place_id, movement, at: case.found_at, tags: [tag] })
       }

@@ -215,6 +215,33 @@ test "an animal that's found sick as it arrives isn't linked to one that had alr
   })
 }
 
+test "a report from elsewhere at the instant that an animal is found doesn't hide later contacts" {
+  movement = each("left", "arrived")
+  with_server(() => {
+    (home, buyer, next) = (add_site("Home"), add_site("Buyer"), add_site("Next"))
+    expect home.report(movement, feb(12), ["SICK"]).status() == 201
+    buyer.arrive(feb(14), ["VISITOR"])
+    buyer.leave(feb(16), ["VISITOR"])
+    next.arrive(feb(16), ["VISITOR"])
+    id = post_case("SICK", buyer.id, 1, 5, 12).int_at("id")
+    expect visits(id).has("Next high {feb(16)}")
+
+    // This only confirms that it was at Buyer, so it mustn't take Next off the list.
+    buyer.arrive(feb(9), ["SICK"])
+    expect listed_animals(id, [home, buyer]).has(still_at("SICK", buyer))
+    expect visits(id).has("Next high {feb(16)}")
+  })
+}
+
+test "an animal that leaves just as it's found sick isn't linked to one that comes later" {
+  with_server(() => {
+    home = add_site("Home")
+    home.leave(feb(12), ["SICK"])
+    home.arrive(feb(14), ["VISITOR"])
+    expect traced(post_case("SICK", home.id, 1, 5, 12).int_at("id")).int_at("case.animals") == 1
+  })
+}
+
 test "a case needs a real place, and times in order" {
   with_server(() => {
     home = add_site("Home")
