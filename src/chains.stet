@@ -26,31 +26,53 @@ pub data Window { place_id: Int, starts_at: Moment, ends_at: Moment }
 // The stays of these animals, or those that overlap these windows. Extra ones do no harm.
 pub type Wanted = of_animals(List<Text>) | during(List<Window>)
 
-pub fn follow<E>(tag: Text, since: Moment, fetch: fn(Wanted) -> List<Stay> fails E) -> Chains
-    fails E {
+// The animal that the chains start from, and when.
+pub data Origin { tag: Text, at: Moment }
+
+pub fn follow<E>(origin: Origin, fetch: fn(Wanted) -> List<Stay> fails E) -> Chains fails E {
   claim every register: List<Stay> {
     if succeeds and was_fetched_from(register) {
-      is_reached_by(result.reached, tag, since)
-        and runs_forward(register, tag, since, result.reached)
+      is_reached_by(result.reached, origin.tag, origin.at)
+        and runs_forward(register, origin, result.reached)
         and misses_no_contact(register, result.reached)
         and misses_no_place(register, result)
     }
   }
 
+  // It finds all that chains reach and nothing else, and counts their links rightly.
+  claim every register: List<Stay> {
+    if succeeds and was_fetched_from(register) {
+      has_just_the_linked(register, origin, result.reached)
+        and has_just_their_visits(register, origin, result.presences)
+    }
+  }
+
   var reached = Map<Text, Contact>(), presences = List<Presence>()
-  reached[tag] = Contact { at: since, via: none, round: 0 }
+  reached[origin.tag] = Contact { at: origin.at, via: none, round: 0 }
   var round: Size = 0
   loop {
     invariant every _, contact in reached { contact.round <= round }
     invariant every register: List<Stay> {
       if was_fetched_from(register) {
-        runs_forward(register, tag, since, reached)
+        runs_forward(register, origin, reached)
           and has_followed(register, reached, presences, round)
+          and has_counted(register, origin, reached, presences, round)
       }
     }
 
     newest = reached_in(reached, round)
-    if newest.is_empty() { return Chains { reached, presences } }
+    if newest.is_empty() {
+      prove every register: List<Stay> {
+        if was_fetched_from(register) {
+          has_just_the_linked(register, origin, reached)
+            and has_just_their_visits(register, origin, presences)
+        }
+      } by {
+        last_round_has_all(register, origin, reached, presences, round)
+      }
+
+      return Chains { reached, presences }
+    }
 
     spec before = reached
     spec listed = presences
@@ -65,15 +87,17 @@ pub fn follow<E>(tag: Text, since: Moment, fetch: fn(Wanted) -> List<Stay> fails
 
     prove every register: List<Stay> {
       if was_fetched_from(register) {
-        runs_forward(register, tag, since, reached)
+        runs_forward(register, origin, reached)
           and has_followed(register, reached, presences, round + 1)
+          and has_counted(register, origin, reached, presences, round + 1)
       }
     } by {
-      round_runs_forward(register, tag, since, before, reached, round, own, risky, hosts, visitors)
+      round_runs_forward(register, origin, before, reached, round, own, risky, hosts, visitors)
       round_is_followed(
         register, before, reached, listed, presences, round, newest, own, risky, hosts, spans,
         visitors,
       )
+      round_is_counted(register, origin, before, reached, listed, presences, round, own, risky)
     }
 
     round += 1
@@ -110,15 +134,10 @@ spec fn is_wanted(wanted: Wanted, stay: Stay) -> Bool {
 
 // Each animal but the first was reached at an instant when it shared a place with one that had
 // already been reached. The rounds break ties, so no chain goes in a circle.
-spec fn runs_forward(
-  register: [Stay],
-  first: Text,
-  since: Moment,
-  reached: Map<Text, Contact>,
-) -> Bool {
+spec fn runs_forward(register: [Stay], origin: Origin, reached: Map<Text, Contact>) -> Bool {
   every tag, contact in reached {
     match contact.via {
-      none => tag == first and contact.at == since
+      none => tag == origin.tag and contact.at == origin.at
       some(via) => was_at(register, tag, via.place_id, contact.at)
         and was_at(register, via.tag, via.place_id, contact.at)
         and reached.get(via.tag) is some(earlier)
@@ -151,6 +170,57 @@ spec fn misses_no_place(register: [Stay], found: Chains) -> Bool {
 spec fn is_listed(reached: Map<Text, Contact>, presences: [Presence], stay: Stay) -> Bool {
   not is_reached_by(reached, stay.tag, stay.ends_at)
     or any presence in presences { is_risky_part(reached, stay, presence.stay) }
+}
+
+// An instant at which an animal shared a place with this other one.
+data Link { other: Text, place_id: Int, at: Moment }
+
+spec fn Link.is_to(self, tag: Text, register: [Stay]) -> Bool {
+  was_at(register, tag, @place_id, @at) and was_at(register, @other, @place_id, @at)
+}
+
+// A chain of at most this many links has reached the animal by this time.
+pub spec fn is_linked(register: [Stay], origin: Origin, tag: Text, at: Moment, links: Int) -> Bool {
+  if links <= 0 { return tag == origin.tag and origin.at <= at }
+
+  is_linked(register, origin, tag, at, links - 1) or any link: Link {
+    link.is_to(tag, register)
+      and link.at <= at
+      and is_linked(register, origin, link.other, link.at, links - 1)
+  }
+}
+
+pub spec fn has_just_the_linked(
+  register: [Stay],
+  origin: Origin,
+  reached: Map<Text, Contact>,
+) -> Bool {
+  every tag: Text {
+    every at: Moment {
+      is_reached_by(reached, tag, at)
+        == any links: Size { is_linked(register, origin, tag, at, links) }
+    }
+  }
+}
+
+// An animal's being at a place at one instant, when it's no more than this many links away.
+pub data Visit { tag: Text, place_id: Int, at: Moment, links: Size }
+
+pub spec fn Visit.is_real(self, register: [Stay], origin: Origin) -> Bool {
+  was_at(register, @tag, @place_id, @at) and is_linked(register, origin, @tag, @at, @links)
+}
+
+pub spec fn Visit.is_in(self, presences: [Presence]) -> Bool {
+  any presence in presences {
+    presence.stay.tag == @tag
+      and presence.stay.place_id == @place_id
+      and presence.stay.starts_at <= @at <= presence.stay.ends_at
+      and presence.links <= @links
+  }
+}
+
+pub spec fn has_just_their_visits(register: [Stay], origin: Origin, presences: [Presence]) -> Bool {
+  every visit: Visit { visit.is_in(presences) == visit.is_real(register, origin) }
 }
 
 spec fn was_at(stays: [Stay], tag: Text, place_id: Int, at: Moment) -> Bool {

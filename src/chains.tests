@@ -1,7 +1,7 @@
 import ./herds { drawn_register, hour, hours, last_hour, look_up, model, stay_at }
 
 fn from_a0(register: [Stay], since: Int = 0) -> Map<Text, Contact> {
-  follow("A0", hour(since), wanted => look_up(register, wanted)).reached
+  follow(Origin { tag: "A0", at: hour(since) }, wanted => look_up(register, wanted)).reached
 }
 
 test "an animal that left before a contact arrived isn't linked, but one that left just then is" {

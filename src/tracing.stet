@@ -2,7 +2,7 @@
 // and ranks the places that they were at.
 import json { Json }
 import sql { Row }
-import ./chains { Chains, Contact, Presence, Wanted }
+import ./chains { Chains, Contact, Origin, Presence, Wanted }
 import ./stays { Stay }
 
 pub data SickAnimal {
@@ -47,7 +47,7 @@ pub data Trace { places: List<TracedPlace>, animals: Map<Text, TracedAnimal> }
 pub fn of<E>(sick: SickAnimal, fetch: fn(Wanted) -> List<Stay> fails E) -> Trace fails E {
   claim if succeeds { is_most_urgent_first(result.places) }
 
-  forward = chains.follow(sick.tag, sick.infectious_from, fetch)
+  forward = chains.follow(Origin { tag: sick.tag, at: sick.infectious_from }, fetch)
   backward = follow_backward(sick, fetch)
 
   var animals = Map<Text, TracedAnimal>()
@@ -72,7 +72,7 @@ spec fn is_most_urgent_first(places: [TracedPlace]) -> Bool {
 // A chain that leads to the sick animal is one that leads from it when time is reversed.
 
 fn follow_backward<E>(sick: SickAnimal, fetch: fn(Wanted) -> List<Stay> fails E) -> Chains fails E {
-  var found = chains.follow(sick.tag, mirror(sick.found_at), wanted => {
+  var found = chains.follow(Origin { tag: sick.tag, at: mirror(sick.found_at) }, wanted => {
     fetch(mirror_wanted(wanted)).filter_map(stay => stay.since(sick.sources_from).map(mirror_stay))
   })
 

@@ -83,8 +83,7 @@ spec fn has_followed(
 
 proof fn round_runs_forward(
   register: [Stay],
-  first: Text,
-  since: Moment,
+  origin: Origin,
   before: Map<Text, Contact>,
   after: Map<Text, Contact>,
   round: Int,
@@ -93,7 +92,7 @@ proof fn round_runs_forward(
   hosts: Hosts,
   visitors: [Stay],
 ) {
-  require runs_forward(register, first, since, before)
+  require runs_forward(register, origin, before)
   require every _, contact in before { contact.round <= round }
   require every stay in own { register.has(stay) }
   require every stay in visitors { register.has(stay) }
@@ -107,7 +106,8 @@ proof fn round_runs_forward(
       or (contact.round == round + 1 and is_meeting(hosts, visitors, tag, contact))
   }
 
-  claim runs_forward(register, first, since, after)
+  claim runs_forward(register, origin, after)
+  claim adds_only_companions(register, before, after)
 }
 
 proof fn round_is_followed(
@@ -125,6 +125,7 @@ proof fn round_is_followed(
   visitors: [Stay],
 ) {
   require has_followed(register, before, listed, round)
+  require every _, contact in before { contact.round <= round }
   require every tag, contact in before {
     if contact.round == round { newest.has(tag) }
   }
@@ -152,4 +153,188 @@ proof fn round_is_followed(
   require every tag, contact in after { before.get(tag) == contact or contact.round == round + 1 }
   require every visitor in visitors { has_met_hosts(after, hosts, visitor) }
   claim has_followed(register, after, presences, round + 1)
+  claim adds_all_companions(register, before, after)
+  claim every stay in register { is_listed(before, presences, stay) }
+}
+
+// ## Each round adds one link
+
+spec fn adds_only_companions(
+  register: [Stay],
+  before: Map<Text, Contact>,
+  after: Map<Text, Contact>,
+) -> Bool {
+  every tag, contact in after {
+    before.get(tag) == contact
+      or (contact.via is some(via)
+        and Link { other: via.tag, place_id: via.place_id, at: contact.at }.is_to(tag, register)
+        and is_reached_by(before, via.tag, contact.at))
+  }
+}
+
+spec fn adds_all_companions(
+  register: [Stay],
+  before: Map<Text, Contact>,
+  after: Map<Text, Contact>,
+) -> Bool {
+  every tag: Text {
+    every link: Link {
+      if link.is_to(tag, register) and is_reached_by(before, link.other, link.at) {
+        is_reached_by(after, tag, link.at)
+      }
+    }
+  }
+}
+
+spec fn is_within(
+  register: [Stay],
+  origin: Origin,
+  reached: Map<Text, Contact>,
+  links: Int,
+) -> Bool {
+  every tag: Text {
+    every at: Moment {
+      is_reached_by(reached, tag, at) == is_linked(register, origin, tag, at, links)
+    }
+  }
+}
+
+// The search has the animals within `round` links, and the visits within one fewer.
+spec fn has_counted(
+  register: [Stay],
+  origin: Origin,
+  reached: Map<Text, Contact>,
+  presences: [Presence],
+  round: Int,
+) -> Bool {
+  opaque
+  is_within(register, origin, reached, round)
+    and (every presence in presences { presence.links < round })
+    and (every visit: Visit {
+      if visit.is_in(presences) { visit.is_real(register, origin) }
+    })
+    and every visit: Visit {
+      if visit.links < round and visit.is_real(register, origin) { visit.is_in(presences) }
+    }
+}
+
+proof fn more_links_reach_as_far(
+  register: [Stay],
+  origin: Origin,
+  tag: Text,
+  at: Moment,
+  fewer: Int,
+  more: Int,
+) {
+  require 0 <= fewer <= more, is_linked(register, origin, tag, at, fewer)
+  claim is_linked(register, origin, tag, at, more)
+
+  if fewer < more {
+    more_links_reach_as_far(register, origin, tag, at, fewer, more - 1)
+  }
+}
+
+proof fn round_adds_a_link(
+  register: [Stay],
+  origin: Origin,
+  before: Map<Text, Contact>,
+  after: Map<Text, Contact>,
+  round: Size,
+  tag: Text,
+  at: Moment,
+) {
+  require is_within(register, origin, before, round), only_gets_earlier(before, after)
+  require adds_only_companions(register, before, after),
+    adds_all_companions(register, before, after)
+  claim is_reached_by(after, tag, at) == is_linked(register, origin, tag, at, round + 1)
+}
+
+proof fn round_is_counted(
+  register: [Stay],
+  origin: Origin,
+  before: Map<Text, Contact>,
+  after: Map<Text, Contact>,
+  listed: [Presence],
+  presences: [Presence],
+  round: Size,
+  own: [Stay],
+  risky: [Stay],
+) {
+  require has_counted(register, origin, before, listed, round), only_gets_earlier(before, after)
+  require adds_only_companions(register, before, after),
+    adds_all_companions(register, before, after)
+  require every stay in register { is_listed(before, presences, stay) }
+  require every stay in own { register.has(stay) }
+  require every part in risky {
+    any stay in own { is_risky_part(before, stay, part) }
+  }
+
+  require presences == listed + risky.map(stay => Presence { stay, links: round })
+  claim has_counted(register, origin, after, presences, round + 1)
+
+  prove every tag: Text {
+    every at: Moment {
+      is_reached_by(after, tag, at) == is_linked(register, origin, tag, at, round + 1)
+    }
+  } by {
+    round_adds_a_link(register, origin, before, after, round, tag, at)
+  }
+
+  prove every presence in presences { presence.links <= round }
+  prove every visit: Visit {
+    if visit.is_in(presences) and not visit.is_in(listed) { visit.is_real(register, origin) }
+  } by {
+    prove is_reached_by(before, visit.tag, visit.at)
+    more_links_reach_as_far(register, origin, visit.tag, visit.at, round, visit.links)
+  }
+
+  prove every visit: Visit {
+    if visit.is_in(listed) { visit.is_in(presences) }
+  }
+
+  prove every visit: Visit {
+    if visit.links == round and visit.is_real(register, origin) { visit.is_in(presences) }
+  }
+}
+
+proof fn no_chain_goes_further(
+  register: [Stay],
+  origin: Origin,
+  reached: Map<Text, Contact>,
+  round: Size,
+  links: Int,
+) {
+  require round <= links, is_within(register, origin, reached, round)
+  require adds_all_companions(register, reached, reached)
+  claim is_within(register, origin, reached, links)
+
+  if round < links {
+    no_chain_goes_further(register, origin, reached, round, links - 1)
+  }
+}
+
+proof fn last_round_has_all(
+  register: [Stay],
+  origin: Origin,
+  reached: Map<Text, Contact>,
+  presences: [Presence],
+  round: Size,
+) {
+  require has_counted(register, origin, reached, presences, round)
+  require has_followed(register, reached, presences, round)
+  require every _, contact in reached { contact.round < round }
+  claim has_just_the_linked(register, origin, reached)
+  claim has_just_their_visits(register, origin, presences)
+
+  prove adds_all_companions(register, reached, reached)
+  prove every links: Size {
+    every tag: Text {
+      every at: Moment {
+        if is_linked(register, origin, tag, at, links) { is_reached_by(reached, tag, at) }
+      }
+    }
+  } by {
+    more_links_reach_as_far(register, origin, tag, at, links, max(links, round))
+    no_chain_goes_further(register, origin, reached, round, max(links, round))
+  }
 }
