@@ -1,10 +1,10 @@
 // Follows chains of contact forward in time from one animal. Round 1 finds its companions, round 2
 // their later companions, and so on. An animal is followed again if a longer chain reaches it
 // earlier. Each round asks only for the stays that it needs, so the size of a trace doesn't depend
-// on the size of the register.
+// on the size of the register. reversal.stet has the same search run backward.
 import ./stays { Stay }
 
-part proofs/chains
+part reversal, proofs/chains, proofs/reversal
 
 // The animal that a chain came through last, and where the two met.
 pub data Meeting { tag: Text, place_id: Int }
@@ -26,25 +26,47 @@ pub data Window { place_id: Int, starts_at: Moment, ends_at: Moment }
 // The stays of these animals, or those that overlap these windows. Extra ones do no harm.
 pub type Wanted = of_animals(List<Text>) | during(List<Window>)
 
-// The animal that the chains start from, and when.
-pub data Origin { tag: Text, at: Moment }
+// Chains lead from an animal, or to it from as far back as the time given.
+pub type Course = forward | back_to(Moment)
+
+// The animal that the chains are followed from, and when.
+pub data Origin { tag: Text, at: Moment, course: Course = :forward }
 
 pub fn follow<E>(origin: Origin, fetch: fn(Wanted) -> List<Stay> fails E) -> Chains fails E {
+  // It finds all that chains reach and nothing else, and counts their links rightly.
   claim every register: List<Stay> {
-    if succeeds and was_fetched_from(register) {
+    if succeeds and was_fetched_from(register) { result.are_right(register, origin) }
+  }
+
+  found = search(origin.as_forward(), origin.course, fetch)
+  if origin.course is :forward { return found }
+
+  spec reversed = found
+  restored = mirror_chains(found)
+  prove every register: List<Stay> {
+    if was_fetched_from(register) { restored.are_right(register, origin) }
+  } by {
+    mirror_is_right(register, origin, reversed, restored)
+  }
+
+  restored
+}
+
+// Searches forward, through the stays as `course` sees them.
+fn search<E>(origin: Origin, course: Course, fetch: fn(Wanted) -> List<Stay> fails E) -> Chains
+    fails E {
+  proved require origin.course is :forward
+  claim every register: List<Stay> {
+    if succeeds and was_seen_in(register) {
       is_reached_by(result.reached, origin.tag, origin.at)
-        and runs_forward(register, origin, result.reached)
         and misses_no_contact(register, result.reached)
         and misses_no_place(register, result)
+        and result.are_right(register, origin)
     }
   }
 
-  // It finds all that chains reach and nothing else, and counts their links rightly.
   claim every register: List<Stay> {
-    if succeeds and was_fetched_from(register) {
-      has_just_the_linked(register, origin, result.reached)
-        and has_just_their_visits(register, origin, result.presences)
-    }
+    if succeeds and was_fetched_from(register) { was_seen_in(course.view(register)) }
   }
 
   var reached = Map<Text, Contact>(), presences = List<Presence>()
@@ -53,17 +75,21 @@ pub fn follow<E>(origin: Origin, fetch: fn(Wanted) -> List<Stay> fails E) -> Cha
   loop {
     invariant every _, contact in reached { contact.round <= round }
     invariant every register: List<Stay> {
-      if was_fetched_from(register) {
+      if was_seen_in(register) {
         runs_forward(register, origin, reached)
           and has_followed(register, reached, presences, round)
           and has_counted(register, origin, reached, presences, round)
       }
     }
 
+    invariant every register: List<Stay> {
+      if was_fetched_from(register) { was_seen_in(course.view(register)) }
+    }
+
     newest = reached_in(reached, round)
     if newest.is_empty() {
       prove every register: List<Stay> {
-        if was_fetched_from(register) {
+        if was_seen_in(register) {
           has_just_the_linked(register, origin, reached)
             and has_just_their_visits(register, origin, presences)
         }
@@ -76,17 +102,17 @@ pub fn follow<E>(origin: Origin, fetch: fn(Wanted) -> List<Stay> fails E) -> Cha
 
     spec before = reached
     spec listed = presences
-    own = ask(:of_animals(copy newest), fetch)
+    own = look(course, :of_animals(copy newest), fetch)
     risky = after_contact(reached, own)
     presences += risky.map(stay => Presence { stay, links: round })
 
     hosts = hosts_by_place(risky)
     spans = windows(hosts)
-    visitors = ask(:during(copy spans), fetch)
+    visitors = look(course, :during(copy spans), fetch)
     meet(edit reached, round + 1, hosts, visitors)
 
     prove every register: List<Stay> {
-      if was_fetched_from(register) {
+      if was_seen_in(register) {
         runs_forward(register, origin, reached)
           and has_followed(register, reached, presences, round + 1)
           and has_counted(register, origin, reached, presences, round + 1)
@@ -111,7 +137,22 @@ fn ask<E>(wanted: Wanted, fetch: fn(Wanted) -> List<Stay> fails E) -> List<Stay>
 
 // ## What `follow` promises
 
-spec fn was_fetched_from(register: [Stay]) -> Bool {
+pub spec fn Chains.are_right(self, register: [Stay], origin: Origin) -> Bool {
+  runs_forward(register, origin, @reached)
+    and has_just_the_linked(register, origin, @reached)
+    and has_just_their_visits(register, origin, @presences)
+}
+
+// Going this way, `first` comes no later than `second`.
+pub spec fn Course.has_in_order(self, first: Moment, second: Moment) -> Bool {
+  if self is :forward { first <= second } else { second <= first }
+}
+
+spec fn Course.covers(self, at: Moment) -> Bool {
+  if self is :back_to(start) { start <= at } else { true }
+}
+
+pub spec fn was_fetched_from(register: [Stay]) -> Bool {
   every ask(wanted, _) returned stays { answers(register, wanted, stays) }
 }
 
@@ -134,15 +175,15 @@ spec fn is_wanted(wanted: Wanted, stay: Stay) -> Bool {
 
 // Each animal but the first was reached at an instant when it shared a place with one that had
 // already been reached. The rounds break ties, so no chain goes in a circle.
-spec fn runs_forward(register: [Stay], origin: Origin, reached: Map<Text, Contact>) -> Bool {
+pub spec fn runs_forward(register: [Stay], origin: Origin, reached: Map<Text, Contact>) -> Bool {
   every tag, contact in reached {
     match contact.via {
       none => tag == origin.tag and contact.at == origin.at
       some(via) => was_at(register, tag, via.place_id, contact.at)
         and was_at(register, via.tag, via.place_id, contact.at)
-        and reached.get(via.tag) is some(earlier)
-        and (earlier.at < contact.at
-          or (earlier.at == contact.at and earlier.round < contact.round))
+        and reached.get(via.tag) is some(nearer)
+        and origin.course.has_in_order(nearer.at, contact.at)
+        and (nearer.at != contact.at or nearer.round < contact.round)
     }
   }
 }
@@ -181,11 +222,14 @@ spec fn Link.is_to(self, tag: Text, register: [Stay]) -> Bool {
 
 // A chain of at most this many links has reached the animal by this time.
 pub spec fn is_linked(register: [Stay], origin: Origin, tag: Text, at: Moment, links: Int) -> Bool {
-  if links <= 0 { return tag == origin.tag and origin.at <= at }
+  if links <= 0 {
+    return tag == origin.tag and origin.course.has_in_order(origin.at, at)
+  }
 
   is_linked(register, origin, tag, at, links - 1) or any link: Link {
     link.is_to(tag, register)
-      and link.at <= at
+      and origin.course.covers(link.at)
+      and origin.course.has_in_order(link.at, at)
       and is_linked(register, origin, link.other, link.at, links - 1)
   }
 }
@@ -197,7 +241,7 @@ pub spec fn has_just_the_linked(
 ) -> Bool {
   every tag: Text {
     every at: Moment {
-      is_reached_by(reached, tag, at)
+      (reached.get(tag) is some(contact) and origin.course.has_in_order(contact.at, at))
         == any links: Size { is_linked(register, origin, tag, at, links) }
     }
   }
@@ -207,7 +251,9 @@ pub spec fn has_just_the_linked(
 pub data Visit { tag: Text, place_id: Int, at: Moment, links: Size }
 
 pub spec fn Visit.is_real(self, register: [Stay], origin: Origin) -> Bool {
-  was_at(register, @tag, @place_id, @at) and is_linked(register, origin, @tag, @at, @links)
+  origin.course.covers(@at)
+    and was_at(register, @tag, @place_id, @at)
+    and is_linked(register, origin, @tag, @at, @links)
 }
 
 pub spec fn Visit.is_in(self, presences: [Presence]) -> Bool {

@@ -19,6 +19,13 @@ pub Urgency is Row
 
 type Direction = forward | backward
 
+fn SickAnimal.origin(self, direction: Direction) -> Origin {
+  match direction {
+    :forward => Origin { tag: @tag, at: @infectious_from }
+    :backward => Origin { tag: @tag, at: @found_at, course: :back_to(@sources_from) }
+  }
+}
+
 // A herd that may have given the disease ranks a step below one as close that may have caught it.
 table urgency(direction: Direction, links: Size) -> Urgency {
   :forward  | 0 => :critical
@@ -47,8 +54,8 @@ pub data Trace { places: List<TracedPlace>, animals: Map<Text, TracedAnimal> }
 pub fn of<E>(sick: SickAnimal, fetch: fn(Wanted) -> List<Stay> fails E) -> Trace fails E {
   claim if succeeds { is_most_urgent_first(result.places) }
 
-  forward = chains.follow(Origin { tag: sick.tag, at: sick.infectious_from }, fetch)
-  backward = follow_backward(sick, fetch)
+  forward = chains.follow(sick.origin(:forward), fetch)
+  backward = chains.follow(sick.origin(:backward), fetch)
 
   var animals = Map<Text, TracedAnimal>()
   for tag, contact in forward.reached { animals[tag] = TracedAnimal { exposure: contact } }
@@ -66,37 +73,6 @@ spec fn is_most_urgent_first(places: [TracedPlace]) -> Bool {
         or (upper.urgency == lower.urgency and upper.earliest_contact <= lower.earliest_contact)
     }
   }
-}
-
-// ## Backward
-// A chain that leads to the sick animal is one that leads from it when time is reversed.
-
-fn follow_backward<E>(sick: SickAnimal, fetch: fn(Wanted) -> List<Stay> fails E) -> Chains fails E {
-  var found = chains.follow(Origin { tag: sick.tag, at: mirror(sick.found_at) }, wanted => {
-    fetch(mirror_wanted(wanted)).filter_map(stay => stay.since(sick.sources_from).map(mirror_stay))
-  })
-
-  for _, edit contact in found.reached { contact.at = mirror(contact.at) }
-  for edit presence in found.presences { presence.stay = mirror_stay(presence.stay) }
-
-  found
-}
-
-fn mirror(at: Moment) -> Moment {
-  claim result.micros() == -at.micros()
-
-  Moment.epoch() - (at - Moment.epoch())
-}
-
-fn mirror_stay(stay: Stay) -> Stay {
-  Stay { ..stay, starts_at: mirror(stay.ends_at), ends_at: mirror(stay.starts_at) }
-}
-
-fn mirror_wanted(wanted: Wanted) -> Wanted {
-  :during(windows) = wanted else return wanted
-  :during(windows.map(window => {
-    chains.Window { ..window, starts_at: mirror(window.ends_at), ends_at: mirror(window.starts_at) }
-  }))
 }
 
 // ## Places

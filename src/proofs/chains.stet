@@ -92,7 +92,7 @@ proof fn round_runs_forward(
   hosts: Hosts,
   visitors: [Stay],
 ) {
-  require runs_forward(register, origin, before)
+  require origin.course is :forward, runs_forward(register, origin, before)
   require every _, contact in before { contact.round <= round }
   require every stay in own { register.has(stay) }
   require every stay in visitors { register.has(stay) }
@@ -192,7 +192,7 @@ spec fn is_within(
   reached: Map<Text, Contact>,
   links: Int,
 ) -> Bool {
-  every tag: Text {
+  origin.course is :forward and every tag: Text {
     every at: Moment {
       is_reached_by(reached, tag, at) == is_linked(register, origin, tag, at, links)
     }

@@ -1,0 +1,169 @@
+part of chains
+
+spec fn Chains.is_mirror_of(self, other: Chains) -> Bool {
+  (every tag: Text {
+    @reached.get(tag)
+      == other.reached.get(tag).map(contact => Contact { ..contact, at: mirror(contact.at) })
+  })
+    and @presences
+      == other.presences.map(presence => Presence { ..presence, stay: mirror_stay(presence.stay) })
+}
+
+proof fn mirror_answers(
+  register: [Stay],
+  start: Moment,
+  wanted: Wanted,
+  asked: Wanted,
+  fetched: [Stay],
+) {
+  require every stay: Stay {
+    is_wanted(asked, stay) == is_wanted(wanted, mirror_stay(stay))
+  }
+
+  require answers(register, asked, fetched)
+  claim answers(Course.back_to(start).view(register), wanted, Course.back_to(start).view(fetched))
+}
+
+// `seen` has each animal wherever the register has it from `start` on, at the opposite time.
+spec fn is_reversed(seen: [Stay], register: [Stay], course: Course) -> Bool {
+  course is not :forward and every tag: Text {
+    every place_id: Int {
+      every at: Moment {
+        was_at(seen, tag, place_id, at)
+          == (course.covers(mirror(at)) and was_at(register, tag, place_id, mirror(at)))
+      }
+    }
+  }
+}
+
+proof fn view_is_reversed(register: [Stay], course: Course) {
+  require course is not :forward
+  claim is_reversed(course.view(register), register, course)
+}
+
+proof fn mirror_keeps_links(
+  seen: [Stay],
+  register: [Stay],
+  origin: Origin,
+  tag: Text,
+  at: Moment,
+  links: Size,
+) {
+  require is_reversed(seen, register, origin.course)
+  claim is_linked(register, origin, tag, at, links)
+    == is_linked(seen, origin.as_forward(), tag, mirror(at), links)
+
+  if links > 0 {
+    mirror_keeps_links(seen, register, origin, tag, at, links - 1)
+    prove every link: Link {
+      if link.is_to(tag, register)
+          and origin.course.covers(link.at)
+          and at <= link.at
+          and is_linked(register, origin, link.other, link.at, links - 1) {
+        is_linked(seen, origin.as_forward(), tag, mirror(at), links)
+      }
+    } by {
+      mirror_keeps_links(seen, register, origin, link.other, link.at, links - 1)
+      link_extends(seen, origin.as_forward(), tag, mirror(at), links, Link {
+        ..link,
+        at: mirror(link.at),
+      })
+    }
+
+    prove every link: Link {
+      if link.is_to(tag, seen)
+          and link.at <= mirror(at)
+          and is_linked(seen, origin.as_forward(), link.other, link.at, links - 1) {
+        is_linked(register, origin, tag, at, links)
+      }
+    } by {
+      mirror_keeps_links(seen, register, origin, link.other, mirror(link.at), links - 1)
+      link_extends(register, origin, tag, at, links, Link { ..link, at: mirror(link.at) })
+    }
+  }
+}
+
+proof fn link_extends(
+  register: [Stay],
+  origin: Origin,
+  tag: Text,
+  at: Moment,
+  links: Size,
+  link: Link,
+) {
+  require links > 0, link.is_to(tag, register), origin.course.covers(link.at)
+  require origin.course.has_in_order(link.at, at),
+    is_linked(register, origin, link.other, link.at, links - 1)
+  claim is_linked(register, origin, tag, at, links)
+}
+
+proof fn mirror_is_right(register: [Stay], origin: Origin, reversed: Chains, restored: Chains) {
+  require origin.course is not :forward, restored.is_mirror_of(reversed)
+  require reversed.are_right(origin.course.view(register), origin.as_forward())
+  claim restored.are_right(register, origin)
+
+  seen = origin.course.view(register)
+  view_is_reversed(register, origin.course)
+  mirror_runs_forward(seen, register, origin, reversed, restored)
+  mirror_has_the_linked(seen, register, origin, reversed, restored)
+  mirror_has_their_visits(seen, register, origin, reversed, restored)
+}
+
+proof fn mirror_runs_forward(
+  seen: [Stay],
+  register: [Stay],
+  origin: Origin,
+  reversed: Chains,
+  restored: Chains,
+) {
+  require is_reversed(seen, register, origin.course), restored.is_mirror_of(reversed)
+  require runs_forward(seen, origin.as_forward(), reversed.reached)
+  claim runs_forward(register, origin, restored.reached)
+}
+
+proof fn mirror_has_the_linked(
+  seen: [Stay],
+  register: [Stay],
+  origin: Origin,
+  reversed: Chains,
+  restored: Chains,
+) {
+  require is_reversed(seen, register, origin.course), restored.is_mirror_of(reversed)
+  require has_just_the_linked(seen, origin.as_forward(), reversed.reached)
+  claim has_just_the_linked(register, origin, restored.reached)
+
+  prove every tag: Text {
+    every at: Moment {
+      is_reached_by(reversed.reached, tag, mirror(at))
+        == any links: Size { is_linked(register, origin, tag, at, links) }
+    }
+  } by {
+    prove every links: Size {
+      is_linked(register, origin, tag, at, links)
+        == is_linked(seen, origin.as_forward(), tag, mirror(at), links)
+    } by {
+      mirror_keeps_links(seen, register, origin, tag, at, links)
+    }
+  }
+}
+
+proof fn mirror_has_their_visits(
+  seen: [Stay],
+  register: [Stay],
+  origin: Origin,
+  reversed: Chains,
+  restored: Chains,
+) {
+  require is_reversed(seen, register, origin.course), restored.is_mirror_of(reversed)
+  require has_just_their_visits(seen, origin.as_forward(), reversed.presences)
+  claim has_just_their_visits(register, origin, restored.presences)
+
+  prove every visit: Visit {
+    visit.is_in(restored.presences) == visit.is_real(register, origin)
+  } by {
+    opposite = Visit { ..visit, at: mirror(visit.at) }
+    mirror_keeps_links(seen, register, origin, visit.tag, visit.at, visit.links)
+    prove visit.is_in(restored.presences) == opposite.is_in(reversed.presences)
+    prove visit.is_real(register, origin) == opposite.is_real(seen, origin.as_forward())
+  }
+}
