@@ -5,6 +5,8 @@ import sql { Row }
 import ./chains { Chains, Contact, Origin, Presence, Wanted }
 import ./stays { Stay }
 
+part proofs/tracing
+
 pub data SickAnimal {
   tag: Text,
   sources_from: Moment,     // How far back to look for sources.
@@ -34,6 +36,12 @@ table urgency(direction: Direction, links: Size) -> Urgency {
   :forward  | 2 => :medium
   :backward | 1 => :medium
   _         | _ => :low
+}
+
+// README.md's scale, which shares nothing with that table.
+spec fn scale(direction: Direction, links: Size) -> Urgency {
+  steps = if direction is :forward { links } else { links + 1 }
+  [Urgency.critical, :high, :medium].get(steps) else :low
 }
 
 pub data TracedPlace is Row {
@@ -78,45 +86,24 @@ spec fn is_most_urgent_first(places: [TracedPlace]) -> Bool {
 // ## Places
 
 fn places_of(forward: [Presence], backward: [Presence]) -> List<TracedPlace> {
-  claim every presence in forward {
-    any place in result { place.accounts_for(:forward, presence) }
-  }
-
-  claim every presence in backward {
-    any place in result { place.accounts_for(:backward, presence) }
-  }
+  claim lists_all(result, forward) and lists_all(result, backward)
+  claim every place in result { place.sums_up(forward, backward) }
+  claim result.all_distinct(place => place.place_id)
 
   var tallies = Map<Int, Tally>()
   for index, presence in forward {
-    invariant every place_id, found in tallies { found.place.place_id == place_id }
-    invariant are_tallied(tallies, :forward, forward[..index])
+    invariant are_tallied(tallies, forward[..index], [])
 
     tally(edit tallies, :forward, presence)
   }
 
   for index, presence in backward {
-    invariant every place_id, found in tallies { found.place.place_id == place_id }
-    invariant are_tallied(tallies, :forward, forward)
-    invariant are_tallied(tallies, :backward, backward[..index])
+    invariant are_tallied(tallies, forward, backward[..index])
 
     tally(edit tallies, :backward, presence)
   }
 
   tallies.map((_, each) => TracedPlace { ..each.place, animals: each.tags.size })
-}
-
-// The place is listed no later, and no less urgently, than this presence calls for.
-spec fn TracedPlace.accounts_for(self, direction: Direction, presence: Presence) -> Bool {
-  @place_id == presence.stay.place_id
-    and @earliest_contact <= presence.stay.starts_at
-    and Int(@urgency) <= Int(urgency(direction, presence.links))
-}
-
-spec fn are_tallied(tallies: Map<Int, Tally>, direction: Direction, presences: [Presence]) -> Bool {
-  every presence in presences {
-    tallies.get(presence.stay.place_id) is some(found)
-      and found.place.accounts_for(direction, presence)
-  }
 }
 
 data Tally { place: TracedPlace, tags: Set<Text> = Set() }

@@ -1,0 +1,100 @@
+part of tracing
+
+// ## The terms that `places_of` uses
+
+spec fn lists_all(places: [TracedPlace], presences: [Presence]) -> Bool {
+  every presence in presences {
+    any place in places { place.place_id == presence.stay.place_id }
+  }
+}
+
+spec fn TracedPlace.sums_up(self, forward: [Presence], backward: [Presence]) -> Bool {
+  is_ranked_by(@urgency, @place_id, forward, backward)
+    and is_first_of(@exposed_from, @place_id, forward)
+    and is_first_of(@source_from, @place_id, backward)
+    and @has_the_earlier_contact()
+    and any tags: Set<Text> {
+      tags.size == @animals and are_tags_of(tags, @place_id, forward, backward)
+    }
+}
+
+spec fn is_ranked_by(
+  level: Urgency,
+  place_id: Int,
+  forward: [Presence],
+  backward: [Presence],
+) -> Bool {
+  is_enough_for(level, place_id, :forward, forward)
+    and is_enough_for(level, place_id, :backward, backward)
+    and (is_called_for(level, place_id, :forward, forward)
+      or is_called_for(level, place_id, :backward, backward))
+}
+
+spec fn is_enough_for(
+  level: Urgency,
+  place_id: Int,
+  direction: Direction,
+  presences: [Presence],
+) -> Bool {
+  every presence in presences {
+    if presence.stay.place_id == place_id { Int(level) <= Int(scale(direction, presence.links)) }
+  }
+}
+
+spec fn is_called_for(
+  level: Urgency,
+  place_id: Int,
+  direction: Direction,
+  presences: [Presence],
+) -> Bool {
+  any presence in presences {
+    presence.stay.place_id == place_id and level == scale(direction, presence.links)
+  }
+}
+
+spec fn is_first_of(first: Moment?, place_id: Int, presences: [Presence]) -> Bool {
+  (every presence in presences {
+    if presence.stay.place_id == place_id { first is some(at) and at <= presence.stay.starts_at }
+  })
+    and (first is none or any presence in presences {
+      presence.stay.place_id == place_id and first == presence.stay.starts_at
+    })
+}
+
+spec fn are_tags_of(
+  tags: Set<Text>,
+  place_id: Int,
+  forward: [Presence],
+  backward: [Presence],
+) -> Bool {
+  every tag: Text {
+    tags.has(tag) == (is_present(tag, place_id, forward) or is_present(tag, place_id, backward))
+  }
+}
+
+spec fn is_present(tag: Text, place_id: Int, presences: [Presence]) -> Bool {
+  any presence in presences {
+    presence.stay.place_id == place_id and presence.stay.tag == tag
+  }
+}
+
+spec fn are_tallied(tallies: Map<Int, Tally>, forward: [Presence], backward: [Presence]) -> Bool {
+  (every presence in forward { tallies.has(presence.stay.place_id) })
+    and (every presence in backward { tallies.has(presence.stay.place_id) })
+    and every place_id, found in tallies {
+      found.place.place_id == place_id
+        and is_ranked_by(found.place.urgency, place_id, forward, backward)
+        and is_first_of(found.place.exposed_from, place_id, forward)
+        and is_first_of(found.place.source_from, place_id, backward)
+        and found.place.has_the_earlier_contact()
+        and are_tags_of(found.tags, place_id, forward, backward)
+    }
+}
+
+spec fn TracedPlace.has_the_earlier_contact(self) -> Bool {
+  match (@exposed_from, @source_from) {
+    (some(exposed), some(source)) => @earliest_contact == min(exposed, source)
+    (some(only), none) | (none, some(only)) => @earliest_contact == only
+    (none, none) => false
+  }
+}
