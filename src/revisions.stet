@@ -37,6 +37,20 @@ fn begin(edit _tx: Tx, case: Case, _was_cut_short: Bool) -> Case? { copy case }
 data Traced { trace: Trace, edition: Int, at: Moment }
 
 fn trace_case(edit tx: Tx, case: Case) -> Traced {
+  // It's this case's trace, less the places that aren't properties, and it's still in order.
+  claim if succeeds {
+    any tracing.of(sick, _) returned whole {
+      any register.properties_among(_, asked) returned properties {
+        sick == case.sick
+          and asked == whole.places.map(place => place.place_id)
+          and result.trace.places == whole.places.filter(place => properties.has(place.place_id))
+          and identical(result.trace.animals, whole.animals)
+      }
+    }
+  }
+
+  claim if succeeds { tracing.is_most_urgent_first(result.trace.places) }
+
   at = Clock.now()
   edition = register.edition(edit tx)
 

@@ -2,7 +2,7 @@
 // and ranks the places that they were at.
 import json { Json }
 import sql { Row }
-import ./chains { Chains, Contact, Origin, Presence, Wanted }
+import ./chains { Contact, Origin, Presence, Visit, Wanted }
 import ./stays { Stay }
 
 part proofs/tracing
@@ -21,13 +21,6 @@ pub Urgency is Row
 
 type Direction = forward | backward
 
-fn SickAnimal.origin(self, direction: Direction) -> Origin {
-  match direction {
-    :forward => Origin { tag: @tag, at: @infectious_from }
-    :backward => Origin { tag: @tag, at: @found_at, course: :back_to(@sources_from) }
-  }
-}
-
 // A herd that may have given the disease ranks a step below one as close that may have caught it.
 table urgency(direction: Direction, links: Size) -> Urgency {
   :forward  | 0 => :critical
@@ -36,12 +29,6 @@ table urgency(direction: Direction, links: Size) -> Urgency {
   :forward  | 2 => :medium
   :backward | 1 => :medium
   _         | _ => :low
-}
-
-// README.md's scale, which shares nothing with that table.
-spec fn scale(direction: Direction, links: Size) -> Urgency {
-  steps = if direction is :forward { links } else { links + 1 }
-  [Urgency.critical, :high, :medium].get(steps) else :low
 }
 
 pub data TracedPlace is Row {
@@ -61,20 +48,164 @@ pub data Trace { places: List<TracedPlace>, animals: Map<Text, TracedAnimal> }
 
 pub fn of<E>(sick: SickAnimal, fetch: fn(Wanted) -> List<Stay> fails E) -> Trace fails E {
   claim if succeeds { is_most_urgent_first(result.places) }
-
-  forward = chains.follow(sick.origin(:forward), fetch)
-  backward = chains.follow(sick.origin(:backward), fetch)
-
-  var animals = Map<Text, TracedAnimal>()
-  for tag, contact in forward.reached { animals[tag] = TracedAnimal { exposure: contact } }
-  for tag, contact in backward.reached {
-    animals.get_or_insert(tag, TracedAnimal {}).source = contact
+  claim if succeeds { result.places.all_distinct(place => place.place_id) }
+  claim every register: List<Stay> {
+    if succeeds and chains.was_fetched_from(register) {
+      has_the_places(register, sick, result.places)
+        and has_the_animals(register, sick, result.animals)
+    }
   }
 
-  Trace { places: ranked(places_of(forward.presences, backward.presences)), animals }
+  forward = chains.follow(Origin { tag: sick.tag, at: sick.infectious_from }, fetch)
+  backward = chains.follow(
+    Origin { tag: sick.tag, at: sick.found_at, course: :back_to(sick.sources_from) },
+    fetch,
+  )
+
+  places = ranked(places_of(forward.presences, backward.presences))
+  prove every register: List<Stay> {
+    if chains.was_fetched_from(register) { has_the_places(register, sick, places) }
+  } by {
+    places_are_right(register, sick, forward.presences, backward.presences, places)
+  }
+
+  Trace { places, animals: animals_of(forward.reached, backward.reached) }
 }
 
-spec fn is_most_urgent_first(places: [TracedPlace]) -> Bool {
+fn animals_of(exposed: Map<Text, Contact>, sources: Map<Text, Contact>) -> Map<Text, TracedAnimal> {
+  claim are_contacts_of(exposed, :forward, result) and are_contacts_of(sources, :backward, result)
+  claim every _, animal in result { animal.exposure is not none or animal.source is not none }
+
+  var animals = Map<Text, TracedAnimal>()
+  for tag, contact in exposed { animals[tag] = TracedAnimal { exposure: contact } }
+  for tag, contact in sources { animals.get_or_insert(tag, TracedAnimal {}).source = contact }
+
+  animals
+}
+
+// ## What `of` promises
+
+spec fn SickAnimal.origin(self, direction: Direction) -> Origin {
+  match direction {
+    :forward => Origin { tag: @tag, at: @infectious_from }
+    :backward => Origin { tag: @tag, at: @found_at, course: :back_to(@sources_from) }
+  }
+}
+
+// The register has the animal at that place then, on a chain from the sick one or to it.
+spec fn SickAnimal.is_traced(self, register: [Stay], direction: Direction, visit: Visit) -> Bool {
+  opaque
+  visit.is_real(register, @origin(direction))
+}
+
+// Every place that a chain reaches is listed, and all that's said of each is right.
+spec fn has_the_places(register: [Stay], sick: SickAnimal, places: [TracedPlace]) -> Bool {
+  (every direction: Direction {
+    every visit: Visit {
+      if sick.is_traced(register, direction, visit) {
+        any place in places { place.place_id == visit.place_id }
+      }
+    }
+  })
+    and every place in places {
+      place.has_its_urgency(register, sick)
+        and place.has_its_first_contacts(register, sick)
+        and place.counts_each_once(register, sick)
+    }
+}
+
+// Some chain to it calls for this urgency, and none calls for more.
+spec fn TracedPlace.has_its_urgency(self, register: [Stay], sick: SickAnimal) -> Bool {
+  (any direction: Direction {
+    any visit: Visit {
+      visit.place_id == @place_id
+        and sick.is_traced(register, direction, visit)
+        and @urgency == scale(direction, visit.links)
+    }
+  })
+    and every direction: Direction {
+      every visit: Visit {
+        if visit.place_id == @place_id and sick.is_traced(register, direction, visit) {
+          Int(@urgency) <= Int(scale(direction, visit.links))
+        }
+      }
+    }
+}
+
+// README.md's scale, which shares nothing with the table `urgency`.
+spec fn scale(direction: Direction, links: Size) -> Urgency {
+  steps = if direction is :forward { links } else { links + 1 }
+  [Urgency.critical, :high, :medium].get(steps) else :low
+}
+
+// In each direction, a traced animal was there at the time given, and none was there earlier.
+spec fn TracedPlace.has_its_first_contacts(self, register: [Stay], sick: SickAnimal) -> Bool {
+  @has_the_earlier_contact() and every direction: Direction {
+    first = if direction is :forward { @exposed_from } else { @source_from }
+    (first is none or any visit: Visit {
+      visit.place_id == @place_id
+        and sick.is_traced(register, direction, visit)
+        and first == visit.at
+    })
+      and every visit: Visit {
+        if visit.place_id == @place_id and sick.is_traced(register, direction, visit) {
+          first is some(at) and at <= visit.at
+        }
+      }
+  }
+}
+
+spec fn TracedPlace.has_the_earlier_contact(self) -> Bool {
+  match (@exposed_from, @source_from) {
+    (some(exposed), some(source)) => @earliest_contact == min(exposed, source)
+    (some(only), none) | (none, some(only)) => @earliest_contact == only
+    (none, none) => false
+  }
+}
+
+spec fn TracedPlace.counts_each_once(self, register: [Stay], sick: SickAnimal) -> Bool {
+  any tags: Set<Text> {
+    tags.size == @animals and every tag: Text {
+      tags.has(tag) == any direction: Direction {
+        any visit: Visit {
+          visit.tag == tag
+            and visit.place_id == @place_id
+            and sick.is_traced(register, direction, visit)
+        }
+      }
+    }
+  }
+}
+
+// They're just the animals that chains reach, and each has a real chain that no other beats for
+// time.
+spec fn has_the_animals(
+  register: [Stay],
+  sick: SickAnimal,
+  animals: Map<Text, TracedAnimal>,
+) -> Bool {
+  (every _, animal in animals { animal.exposure is not none or animal.source is not none })
+    and every direction: Direction {
+      any reached: Map<Text, Contact> {
+        are_contacts_of(reached, direction, animals)
+          and chains.runs_forward(register, sick.origin(direction), reached)
+          and chains.has_just_the_linked(register, sick.origin(direction), reached)
+      }
+    }
+}
+
+spec fn are_contacts_of(
+  reached: Map<Text, Contact>,
+  direction: Direction,
+  animals: Map<Text, TracedAnimal>,
+) -> Bool {
+  every tag: Text {
+    animal = animals.get(tag) else TracedAnimal {}
+    reached.get(tag) == if direction is :forward { animal.exposure } else { animal.source }
+  }
+}
+
+pub spec fn is_most_urgent_first(places: [TracedPlace]) -> Bool {
   every i, lower in places {
     every upper in places[..i] {
       Int(upper.urgency) < Int(lower.urgency)
