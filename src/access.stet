@@ -108,7 +108,6 @@ pub data Register {
   animals: sql.Writable<Animals, sql.Everyone>,
   mentions: sql.Writable<Mentions, sql.Everyone>,
   stays: sql.Writable<Stays, sql.Everyone>,
-  edition: sql.Writable<Edition, sql.Everyone>,
 }
 
 // Everyone's rows, with no caller. package.stet lets only register.stet call this.
@@ -119,7 +118,6 @@ pub fn register() -> Register {
     animals: Animals.rows(),
     mentions: Mentions.rows(),
     stays: Stays.rows(),
-    edition: Edition.rows(),
   }
 }
 

@@ -1,7 +1,11 @@
-// The tables.
+// The tables, and the rules that the database checks before each commit.
+import sql
 import server/db
+import server/db_rules
 import server/idempotency_sql
 import server/jobs_sql
+
+const check_register: Sql = embed "check_register.sql"
 
 pub type Migrations {}
 
@@ -116,5 +120,16 @@ pub Migrations is db.Schema {
           constraint counted_once primary key (case_id, tag))
         """,
     ),
+    db.step("check_register", check_register),
+    // That check doesn't look for these kinds of change, so they're refused.
+    db_rules.on_update("stay_is_only_replaced", "stay", "false"),
+    db_rules.on_update("mention_is_final", "mention", "false"),
+    db_rules.on_delete("mention_is_kept", "mention", "false"),
+    db_rules.on_update(
+      "place_keeps_kind_and_keeper",
+      "place",
+      "new.kind = old.kind and new.keeper_id = old.keeper_id",
+    ),
+    db_rules.on_update("report_keeps_its_tags", "report", "new.tags = old.tags"),
   ]
 }

@@ -127,6 +127,26 @@ test "a report that can't be right is refused whole" {
   })
 }
 
+// The database has its own copy of the rule for stays, and would refuse a report if they differed.
+test "reports are accepted for hundreds of different histories, with gaps of just about a day" {
+  with_server(() => {
+    sites = [
+      add_site("Home"),
+      add_site("Buyer"),
+      add_site("Truck", "truck"),
+      add_site("Yard", "saleyard"),
+    ]
+    var rng = random.new(1), movements = Map<(Int, Moment), Movement>()
+    for _ in 0..80 {
+      site = sites[rng.below(4)]
+      at = herds.hour(12 * rng.below(7)) + 1us * rng.below(2)
+      movement = copy movements.get_or_insert((site.id, at), Movement.all[rng.below(2)])
+      tags = List.filled_by(400, n => "A{n}").filter(_ => rng.chance(0.06))
+      expect site.report(movement.name, "{at}", tags).status() == 201
+    }
+  })
+}
+
 test "reports of the same animals that are sent at once all count" {
   with_server(() => {
     farms = ["One", "Two", "Three"].map(name => add_site(name))

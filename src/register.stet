@@ -18,19 +18,14 @@ pub fn add(edit tx: Tx, report_id: Int, tags: [Text]) {
   revise(edit tx, tags)
 }
 
-// Call this last in any transaction that changes these animals' reports.
+// Call this after any change to these animals' reports, or check_register.sql refuses the commit.
 pub fn revise(edit tx: Tx, tags: [Text]) {
-  tables = access.register()
-
   // This locks the animals, in one order. Of two reports that race, the second then sees the first.
   animals = tags.sorted().map(tag => Animal { tag })
-  _ = tx.insert_all(tables.animals, animals, "(tag) do update set tag = excluded.tag")
+  _ = tx.insert_all(access.register().animals, animals, "(tag) do update set tag = excluded.tag")
 
   // Batches keep a large mob with a long history from holding up other requests.
   for batch in tags.chunks(500) { replace_stays(edit tx, batch) }
-
-  // This row stays locked until the commit, so editions are committed in order.
-  tx.execute("update {tables.edition} set number = number + 1")
 }
 
 fn replace_stays(edit tx: Tx, tags: [Text]) {
@@ -48,7 +43,7 @@ fn replace_stays(edit tx: Tx, tags: [Text]) {
   _ = tx.insert_all(rows, revised)
 }
 
-// Two snapshots with the same edition have the same stays.
+// Two snapshots with the same edition have the same reports and stays. The database raises it.
 pub fn edition(edit tx: Tx) -> Int {
   row.required(tx.one<Int>("select number from {access.edition()}"))
 }

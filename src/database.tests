@@ -1,0 +1,68 @@
+// Each test sends statements that no route would, as a later change or another program might.
+import fake_net
+import server/db { Schema }
+import server/test_db
+
+with fake_net.Network = test_db.network(),
+  Net = fake_net.FakeNet {},
+  test_db.TestDb = test_db.new(Migrations.steps)
+
+// Runs them in one transaction. Returns "saved", or else why they were refused.
+fn commit(statements: [Sql]) -> Text {
+  test_db.connect(
+    db.all_read_committed(),
+    connection => with db.Pool = db.new_pool(), db.Db = connection {
+      db.transaction(tx => {
+        for statement in statements { tx.execute(db.unchecked(copy statement)) }
+      }) catch e {
+        return "{e.detail()}"
+      }
+
+      "saved"
+    },
+  )
+}
+
+// A and B arrived at a farm on the 1st.
+fn set_up() {
+  expect commit([
+    "insert into place (kind, code, name, keeper_id) values ('property', 'P', 'Farm', 1), ('property', 'Q', 'Next', 1)",
+    "insert into report (place_id, movement, at, tags, reported_by) values (1, 'arrived', '2027-02-01 00:00Z', array['A', 'B'], 1)",
+    "insert into mention values ('A', 1), ('B', 1)",
+    "insert into stay select tag, 1, '2027-02-01 00:00Z', '9999-12-31 23:59:59Z' from mention",
+  ]) == "saved"
+}
+
+const b_leaves: Sql = """
+  insert into report (id, place_id, movement, at, tags, reported_by)
+  values (2, 1, 'left', '2027-02-05 00:00Z', array['B'], 1)
+  """
+
+const mention_b: Sql = "insert into mention values ('B', 2)"
+const clear_b: Sql = "delete from stay where tag = 'B'"
+const end_b: Sql = "insert into stay values ('B', 1, '2027-02-01 00:00Z', '2027-02-05 00:00Z')"
+const withdraw: Sql = "update report set withdrawn_at = now()"
+
+test "a commit is refused unless the stays match the reports" {
+  set_up()
+  rule = "stays_match_reports"
+  expect commit([b_leaves]).contains(rule)
+  expect commit([b_leaves, mention_b]).contains(rule)
+  expect commit([withdraw]).contains(rule)
+  expect commit([clear_b]).contains(rule)
+  expect commit([clear_b, end_b]).contains(rule)
+  expect commit(["insert into stay values ('UNREPORTED', 1, now(), now())"]).contains(rule)
+  expect commit(["insert into stay values ('A', 1, now(), now())"]).contains(rule)
+
+  expect commit([b_leaves, mention_b, clear_b, end_b]) == "saved"
+  expect commit([withdraw, "delete from stay"]) == "saved"
+}
+
+test "a change that would get round that check is refused" {
+  set_up()
+  expect commit(["update stay set ends_at = starts_at"]).contains("stay_is_only_replaced")
+  expect commit(["update mention set tag = tag || 'X'"]).contains("mention_is_final")
+  expect commit(["delete from mention", "delete from stay"]).contains("mention_is_kept")
+  expect commit(["update place set kind = 'truck'"]).contains("place_keeps_kind_and_keeper")
+  expect commit(["update report set tags = array['A']"]).contains("report_keeps_its_tags")
+}
