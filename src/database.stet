@@ -131,5 +131,13 @@ pub Migrations is db.Schema {
       "new.kind = old.kind and new.keeper_id = old.keeper_id",
     ),
     db_rules.on_update("report_keeps_its_tags", "report", "new.tags = old.tags"),
+    // With these, a list is current only if it was saved since the last report was committed.
+    db_rules.on_update("edition_only_rises", "edition", "new.number > old.number"),
+    db_rules.on_insert("case_starts_untraced", "trace_case", "new.traced_edition = 0"),
+    db_rules.on_update(
+      "trace_is_never_ahead",
+      "trace_case",
+      "new.traced_edition <= (select number from edition)",
+    ),
   ]
 }

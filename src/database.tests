@@ -66,3 +66,43 @@ test "a change that would get round that check is refused" {
   expect commit(["update place set kind = 'truck'"]).contains("place_keeps_kind_and_keeper")
   expect commit(["update report set tags = array['A']"]).contains("report_keeps_its_tags")
 }
+
+const open_case: Sql = """
+  insert into trace_case (tag, place_id, sources_from, infectious_from, found_at)
+  values ('A', 1, now(), now(), now())
+  """
+
+fn current_cases() -> Int? {
+  test_db.connect(
+    db.all_read_committed(),
+    connection => with db.Pool = db.new_pool(), db.Db = connection {
+      db.one<Int>(
+        db.unchecked("select count(*) from trace_case, edition where traced_edition = number")
+      )
+    },
+  )
+}
+
+test "no list is left current by a commit that adds or withdraws a report, whoever sends it" {
+  set_up()
+  mark_current: Sql = "update trace_case set traced_edition = (select number from edition)"
+  expect commit([open_case, mark_current]) == "saved" and current_cases() == 1
+  expect commit([b_leaves, mention_b, clear_b, end_b, mark_current]) == "saved"
+  expect current_cases() == 0
+
+  expect commit([mark_current]) == "saved" and current_cases() == 1
+  expect commit([withdraw, "delete from stay"]) == "saved" and current_cases() == 0
+}
+
+test "a list can't become current without being traced" {
+  set_up()
+  expect commit([open_case]) == "saved"
+  expect commit(["update trace_case set traced_edition = 99"]).contains("trace_is_never_ahead")
+  expect commit(["update edition set number = 0"]).contains("edition_only_rises")
+  expect commit([
+    """
+      insert into trace_case (tag, place_id, sources_from, infectious_from, found_at, traced_edition)
+      select 'B', 1, now(), now(), now(), number from edition
+      """,
+  ]).contains("case_starts_untraced")
+}

@@ -51,6 +51,15 @@ fn trace_case(edit tx: Tx, case: Case) -> Traced {
 
   claim if succeeds { tracing.is_most_urgent_first(result.trace.places) }
 
+  // Its edition was read before any report or stay was, so it has every report of that edition.
+  claim before register.edition(_) {
+    not register.look_up called and not register.history_of called
+  }
+
+  claim if succeeds {
+    any register.edition(_) returned number { number == result.edition }
+  }
+
   at = Clock.now()
   edition = register.edition(edit tx)
 
