@@ -7,6 +7,6 @@ limits src/main.stet
 
   // One file says which rows a statement can reach. Plain SQL can reach any.
   only src/access may use server/tables
-  only src/register may use src/access.register
+  only src/register may use src/access.register, src/access.register_to_write
   only src/revisions may use src/access.results
   nobody may use db.unchecked

@@ -105,20 +105,28 @@ pub fn all_stays(_: Officer) -> sql.Rows<Stays> { Stays.rows().read_only() }
 pub data Register {
   places: sql.Rows<Places>,
   reports: sql.Rows<Reports>,
+  mentions: sql.Rows<Mentions>,
+  stays: sql.Rows<Stays>,
+}
+
+// Everyone's rows, with no caller. package.stet lets only register.stet call this, or the next.
+pub fn register() -> Register {
+  Register {
+    places: Places.rows().read_only(),
+    reports: Reports.rows().read_only(),
+    mentions: Mentions.rows().read_only(),
+    stays: Stays.rows().read_only(),
+  }
+}
+
+pub data RegisterToWrite {
   animals: sql.Writable<Animals, sql.Everyone>,
   mentions: sql.Writable<Mentions, sql.Everyone>,
   stays: sql.Writable<Stays, sql.Everyone>,
 }
 
-// Everyone's rows, with no caller. package.stet lets only register.stet call this.
-pub fn register() -> Register {
-  Register {
-    places: Places.rows().read_only(),
-    reports: Reports.rows().read_only(),
-    animals: Animals.rows(),
-    mentions: Mentions.rows(),
-    stays: Stays.rows(),
-  }
+pub fn register_to_write() -> RegisterToWrite {
+  RegisterToWrite { animals: Animals.rows(), mentions: Mentions.rows(), stays: Stays.rows() }
 }
 
 // ## Cases

@@ -32,6 +32,12 @@ data NewCase is Json {
 data Opened is Json, Row { id: Int }
 
 fn open_case(officer: Officer, edit tx: Tx, new: NewCase) -> Created<Opened> {
+  // It makes just one write, and has no way to write a report, a stay or any case's list.
+  claim never uses db.Db.write except [db.Tx.execute_one]
+  claim db.Tx.execute_one.calls.size <= 1
+  claim never uses access.reports
+  claim never uses access.results
+
   times.check_past("sources_from", new.sources_from)
   times.check_past("found_at", new.found_at)
   if not (new.sources_from <= new.infectious_from <= new.found_at) {

@@ -18,6 +18,9 @@ import ./places
 import ./reports
 import ./revisions
 
+// Cases share nothing but the register, and only a report or a withdrawal changes that.
+claim never uses access.register_to_write except [reports.add_report, reports.withdraw_report]
+
 fn add_routes(edit router: http.Router<Text>) {
   accounts.add_routes(edit router)
   places.add_routes(edit router)

@@ -310,6 +310,25 @@ test "whatever fails while a case is revised, its list ends up with every report
   })
 }
 
+test "cases that are opened while reports are made and withdrawn each get their own list" {
+  set_time_limit(5m)
+  with_server(() => {
+    (home, buyer, other) = (add_site("Home"), add_site("Buyer"), add_site("Other"))
+    home.leave(feb(9), ["SOLD"])
+    mistake = other.report("arrived", feb(9), ["SOLD"]).int_at("id")
+    replies = simulate(only: [], () => tasks.map_index(4, n => match n {
+      0 => post_case("SICK", home.id, 2, 8, 20)
+      1 => post_case("SICK", other.id, 2, 8, 20)
+      2 => buyer.report("arrived", feb(9), ["SOLD"])
+      else => other.keeper.delete("/reports/{mistake}")
+    }))
+
+    expect replies.map(reply => reply.status()) == [201, 201, 201, 204]
+    expect visits(replies[0].int_at("id")) == ["Home critical {feb(2)}", "Buyer high {feb(9)}"]
+    expect visits(replies[1].int_at("id")) == ["Other critical {feb(2)}"]
+  })
+}
+
 // ## Animals
 
 test "an officer sees each traced animal once, with where it went" {

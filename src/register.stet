@@ -14,7 +14,11 @@ data Seen is Row { tag: Text, sighting: Sighting }
 
 // Takes in a report that this transaction has saved.
 pub fn add(edit tx: Tx, report_id: Int, tags: [Text]) {
-  _ = tx.insert_all(access.register().mentions, tags.map(tag => Mention { tag, report_id }))
+  _ = tx.insert_all(access.register_to_write().mentions, tags.map(tag => Mention {
+    tag,
+    report_id,
+  }))
+
   revise(edit tx, tags)
 }
 
@@ -22,7 +26,11 @@ pub fn add(edit tx: Tx, report_id: Int, tags: [Text]) {
 pub fn revise(edit tx: Tx, tags: [Text]) {
   // This locks the animals, in one order. Of two reports that race, the second then sees the first.
   animals = tags.sorted().map(tag => Animal { tag })
-  _ = tx.insert_all(access.register().animals, animals, "(tag) do update set tag = excluded.tag")
+  _ = tx.insert_all(
+    access.register_to_write().animals,
+    animals,
+    "(tag) do update set tag = excluded.tag",
+  )
 
   // Batches keep a large mob with a long history from holding up other requests.
   for batch in tags.chunks(500) { replace_stays(edit tx, batch) }
@@ -38,7 +46,7 @@ fn replace_stays(edit tx: Tx, tags: [Text]) {
     revised.append(stays.of_animal(tag, history))
   }
 
-  rows = access.register().stays
+  rows = access.register_to_write().stays
   tx.execute("delete from {rows} where tag = any({tags})")
   _ = tx.insert_all(rows, revised)
 }

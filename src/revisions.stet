@@ -60,6 +60,10 @@ fn trace_case(edit tx: Tx, case: Case) -> Traced {
     any register.edition(_) returned number { number == result.edition }
   }
 
+  // It writes nothing, and reads no other case, so one case can't affect another's trace.
+  claim never uses db.Db.write
+  claim never uses access.results
+
   at = Clock.now()
   edition = register.edition(edit tx)
 
@@ -83,6 +87,14 @@ fn sick_stays(edit tx: Tx, case: Case) -> List<Stay> {
 }
 
 fn save(edit tx: Tx, found: Case?, traced: Traced) {
+  // What was traced is saved whole, and under this case's id alone.
+  claim before save_animals(_, case_id, animals) {
+    found?.id == case_id and identical(animals, traced.trace.animals)
+  }
+
+  claim before save_list(_, own, places) { found?.id == own.id and places == traced.trace.places }
+  claim before db.Tx.must_change(_, _) { save_animals returned _ and save_list returned _ }
+
   case = found else panic("a case is never deleted")
   if case.closed_at is not none { return }
 
