@@ -1,6 +1,7 @@
 // Who is calling, and which rows they may reach. A statement takes each table from one of these
 // functions, so a handler can't forget whose rows they are.
 
+import error
 import json { Json }
 import keys
 import sql { Row }
@@ -67,6 +68,19 @@ pub fn places(user: User) -> sql.Rows<Places> {
   Places.rows().where("keeper_id = {account_id(user)}").read_only()
 }
 
+// A second check on that, for replies that name places, which doesn't rest on any SQL.
+pub fn check_keepers(user: User, keeper_ids: [Int]) {
+  claim succeeds == every keeper_id in keeper_ids { may_see(user, keeper_id) }
+
+  if user.staff is none and keeper_ids.any(keeper_id => keeper_id != account_id(user)) {
+    fail error.other("a reply would have named another keeper's place")
+  }
+}
+
+pub spec fn may_see(user: User, keeper_id: Int) -> Bool {
+  user.staff is not none or user.caller.id.to_int() == keeper_id
+}
+
 pub fn account_id(user: User) -> Int {
   user.caller.id.to_int() else panic("sign_in only gives out account numbers")
 }
@@ -102,8 +116,11 @@ pub fn edition() -> sql.Rows<Edition> { Edition.rows().read_only() }
 
 pub fn all_stays(_: Officer) -> sql.Rows<Stays> { Stays.rows().read_only() }
 
+// A keeper's report reaches the register, so that isn't given any place's name or code.
+pub data PlaceKind is Row { id: Int, is_property: Bool }
+
 pub data Register {
-  places: sql.Rows<Places>,
+  places: sql.Rows<PlaceKind>,
   reports: sql.Rows<Reports>,
   mentions: sql.Rows<Mentions>,
   stays: sql.Rows<Stays>,
@@ -112,7 +129,7 @@ pub data Register {
 // Everyone's rows, with no caller. package.stet lets only register.stet call this, or the next.
 pub fn register() -> Register {
   Register {
-    places: Places.rows().read_only(),
+    places: "select id, kind = 'property' as is_property from {Places.rows()}",
     reports: Reports.rows().read_only(),
     mentions: Mentions.rows().read_only(),
     stays: Stays.rows().read_only(),
@@ -148,22 +165,26 @@ pub fn traced_animals(_: Officer) -> sql.Rows<TracedAnimals> { TracedAnimals.row
 
 // A property has one notice, however many open cases list it. It names no case, and no animal,
 // since a printed tag begins with the code of the property that bred it.
-pub data Notice is Json, Row {
+pub data Notice is Row {
   place_id: Int,
   name: Text,
   urgency: Urgency,
   earliest_contact: Moment,
+  keeper_id: Int = 0,
 }
+
+pub Notice is Json { skip keeper_id }
 
 pub fn notices(user: User) -> sql.Rows<Notice> {
   """
-    select place.id as place_id, place.name, min(earliest_contact) as earliest_contact,
+    select place.id as place_id, place.name, place.keeper_id,
+      min(earliest_contact) as earliest_contact,
       (array_agg(urgency order by array_position({Urgency.all}::text[], urgency)))[1] as urgency
     from {places(user)}
     join {Listings.rows()} on listing.place_id = place.id
     join {Cases.rows()} on trace_case.id = listing.case_id
     where trace_case.closed_at is null
-    group by place.id, place.name
+    group by place.id, place.name, place.keeper_id
     """
 }
 

@@ -21,7 +21,22 @@ import ./revisions
 // Cases share nothing but the register, and only a report or a withdrawal changes that.
 claim never uses access.register_to_write except [reports.add_report, reports.withdraw_report]
 
+// Before you add to these, make sure that the route can't name someone else's place.
+const open_to_keepers: List<Text> = [
+  "GET /places",
+  "GET /notices",
+  "POST /places/:place_id/reports",
+  "GET /places/:place_id/reports",
+  "DELETE /reports/:id",
+  "GET /healthz",
+]
+
 fn add_routes(edit router: http.Router<Text>) {
+  // Every other route, and so all that shows a case, is for officers alone.
+  claim before http.Router.adds(_, route, _) {
+    route.entry is :staff or open_to_keepers.has(route.text)
+  }
+
   accounts.add_routes(edit router)
   places.add_routes(edit router)
   reports.add_routes(edit router)

@@ -668,11 +668,32 @@ test "keepers are sent the same replies whether or not another property is trace
     scene = outbreak()
     _ = worlds.secretly_either(
       owner: scene.clear.keeper,
-      outsiders: [scene.buyer.keeper, scene.home.keeper, scene.yard.keeper],
+      outsiders: [scene.buyer.keeper, scene.home.keeper, scene.yard.keeper, scene.truck.keeper],
       () => scene.clear.report("arrived", feb(25), ["MATE"]),
       () => scene.clear.report("arrived", feb(25), ["STRAY"]),
     )
     _ = traced(scene.case_id)
+  })
+}
+
+test "keepers on a chain are sent the same replies whatever another property on it is called" {
+  set_time_limit(5m)
+  two_worlds.run(with_server, worlds => {
+    scene = outbreak()
+    owner = add_account("owner", "farmer")
+    added = worlds.secretly_either(
+      owner: owner.client,
+      outsiders: [scene.buyer.keeper, scene.yard.keeper, scene.truck.keeper, anonymous()],
+      () => post_place("property", "QA1", "Acacia", owner.id),
+      () => post_place("property", "NZ999", "Zamia Station", owner.id),
+    )
+
+    // A calf goes there from Buyer Creek by truck, and then on to the yard.
+    hidden = Site { id: added.int_at("id"), keeper: owner.client }
+    scene.buyer.leave(feb(13), ["CALF"])
+    for day, site in [scene.truck, hidden, scene.yard] { site.arrive(feb(13 + 2 * day), ["CALF"]) }
+    expect traced(scene.case_id).int_at("properties.size") == 4
+    expect scene.buyer.report("arrived", feb(13), ["CALF"]).status() == 409
   })
 }
 

@@ -45,5 +45,11 @@ fn add_place(officer: Officer, edit tx: Tx, new: NewPlace) -> Created<Place> {
 }
 
 fn list_places(user: User, paging: owned.Wanted<1000>) -> Page<Place> {
-  db.page<Place>(access.places(user), "id", paging.page())
+  claim if succeeds {
+    every place in result.items { access.may_see(user, place.keeper_id) }
+  }
+
+  page = db.page<Place>(access.places(user), "id", paging.page())
+  access.check_keepers(user, page.items.map(place => place.keeper_id))
+  page
 }

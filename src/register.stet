@@ -83,7 +83,7 @@ pub fn history_of(edit tx: Tx, tag: Text) -> List<Sighting> {
 pub fn properties_among(edit tx: Tx, place_ids: [Int]) -> Set<Int> {
   Set.of(
     tx.all<Int>(
-      "select id from {access.register().places} where id = any({place_ids}) and kind = 'property'"
+      "select id from {access.register().places} place where id = any({place_ids}) and is_property"
     )
   )
 }
@@ -91,11 +91,10 @@ pub fn properties_among(edit tx: Tx, place_ids: [Int]) -> Set<Int> {
 fn histories(edit tx: Tx, tags: [Text]) -> Map<Text, List<Sighting>> {
   tables = access.register()
   rows = tx.all<Seen>("""
-    select mention.tag, report.place_id, place.kind = 'property' as is_property,
-      report.movement, report.at
+    select mention.tag, report.place_id, place.is_property, report.movement, report.at
     from {tables.mentions}
     join {tables.reports} on report.id = mention.report_id
-    join {tables.places} on place.id = report.place_id
+    join {tables.places} place on place.id = report.place_id
     where mention.tag = any({tags}) and report.withdrawn_at is null
     """)
 

@@ -91,7 +91,15 @@ pub fn visits(case_id: Int) -> List<Text> {
   })
 }
 
-pub data Outbreak { case_id: Int, vendor: Site, yard: Site, home: Site, buyer: Site, clear: Site }
+pub data Outbreak {
+  case_id: Int,
+  vendor: Site,
+  yard: Site,
+  truck: Site,
+  home: Site,
+  buyer: Site,
+  clear: Site,
+}
 
 // SICK meets SOURCE at a sale on the 5th, after EARLY has left for Clearwater. It's infectious by
 // the 10th, when it shares a truck with MATE, and it's found at Homestead on the 20th.
@@ -117,6 +125,7 @@ pub fn outbreak() -> Outbreak {
     case_id: post_case("sick", home.id, 2, 8, 20).int_at("id"),
     vendor,
     yard,
+    truck,
     home,
     buyer,
     clear,
