@@ -156,7 +156,7 @@ pub spec fn was_fetched_from(register: [Stay]) -> Bool {
   every ask(wanted, _) returned stays { answers(register, wanted, stays) }
 }
 
-spec fn answers(register: [Stay], wanted: Wanted, stays: [Stay]) -> Bool {
+pub spec fn answers(register: [Stay], wanted: Wanted, stays: [Stay]) -> Bool {
   (every stay in stays { register.has(stay) }) and every stay in register {
     if is_wanted(wanted, stay) { stays.has(stay) }
   }

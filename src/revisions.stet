@@ -8,6 +8,7 @@ import server/db { Tx }
 import server/jobs
 import server/jobs_sql
 import ./access
+import ./chains { Wanted }
 import ./findings { Finding }
 import ./register
 import ./stays { Stay }
@@ -70,9 +71,7 @@ fn trace_case(edit tx: Tx, case: Case) -> Traced {
   // The case knows where the sick animal was found, which the register may not.
   own_stays = sick_stays(edit tx, case)
   var found = tracing.of(case.sick, wanted => {
-    var others = register.look_up(edit tx, wanted)
-    others.retain(stay => stay.tag != case.sick.tag)
-    others + own_stays
+    with_own(register.look_up(edit tx, wanted), case.sick.tag, own_stays)
   })
 
   properties = register.properties_among(edit tx, found.places.map(place => place.place_id))
@@ -84,6 +83,21 @@ fn sick_stays(edit tx: Tx, case: Case) -> List<Stay> {
   finding = Finding { tag: case.sick.tag, place_id: case.place_id, found_at: case.sick.found_at }
   is_property = register.properties_among(edit tx, [case.place_id]).has(case.place_id)
   finding.stays(is_property, register.history_of(edit tx, finding.tag))
+}
+
+// Puts `own` in place of this animal's stays.
+fn with_own(take found: List<Stay>, tag: Text, own: [Stay]) -> List<Stay> {
+  // A right answer from the shared register becomes a right answer from the case's own.
+  claim every shared: List<Stay> {
+    every wanted: Wanted {
+      if chains.answers(shared, wanted, old found) {
+        chains.answers(shared.filter(stay => stay.tag != tag) + own, wanted, result)
+      }
+    }
+  }
+
+  found.retain(stay => stay.tag != tag)
+  found + own
 }
 
 fn save(edit tx: Tx, found: Case?, traced: Traced) {
