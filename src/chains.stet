@@ -82,10 +82,6 @@ fn search<E>(origin: Origin, course: Course, fetch: fn(Wanted) -> List<Stay> fai
       }
     }
 
-    invariant every register: List<Stay> {
-      if was_fetched_from(register) { was_seen_in(course.view(register)) }
-    }
-
     newest = reached_in(reached, round)
     if newest.is_empty() {
       prove every register: List<Stay> {

@@ -54,16 +54,6 @@ pub fn of_animal(tag: Str, sightings: [Sighting]) -> List<Stay> {
     any stay in stays { stay.is_given_by(sighting, sightings) }
   }
 
-  prove every stay in stays {
-    any sighting in sightings { stay.is_given_by(sighting, sightings) }
-  }
-
-  prove every place_id: Int {
-    every at: Instant {
-      has_stay_at(stays, place_id, at) == is_placed(sightings, place_id, at)
-    }
-  }
-
   merged(stays)
 }
 
@@ -124,8 +114,8 @@ fn merged(stays: [Stay]) -> List<Stay> {
       any whole in joined { whole.covers(part.place_id, part.starts_at, part.ends_at) }
     }
 
-    invariant are_apart(joined)
-    invariant is_made_of(joined, in_order)
+    // Joining two stays that touch adds no instant that neither had.
+    invariant are_apart(joined) and is_made_of(joined, in_order)
     invariant if joined.last() is some(whole) {
       index > 0
         and whole.place_id == in_order[index - 1].place_id

@@ -234,21 +234,6 @@ proof fn more_links_reach_as_far(
   }
 }
 
-proof fn round_adds_a_link(
-  register: [Stay],
-  origin: Origin,
-  before: Map<Text, Contact>,
-  after: Map<Text, Contact>,
-  round: Size,
-  tag: Text,
-  at: Moment,
-) {
-  require is_within(register, origin, before, round), only_gets_earlier(before, after)
-  require adds_only_companions(register, before, after),
-    adds_all_companions(register, before, after)
-  claim is_reached_by(after, tag, at) == is_linked(register, origin, tag, at, round + 1)
-}
-
 proof fn round_is_counted(
   register: [Stay],
   origin: Origin,
@@ -272,28 +257,10 @@ proof fn round_is_counted(
   require presences == listed + risky.map(stay => Presence { stay, links: round })
   claim has_counted(register, origin, after, presences, round + 1)
 
-  prove every tag: Text {
-    every at: Moment {
-      is_reached_by(after, tag, at) == is_linked(register, origin, tag, at, round + 1)
-    }
-  } by {
-    round_adds_a_link(register, origin, before, after, round, tag, at)
-  }
-
-  prove every presence in presences { presence.links <= round }
   prove every visit: Visit {
     if visit.is_in(presences) and not visit.is_in(listed) { visit.is_real(register, origin) }
   } by {
-    prove is_reached_by(before, visit.tag, visit.at)
     more_links_reach_as_far(register, origin, visit.tag, visit.at, round, visit.links)
-  }
-
-  prove every visit: Visit {
-    if visit.is_in(listed) { visit.is_in(presences) }
-  }
-
-  prove every visit: Visit {
-    if visit.links == round and visit.is_real(register, origin) { visit.is_in(presences) }
   }
 }
 
@@ -326,7 +293,6 @@ proof fn last_round_has_all(
   claim has_just_the_linked(register, origin, reached)
   claim has_just_their_visits(register, origin, presences)
 
-  prove adds_all_companions(register, reached, reached)
   prove every links: Size {
     every tag: Text {
       every at: Moment {

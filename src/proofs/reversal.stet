@@ -36,11 +36,8 @@ spec fn is_reversed(seen: [Stay], register: [Stay], course: Course) -> Bool {
   }
 }
 
-proof fn view_is_reversed(register: [Stay], course: Course) {
-  require course is not :forward
-  claim is_reversed(course.view(register), register, course)
-}
-
+// Each link of a chain has one at the opposite time in the reversed register, and the other way
+// round.
 proof fn mirror_keeps_links(
   seen: [Stay],
   register: [Stay],
@@ -64,10 +61,6 @@ proof fn mirror_keeps_links(
       }
     } by {
       mirror_keeps_links(seen, register, origin, link.other, link.at, links - 1)
-      link_extends(seen, origin.as_forward(), tag, mirror(at), links, Link {
-        ..link,
-        at: mirror(link.at),
-      })
     }
 
     prove every link: Link {
@@ -78,23 +71,8 @@ proof fn mirror_keeps_links(
       }
     } by {
       mirror_keeps_links(seen, register, origin, link.other, mirror(link.at), links - 1)
-      link_extends(register, origin, tag, at, links, Link { ..link, at: mirror(link.at) })
     }
   }
-}
-
-proof fn link_extends(
-  register: [Stay],
-  origin: Origin,
-  tag: Text,
-  at: Moment,
-  links: Size,
-  link: Link,
-) {
-  require links > 0, link.is_to(tag, register), origin.course.covers(link.at)
-  require origin.course.has_in_order(link.at, at),
-    is_linked(register, origin, link.other, link.at, links - 1)
-  claim is_linked(register, origin, tag, at, links)
 }
 
 proof fn mirror_is_right(register: [Stay], origin: Origin, reversed: Chains, restored: Chains) {
@@ -103,7 +81,6 @@ proof fn mirror_is_right(register: [Stay], origin: Origin, reversed: Chains, res
   claim restored.are_right(register, origin)
 
   seen = origin.course.view(register)
-  view_is_reversed(register, origin.course)
   mirror_runs_forward(seen, register, origin, reversed, restored)
   mirror_has_the_linked(seen, register, origin, reversed, restored)
   mirror_has_their_visits(seen, register, origin, reversed, restored)

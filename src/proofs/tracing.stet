@@ -93,20 +93,6 @@ spec fn are_tallied(tallies: Map<Int, Tally>, forward: [Presence], backward: [Pr
 
 // ## From the search's presences to the register
 
-proof fn presence_is_real(
-  register: [Stay],
-  sick: SickAnimal,
-  direction: Direction,
-  presences: [Presence],
-  presence: Presence,
-) {
-  require chains.has_just_their_visits(register, sick.origin(direction), presences),
-    presences.has(presence)
-  claim sick.is_traced(register, direction, first_visit(presence))
-
-  prove first_visit(presence).is_in(presences)
-}
-
 spec fn first_visit(presence: Presence) -> Visit {
   stay = presence.stay
   Visit { tag: stay.tag, place_id: stay.place_id, at: stay.starts_at, links: presence.links }
@@ -122,22 +108,6 @@ spec fn are_found(
     and every visit: Visit {
       if sick.is_traced(register, direction, visit) { visit.is_in(presences) }
     }
-}
-
-proof fn presences_are_found(
-  register: [Stay],
-  sick: SickAnimal,
-  direction: Direction,
-  presences: [Presence],
-) {
-  require chains.has_just_their_visits(register, sick.origin(direction), presences)
-  claim are_found(register, sick, direction, presences)
-
-  prove every presence in presences {
-    sick.is_traced(register, direction, first_visit(presence))
-  } by {
-    presence_is_real(register, sick, direction, presences, presence)
-  }
 }
 
 proof fn place_is_right(
@@ -168,8 +138,6 @@ proof fn places_are_right(
   require every place in places { place.sums_up(forward, backward) }
   claim has_the_places(register, sick, places)
 
-  presences_are_found(register, sick, :forward, forward)
-  presences_are_found(register, sick, :backward, backward)
   prove every place in places {
     place.has_its_urgency(register, sick)
       and place.has_its_first_contacts(register, sick)
