@@ -77,16 +77,43 @@ On four cores, a case of 40,000 animals was current 2 s after its last report. O
 
 ## What's proved, and what's tested
 
-**Proved,** of the search, whenever it finishes and the database gives it the stays that it asks for:
-- Every chain runs forward in time from the sick animal, and each link is an instant at which both animals were at that place.
-- No animal that a chain reaches is missed, nor any place that it then went to, and none could have been reached earlier than the time given.
+The rules' numbers are those in NOTES.md. No proof sees what a SQL statement does, so each stops at the database.
 
-**Proved,** of the steps before and after it:
-- An animal has a stay wherever and whenever it was reported, whatever other reports say.
-- Each place that the search finds is ranked no later, and no less urgently, than its animals call for, and the ranking has the most urgent first.
+### Proved
 
-**Only tested:**
-- Against slow models: how long stays last when reports are missing, the backward trace (the same search with time reversed), counting links, the urgency table, and counting each animal once. The database also refuses to list an animal twice in a case.
-- Against a model, on drawn reports, withdrawals and cases: where each animal is listed, the sick one included, and that opening a case changes no other.
-- On the whole server: all the SQL and the replies, late and withdrawn reports, races, crashes and lost replies, and a large outbreak on two copies.
-- That farmers never see another property's name. Every route is tried as another farmer, and keepers' replies are compared with and without another property being traced.
+**Stays** (rules 2 and 5), given an animal's reports:
+- They cover every instant at which NOTES.md's rules put it at a place, and no other. The order of the reports, and repeats of them, make no difference to that.
+- It's wherever it was reported, and after an arrival it stays at least until it's next reported. It's never there between leaving and coming back.
+
+**The trace** (rules 1 to 4), both forward and backward, whenever it finishes and the database gives it the stays that it asks for:
+- Every chain runs forward in time, and each link is an instant at which both animals were at that place.
+- It has just the animals and the places that chains reach, each once. An animal's `exposed_at` is the earliest that any chain gives, and its `source_at` the latest.
+- A place's urgency is exactly what the table above gives for the fewest links to it. Its contact times are the earliest that any chain gives, and it counts each of its animals once.
+- The most urgent places come first, and then the earliest. That still holds once trucks and saleyards have been taken out.
+
+**The sick animal** (rule 7), given its case and its reports:
+- It's taken to have moved just when "Reading a case" says so.
+- Until then, any page that shows it has it where it was found, with no `left_at`, and its stays in its own case keep it there. That it's on the list, and that `?last_place_id=` agrees, are only tested.
+
+**What the code can reach:**
+- A trace reads the register's *edition*, which is the number that `is_current` compares, before it reads any report or stay (rule 5).
+- Only the routes marked above for keepers or for all, and `/healthz`, admit anyone but an officer (rule 6).
+- Only making or withdrawing a report writes to the stays. Opening a case makes at most one write, and can't write a report or a list. Working out a trace writes nothing, and reads no other case. That those statements, and the ones that save a trace, touch only their own case is only tested (rule 8).
+
+### Checked as it runs
+
+By the database, which refuses a commit that breaks one of these:
+- The stays of each animal whose reports or stays have changed are exactly what its reports give (rule 5). Rows from before this check are checked when their animal next changes. It adds about 10% to the time of a small report and 30% to that of a large mob, and can double it if thousands of animals all have different histories.
+- Each such commit raises the edition, so it leaves no list marked current. The edition never falls, and no list is ever ahead of it (rule 5). The database doesn't trace a list again to check its contents.
+- No case has an animal or a property twice (rule 3).
+
+By the server, on every call:
+- `GET /places` and `GET /notices` fail rather than send a keeper someone else's place (rule 6). They're the only replies to keepers that name a place.
+
+### Only tested
+
+- Against a model that works from the reports alone, on drawn reports, withdrawals and cases: the server's properties, traced animals, chains and notices, and that a list marked current has every report.
+- Against another: where each animal is listed, the sick one included, and that opening a case changes no other.
+- That the look-up returns just the stays asked for, which the trace's proof assumes.
+- That no reply to a keeper depends on another property's name, or on whether one further down a chain is traced. A farmer's, a carrier's and a saleyard's replies are compared in two worlds that differ only in that, and every route is tried as another farmer.
+- On the whole server: the rest of the SQL and the replies, late and withdrawn reports, races, crashes and lost replies, and a large outbreak on two copies.
