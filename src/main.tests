@@ -262,6 +262,27 @@ test "an animal that leaves just as it's found sick isn't linked to one that com
   })
 }
 
+test "a carrier's fast clock doesn't hide a contact that a saleyard reported in full" {
+  with_server(() => {
+    (home, buyer, yard) = home_buyer_and_yard()
+    yard.arrive(feb(5, 8), ["SICK"])
+    yard.leave(feb(5, 16), ["SICK"])
+    home.arrive(feb(5, 18), ["SICK"])
+    yard.arrive(feb(5, 10), ["MATE"])
+    yard.leave(feb(5, 11), ["MATE"])
+    buyer.arrive(feb(5, 13), ["MATE"])
+    id = post_case("SICK", home.id, 1, 2, 12).int_at("id")
+    expected = ["Home critical {feb(5, 18)}", "Buyer high {feb(5, 13)}"]
+    expect visits(id) == expected
+
+    // The trip to the yard was from 05:00 to 08:00.
+    truck = add_site("Truck", "truck")
+    truck.arrive(feb(5, 9), ["SICK"])
+    truck.leave(feb(5, 12), ["SICK"])
+    expect visits(id) == expected
+  })
+}
+
 test "a case needs a real place, and times in order" {
   with_server(() => {
     home = add_site("Home")
