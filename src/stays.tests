@@ -47,6 +47,34 @@ test "a carrier's times don't take an animal off the property that it was delive
   expect spans(trip).has((buyer, hour(0), no_end))
 }
 
+// ## Against where the animal really was
+
+// Places 1 and 2 are properties. The animal is there for so many hours, and then takes an hour to
+// reach the next.
+data Stop { place_id: StopId, hours: StopHours }
+type StopId = Int where 1 <= it <= 5
+type StopHours = Int where 1 <= it <= 168
+
+test "if no report is missing, each stay is as its own place has it, however the clocks differ" (
+  stops: List<Stop>,
+  seed: u32,
+) {
+  var rng = random.new(seed)
+  clock_errors = List.filled_by(5, _ => rng.between(0, 24))
+  var sightings = List<Sighting>(), expected = List<(Int, Moment, Moment)>(), now = 0
+  for stop in stops {
+    (place_id, is_property) = (stop.place_id, stop.place_id <= 2)
+    from = hour(now + clock_errors[place_id - 1])
+    to = from + 1h * stop.hours
+    sightings.push(Sighting { place_id, is_property, movement: :arrived, at: from })
+    sightings.push(Sighting { place_id, is_property, movement: :left, at: to })
+    expected.push((place_id, from, to))
+    now += stop.hours + 1
+  }
+
+  expect spans(sightings) == expected.sorted()
+}
+
 // ## Against a model
 
 // A tick is 12 hours, so that gaps fall on both sides of a day, and on it.

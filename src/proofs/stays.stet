@@ -37,6 +37,28 @@ pub proof fn stays_until_next_seen(sightings: [Sighting], arrival: Sighting, at:
   claim is_placed(sightings, arrival.place_id, at)
 }
 
+// An animal is at a place from its arrival there to its departure, whatever other places' clocks
+// say, as long as they're out by no more than a day. On a truck or in a yard, that's for up to a
+// week.
+pub proof fn stays_until_it_leaves(
+  sightings: [Sighting],
+  came: Sighting,
+  went: Sighting,
+  at: Moment,
+) {
+  require sightings.has(came), came.movement == :arrived
+  require sightings.has(went), went.movement == :left
+  require came.place_id == went.place_id, came.at <= at <= went.at
+  require (came.is_property and went.is_property) or went.at <= came.at + 168h
+  require every other in sightings {
+    if came.at < other.at < went.at {
+      other.place_id != came.place_id and (other.at <= came.at + 24h or went.at - 24h <= other.at)
+    }
+  }
+
+  claim is_placed(sightings, came.place_id, at)
+}
+
 // ## The terms that the steps of `of_animal` use
 
 spec fn Stay.is_given_by(self, sighting: Sighting, sightings: [Sighting]) -> Bool {
