@@ -21,7 +21,8 @@ None.
 - Keepers are trusted, and may report any tag at their own places. Every report stays on record, with who made it, even once it's withdrawn.
 - An animal that leaves at the very instant that another arrives has met it.
 - An animal with no reported departure stays until it's next reported elsewhere, or for good. One with no reported arrival has been there since it was last reported elsewhere, or always.
-- Places' times may disagree by a day, so a report from elsewhere within 24 hours doesn't stand in for a missing one. On a truck or in a saleyard, the next arrival or the last departure anywhere always does.
+- Places' times may disagree by a day, so a report from elsewhere within 24 hours doesn't stand in for a missing one. On a truck or in a saleyard, the next arrival or the last departure anywhere does.
+- If a truck or a saleyard reports an animal arriving, and next reports it leaving within a week, no report is missing. The stay is then worked out as on a property.
 - A sick animal is taken to be where it was found, even if no report puts it there. It's traced as staying on there even if another place reports it at that very instant. That holds for its own case only.
 - A closed case keeps its animals, but their last places go on following the reports.
 - A property is listed even if no other tagged animal was reported there. Trucks and saleyards carry chains, but aren't listed.

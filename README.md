@@ -84,6 +84,7 @@ The rules' numbers are those in NOTES.md. No proof sees what a SQL statement doe
 **Stays** (rules 2 and 5), given an animal's reports:
 - They cover every instant at which NOTES.md's rules put it at a place, and no other. The order of the reports, and repeats of them, make no difference to that.
 - It's wherever it was reported, and after an arrival it stays at least until it's next reported. It's never there between leaving and coming back.
+- If a place reports it arriving and then leaving, it's there throughout, even if other places' clocks are out by a day. On a truck or in a yard, that's for a stay of up to a week.
 
 **The trace** (rules 1 to 4), both forward and backward, whenever it finishes and the database gives it the stays that it asks for:
 - Every chain runs forward in time, and each link is an instant at which both animals were at that place.

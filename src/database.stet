@@ -6,6 +6,7 @@ import server/idempotency_sql
 import server/jobs_sql
 
 const check_register: Sql = embed "check_register.sql"
+const reported_stays: Sql = embed "reported_stays.sql"
 
 pub type Migrations {}
 
@@ -138,6 +139,30 @@ pub Migrations is db.Schema {
       "trace_is_never_ahead",
       "trace_case",
       "new.traced_edition <= (select number from edition)",
+    ),
+    // An older build would work out some stays by the old rule, and have those reports refused.
+    db.step("reported_stays", reported_stays).block_rollback(),
+    // Only an animal that has two stays within a week at one truck or yard can have had one split.
+    // It's locked as in `register.revise`. The commit has every open case traced again.
+    db.step(
+      "join_split_stays",
+      """
+        do $$
+        declare
+          tags text[] := array(
+            select tag from animal where tag in (
+              select tag from stay as earlier
+              join stay as later using (tag, place_id)
+              join place on place.id = place_id
+              where kind <> 'property'
+                and later.starts_at > earlier.ends_at
+                and later.starts_at <= earlier.ends_at + interval '168 hours')
+            order by tag for update);
+        begin
+          delete from stay where tag = any(tags);
+          insert into stay select tag, place_id, lower(span), upper(span) from reported_stays(tags);
+        end $$
+        """,
     ),
   ]
 }

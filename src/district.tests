@@ -68,9 +68,22 @@ fn is_there(own: [Report], place_id: Int, at: Int) -> Bool {
         min(report.at, at) < other.at < max(report.at, at)
           and (other.place_id == place_id
             or (other.at - report.at).abs() > 24
-            or (not properties.has(place_id) and other.movement == report.movement))
+            or (other.movement == report.movement and is_half_a_stop(own, report)))
       })
   })
+}
+
+// It's from the truck or the yard, whose nearest report on the stay's side isn't the other end.
+fn is_half_a_stop(own: [Report], report: Report) -> Bool {
+  if properties.has(report.place_id) { return false }
+
+  for hours in 12..=168 by 12 {
+    at = if report.movement == :arrived { report.at + hours } else { report.at - hours }
+    then = own.filter(other => other.place_id == report.place_id and other.at == at)
+    if not then.is_empty() { return then.all(other => other.movement == report.movement) }
+  }
+
+  true
 }
 
 // The sick animal's reports have it where it was found, and either leaving then or staying on.

@@ -3,6 +3,7 @@
 import json { Json }
 import keys { FakeKeys }
 import random
+import sql
 import tasks
 import time
 import server/access_test { Customer }
@@ -147,6 +148,24 @@ test "reports are accepted for hundreds of different histories, with gaps of jus
   })
 }
 
+test "the database agrees that a yard's arrival and departure pair up for just a week" {
+  with_server(() => {
+    (_, buyer, yard) = home_buyer_and_yard()
+    yard.arrive(feb(1), ["A", "B"])
+    buyer.arrive(feb(2), ["A", "B"])
+    buyer.leave(feb(7), ["A", "B"])
+    yard.leave(feb(8), ["A"])
+    yard.leave("2027-02-08T00:00:00.000001Z", ["B"])
+    expect saved_stays() == [
+      "A 3 2027-02-01 2027-02-08",
+      "A 2 2027-02-02 2027-02-07",
+      "B 3 2027-02-01 2027-02-02",
+      "B 2 2027-02-02 2027-02-07",
+      "B 3 2027-02-07 2027-02-08",
+    ]
+  })
+}
+
 test "reports of the same animals that are sent at once all count" {
   with_server(() => {
     farms = ["One", "Two", "Three"].map(name => add_site(name))
@@ -280,6 +299,46 @@ test "a carrier's fast clock doesn't hide a contact that a saleyard reported in 
     truck.arrive(feb(5, 9), ["SICK"])
     truck.leave(feb(5, 12), ["SICK"])
     expect visits(id) == expected
+  })
+}
+
+// SICK's stay in the yard has a hole where MATE's is, and MATE's case is marked as current.
+const rows_with_a_split_stay: List<Sql> = [
+  """
+    insert into place (kind, code, name, keeper_id)
+    values ('saleyard', 'Y', 'Yard', 1), ('truck', 'T', 'Truck', 1), ('property', 'B', 'Buyer', 1)
+    """,
+  """
+    do $$ begin
+      insert into animal values ('SICK'), ('MATE');
+      insert into report (place_id, movement, at, tags, reported_by) values
+        (1, 'arrived', '2027-02-05 08:00Z', array['SICK'], 1),
+        (1, 'left', '2027-02-05 16:00Z', array['SICK'], 1),
+        (2, 'arrived', '2027-02-05 09:00Z', array['SICK'], 1),
+        (2, 'left', '2027-02-05 12:00Z', array['SICK'], 1),
+        (1, 'arrived', '2027-02-05 10:00Z', array['MATE'], 1),
+        (3, 'arrived', '2027-02-05 11:00Z', array['MATE'], 1),
+        (3, 'arrived', '2027-02-05 16:00Z', array['SICK'], 1);
+      insert into mention select tags[1], id from report;
+      insert into stay values
+        ('SICK', 1, '2027-02-05 08:00Z', '2027-02-05 09:00Z'),
+        ('SICK', 1, '2027-02-05 12:00Z', '2027-02-05 16:00Z'),
+        ('SICK', 2, '2027-02-05 09:00Z', '2027-02-05 12:00Z'),
+        ('SICK', 3, '2027-02-05 16:00Z', '9999-12-31 23:59:59Z'),
+        ('MATE', 1, '2027-02-05 10:00Z', '2027-02-05 11:00Z'),
+        ('MATE', 3, '2027-02-05 11:00Z', '9999-12-31 23:59:59Z');
+    end $$
+    """,
+  """
+    insert into trace_case (tag, place_id, sources_from, infectious_from, found_at)
+    values ('MATE', 3, '2027-02-01 00:00Z', '2027-02-01 00:00Z', '2027-02-12 00:00Z')
+    """,
+  "update trace_case set traced_edition = (select number from edition)",
+]
+
+test "an upgrade joins the stays that other places' clocks had split, and revises open cases" {
+  test_db.run(main, database.Migrations.steps[..18], inserts: rows_with_a_split_stay, () => {
+    expect chain(1, "SICK", "from_sick") == ["MATE SICK {feb(5, 10)}"]
   })
 }
 

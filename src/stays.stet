@@ -31,6 +31,9 @@ pub type Instant = Moment where no_start <= it <= no_end
 // How far two places' times may disagree. A farmer often knows only the day.
 const clock_slack = 24h
 
+// A truck's or a yard's arrival and departure that are further apart may be from different visits.
+const longest_stop = 168h
+
 // The sightings may be in any order.
 pub fn of_animal(tag: Str, sightings: [Sighting]) -> List<Stay> {
   // Whatever other reports say, an animal is where it was reported, when it was reported.
@@ -49,6 +52,7 @@ pub fn of_animal(tag: Str, sightings: [Sighting]) -> List<Stay> {
 
   history = sightings.sorted_by(sighting => sighting.at)
   stays = List.filled_by(history.size, index => stay_from(tag, history, index))
+  prove every sighting in history { sighting.is_paired(history) == sighting.is_paired(sightings) }
   prove every index, sighting in history { stays[index].is_given_by(sighting, sightings) }
   prove every sighting in sightings {
     any stay in stays { stay.is_given_by(sighting, sightings) }
@@ -67,13 +71,15 @@ fn stay_from(tag: Str, history: [Sighting], index: Size) -> Stay {
   claim result.tag == tag and result.is_given_by(history[index], history)
 
   sighting = history[index]
+  is_half_a_stop = not sighting.is_property and not sighting.has_other_end(history)
   (starts_at, ends_at) = match sighting.movement {
     :arrived => {
-      next = history[index + 1..].first_where(other => sighting.is_bounded_by(other))
+      next =
+        history[index + 1..].first_where(other => sighting.is_bounded_by(other, is_half_a_stop))
       (sighting.at, next?.at else no_end)
     }
     :left => {
-      previous = history[..index].last_where(other => sighting.is_bounded_by(other))
+      previous = history[..index].last_where(other => sighting.is_bounded_by(other, is_half_a_stop))
       (previous?.at else no_start, sighting.at)
     }
   }
@@ -92,12 +98,31 @@ pub fn is_ambiguous(sightings: [Sighting]) -> Bool {
 // Whether `other` marks the far end of the stay that this sighting begins or ends. Another place's
 // report stands in for a missing one, unless it may only be out of order. Otherwise a carrier whose
 // clock is fast would take an animal off the property that it has just delivered it to.
-fn Sighting.is_bounded_by(self, other: Sighting) -> Bool {
+fn Sighting.is_bounded_by(self, other: Sighting, is_half_a_stop: Bool) -> Bool {
   if other.at == @at { return false }
   if other.place_id == @place_id or (other.at - @at).abs() > clock_slack { return true }
 
-  // A stay on a truck or in a yard lasts only hours, so the next arrival anywhere has to end it.
-  not @is_property and other.movement == @movement
+  // A stay on a truck or in a yard is short. If its departure is missing, the next arrival anywhere
+  // has to end it.
+  is_half_a_stop and other.movement == @movement
+}
+
+// Whether this place also reported the far end of the stay, so that no report is missing.
+fn Sighting.has_other_end(self, sightings: [Sighting]) -> Bool {
+  claim result == @is_paired(sightings)
+
+  ends = sightings.filter(other => {
+    other.place_id == @place_id and 0s < @time_to(other) <= longest_stop
+  })
+
+  ends.any(end => {
+    end.movement != @movement and ends.all(other => @time_to(end) <= @time_to(other))
+  })
+}
+
+// It's counted forward from an arrival, and backward from a departure.
+fn Sighting.time_to(self, other: Sighting) -> Duration {
+  if @movement == :arrived { other.at - @at } else { @at - other.at }
 }
 
 fn merged(stays: [Stay]) -> List<Stay> {
@@ -164,14 +189,25 @@ spec fn is_placed(sightings: [Sighting], place_id: Int, at: Moment) -> Bool {
 // it.
 spec fn Sighting.holds_at(self, at: Moment, sightings: [Sighting]) -> Bool {
   (if @movement == :arrived { @at <= at } else { at <= @at }) and every other in sightings {
-    if @at < other.at < at or at < other.at < @at { not other.overrules(self) }
+    if @at < other.at < at or at < other.at < @at { not other.overrules(self, sightings) }
   }
 }
 
 // This is NOTES.md's rule, so it shares nothing with `is_bounded_by`.
-spec fn Sighting.overrules(self, other: Sighting) -> Bool {
+spec fn Sighting.overrules(self, other: Sighting, sightings: [Sighting]) -> Bool {
   @place_id == other.place_id
     or @at > other.at + 24h
     or @at < other.at - 24h
-    or (not other.is_property and @movement == other.movement)
+    or (not other.is_property and @movement == other.movement and not other.is_paired(sightings))
+}
+
+// It's one of an arrival and a departure within a week, from a place that has no report between.
+spec fn Sighting.is_paired(self, sightings: [Sighting]) -> Bool {
+  any other in sightings {
+    (came, went) = if @movement == :arrived { (@at, other.at) } else { (other.at, @at) }
+    other.place_id == @place_id
+      and other.movement != @movement
+      and came < went <= came + 168h
+      and every third in sightings { third.place_id != @place_id or not (came < third.at < went) }
+  }
 }

@@ -47,6 +47,24 @@ test "a carrier's times don't take an animal off the property that it was delive
   expect spans(trip).has((buyer, hour(0), no_end))
 }
 
+test "a truck's arrival and departure are one stay only if they're within a week" {
+  trip = [seen(truck, :arrived, 0), seen(buyer, :arrived, 2), seen(buyer, :left, 166)]
+  expect spans(trip + [seen(truck, :left, 168)]).has((truck, hour(0), hour(168)))
+  expect spans(trip + [seen(truck, :left, 169)]).filter(span => span.0 == truck)
+    == [(truck, hour(0), hour(2)), (truck, hour(166), hour(169))]
+}
+
+test "an animal isn't on a truck between two trips, if the first one's end is missing" {
+  trips = [
+    seen(truck, :arrived, 0),
+    seen(buyer, :arrived, 2),
+    seen(truck, :arrived, 8),
+    seen(truck, :left, 10),
+  ]
+  expect spans(trips).filter(span => span.0 == truck)
+    == [(truck, hour(0), hour(2)), (truck, hour(8), hour(10))]
+}
+
 // ## Against where the animal really was
 
 // Places 1 and 2 are properties. The animal is there for so many hours, and then takes an hour to
@@ -90,11 +108,15 @@ fn sightings_of(drawn: [Drawn]) -> List<Sighting> {
 fn is_there(drawn: [Drawn], place_id: Int, n: Int) -> Bool {
   drawn.any(((place, movement, tick)) => {
     own = tick * 12
+    step = if movement == :arrived { 1 } else { -1 }
+    further = drawn.filter(other => other.0 == place and (other.2 - tick) * step > 0)
+    nearest = further.min_by(other => other.2 * step)?.2
+    has_both_ends = further.any(other => other.2 == nearest and other.1 != movement)
     is_overruled = drawn.any(((other_place, other_movement, other_tick)) => {
       min(own, n) < other_tick * 12 < max(own, n)
         and (other_place == place
           or (other_tick - tick).abs() > 2
-          or (place == truck and other_movement == movement))
+          or (place == truck and not has_both_ends and other_movement == movement))
     })
 
     place == place_id
