@@ -48,6 +48,14 @@ test "only officers add accounts and hand out tokens, and a new token ends the l
   })
 }
 
+test "the first officer isn't issued a token, since that couldn't end ADMIN_TOKEN" {
+  with_server(() => {
+    vet = add_account("vet", "officer")
+    expect vet.client.post("/accounts/1/token", "").status() == 409
+    expect officer().get("/cases").status() == 200
+  })
+}
+
 // ## Places
 
 test "an officer sees every place, and a keeper only their own" {
