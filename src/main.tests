@@ -8,7 +8,7 @@ import tasks
 import time
 import server/access_test { Customer }
 import server/db { Schema }
-import server/scenarios { anonymous, becomes_true, wait }
+import server/scenarios { TestClient, anonymous, becomes_true, wait }
 import server/test_db
 import server/two_worlds
 import ./chains { Wanted, Window }
@@ -17,7 +17,7 @@ import ./herds
 import ./register
 import ./scenes {
   Site, add_account, add_site, admin_token, feb, officer, outbreak, post_case, post_place, traced,
-  visits,
+  visits, with_token,
 }
 import ./stays { Movement, Stay }
 
@@ -53,6 +53,34 @@ test "the first officer isn't issued a token, since that couldn't end ADMIN_TOKE
     vet = add_account("vet", "officer")
     expect vet.client.post("/accounts/1/token", "").status() == 409
     expect officer().get("/cases").status() == 200
+  })
+}
+
+// The first officer's account, and then one of each role.
+type AccountId = Int where 1 <= it <= 5
+type AccountIds = List<AccountId> where it.size <= 6
+
+test "each account's newest token works, and no other does" (asked: AccountIds) {
+  with_server(() => {
+    var holders: List<(Int, TestClient)> = [(1, officer())]
+    for role in access.Role.all {
+      account = add_account(role.name, role.name)
+      holders.push((account.id, account.client))
+    }
+
+    for id in asked {
+      vet = holders.last_where(holder => holder.0 == 5) else panic("the last role is officer")
+      reply = vet.1.post("/accounts/{id}/token", "")
+      expect reply.status() == 201 or id == 1
+      if reply.status() == 201 {
+        holders.push((id, with_token("holder {holders.size}", reply.text_at("token"))))
+      }
+    }
+
+    for n, (id, client) in holders {
+      is_newest = holders[n + 1..].all(later => later.0 != id)
+      expect client.get("/places").status() == if is_newest { 200 } else { 401 }
+    }
   })
 }
 
