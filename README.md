@@ -9,7 +9,7 @@ An HTTP service on Postgres that follows cattle through properties, trucks and s
     export ADMIN_TOKEN=$(openssl rand -hex 16)
     kit/bin/with-database tmp/main &
 
-In production, run the program itself with DATABASE_URL, ADMIN_TOKEN, HOST, PORT and HOSTS (the names that it answers to). Several copies can share a database. ADMIN_TOKEN is the first officer's token.
+In production, run the program itself with DATABASE_URL, ADMIN_TOKEN, HOST, PORT and HOSTS (the names that it answers to). Several copies can share a database. ADMIN_TOKEN is the first officer's only token. To replace it, change that setting and restart every copy.
 
 Once it's listening, this sells a steer, and then finds a sick animal in the herd that it left:
 
@@ -32,7 +32,7 @@ Each takes a bearer token, except `GET /healthz`. A write may have an `idempoten
 | Route | Who | What it does |
 |-|-|-|
 | `POST /accounts` | Officers | Adds a `farmer`, `carrier`, `saleyard` or `officer` |
-| `POST /accounts/:id/token` | Officers | Issues a token, and ends the last one |
+| `POST /accounts/:id/token` | Officers | Issues a token, and ends the last one. It refuses the first officer's account, with 409 |
 | `POST /places` | Officers | Registers a `property`, `truck` or `saleyard`, with its keeper |
 | `GET /places` | All | Lists the caller's places, or every place for an officer |
 | `POST /places/:id/reports` | Its keeper, officers | Reports that up to 5,000 animals `arrived` or `left` |

@@ -1,4 +1,5 @@
 // Officers add accounts, and hand out their tokens.
+import error
 import json { Json }
 import sql { Row }
 import server/auth
@@ -29,6 +30,10 @@ fn add_account(officer: Officer, edit tx: Tx, new: NewAccount) -> Created<Added>
 
 // The account's last token stops working. `must_change` fails with 404 if no row matches.
 fn replace_token(officer: Officer, edit tx: Tx, id: Int) -> http.Response {
+  if id == access.admin_id {
+    fail error.conflict("this account's token is ADMIN_TOKEN, so change that setting to replace it")
+  }
+
   token = auth.new_token()
   tx.must_change("update {access.accounts(officer)} set token_hash = {token.hash} where id = {id}")
   http.json_with_token(201, "token", token)

@@ -164,5 +164,14 @@ pub Migrations is db.Schema {
         end $$
         """,
     ),
+    // The first officer's only token is ADMIN_TOKEN, so changing that ends all of its access.
+    db.step(
+      "admin_has_no_saved_token",
+      """
+        update account set token_hash = null where id = 1;
+        alter table account add constraint admin_has_no_saved_token
+          check (id <> 1 or token_hash is null)
+        """,
+    ),
   ]
 }

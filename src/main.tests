@@ -56,6 +56,21 @@ test "the first officer isn't issued a token, since that couldn't end ADMIN_TOKE
   })
 }
 
+test "an upgrade ends a token that was issued to the first officer, and no other" {
+  test_db.run(
+    main,
+    database.Migrations.steps[..20],
+    inserts: [
+      "insert into account (name, role) values ('vet', 'officer')",
+      "update account set token_hash = sha256(name::bytea)",
+    ],
+    () => {
+      expect test_db.rows("select name from account where token_hash is not null")
+        == [[some("vet")]]
+    },
+  )
+}
+
 // The first officer's account, and then one of each role.
 type AccountId = Int where 1 <= it <= 5
 type AccountIds = List<AccountId> where it.size <= 6
