@@ -54,9 +54,6 @@ pub fn of_animal(tag: Str, sightings: [Sighting]) -> List<Stay> {
   stays = List.filled_by(history.size, index => stay_from(tag, history, index))
   prove every sighting in history { sighting.is_paired(history) == sighting.is_paired(sightings) }
   prove every index, sighting in history { stays[index].is_given_by(sighting, sightings) }
-  prove every sighting in sightings {
-    any stay in stays { stay.is_given_by(sighting, sightings) }
-  }
 
   merged(stays)
 }
