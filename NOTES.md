@@ -1,7 +1,15 @@
 # Notes
 
 ## Open questions
-None.
+Each was tried on the running service. The first four can leave a herd off the list without warning.
+
+- **Should a stand-in for a missing report get a day's margin?** A yard reports a steer in on the evening before a sale, but not out. Its buyer knows only the day, and reports it arriving at 00:00. So it misses the sale, and the buyer isn't listed. A property's missing departure works the same way. A margin would catch that, but link each such animal to another day's stock.
+- **Should a missing arrival reach back past a sighting elsewhere?** A homebred animal is found sick at a yard on the 12th, and its only report has it leaving Home on the 14th. It's taken to have been at Home only since the 12th, so a buyer of its herd mates on the 8th isn't listed. The alternative is to keep it at Home all along, at the cost of needless visits.
+- **Should a link allow for clocks that disagree?** Each place's times are taken as given. If a carrier's clock is slow, an exposed animal's trip can seem to end before it was exposed, and the others on the truck aren't traced. A margin would catch that, but loosens rule 1.
+- **Is a week the longest stop on a truck or in a yard?** Up to then, its arrival and departure count as one stay. After that they may be from two visits, so another place's wrong clock can still cut hours out of the stay. With no limit, two missing reports could keep an animal in a yard for months.
+- **May a keeper withdraw an officer's report?** They can at their own place, which can take their property off the list, and who withdrew it isn't recorded. The alternative is that only an officer can.
+- **What happens when a property is sold?** Its keeper can't be changed, so the seller's account goes on getting its notices. The alternative is a route that hands it over.
+- **Should every reply say whether it's up to date?** Only a case does. Its animals, its chains and the notices don't, so they can be empty or behind with no sign of it.
 
 ## Rules that must always hold
 1. Every chain runs forward in time. An animal that left before a contact arrived is never linked through it.

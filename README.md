@@ -59,19 +59,20 @@ Companions are traced forward from `infectious_from`, with no end. Possible sour
 
 Within one urgency, the `earliest_contact` comes first. That's the earlier of `exposed_from`, when an animal that may have caught the disease was first there, and `source_from`, when a possible source was.
 
-Cases are traced in the background. `is_current` is false until the list has every report, and `traced_at` says how far it has got. `revision` is 0 before the first trace, and goes up whenever the list changes. A property's `added_in_revision` shows which are new.
+Cases are traced in the background. `is_current` is false until the list has every report, and `traced_at` says how far it has got. Check it before you rely on the case's animals, its chains or the notices, which don't say when they're behind. `revision` is 0 before the first trace, and goes up whenever the list changes. A property's `added_in_revision` shows which are new.
 
 An animal's `exposed_at` is the earliest that it could have caught the disease, and its `source_at` the latest that it could have passed it toward the sick one. Its `last_place_id` comes from its reports, and it has a `left_at` if nobody has reported where it went next.
 
 In its own case, the sick animal's last place is where it was found, with no `left_at`, until it moves. It has moved if a report that isn't withdrawn is dated after `found_at`, or has it leaving that place at `found_at` exactly. Then its reports decide, as they do in every other case.
 
-On four cores, a case of 40,000 animals was current 2 s after its last report. One of 500,000 animals on 2,000 properties took 8 to 25 s, and about 550 MB.
+On four cores, a case of 40,000 animals was current 2 s after its last report. One of 500,000 animals on 2,000 properties took 8 to 25 s, and about 550 MB. With two years of weekly sales, one that size took 40 s, and `?last_place_id=` took 5 s.
 
 ## Limits that an officer should know
 
 - **Urgency counts only links and time.** It takes no account of the disease, the size of a herd or how long a contact lasted.
 - **An empty truck or yard passes nothing on.** Animals are linked only if they were there together. For a disease that lingers in a place, such as foot-and-mouth, the list will be too short.
-- **A missing report is filled in toward more visits.** An animal is taken to have been at a place for as long as it could have been, so some visits will be needless, and a late report can take a property off the list. A place where the animal was never reported or found can't be filled in.
+- **A missing report is filled in toward more visits.** An animal is taken to have been at a place until it's next reported elsewhere, or since it last was, so some visits will be needless, and a late report can take a property off the list. A place where the animal was never reported or found can't be filled in.
+- **Times are taken as given.** A wrong clock, or a day with no time, can hide a contact, most of all where a report is missing. NOTES.md's open questions have examples.
 - **One tag is one animal.** A replacement tag, or a tag's printed number in place of its electronic one, counts as another animal and breaks the chain.
 - **Keepers are trusted.** They can report any tag at their own places, so a mistyped tag can end that animal's stay on someone else's property until the report is withdrawn. A farmer who falsely reports a neighbour's tag could tell from their own notice that the animal is traced. Every report stays on record, even once it's withdrawn. The database keeps who made it, though no route shows that.
 
@@ -84,7 +85,7 @@ The rules' numbers are those in NOTES.md. No proof sees what a SQL statement doe
 **Stays** (rules 2 and 5), given an animal's reports:
 - They cover every instant at which NOTES.md's rules put it at a place, and no other. The order of the reports, and repeats of them, make no difference to that.
 - It's wherever it was reported, and after an arrival it stays at least until it's next reported. It's never there between leaving and coming back.
-- If a place reports it arriving and then leaving, it's there throughout, even if other places' clocks are out by a day. On a truck or in a yard, that's for a stay of up to a week.
+- If a place reports it arriving and then leaving, it's there throughout, unless another place reports it in between and more than a day from both. On a truck or in a yard, that's for a stay of up to a week.
 
 **The trace** (rules 1 to 4), both forward and backward, whenever it finishes and the database gives it the stays that it asks for:
 - Every chain runs forward in time, and each link is an instant at which both animals were at that place.
@@ -95,11 +96,12 @@ The rules' numbers are those in NOTES.md. No proof sees what a SQL statement doe
 **The sick animal** (rule 7), given its case and its reports:
 - It's taken to have moved just when "Reading a case" says so.
 - Until then, any page that shows it has it where it was found, with no `left_at`, and its stays in its own case keep it there. That it's on the list, and that `?last_place_id=` agrees, are only tested.
+- In its own case, it's still wherever it was reported, at those instants. The rest of its stays there, and that the trace is given them, are only tested.
 
 **What the code can reach:**
 - A trace reads the register's *edition*, which is the number that `is_current` compares, before it reads any report or stay (rule 5).
-- Only the routes marked above for keepers or for all, and `/healthz`, admit anyone but an officer (rule 6).
-- Only making or withdrawing a report writes to the stays. Opening a case makes at most one write, and can't write a report or a list. Working out a trace writes nothing, and reads no other case. That those statements, and the ones that save a trace, touch only their own case is only tested (rule 8).
+- Only the routes marked above for keepers or for all, and `/healthz`, admit anyone but an officer (rule 6). Telling an officer from a keeper is only tested.
+- Apart from migrations, only making or withdrawing a report writes to the stays. Opening a case makes at most one write, and can't write a report or a list. Working out a trace writes nothing, and reads no other case. That those statements, and the ones that save a trace, touch only their own case is only tested (rule 8).
 
 ### Checked as it runs
 
@@ -115,6 +117,7 @@ By the server, on every call:
 
 - Against a model that works from the reports alone, on drawn reports, withdrawals and cases: the server's properties, traced animals, chains and notices, and that a list marked current has every report.
 - Against another: where each animal is listed, the sick one included, and that opening a case changes no other.
+- That only an account's newest token works.
 - That the look-up returns just the stays asked for, which the trace's proof assumes.
 - That no reply to a keeper depends on another property's name, or on whether one further down a chain is traced. A farmer's, a carrier's and a saleyard's replies are compared in two worlds that differ only in that, and every route is tried as another farmer.
 - On the whole server: the rest of the SQL and the replies, late and withdrawn reports, races, crashes and lost replies, and a large outbreak on two copies.
