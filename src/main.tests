@@ -16,8 +16,8 @@ import ./district { District }
 import ./herds
 import ./register
 import ./scenes {
-  Site, add_account, add_site, admin_token, feb, officer, outbreak, post_case, post_place, traced,
-  visits, with_token,
+  Sale, Site, add_account, add_site, admin_token, feb, june, june_sale, officer, open_june_case,
+  outbreak, post_case, post_place, traced, visits, with_token,
 }
 import ./stays { Movement, Stay }
 
@@ -712,6 +712,88 @@ test "each case lists its animals where the model has them, and opening one chan
           == animals.map(animal => model_listed(animal.tag, found, reports.values(), sites))
       }
     }
+  })
+}
+
+// ## Stops that are reported at only one end
+
+fn Sale.exposures(self) -> List<Text> { visits(@case_id, "exposed_from") }
+
+fn only_home() -> List<Text> { ["Home critical {june(10, 18)}"] }
+
+fn home_and_buyer(exposed_from: Str) -> List<Text> { only_home() + ["Buyer high {exposed_from}"] }
+
+fn Sale.listing_of(self, tag: Str) -> Listed? {
+  listed_animals(@case_id, [@home, @buyer, @yard, @truck]).first_where(animal => animal.tag == tag)
+}
+
+test "a buyer who knows only the day doesn't take an animal out of the sale, but a truck does" {
+  with_server(() => {
+    sale = june_sale()
+    sale.yard.arrive(june(9, 18), ["A"])
+    sale.buyer.arrive(june(10), ["A"])
+    expect sale.exposures() == home_and_buyer(june(10, 8))
+
+    sale.buyer.leave(june(10, 20), ["A"])
+    expect sale.listing_of("A") == gone_from("A", sale.buyer, june(10, 20))
+
+    sale.truck.arrive(june(10, 6), ["A"])
+    sale.truck.leave(june(10, 7), ["A"])
+    expect sale.exposures() == only_home()
+  })
+}
+
+test "a property's report that stands in for a yard's counts as just 24 hours later" {
+  (at, expected) = each((june(9, 8), home_and_buyer(june(10, 8))), (june(9, 7, 59), only_home()))
+  with_server(() => {
+    sale = june_sale()
+    sale.yard.arrive(june(8, 18), ["A"])
+    sale.buyer.arrive(at, ["A"])
+    expect sale.exposures() == expected
+  })
+}
+
+test "an animal that's never reported out of a yard misses a sale more than a week later" {
+  with_server(() => {
+    sale = june_sale()
+    sale.buyer.arrive(june(3), ["A"])
+    sale.yard.arrive(june(3, 7), ["A"])
+    expect sale.exposures() == only_home()
+  })
+}
+
+test "it meets a sale just a week later, and is listed on the property where it still is" {
+  with_server(() => {
+    sale = june_sale()
+    sale.buyer.arrive(june(3), ["A"])
+    sale.yard.arrive(june(3, 8), ["A"])
+    expect sale.exposures() == home_and_buyer(june(10, 8))
+    expect sale.listing_of("A") == still_at("A", sale.buyer)
+  })
+}
+
+test "a departure from a yard reaches back a week, or to its arrival however long before" {
+  with_server(() => {
+    sale = june_sale()
+    sale.yard.leave(june(20, 17), ["A"])
+    sale.buyer.arrive(june(20, 19), ["A"])
+    expect sale.exposures() == only_home()
+
+    sale.yard.arrive(june(1, 7), ["A"])
+    expect sale.exposures() == home_and_buyer(june(20, 19))
+  })
+}
+
+test "a sick animal that's found in a yard stays there past the week, in its own case" {
+  with_server(() => {
+    (home, buyer, yard) = home_buyer_and_yard()
+    yard.arrive(june(10, 8), ["S"])
+    id = open_june_case(yard, june(10, 12))
+    yard.arrive(june(24, 8), ["A"])
+    yard.leave(june(24, 16), ["A"])
+    buyer.arrive(june(24, 18), ["A"])
+    expect visits(id, "exposed_from") == ["Buyer high {june(24, 18)}"]
+    expect listed_animals(id, [home, buyer, yard]) == [still_at("A", buyer), still_at("S", yard)]
   })
 }
 

@@ -81,13 +81,11 @@ pub fn traced(case_id: Int) -> Reply {
   officer().get("/cases/{case_id}")
 }
 
-// Each property's name, urgency and earliest contact.
-pub fn visits(case_id: Int) -> List<Text> {
+// Each property's name and urgency, and one of its times.
+pub fn visits(case_id: Int, time_field: Str = "earliest_contact") -> List<Text> {
   reply = traced(case_id)
   List.filled_by(reply.int_at("properties.size"), n => {
-    ["name", "urgency", "earliest_contact"]
-      .map(field => reply.text_at("properties.{n}.{field}"))
-      .join(" ")
+    ["name", "urgency", time_field].map(field => reply.text_at("properties.{n}.{field}")).join(" ")
   })
 }
 
@@ -130,4 +128,31 @@ pub fn outbreak() -> Outbreak {
     buyer,
     clear,
   }
+}
+
+pub fn june(day: Int, hour: Int = 0, minute: Int = 0) -> Text {
+  "2026-06-{day.zero_pad(2)}T{hour.zero_pad(2)}:{minute.zero_pad(2)}:00.000Z"
+}
+
+// Opens a case on S that's traced from the 10th of June.
+pub fn open_june_case(site: Site, found_at: Str) -> Int {
+  body = json.object()
+    .put("tag", "S")
+    .put("place_id", site.id)
+    .put("sources_from", june(10))
+    .put("infectious_from", june(10))
+    .put("found_at", found_at)
+  officer().post("/cases", body.finish()).int_at("id")
+}
+
+pub data Sale { case_id: Int, home: Site, buyer: Site, yard: Site, truck: Site }
+
+// S goes through a sale on the 10th of June, and is found sick at Home on the 13th.
+pub fn june_sale() -> Sale {
+  (home, buyer) = (add_site("Home"), add_site("Buyer"))
+  (yard, truck) = (add_site("Yard", "saleyard"), add_site("Truck", "truck"))
+  yard.arrive(june(10, 8), ["S"])
+  yard.leave(june(10, 16), ["S"])
+  home.arrive(june(10, 18), ["S"])
+  Sale { case_id: open_june_case(home, june(13)), home, buyer, yard, truck }
 }
