@@ -661,9 +661,11 @@ fn model_listed(tag: Str, found: Finding, reports: [Move], sites: [Site]) -> Lis
     at: time.parse(feb(move.day)) else panic("a Day is in February"),
   })
 
-  last = stays.of_animal(tag, sightings)
-      .max_by(stay => (stay.ends_at, stay.starts_at, -stay.place_id))
-    else panic("only a report can bring another animal into a case")
+  all = stays.of_animal(tag, sightings)
+  in_a_herd = all.filter(stay => stay.ends_at == stays.no_end and stay.place_id != sites[2].id)
+  last = (if in_a_herd.is_empty() { all } else { in_a_herd }).max_by(
+    stay => (stay.ends_at, stay.starts_at, -stay.place_id)
+  ) else panic("only a report can bring another animal into a case")
   left_at = if last.ends_at == stays.no_end { none } else { some(last.ends_at) }
   Listed { tag, last_place_id: last.place_id, left_at }
 }
@@ -769,6 +771,24 @@ test "it meets a sale just a week later, and is listed on the property where it 
     sale.yard.arrive(june(3, 8), ["A"])
     expect sale.exposures() == home_and_buyer(june(10, 8))
     expect sale.listing_of("A") == still_at("A", sale.buyer)
+  })
+}
+
+test "an animal is among its buyer's, whatever a truck or a yard says of the day that it came" {
+  with_server(() => {
+    sale = june_sale()
+    var rng = random.new(1), tags = List.filled_by(100, n => "A{n.zero_pad(2)}")
+    sale.buyer.arrive(june(10, 12), tags)
+    sale.yard.arrive(june(10, 9), tags)
+    for hour in 0..24 by 2 {
+      site = if rng.chance(0.5) { sale.yard } else { sale.truck }
+      some_tags = tags.filter(_ => rng.chance(0.1))
+      expect site.report(Movement.all[rng.below(2)].name, june(10, hour), some_tags).status() == 201
+    }
+
+    path = "/cases/{sale.case_id}/animals?last_place_id={sale.buyer.id}&limit=100"
+    _ = traced(sale.case_id)
+    expect read_list(path) == tags.map(tag => still_at(tag, sale.buyer))
   })
 }
 

@@ -93,6 +93,22 @@ test "if no report is missing, each stay is as its own place has it, however the
   expect spans(sightings) == expected.sorted()
 }
 
+type HourOfDay = Int where 0 <= it <= 23
+
+test "a stop with no departure covers the real one and then ends, if the buyer knows only the day" (
+  starts: HourOfDay,
+  hours: StopHours,
+  has_left_home: Bool,
+) {
+  ends = starts + hours
+  midnight = ends - ends % 24
+  var sightings: List<Sighting> = [seen(truck, :arrived, starts), seen(buyer, :arrived, midnight)]
+  if has_left_home { sightings.push(seen(farm, :left, 0)) }
+
+  [(_, from, to)] = spans(sightings).filter(span => span.0 == truck) else panic("it made one stop")
+  expect from == hour(starts) and hour(ends) <= to <= hour(starts + 168)
+}
+
 // ## Against a model
 
 // A tick is 12 hours, so that gaps fall on both sides of a day, and on it.

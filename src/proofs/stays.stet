@@ -59,6 +59,39 @@ pub proof fn stays_until_it_leaves(
   claim is_placed(sightings, came.place_id, at)
 }
 
+// If a truck or a yard never reports an animal leaving, a farmer whose time is up to a day early
+// can't take it away from those that it met there in its first week.
+pub proof fn outlasts_an_early_buyer(sightings: [Sighting], came: Sighting, at: Moment) {
+  require sightings.has(came), came.movement == :arrived, not came.is_property
+  require came.at <= at <= came.at + 168h
+  require every other in sightings {
+    if other.place_id == came.place_id {
+      other.at <= came.at
+    } else {
+      other.at <= came.at or at <= other.at or (other.is_property and at <= other.at + 24h)
+    }
+  }
+
+  claim is_placed(sightings, came.place_id, at)
+}
+
+// A truck or a yard never holds an animal for good. It has reported the animal within a week of
+// that instant, or else both arriving before it and leaving after it.
+pub proof fn every_stop_ends(sightings: [Sighting], place_id: Int, at: Moment) {
+  require every seen in sightings { seen.place_id != place_id or not seen.is_property }
+  require is_placed(sightings, place_id, at)
+
+  claim (any seen in sightings {
+    seen.place_id == place_id and at - 168h <= seen.at <= at + 168h
+  })
+    or ((any came in sightings {
+      came.place_id == place_id and came.movement == :arrived and came.at <= at
+    })
+      and any went in sightings {
+        went.place_id == place_id and went.movement == :left and at <= went.at
+      })
+}
+
 // ## The terms that the steps of `of_animal` use
 
 spec fn Stay.is_given_by(self, sighting: Sighting, sightings: [Sighting]) -> Bool {
