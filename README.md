@@ -61,7 +61,7 @@ Within one urgency, the `earliest_contact` comes first. That's the earlier of `e
 
 Cases are traced in the background. `is_current` is false until the list has every report, and `traced_at` says how far it has got. Check it before you rely on the case's animals, its chains or the notices, which don't say when they're behind. `revision` is 0 before the first trace, and goes up whenever the list changes. A property's `added_in_revision` shows which are new.
 
-An animal's `exposed_at` is the earliest that it could have caught the disease, and its `source_at` the latest that it could have passed it toward the sick one. Its `last_place_id` comes from its reports, and it has a `left_at` if nobody has reported where it went next.
+An animal's `exposed_at` is the earliest that it could have caught the disease, and its `source_at` the latest that it could have passed it toward the sick one. Its `last_place_id` comes from its reports, and it has a `left_at` if nobody has reported where it went next. If they leave it in more than one place, a property comes before a truck or a yard.
 
 In its own case, the sick animal's last place is where it was found, with no `left_at`, until it moves. It has moved if a report that isn't withdrawn is dated after `found_at`, or has it leaving that place at `found_at` exactly. Then its reports decide, as they do in every other case.
 
@@ -106,7 +106,7 @@ The rules' numbers are those in NOTES.md. No proof sees what a SQL statement doe
 ### Checked as it runs
 
 By the database, which refuses a commit that breaks one of these:
-- The stays of each animal whose reports or stays have changed are exactly what its reports give (rule 5). Rows from before this check are checked when their animal next changes. It adds about 10% to the time of a small report and 30% to that of a large mob, and can double it if thousands of animals all have different histories.
+- The stays and the last place of each animal that the commit touches are exactly what its reports give (rule 5). Rows from before this check are checked when their animal next changes. It adds about 10% to the time of a small report and 30% to that of a large mob, and can double it if thousands of animals all have different histories.
 - Each such commit raises the edition, so it leaves no list marked current. The edition never falls, and no list is ever ahead of it (rule 5). The database doesn't trace a list again to check its contents.
 - No case has an animal or a property twice (rule 3).
 

@@ -109,12 +109,15 @@ Mentions is tables.Shared { name = "mention" }
 pub type Stays {}
 Stays is tables.Shared { name = "stay" }
 
+pub type LastPlaces {}
+LastPlaces is tables.Shared { name = "last_place" }
+
 pub type Edition {}
 Edition is tables.Shared { name = "edition" }
 
 pub fn edition() -> sql.Rows<Edition> { Edition.rows().read_only() }
 
-pub fn all_stays(_: Officer) -> sql.Rows<Stays> { Stays.rows().read_only() }
+pub fn last_places(_: Officer) -> sql.Rows<LastPlaces> { LastPlaces.rows().read_only() }
 
 // A keeper's report reaches the register, so that isn't given any place's name or code.
 pub data PlaceKind is Row { id: Int, is_property: Bool }
@@ -140,10 +143,16 @@ pub data RegisterToWrite {
   animals: sql.Writable<Animals, sql.Everyone>,
   mentions: sql.Writable<Mentions, sql.Everyone>,
   stays: sql.Writable<Stays, sql.Everyone>,
+  last_places: sql.Writable<LastPlaces, sql.Everyone>,
 }
 
 pub fn register_to_write() -> RegisterToWrite {
-  RegisterToWrite { animals: Animals.rows(), mentions: Mentions.rows(), stays: Stays.rows() }
+  RegisterToWrite {
+    animals: Animals.rows(),
+    mentions: Mentions.rows(),
+    stays: Stays.rows(),
+    last_places: LastPlaces.rows(),
+  }
 }
 
 // ## Cases

@@ -12,7 +12,6 @@ import ./codes { Code }
 import ./findings { Finding }
 import ./register
 import ./revisions { AnimalLinks }
-import ./stays
 
 pub fn add_routes(edit router: http.Router<Text>) {
   router.query("GET /cases/:id/animals", list_animals)
@@ -44,7 +43,7 @@ fn list_animals(
   }
 
   // The sick animal is where it was found until it moves. Only this case knows that place, so the
-  // stays, which all cases share, don't have it.
+  // register, which all cases share, doesn't have it.
   sick = finding_of(edit tx, officer, id)
   is_where_found = not sick.has_moved_since(register.history_of(edit tx, sick.tag))
 
@@ -73,13 +72,9 @@ fn finding_of(edit tx: Tx, officer: Officer, case_id: Int) -> Finding {
 // A case's animals, each with the last place that its reports give it.
 fn as_reported(officer: Officer, case_id: Int) -> sql.Rows<Animal> {
   """
-    select traced_animal.*, latest.place_id as last_place_id,
-      nullif(latest.ends_at, {stays.no_end}) as left_at
+    select traced_animal.*, last_place.place_id as last_place_id, last_place.left_at
     from {access.traced_animals(officer)}
-    left join lateral (
-      select * from {access.all_stays(officer)} where stay.tag = traced_animal.tag
-      order by ends_at desc, starts_at desc, place_id limit 1
-    ) latest on true
+    left join {access.last_places(officer)} on last_place.tag = traced_animal.tag
     where case_id = {case_id}
     """
 }

@@ -7,6 +7,7 @@ import server/jobs_sql
 
 const check_register: Sql = embed "check_register.sql"
 const reported_stays: Sql = embed "reported_stays.sql"
+const last_place: Sql = embed "last_place.sql"
 
 pub type Migrations {}
 
@@ -173,5 +174,8 @@ pub Migrations is db.Schema {
           check (id <> 1 or token_hash is null)
         """,
     ),
+    // An older build wouldn't save last places, and would have its reports refused.
+    db.step("last_place", last_place).block_rollback(),
+    db_rules.on_update("last_place_is_only_replaced", "last_place", "false"),
   ]
 }

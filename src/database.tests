@@ -30,6 +30,7 @@ fn set_up() {
     "insert into report (place_id, movement, at, tags, reported_by) values (1, 'arrived', '2027-02-01 00:00Z', array['A', 'B'], 1)",
     "insert into mention values ('A', 1), ('B', 1)",
     "insert into stay select tag, 1, '2027-02-01 00:00Z', '9999-12-31 23:59:59Z' from mention",
+    "insert into last_place select tag, 1, null from mention",
   ]) == "saved"
 }
 
@@ -41,9 +42,12 @@ const b_leaves: Sql = """
 const mention_b: Sql = "insert into mention values ('B', 2)"
 const clear_b: Sql = "delete from stay where tag = 'B'"
 const end_b: Sql = "insert into stay values ('B', 1, '2027-02-01 00:00Z', '2027-02-05 00:00Z')"
+const unplace_b: Sql = "delete from last_place where tag = 'B'"
+const place_b: Sql = "insert into last_place values ('B', 1, '2027-02-05 00:00Z')"
 const withdraw: Sql = "update report set withdrawn_at = now()"
+const clear_all: Sql = "with cleared as (delete from stay) delete from last_place"
 
-test "a commit is refused unless the stays match the reports" {
+test "a commit is refused unless the stays and last places match the reports" {
   set_up()
   rule = "stays_match_reports"
   expect commit([b_leaves]).contains(rule)
@@ -53,16 +57,25 @@ test "a commit is refused unless the stays match the reports" {
   expect commit([clear_b, end_b]).contains(rule)
   expect commit(["insert into stay values ('UNREPORTED', 1, now(), now())"]).contains(rule)
   expect commit(["insert into stay values ('A', 1, now(), now())"]).contains(rule)
+  expect commit([unplace_b]).contains(rule)
+  expect commit(["insert into last_place values ('UNREPORTED', 1, null)"]).contains(rule)
+  expect commit([b_leaves, mention_b, clear_b, end_b]).contains(rule)
+  expect commit([b_leaves, mention_b, unplace_b, place_b]).contains(rule)
 
-  expect commit([b_leaves, mention_b, clear_b, end_b]) == "saved"
-  expect commit([withdraw, "delete from stay"]) == "saved"
+  // A's is right, and has the same reports and stays.
+  both: Sql = "insert into last_place values ('A', 1, null), ('B', 2, null)"
+  expect commit(["delete from last_place", both]).contains(rule)
+
+  expect commit([b_leaves, mention_b, clear_b, end_b, unplace_b, place_b]) == "saved"
+  expect commit([withdraw, clear_all]) == "saved"
 }
 
 test "a change that would get round that check is refused" {
   set_up()
   expect commit(["update stay set ends_at = starts_at"]).contains("stay_is_only_replaced")
+  expect commit(["update last_place set place_id = 2"]).contains("last_place_is_only_replaced")
   expect commit(["update mention set tag = tag || 'X'"]).contains("mention_is_final")
-  expect commit(["delete from mention", "delete from stay"]).contains("mention_is_kept")
+  expect commit(["delete from mention", clear_all]).contains("mention_is_kept")
   expect commit(["update place set kind = 'truck'"]).contains("place_keeps_kind_and_keeper")
   expect commit(["update report set tags = array['A']"]).contains("report_keeps_its_tags")
 }
@@ -87,11 +100,11 @@ test "no list is left current by a commit that adds or withdraws a report, whoev
   set_up()
   mark_current: Sql = "update trace_case set traced_edition = (select number from edition)"
   expect commit([open_case, mark_current]) == "saved" and current_cases() == 1
-  expect commit([b_leaves, mention_b, clear_b, end_b, mark_current]) == "saved"
+  expect commit([b_leaves, mention_b, clear_b, end_b, unplace_b, place_b, mark_current]) == "saved"
   expect current_cases() == 0
 
   expect commit([mark_current]) == "saved" and current_cases() == 1
-  expect commit([withdraw, "delete from stay"]) == "saved" and current_cases() == 0
+  expect commit([withdraw, clear_all]) == "saved" and current_cases() == 0
 }
 
 test "a list can't become current without being traced" {

@@ -969,6 +969,7 @@ test "each route keeps farmers apart" {
   access_test.run(with_server, set_up_farmer, [
     :shared_table("edition"),
     :shared_table("stay"),
+    :shared_table("last_place"),
     :shared_table("listing"),
   ])
 }

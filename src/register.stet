@@ -1,12 +1,12 @@
-// The register of every animal's stays. An animal's are worked out again from all of its reports
-// whenever one is added or withdrawn, so the order in which reports come makes no difference.
+// The register of every animal's stays and last place. They're worked out again from all of its
+// reports whenever one is added or withdrawn, so the order in which those come makes no difference.
 import error
 import sql { Row }
 import server/db { Tx }
 import server/row
 import ./access
 import ./chains { Wanted }
-import ./stays { Sighting, Stay }
+import ./stays { LastPlace, Sighting, Stay }
 
 data Animal is Row { tag: Text }
 data Mention is Row { tag: Text, report_id: Int }
@@ -37,18 +37,21 @@ pub fn revise(edit tx: Tx, tags: [Text]) {
 }
 
 fn replace_stays(edit tx: Tx, tags: [Text]) {
-  var revised = List<Stay>()
+  var revised = List<Stay>(), last_places = List<LastPlace>()
   for tag, history in histories(edit tx, tags) {
     if stays.is_ambiguous(history) {
       fail error.conflict("an animal can't both arrive at a place and leave it at one instant")
     }
 
     revised.append(stays.of_animal(tag, history))
+    last_places.push(stays.last_place(tag, history) else panic("a history has a report"))
   }
 
-  rows = access.register_to_write().stays
-  tx.execute("delete from {rows} where tag = any({tags})")
-  _ = tx.insert_all(rows, revised)
+  tables = access.register_to_write()
+  tx.execute("delete from {tables.stays} where tag = any({tags})")
+  _ = tx.insert_all(tables.stays, revised)
+  tx.execute("delete from {tables.last_places} where tag = any({tags})")
+  _ = tx.insert_all(tables.last_places, last_places)
 }
 
 // Two snapshots with the same edition have the same reports and stays. The database raises it.

@@ -84,6 +84,21 @@ fn stay_from(tag: Str, history: [Sighting], index: Size) -> Stay {
   Stay { tag, place_id: sighting.place_id, starts_at, ends_at }
 }
 
+// `left_at` is set if the animal has left, and nobody has reported where it went.
+pub data LastPlace is Row { tag: Text, place_id: Int, left_at: Moment? }
+
+// Of the places where an animal still is, a property comes before a truck or a yard.
+pub fn last_place(tag: Str, sightings: [Sighting]) -> LastPlace? {
+  last = try of_animal(tag, sightings).max_by(stay => {
+    is_in_a_herd = stay.ends_at == no_end
+      and sightings.any(seen => seen.place_id == stay.place_id and seen.is_property)
+    (stay.ends_at, is_in_a_herd, stay.starts_at, -stay.place_id)
+  })
+
+  left_at = if last.ends_at == no_end { none } else { some(last.ends_at) }
+  LastPlace { tag, place_id: last.place_id, left_at }
+}
+
 // An animal that arrives at a place and leaves it at one instant may have passed through, or gone
 // out and come back. Guessing wrongly would lose it from its herd.
 pub fn is_ambiguous(sightings: [Sighting]) -> Bool {
