@@ -1,12 +1,10 @@
 # Notes
 
 ## Open questions
-Each was tried on the running service. The first four can leave a herd off the list without warning.
+Either of the first two can leave a herd off the list.
 
-- **Should a stand-in for a missing report get a day's margin?** A yard reports a steer in on the evening before a sale, but not out. Its buyer knows only the day, and reports it arriving at 00:00. So it misses the sale, and the buyer isn't listed. A property's missing departure works the same way. A margin would catch that, but link each such animal to another day's stock.
-- **Should a missing arrival reach back past a sighting elsewhere?** A homebred animal is found sick at a yard on the 12th, and its only report has it leaving Home on the 14th. It's taken to have been at Home only since the 12th, so a buyer of its herd mates on the 8th isn't listed. The alternative is to keep it at Home all along, at the cost of needless visits.
-- **Should a link allow for clocks that disagree?** Each place's times are taken as given. If a carrier's clock is slow, an exposed animal's trip can seem to end before it was exposed, and the others on the truck aren't traced. A margin would catch that, but loosens rule 1.
-- **Is a week the longest stop on a truck or in a yard?** Up to then, its arrival and departure count as one stay. After that they may be from two visits, so another place's wrong clock can still cut hours out of the stay. With no limit, two missing reports could keep an animal in a yard for months.
+- **How far back does a sick animal's stay go, if it's found on a truck or in a yard that never reported it in?** The week's limit doesn't *end* that stay, and I took it still to apply going back, counted from `found_at`. So an animal that was there eight days before isn't linked. The alternative is no limit, which links every sale since `sources_from`.
+- **Should a property's report get its extra day inside a stop that's reported in full?** A yard reports an animal in on Monday and out on Friday, and a property reports it in and out on Wednesday. No departure is missing, so I gave it no day, and those Wednesday hours are cut from the stop. If the stop is over a week long, it does get the day.
 - **May a keeper withdraw an officer's report?** They can at their own place, which can take their property off the list, and who withdrew it isn't recorded. The alternative is that only an officer can.
 - **What happens when a property is sold?** Its keeper can't be changed, so the seller's account goes on getting its notices. The alternative is a route that hands it over.
 - **Should every reply say whether it's up to date?** Only a case does. Its animals, its chains and the notices don't, so they can be empty or behind with no sign of it.
@@ -20,6 +18,7 @@ Each was tried on the running service. The first four can leave a herd off the l
 6. A farmer never sees the name of another traced property.
 7. In its own case, a sick animal that hasn't moved since it was found is listed there, and nowhere else.
 8. Opening a case changes nothing in another case.
+9. The extra day and the week's limit never shorten a stop whose arrival and departure were both reported.
 
 ## Other rules
 - Urgency goes by how few links lie between a property and the sick animal, and then by how early its contact was. README.md has the scale.
@@ -28,10 +27,11 @@ Each was tried on the running service. The first four can leave a herd off the l
 - One tag is one animal.
 - Keepers are trusted, and may report any tag at their own places. Every report stays on record, with who made it, even once it's withdrawn.
 - An animal that leaves at the very instant that another arrives has met it.
-- An animal with no reported departure stays until it's next reported elsewhere, or for good. One with no reported arrival has been there since it was last reported elsewhere, or always.
+- An animal with no reported departure stays until it's next reported elsewhere, or for good. One with no reported arrival has been there since it was last reported elsewhere, or always. On a truck or in a saleyard, README.md's extra day and week's limit then apply.
 - Places' times may disagree by a day, so a report from elsewhere within 24 hours doesn't stand in for a missing one. On a truck or in a saleyard, the next arrival or the last departure anywhere does.
 - If a truck or a saleyard reports an animal arriving, and next reports it leaving within a week, no report is missing. The stay is then worked out as on a property.
-- A sick animal is taken to be where it was found, even if no report puts it there. It's traced as staying on there even if another place reports it at that very instant. That holds for its own case only.
+- A sick animal is taken to be where it was found, even if no report puts it there. It's traced as staying on there even if another place reports it at that very instant. Unless its reports already keep it there, being found counts as a report from that place, extra day included. That holds for its own case only.
+- A repeated arrival doesn't end the stay that a sick animal was found in. Its other visits to that truck or yard have the week's limit.
 - A closed case keeps its animals, but their last places go on following the reports.
 - A property is listed even if no other tagged animal was reported there. Trucks and saleyards carry chains, but aren't listed.
 - An animal counts once in its case's total, and once at each property that it's traced to.

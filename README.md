@@ -67,12 +67,24 @@ In its own case, the sick animal's last place is where it was found, with no `le
 
 On four cores, a case of 40,000 animals was current 2 s after its last report. One of 500,000 animals on 2,000 properties took 8 to 25 s, and about 550 MB. With two years of weekly sales, one that size took 40 s, and `?last_place_id=` took 5 s.
 
+## A stop that's reported at only one end
+
+An animal with no reported departure stays until a report from elsewhere stands in for it, and likewise back from a departure with no arrival. For a truck or a saleyard, there are two more rules:
+
+- **An extra day.** A property's report that stands in for a missing departure counts as 24 hours later, since a farmer often knows only the day. A truck's or a yard's counts at its own time, and whichever then comes first ends the stay. A missing arrival gets no extra day.
+- **A week's limit.** A stay reaches at most 168 hours on from an arrival, or back from a departure, that instant included. There's no limit if that place's own next report (for a departure, its previous one) is the other end, however far off. Nor does the limit end a sick animal's stay where it was found, in its own case.
+
+So if a yard reports a steer in at 18:00 and never out, and its buyer reports it arriving at 00:00, it's traced in the yard for the whole of the sale day too. Neither rule changes a stay on a property, or shows in `last_place_id` or `left_at`.
+
 ## Limits that an officer should know
 
 - **Urgency counts only links and time.** It takes no account of the disease, the size of a herd or how long a contact lasted.
 - **An empty truck or yard passes nothing on.** Animals are linked only if they were there together. For a disease that lingers in a place, such as foot-and-mouth, the list will be too short.
 - **A missing report is filled in toward more visits.** An animal is taken to have been at a place until it's next reported elsewhere, or since it last was, so some visits will be needless, and a late report can take a property off the list. A place where the animal was never reported or found can't be filled in.
-- **Times are taken as given.** A wrong clock, or a day with no time, can hide a contact, most of all where a report is missing. NOTES.md's open questions have examples.
+- **The extra day and the week are guesses.** The day can link an animal to the next day's stock, and doesn't make up for a buyer who's more than a day early. An animal that really spends ten days in a yard, which never reports it out, isn't linked there for the last three, though that's still shown as its last place.
+- **A missing arrival doesn't reach back past a sighting elsewhere.** A homebred animal is found sick at a yard on the 12th, and its only report has it leaving Home on the 14th. It's taken to have been at Home only since the 12th, so a buyer of its herd mates on the 8th isn't listed.
+- **Links make no allowance for clocks.** If a carrier's clock is slow, an exposed animal's trip can seem to end before it was exposed, and the others on the truck aren't traced.
+- **A week is the longest stop that's kept whole against other places' reports.** A yard reports an animal in at 08:00 on the 1st, and out on the 12th. If a carrier with a fast clock reports the trip there as 09:00 to 12:00, those hours are cut from the stop.
 - **One tag is one animal.** A replacement tag, or a tag's printed number in place of its electronic one, counts as another animal and breaks the chain.
 - **Keepers are trusted.** They can report any tag at their own places, so a mistyped tag can end that animal's stay on someone else's property until the report is withdrawn. A farmer who falsely reports a neighbour's tag could tell from their own notice that the animal is traced. Every report stays on record, even once it's withdrawn. The database keeps who made it, though no route shows that.
 
@@ -82,10 +94,13 @@ The rules' numbers are those in NOTES.md. No proof sees what a SQL statement doe
 
 ### Proved
 
-**Stays** (rules 2 and 5), given an animal's reports:
-- They cover every instant at which NOTES.md's rules put it at a place, and no other. The order of the reports, and repeats of them, make no difference to that.
-- It's wherever it was reported, and after an arrival it stays at least until it's next reported. It's never there between leaving and coming back.
+**Stays** (rules 2, 5 and 9), given an animal's reports:
+- They cover every instant at which the rules here and in NOTES.md put it at a place, and no other. The order of the reports, and repeats of them, make no difference to that.
+- It's wherever it was reported, and after an arrival it stays at least until it's next reported, or for a week on a truck or in a yard. It's never there between leaving and coming back.
 - If a place reports it arriving and then leaving, it's there throughout, unless another place reports it in between and more than a day from both. On a truck or in a yard, that's for a stay of up to a week.
+- A property's report that's up to a day early doesn't take it out of the first week of a stop that has no departure. A truck or a yard holds it only within a week of its own reports, or between an arrival and a departure there.
+- The extra day and the week's limit take nothing from a stop that's reported at both ends, and change no stay on a property.
+- Its last place and `left_at` are where and when its latest stay ends, with no day and no limit. If it's still on a property, it's listed on one. Other ties, and that the replies show this, are only tested.
 
 **The trace** (rules 1 to 4), both forward and backward, whenever it finishes and the database gives it the stays that it asks for:
 - Every chain runs forward in time, and each link is an instant at which both animals were at that place.

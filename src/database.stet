@@ -8,6 +8,7 @@ import server/jobs_sql
 const check_register: Sql = embed "check_register.sql"
 const reported_stays: Sql = embed "reported_stays.sql"
 const last_place: Sql = embed "last_place.sql"
+const half_stops: Sql = embed "half_stops.sql"
 
 pub type Migrations {}
 
@@ -177,5 +178,32 @@ pub Migrations is db.Schema {
     // An older build wouldn't save last places, and would have its reports refused.
     db.step("last_place", last_place).block_rollback(),
     db_rules.on_update("last_place_is_only_replaced", "last_place", "false"),
+    db.step("half_stops", half_stops).block_rollback(),
+    // The animals whose stays change are locked as in `register.revise`. The edition rises even if
+    // there are none, since a sick animal's stays in its own case aren't saved.
+    db.step(
+      "revise_half_stops",
+      """
+        do $$
+        declare
+          tags text[];
+        begin
+          for tags in
+            select array_agg(tag) from (select tag, row_number() over (order by tag) as n from animal) numbered
+            group by n / 1000 order by n / 1000
+          loop
+            tags := array(
+              select tag from animal
+              where tag in (select tag from spans_of_reports(tags) where traced <> reported)
+              order by tag for update);
+            delete from stay where tag = any(tags);
+            insert into stay select tag, place_id, lower(span), upper(span) from (
+              select tag, place_id, unnest(range_agg(traced)) as span
+              from spans_of_reports(tags) group by tag, place_id) revised;
+          end loop;
+          update edition set number = number + 1;
+        end $$
+        """,
+    ),
   ]
 }

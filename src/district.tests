@@ -5,7 +5,7 @@ import random { Rng }
 import time
 import ./herds { Mark, hour, stay_at, times }
 import ./scenes { Site, add_site, officer, traced }
-import ./stays { Movement, Stay }
+import ./stays { Filling, Movement, Stay }
 import ./tracing { TracedPlace, Urgency }
 
 // ## What's drawn
@@ -60,39 +60,72 @@ pub fn drawn_case(edit rng: Rng, reports: [Report]) -> Case {
 // ## The model
 
 // An animal is there if one of its reports says so, and none in between says otherwise.
-fn is_there(own: [Report], place_id: Int, at: Int) -> Bool {
+fn is_there(own: [Report], place_id: Int, at: Int, filling: Filling) -> Bool {
   own.any(report => {
-    report.place_id == place_id
-      and (if report.movement == :arrived { report.at <= at } else { at <= report.at })
-      and not own.any(other => {
-        min(report.at, at) < other.at < max(report.at, at)
-          and (other.place_id == place_id
-            or (other.at - report.at).abs() > 24
-            or (other.movement == report.movement and is_half_a_stop(own, report)))
-      })
+    hours = report.hours_to(at)
+    if report.place_id != place_id or hours < 0 { return false }
+
+    // Only a truck or a yard has these two.
+    is_stop = not properties.has(place_id)
+    length = length_of_stop(own, report)
+    if filling == :traced and is_stop and length is none and hours > 168 { return false }
+
+    is_half_a_stop = is_stop and not (length is some(known) and known <= 168)
+    has_a_day = filling != :reported and is_half_a_stop and report.movement == :arrived
+    not own.any(other => {
+      gap = report.hours_to(other.at)
+      delay = if has_a_day and properties.has(other.place_id) { 24 } else { 0 }
+      gap > 0
+        and gap + delay < hours
+        and (other.place_id == place_id
+          or gap > 24
+          or (other.movement == report.movement and is_half_a_stop))
+    })
   })
 }
 
-// It's from the truck or the yard, whose nearest report on the stay's side isn't the other end.
-fn is_half_a_stop(own: [Report], report: Report) -> Bool {
-  if properties.has(report.place_id) { return false }
+fn Report.hours_to(self, at: Int) -> Int {
+  if @movement == :arrived { at - @at } else { @at - at }
+}
 
-  for hours in 12..=168 by 12 {
-    at = if report.movement == :arrived { report.at + hours } else { report.at - hours }
-    then = own.filter(other => other.place_id == report.place_id and other.at == at)
-    if not then.is_empty() { return then.all(other => other.movement == report.movement) }
+// It's none unless that place's nearest report on the stay's side is the other end.
+fn length_of_stop(own: [Report], report: Report) -> Int? {
+  for hours in 12..=12 * last_tick by 12 {
+    then =
+      own.filter(other => other.place_id == report.place_id and report.hours_to(other.at) == hours)
+    if then.any(other => other.movement != report.movement) { return hours }
+    if not then.is_empty() { return none }
   }
 
-  true
+  none
+}
+
+fn leaves_as_found(own: [Report], case: Case) -> Bool {
+  own.any(report => {
+    (report.place_id, report.movement, report.at) == (case.place_id, :left, case.found_at)
+  })
 }
 
 // The sick animal's reports have it where it was found, and either leaving then or staying on.
 fn account_for(own: [Report], case: Case) -> Bool {
-  leaves = own.any(report => {
-    (report.place_id, report.movement, report.at) == (case.place_id, :left, case.found_at)
-  })
+  leaves_as_found(own, case)
+    or [0, 1].all(hours => is_there(own, case.place_id, case.found_at + hours, :reported))
+}
 
-  leaves or [0, 1].all(hours => is_there(own, case.place_id, case.found_at + hours))
+// With no limit, it's where it was found from this time to then. Going back, that's only as far as
+// its arrival, or a week.
+fn is_held(reported: [Report], own: [Report], case: Case, at: Int) -> Bool {
+  before =
+    reported.filter(report => report.place_id == case.place_id and report.at <= case.found_at)
+  last = before.max_by(report => report.at)
+  start = if last is some(report) and report.movement == :arrived {
+    report.at
+  } else {
+    case.found_at - 168
+  }
+
+  between = herds.hours(min(at, case.found_at) / 6, max(at, case.found_at) / 6)
+  start <= at and between.all(n => is_there(own, case.place_id, 6 * n, :unlimited))
 }
 
 fn ticks(from: Int, to: Int) -> List<Int> { herds.hours(from / 12, to / 12).map(tick => 12 * tick) }
@@ -101,7 +134,9 @@ fn ticks(from: Int, to: Int) -> List<Int> { herds.hours(from / 12, to / 12).map(
 fn whereabouts(reports: [Report], case: Case) -> List<Stay> {
   var found = List<Stay>()
   for tag in tags {
-    var own = reports.filter(report => report.tags.has(tag))
+    reported = reports.filter(report => report.tags.has(tag))
+    stays_on = tag == case.tag and not leaves_as_found(reported, case)
+    var own = copy reported
     if tag == case.tag and not account_for(own, case) {
       for movement in Movement.all {
         own.push(Report { place_id: case.place_id, movement, at: case.found_at, tags: [tag] })
@@ -110,7 +145,10 @@ fn whereabouts(reports: [Report], case: Case) -> List<Stay> {
 
     for place_id in 1..=yard {
       for at in ticks(0, 12 * last_tick) {
-        if is_there(own, place_id, at) { found.push(stay_at(tag, place_id, at, at)) }
+        is_kept = stays_on and place_id == case.place_id and is_held(reported, own, case, at)
+        if is_kept or is_there(own, place_id, at, :traced) {
+          found.push(stay_at(tag, place_id, at, at))
+        }
       }
     }
   }

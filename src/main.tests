@@ -180,7 +180,9 @@ test "a report that can't be right is refused whole" {
 }
 
 // The database has its own copy of the rule for stays, and would refuse a report if they differed.
-test "reports are accepted for hundreds of different histories, with gaps of just about a day" {
+test "reports are accepted for hundreds of different histories, with gaps of about a day or a week" {
+  // Each time is at one of these hours, or a microsecond later.
+  hours = each(List.filled_by(7, n => 12 * n), [0, 12, 24, 144, 156, 168, 180, 192, 336])
   with_server(() => {
     sites = [
       add_site("Home"),
@@ -191,7 +193,7 @@ test "reports are accepted for hundreds of different histories, with gaps of jus
     var rng = random.new(1), movements = Map<(Int, Moment), Movement>()
     for _ in 0..80 {
       site = sites[rng.below(4)]
-      at = herds.hour(12 * rng.below(7)) + 1us * rng.below(2)
+      at = herds.hour(hours[rng.below(hours.size)]) + 1us * rng.below(2)
       movement = copy movements.get_or_insert((site.id, at), Movement.all[rng.below(2)])
       tags = List.filled_by(400, n => "A{n}").filter(_ => rng.chance(0.06))
       expect site.report(movement.name, "{at}", tags).status() == 201
@@ -210,7 +212,7 @@ test "the database agrees that a yard's arrival and departure pair up for just a
     expect saved_stays() == [
       "A 3 2027-02-01 2027-02-08",
       "A 2 2027-02-02 2027-02-07",
-      "B 3 2027-02-01 2027-02-02",
+      "B 3 2027-02-01 2027-02-03",
       "B 2 2027-02-02 2027-02-07",
       "B 3 2027-02-07 2027-02-08",
     ]
@@ -661,7 +663,7 @@ fn model_listed(tag: Str, found: Finding, reports: [Move], sites: [Site]) -> Lis
     at: time.parse(feb(move.day)) else panic("a Day is in February"),
   })
 
-  all = stays.of_animal(tag, sightings)
+  all = stays.of_animal(tag, sightings, :reported)
   in_a_herd = all.filter(stay => stay.ends_at == stays.no_end and stay.place_id != sites[2].id)
   last = (if in_a_herd.is_empty() { all } else { in_a_herd }).max_by(
     stay => (stay.ends_at, stay.starts_at, -stay.place_id)
@@ -814,6 +816,42 @@ test "a sick animal that's found in a yard stays there past the week, in its own
     buyer.arrive(june(24, 18), ["A"])
     expect visits(id, "exposed_from") == ["Buyer high {june(24, 18)}"]
     expect listed_animals(id, [home, buyer, yard]) == [still_at("A", buyer), still_at("S", yard)]
+  })
+}
+
+// By the old rule, A is in the yard only until 00:00, and B is there for good.
+const rows_with_half_stops: List<Sql> = [
+  """
+    insert into place (kind, code, name, keeper_id)
+    values ('saleyard', 'Y', 'Yard', 1), ('property', 'B', 'Buyer', 1)
+    """,
+  """
+    do $$ begin
+      insert into animal values ('A'), ('B'), ('S');
+      insert into report (place_id, movement, at, tags, reported_by) values
+        (1, 'arrived', '2026-06-09 18:00Z', array['A'], 1),
+        (2, 'arrived', '2026-06-10 00:00Z', array['A', 'B'], 1),
+        (1, 'arrived', '2026-06-10 07:00Z', array['B'], 1),
+        (1, 'arrived', '2026-06-10 08:00Z', array['S'], 1),
+        (1, 'left', '2026-06-10 16:00Z', array['S'], 1);
+      insert into mention select unnest(tags), id from report;
+      insert into stay select tag, place_id, lower(span), upper(span) from reported_stays(array['A', 'B', 'S']);
+    end $$
+    """,
+  """
+    insert into trace_case (tag, place_id, sources_from, infectious_from, found_at)
+    values ('S', 1, '2026-06-10 00:00Z', '2026-06-10 00:00Z', '2026-06-10 12:00Z')
+    """,
+  "update trace_case set traced_edition = (select number from edition)",
+]
+
+test "an upgrade gives saved reports the day and the week, and revises open cases" {
+  test_db.run(main, database.Migrations.steps[..21], inserts: rows_with_half_stops, () => {
+    (yard, buyer) = (Site { id: 1, keeper: officer() }, Site { id: 2, keeper: officer() })
+    expect chain(1, "A", "from_sick") == ["S A {june(10, 8)}"]
+    expect saved_stays().has("B 1 2026-06-10 2026-06-17")
+    expect listed_animals(1, [yard, buyer])
+      == [still_at("A", buyer), still_at("B", buyer), gone_from("S", yard, june(10, 16))]
   })
 }
 
