@@ -855,6 +855,55 @@ test "an upgrade gives saved reports the day and the week, and revises open case
   })
 }
 
+// ## Whether a reply is up to date
+
+test "a case's animals and chains say whether it's current, and notices whether all open cases are" {
+  with_server(() => {
+    sale = june_sale()
+    sale.home.arrive(june(11), ["A"])
+    traced_at = traced(sale.case_id).text_at("case.traced_at")
+    animals = "/cases/{sale.case_id}/animals"
+    second_page = "{animals}?after={officer().get("{animals}?limit=1").text_at("next")}"
+    paths = [copy animals, second_page, "{animals}?last_place_id={sale.truck.id}", "{animals}/S"]
+    standings = paths.map(path => standing_at(path))
+    expect standings.all(standing => standing == ("true", traced_at))
+    expect notices_are_current([officer(), sale.truck.keeper]) == ["true", "true"]
+
+    expect officer().post("/cases/{sale.case_id}/close", "").status() == 204
+    sale.buyer.arrive(june(12), ["NEW"])
+    expect officer().get("/cases/{sale.case_id}").json_at("case.is_current") == "false"
+    expect paths.all(path => standing_at(path) == ("false", traced_at))
+    expect notices_are_current([officer(), sale.truck.keeper]) == ["true", "true"]
+  })
+}
+
+fn standing_at(path: Str) -> (Text, Text) {
+  reply = officer().get(path)
+  (reply.json_at("is_current"), reply.text_at("traced_at"))
+}
+
+fn notices_are_current(callers: [TestClient]) -> List<Text> {
+  callers.map(caller => caller.get("/notices").json_at("is_current"))
+}
+
+test "notices are behind for every caller, straight after a report or a new case" {
+  with_server(() => {
+    sale = june_sale()
+    callers = [officer(), sale.home.keeper, sale.buyer.keeper, sale.truck.keeper]
+    _ = traced(sale.case_id)
+    sale.buyer.arrive(june(12), ["NEW"])
+    expect notices_are_current(callers) == List.filled(4, "false")
+
+    _ = traced(sale.case_id)
+    second = open_june_case(sale.buyer, june(13))
+    expect notices_are_current(callers) == List.filled(4, "false")
+    expect officer().get("/cases/{second}/animals").json_at("is_current") == "false"
+
+    _ = traced(second)
+    expect notices_are_current(callers) == List.filled(4, "true")
+  })
+}
+
 // ## The whole server, against a model
 
 test "the properties, animals, chains and notices agree with the model, as reports come and go" (
