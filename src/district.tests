@@ -234,30 +234,39 @@ pub fn District.open(edit self, case: Case) {
   @cases[officer().post("/cases", body.finish()).int_at("id")] = case
 }
 
-data Page<T> { items: List<T> }
+data Page<T> { items: List<T>, is_current: Bool }
 Page<T: Json> is Json
 
+// Any reply may be behind the reports at first, but then it has to say so.
 pub fn District.check(self) {
-  // A list may be behind the reports at first, but then it has to say so.
-  at_once = Map.of(@cases.keys(), id => (id, officer().get("/cases/{id}").body))
+  expected = Map.of(@cases.keys(), id => (id, Expected(@reports.values(), @cases[id])))
+  @check_replies(expected, may_be_behind: true)
+  for id, _ in @cases { _ = traced(id) }
+  @check_replies(expected, may_be_behind: false)
+}
+
+fn District.check_replies(self, expected: Map<Int, Expected>, may_be_behind: Bool) {
   var listed = List<TracedPlace>()
-  for id, case in @cases {
-    expected = Expected(@reports.values(), case)
-    if at_once[id].contains(`"is_current":true`) { check_list(at_once[id], expected) }
-    check_list(traced(id).body, expected)
-    check_animals(id, expected)
-    listed += expected.list()
+  for id, answers in expected {
+    check_list(id, answers, may_be_behind)
+    check_animals(id, answers, may_be_behind)
+    listed += answers.list()
   }
 
   notices = properties.filter_map(place_id => notice_for(place_id, listed))
-  expect json.decode<Page<Notice>>(officer().get("/notices").body).items == notices
+  check_page(officer().get("/notices").body, notices, may_be_behind)
   for site in @sites {
-    expect json.decode<Page<Notice>>(site.keeper.get("/notices").body).items
-      == notices.filter(notice => notice.place_id == site.id)
+    own = notices.filter(notice => notice.place_id == site.id)
+    check_page(site.keeper.get("/notices").body, own, may_be_behind)
   }
 }
 
-data Total { animals: Int }
+fn check_page<T: Json + Equal + Owned>(body: Str, items: [T], may_be_behind: Bool) {
+  page = json.decode<Page<T>>(body)
+  expect if page.is_current { page.items == items } else { may_be_behind }
+}
+
+data Total { animals: Int, is_current: Bool }
 
 data Property {
   place_id: Int,
@@ -271,8 +280,10 @@ data Property {
 
 data Visits is Json { case: Total, properties: List<Property> }
 
-fn check_list(body: Str, expected: Expected) {
-  shown = json.decode<Visits>(body)
+fn check_list(id: Int, expected: Expected, may_be_behind: Bool) {
+  shown = json.decode<Visits>(officer().get("/cases/{id}").body)
+  if may_be_behind and not shown.case.is_current { return }
+
   expect shown.case.animals == expected.animals().size
   expect shown.properties == expected.list().map(place => Property {
     place_id: place.place_id,
@@ -286,14 +297,19 @@ fn check_list(body: Str, expected: Expected) {
 }
 
 data Link { from: Text, to: Text, place_id: Int, at: Moment }
-data Chains is Json { from_sick: List<Link>?, to_sick: List<Link>? }
+data Chains is Json { from_sick: List<Link>?, to_sick: List<Link>?, is_current: Bool }
 
 // Several chains may tie, so any will do that's real and gets there at the model's time.
-fn check_animals(id: Int, expected: Expected) {
+fn check_animals(id: Int, expected: Expected, may_be_behind: Bool) {
   (case, animals) = (expected.case, expected.animals())
-  expect json.decode<Page<Animal>>(officer().get("/cases/{id}/animals").body).items == animals
+  check_page(officer().get("/cases/{id}/animals").body, animals, may_be_behind)
   for animal in animals {
-    shown = json.decode<Chains>(officer().get("/cases/{id}/animals/{animal.tag}").body)
+    reply = officer().get("/cases/{id}/animals/{animal.tag}")
+    if may_be_behind and reply.status() == 404 { continue }
+    shown = json.decode<Chains>(reply.body)
+    if may_be_behind and not shown.is_current { continue }
+
+    expect shown.is_current
     (start, end) = (hour(case.infectious_from), hour(case.found_at))
     expect shown.from_sick.map(links => links.last()?.at else start) == animal.exposed_at
     expect shown.to_sick.map(links => links.first()?.at else end) == animal.source_at

@@ -904,6 +904,34 @@ test "notices are behind for every caller, straight after a report or a new case
   })
 }
 
+test "callers who read while a trace is saved aren't told that the old one is current" {
+  set_time_limit(5m)
+  with_server(() => {
+    sale = june_sale()
+    sale.buyer.arrive(june(11), ["A"])
+    sale.home.arrive(june(12), ["B"])
+    _ = traced(sale.case_id)
+    sale.yard.arrive(june(10, 9), ["A", "B"])
+
+    animals = "/cases/{sale.case_id}/animals"
+    news: List<(Text, Text)> = [
+      ("/notices", "Buyer"),
+      (copy animals, `"tag":"A"`),
+      ("{animals}/B", june(10, 9)),
+    ]
+    simulate(only: [], () => {
+      _ = tasks.map_index(news.size, n => {
+        expect becomes_true(10m, () => {
+          reply = officer().get(news[n].0)
+          is_current = reply.json_at("is_current") == "true"
+          expect reply.contains(news[n].1) == is_current
+          is_current
+        })
+      })
+    })
+  })
+}
+
 // ## The whole server, against a model
 
 test "the properties, animals, chains and notices agree with the model, as reports come and go" (
