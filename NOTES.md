@@ -7,14 +7,13 @@ Either of the first two can leave a herd off the list.
 - **Should a property's report get its extra day inside a stop that's reported in full?** A yard reports an animal in on Monday and out on Friday, and a property reports it in and out on Wednesday. No departure is missing, so I gave it no day, and those Wednesday hours are cut from the stop. If the stop is over a week long, it does get the day.
 - **May a keeper withdraw an officer's report?** They can at their own place, which can take their property off the list, and who withdrew it isn't recorded. The alternative is that only an officer can.
 - **What happens when a property is sold?** Its keeper can't be changed, so the seller's account goes on getting its notices. The alternative is a route that hands it over.
-- **Should every reply say whether it's up to date?** Only a case does. Its animals, its chains and the notices don't, so they can be empty or behind with no sign of it.
 
 ## Rules that must always hold
 1. Every chain runs forward in time. An animal that left before a contact arrived is never linked through it.
 2. No herd that a chain reaches is left off the list, and none had a contact earlier than the one shown.
 3. Each animal is counted once, however many chains reach it.
 4. A more urgent property is never listed below a less urgent one.
-5. A late report counts just as if it had come on time, and a list that doesn't have it yet says so.
+5. A late report counts just as if it had come on time, and no reply says that it's current while it lacks a report accepted before the call.
 6. A farmer never sees the name of another traced property.
 7. In its own case, a sick animal that hasn't moved since it was found is listed there, and nowhere else.
 8. Opening a case changes nothing in another case.

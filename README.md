@@ -59,7 +59,9 @@ Companions are traced forward from `infectious_from`, with no end. Possible sour
 
 Within one urgency, the `earliest_contact` comes first. That's the earlier of `exposed_from`, when an animal that may have caught the disease was first there, and `source_from`, when a possible source was.
 
-Cases are traced in the background. `is_current` is false until the list has every report, and `traced_at` says how far it has got. Check it before you rely on the case's animals, its chains or the notices, which don't say when they're behind. `revision` is 0 before the first trace, and goes up whenever the list changes. A property's `added_in_revision` shows which are new.
+Cases are traced in the background. `is_current` is false until the list has every report, and `traced_at` says how far it has got. Every page of its animals, and an animal's chains, have both too. Every page of notices has `is_current`, which is true when every open case is current or none is open, and is the same for every caller. An animal that isn't traced yet gets a plain 404 for its chains, so check the case before you rely on that.
+
+`revision` is 0 before the first trace, and goes up whenever the list changes. A property's `added_in_revision` shows which are new.
 
 An animal's `exposed_at` is the earliest that it could have caught the disease, and its `source_at` the latest that it could have passed it toward the sick one. Its `last_place_id` comes from its reports, and it has a `left_at` if nobody has reported where it went next. If they leave it in more than one place, a property comes before a truck or a yard.
 
@@ -130,7 +132,7 @@ By the server, on every call:
 
 ### Only tested
 
-- Against a model that works from the reports alone, on drawn reports, withdrawals and cases: the server's properties, traced animals, chains and notices, and that a list marked current has every report.
+- Against a model that works from the reports alone, on drawn reports, withdrawals and cases: the server's properties, traced animals, chains and notices, and that any of those that's marked current has every report.
 - Against another: where each animal is listed, the sick one included, and that opening a case changes no other.
 - That only an account's newest token works.
 - That the look-up returns just the stays asked for, which the trace's proof assumes.

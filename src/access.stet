@@ -6,7 +6,9 @@ import json { Json }
 import keys
 import sql { Row }
 import server/auth
+import server/db { Tx }
 import server/http { MaybeStaff, Staff }
+import server/row
 import server/row_ids
 import server/tables
 import ./tracing { Urgency }
@@ -195,6 +197,15 @@ pub fn notices(user: User) -> sql.Rows<Notice> {
     where trace_case.closed_at is null
     group by place.id, place.name, place.keeper_id
     """
+}
+
+// It's the same for every caller, so it doesn't tell a keeper which cases concern them.
+pub fn are_cases_current(edit tx: Tx) -> Bool {
+  row.required(tx.one<Bool>("""
+    select not exists (
+      select from {Cases.rows()} cross join {edition()}
+      where closed_at is null and traced_edition <> edition.number)
+    """))
 }
 
 pub data Results {

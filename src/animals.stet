@@ -8,6 +8,7 @@ import server/http
 import server/owned
 import server/verbs { Verbs }
 import ./access { Officer }
+import ./cases { Standing }
 import ./codes { Code }
 import ./findings { Finding }
 import ./register
@@ -20,6 +21,7 @@ pub fn add_routes(edit router: http.Router<Text>) {
 
 // `left_at` is set if the animal has left its last place, and nobody has reported where it went.
 data Animal is Json, Row { links: format.Flat<AnimalLinks>, last_place_id: Int?, left_at: Moment? }
+data Animals is Json { page: format.Flat<Page<Animal>>, standing: format.Flat<Standing> }
 data Filter is http.Query { last_place_id: Int? = none }
 
 fn list_animals(
@@ -28,12 +30,12 @@ fn list_animals(
   id: Int,
   filter: Filter,
   paging: owned.Wanted<1000>,
-) -> Page<Animal> {
+) -> Animals {
   // A sick animal that hasn't moved is shown where it was found, and never as having left.
   claim if succeeds {
     any finding_of(_, _, case_id) returned sick {
       any register.history_of(_, tag) returned history {
-        case_id == id and tag == sick.tag and every animal in result.items {
+        case_id == id and tag == sick.tag and every animal in result.page.value.items {
           if animal.links.value.tag == sick.tag and sick.is_unmoved(history) {
             animal.last_place_id == sick.place_id and animal.left_at is none
           }
@@ -62,7 +64,7 @@ fn list_animals(
     }
   }
 
-  page
+  Animals { page: format.Flat(page), standing: format.Flat(cases.standing(edit tx, officer, id)) }
 }
 
 fn finding_of(edit tx: Tx, officer: Officer, case_id: Int) -> Finding {
@@ -82,7 +84,11 @@ fn as_reported(officer: Officer, case_id: Int) -> sql.Rows<Animal> {
 data Link is Json { from: Text, to: Text, place_id: Int, at: Moment }
 
 // Each is in time order. One is left out if the animal wasn't traced in that direction.
-data Chains is Json { from_sick: List<Link>?, to_sick: List<Link>? }
+data Chains is Json {
+  from_sick: List<Link>?,
+  to_sick: List<Link>?,
+  standing: format.Flat<Standing>,
+}
 
 fn show_chains(officer: Officer, edit tx: Tx, id: Int, tag: Code) -> Chains {
   rows = access.traced_animals(officer).where("case_id = {id}")
@@ -92,6 +98,7 @@ fn show_chains(officer: Officer, edit tx: Tx, id: Int, tag: Code) -> Chains {
   Chains {
     from_sick: if animal.exposed_at is none { none } else { from_sick },
     to_sick: if animal.source_at is none { none } else { to_sick },
+    standing: format.Flat(cases.standing(edit tx, officer, id)),
   }
 }
 

@@ -76,6 +76,14 @@ fn cases(officer: Officer) -> sql.Rows<Case> {
     """
 }
 
+pub data Standing is Json { is_current: Bool, traced_at: Moment? }
+
+// Read it in the same snapshot as whatever it vouches for.
+pub fn standing(edit tx: Tx, officer: Officer, id: Int) -> Standing {
+  case = error.found(tx.find<Case>(cases(officer), id))
+  Standing { is_current: case.is_current, traced_at: case.traced_at }
+}
+
 fn list_cases(officer: Officer, paging: owned.Wanted<1000>) -> Page<Case> {
   db.page<Case>(cases(officer), "id", paging.page())
 }

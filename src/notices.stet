@@ -1,18 +1,23 @@
 // Tells farmers which of their own properties need a visit. This is all that they see of a case.
-import server/db { Page }
+import format
+import json { Json }
+import server/db { Page, Tx }
 import server/http
 import server/owned
 import server/verbs { Verbs }
 import ./access { Notice, User }
 
-pub fn add_routes(edit router: http.Router<Text>) { router.read("GET /notices", list_notices) }
+pub fn add_routes(edit router: http.Router<Text>) { router.query("GET /notices", list_notices) }
 
-fn list_notices(user: User, paging: owned.Wanted<1000>) -> Page<Notice> {
+// Both come from one snapshot, or a trace that was saved in between could vouch for an old page.
+data Notices is Json { page: format.Flat<Page<Notice>>, is_current: Bool }
+
+fn list_notices(user: User, edit tx: Tx, paging: owned.Wanted<1000>) -> Notices {
   claim if succeeds {
-    every notice in result.items { access.may_see(user, notice.keeper_id) }
+    every notice in result.page.value.items { access.may_see(user, notice.keeper_id) }
   }
 
-  page = db.page<Notice>(access.notices(user), "place_id", paging.page())
+  page = tx.page<Notice>(access.notices(user), "place_id", paging.page())
   access.check_keepers(user, page.items.map(notice => notice.keeper_id))
-  page
+  Notices { page: format.Flat(page), is_current: access.are_cases_current(edit tx) }
 }
