@@ -160,6 +160,23 @@ test "only a place's keeper and officers can make, read or withdraw its reports"
   })
 }
 
+test "a keeper can't withdraw an officer's report, and the record says who did" {
+  with_server(() => {
+    sale = june_sale()
+    (farmer, vet) = (sale.home.keeper, add_account("vet", "officer"))
+    id = Site { ..sale.home, keeper: vet.client }.report("arrived", june(11, 9), ["B"]).int_at("id")
+    expect farmer.delete("/reports/{id}").status() == 403
+    expect sale.listing_of("B") == still_at("B", sale.home)
+    expect sale.buyer.keeper.delete("/reports/{id}").status() == 404
+
+    expect vet.client.delete("/reports/{id}").status() == 204
+    listed = farmer.get("/places/{sale.home.id}/reports")
+    expect ["reported_by", "withdrawn_by"].all(field => listed.int_at("items.1.{field}") == vet.id)
+    expect not listed.json_at("items.0").contains("withdrawn_by")
+    expect farmer.delete("/reports/{listed.int_at("items.0.id")}").status() == 204
+  })
+}
+
 test "a report that can't be right is refused whole" {
   with_server(() => {
     farm = add_site("Home")
