@@ -177,6 +177,56 @@ test "a keeper can't withdraw an officer's report, and the record says who did" 
   })
 }
 
+// Ann and Bo are farmers, and the other two are officers.
+type Person = ann | bo | vet | inspector
+type Nth = Int where 0 <= it <= 2
+type Act = report | withdraw(Nth)
+type Acts = List<(Person, Act)> where it.size <= 8
+
+data OnRecord is Json { id: Int, reported_by: Int, withdrawn_by: Int? }
+data Record is Json { items: List<OnRecord> }
+
+test "only its maker or an officer can withdraw a report, and the record names both" (acts: Acts) {
+  set_time_limit(5m)
+  with_server(() => {
+    accounts = Person.all.map(person => {
+      add_account(person.name, if person is :ann | :bo { "farmer" } else { "officer" })
+    })
+
+    keeper = Person.ann
+    place_id = post_place("property", "P", "Home", accounts[Int(keeper)].id).int_at("id")
+    var record = List<OnRecord>()
+    first: List<(Person, Act)> = [(:ann, :report), (:vet, :report), (:ann, :report)]
+    for (person, act) in first + acts {
+      (caller, is_officer) = (accounts[Int(person)], person is :vet | :inspector)
+      has_place = is_officer or person == keeper
+      match act {
+        :report => {
+          reply = Site { id: place_id, keeper: caller.client }.report("left", feb(1), ["A"])
+          expect reply.status() == if has_place { 201 } else { 404 }
+          if has_place {
+            record.push(OnRecord {
+              id: reply.int_at("id"),
+              reported_by: caller.id,
+              withdrawn_by: none,
+            })
+          }
+        }
+        :withdraw(nth) => {
+          edit report = record[record.size - 1 - nth]
+          is_there = has_place and report.withdrawn_by is none
+          may = is_officer or report.reported_by == caller.id
+          expect caller.client.delete("/reports/{report.id}").status()
+            == if not is_there { 404 } else if may { 204 } else { 403 }
+          if is_there and may { report.withdrawn_by = caller.id }
+        }
+      }
+    }
+
+    expect json.decode<Record>(officer().get("/places/{place_id}/reports").body).items == record
+  })
+}
+
 test "a report that can't be right is refused whole" {
   with_server(() => {
     farm = add_site("Home")
