@@ -5,7 +5,6 @@ Either of the first two can leave a herd off the list.
 
 - **How far back does a sick animal's stay go, if it's found on a truck or in a yard that never reported it in?** The week's limit doesn't *end* that stay, and I took it still to apply going back, counted from `found_at`. So an animal that was there eight days before isn't linked. The alternative is no limit, which links every sale since `sources_from`.
 - **Should a property's report get its extra day inside a stop that's reported in full?** A yard reports an animal in on Monday and out on Friday, and a property reports it in and out on Wednesday. No departure is missing, so I gave it no day, and those Wednesday hours are cut from the stop. If the stop is over a week long, it does get the day.
-- **May a keeper withdraw an officer's report?** They can at their own place, which can take their property off the list, and who withdrew it isn't recorded. The alternative is that only an officer can.
 - **What happens when a property is sold?** Its keeper can't be changed, so the seller's account goes on getting its notices. The alternative is a route that hands it over.
 
 ## Rules that must always hold
@@ -25,6 +24,7 @@ Either of the first two can leave a herd off the list.
 - A missing report is filled in toward more visits, since a needless visit costs less than a missed one.
 - One tag is one animal.
 - Keepers are trusted, and may report any tag at their own places. Every report stays on record, with who made it, even once it's withdrawn.
+- Withdrawing a report that's already withdrawn gets 404, whoever made it.
 - An animal that leaves at the very instant that another arrives has met it.
 - An animal with no reported departure stays until it's next reported elsewhere, or for good. One with no reported arrival has been there since it was last reported elsewhere, or always. On a truck or in a saleyard, README.md's extra day and week's limit then apply.
 - Places' times may disagree by a day, so a report from elsewhere within 24 hours doesn't stand in for a missing one. On a truck or in a saleyard, the next arrival or the last departure anywhere does.

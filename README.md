@@ -36,8 +36,8 @@ Each takes a bearer token, except `GET /healthz`. A write may have an `idempoten
 | `POST /places` | Officers | Registers a `property`, `truck` or `saleyard`, with its keeper |
 | `GET /places` | All | Lists the caller's places, or every place for an officer |
 | `POST /places/:id/reports` | Its keeper, officers | Reports that up to 5,000 animals `arrived` or `left` |
-| `GET /places/:id/reports` | Its keeper, officers | Lists its reports |
-| `DELETE /reports/:id` | Its keeper, officers | Withdraws a mistaken report, which stays on record |
+| `GET /places/:id/reports` | Its keeper, officers | Lists its reports, with the account ids `reported_by` and, once withdrawn, `withdrawn_by` |
+| `DELETE /reports/:id` | The keeper who made it, officers | Withdraws a mistaken report, which stays on record. Another's report at the caller's own place gets 403 |
 | `POST /cases` | Officers | Opens a case on an animal that was found sick at `place_id` |
 | `GET /cases` | Officers | Lists the cases |
 | `GET /cases/:id` | Officers | Shows a case, with all its properties in order of urgency |
@@ -88,7 +88,7 @@ So if a yard reports a steer in at 18:00 and never out, and its buyer reports it
 - **Links make no allowance for clocks.** If a carrier's clock is slow, an exposed animal's trip can seem to end before it was exposed, and the others on the truck aren't traced.
 - **A week is the longest stop that's kept whole against other places' reports.** A yard reports an animal in at 08:00 on the 1st, and out on the 12th. If a carrier with a fast clock reports the trip there as 09:00 to 12:00, those hours are cut from the stop.
 - **One tag is one animal.** A replacement tag, or a tag's printed number in place of its electronic one, counts as another animal and breaks the chain.
-- **Keepers are trusted.** They can report any tag at their own places, so a mistyped tag can end that animal's stay on someone else's property until the report is withdrawn. A farmer who falsely reports a neighbour's tag could tell from their own notice that the animal is traced. Every report stays on record, even once it's withdrawn. The database keeps who made it, though no route shows that.
+- **Keepers are trusted.** They can report any tag at their own places, so a mistyped tag can end that animal's stay on someone else's property until the report is withdrawn. A farmer who falsely reports a neighbour's tag could tell from their own notice that the animal is traced. Every report stays on record, with who made it and who withdrew it. Withdrawals from before that was recorded have no `withdrawn_by`.
 
 ## What's proved, and what's tested
 
@@ -126,6 +126,7 @@ By the database, which refuses a commit that breaks one of these:
 - The stays and the last place of each animal that the commit touches are exactly what its reports give (rule 5). Rows from before this check are checked when their animal next changes. It adds about 10% to the time of a small report and 30% to that of a large mob, and can double it if thousands of animals all have different histories.
 - Each such commit raises the edition, so it leaves no list marked current. The edition never falls, and no list is ever ahead of it (rule 5). The database doesn't trace a list again to check its contents.
 - No case has an animal or a property twice (rule 3).
+- A withdrawal names the report's maker or an officer. That it names the caller is only tested.
 
 By the server, on every call:
 - `GET /places` and `GET /notices` fail rather than send a keeper someone else's place (rule 6). They're the only replies to keepers that name a place.

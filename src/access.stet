@@ -93,7 +93,7 @@ pub type Reports {}
 
 Reports is tables.Shared {
   name = "report"
-  fixed = ["place_id", "movement", "at", "tags"]
+  fixed = ["place_id", "movement", "at", "tags", "reported_by"]
 }
 
 pub fn reports(user: User) -> sql.Writable<Reports, sql.Everyone> {

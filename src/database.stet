@@ -205,5 +205,18 @@ pub Migrations is db.Schema {
         end $$
         """,
     ),
+    // An older build wouldn't say who withdraws a report, and would have that refused.
+    db.step(
+      "add_withdrawn_by",
+      "alter table report add column withdrawn_by bigint references account",
+    ).block_rollback(),
+    db_rules.on_update(
+      "maker_or_officer_withdraws",
+      "report",
+      """
+        new.withdrawn_at is null or new.withdrawn_by = old.reported_by
+          or exists (select 1 from account where id = new.withdrawn_by and role = 'officer')
+        """,
+    ),
   ]
 }

@@ -44,7 +44,7 @@ const clear_b: Sql = "delete from stay where tag = 'B'"
 const end_b: Sql = "insert into stay values ('B', 1, '2027-02-01 00:00Z', '2027-02-05 00:00Z')"
 const unplace_b: Sql = "delete from last_place where tag = 'B'"
 const place_b: Sql = "insert into last_place values ('B', 1, '2027-02-05 00:00Z')"
-const withdraw: Sql = "update report set withdrawn_at = now()"
+const withdraw: Sql = "update report set withdrawn_at = now(), withdrawn_by = 1"
 const clear_all: Sql = "with cleared as (delete from stay) delete from last_place"
 
 test "a commit is refused unless the stays and last places match the reports" {
@@ -78,6 +78,15 @@ test "a change that would get round that check is refused" {
   expect commit(["delete from mention", clear_all]).contains("mention_is_kept")
   expect commit(["update place set kind = 'truck'"]).contains("place_keeps_kind_and_keeper")
   expect commit(["update report set tags = array['A']"]).contains("report_keeps_its_tags")
+}
+
+test "a withdrawal is refused unless it names the report's maker or an officer" {
+  set_up()
+  expect commit(["insert into account (name, role) values ('Ann', 'farmer')"]) == "saved"
+  by_nobody: Sql = "update report set withdrawn_at = now()"
+  by_ann: Sql = "update report set withdrawn_at = now(), withdrawn_by = 2"
+  expect commit([by_nobody, clear_all]).contains("maker_or_officer_withdraws")
+  expect commit([by_ann, clear_all]).contains("maker_or_officer_withdraws")
 }
 
 const open_case: Sql = """

@@ -227,6 +227,37 @@ test "only its maker or an officer can withdraw a report, and the record names b
   })
 }
 
+test "of two who withdraw a report at once, one does, and the record names them" {
+  with_server(() => {
+    farm = add_site("Home")
+    id = farm.report("left", feb(1), ["A"]).int_at("id")
+    callers = [officer(), farm.keeper]  // Their accounts are 1 and 2.
+    statuses =
+      simulate(only: [], () => tasks.map_index(2, n => callers[n].delete("/reports/{id}").status()))
+    expect statuses.sorted() == [204, 404]
+    by = officer().get("/places/{farm.id}/reports").int_at("items.0.withdrawn_by")
+    expect statuses[by - 1] == 204
+  })
+}
+
+test "a report that was withdrawn before an upgrade has no withdrawn_by" {
+  inserts: List<Sql> = [
+    "insert into place (kind, code, name, keeper_id) values ('property', 'P', 'Farm', 1)",
+    """
+      with added as (
+        insert into report (place_id, movement, at, tags, reported_by, withdrawn_at)
+        values (1, 'left', now(), array['A'], 1, now()) returning id)
+      insert into mention select 'A', id from added
+      """,
+  ]
+
+  test_db.run(main, database.Migrations.steps[..21], inserts: inserts, () => {
+    listed = officer().get("/places/1/reports")
+    expect listed.int_at("items.0.reported_by") == 1
+    expect listed.contains("withdrawn_at") and not listed.contains("withdrawn_by")
+  })
+}
+
 test "a report that can't be right is refused whole" {
   with_server(() => {
     farm = add_site("Home")

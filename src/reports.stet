@@ -48,7 +48,9 @@ data Report is Json, Row {
   at: Moment,
   tags: List<Text>,
   reported_at: Moment,
+  reported_by: Int,
   withdrawn_at: Moment?,
+  withdrawn_by: Int?,  // The earliest withdrawals don't have it.
 }
 
 fn list_reports(user: User, edit tx: Tx, place_id: Int, paging: owned.Wanted<50>) -> Page<Report> {
@@ -56,13 +58,17 @@ fn list_reports(user: User, edit tx: Tx, place_id: Int, paging: owned.Wanted<50>
   tx.page<Report>(access.reports(user).where("place_id = {place_id}"), "id", paging.page())
 }
 
-// A mistaken report stays on record, but no longer counts.
+// A mistaken report stays on record, but no longer counts. A keeper may withdraw only their own, or
+// they could undo an officer's and take their property off a list.
 fn withdraw_report(user: User, edit tx: Tx, id: Int) {
-  report = error.found(tx.execute_one<Report>("""
-    update {access.reports(user)} set withdrawn_at = now()
-    where id = {id} and withdrawn_at is null returning *
-    """))
+  in_force = access.reports(user).where("withdrawn_at is null")
+  report = error.found(tx.find<Report>(in_force, id))
+  caller_id = access.account_id(user)
+  if user.staff is none and report.reported_by != caller_id { fail error.forbidden() }
 
+  tx.must_change(
+    "update {in_force} set withdrawn_at = now(), withdrawn_by = {caller_id} where id = {id}"
+  )
   register.revise(edit tx, report.tags)
 }
 
