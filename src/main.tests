@@ -8,7 +8,7 @@ import tasks
 import time
 import server/access_test { Customer }
 import server/db { Schema }
-import server/scenarios { TestClient, anonymous, becomes_true, wait }
+import server/scenarios { Reply, TestClient, anonymous, becomes_true, wait }
 import server/test_db
 import server/two_worlds
 import ./chains { Wanted, Window }
@@ -117,6 +117,40 @@ test "a place needs a keeper of the right role, and a code of its own" {
     expect post_place("property", "P1", "Home", 99).status() == 400
     expect post_place("property", "qabc 1234", "Home", farmer.id).text_at("code") == "QABC1234"
     expect post_place("property", "QABC1234", "Other", farmer.id).status() == 409
+  })
+}
+
+fn hand_over(caller: TestClient, place_id: Int, keeper_id: Int) -> Reply {
+  caller.post("/places/{place_id}/keeper", json.object().put("keeper_id", keeper_id).finish())
+}
+
+test "a sold property, its notice and its reports go to the buyer, and no trace changes" {
+  with_server(() => {
+    sale = june_sale()
+    (home, ann) = (sale.home.id, sale.home.keeper)
+    (bo, carrier) = (add_account("Bo", "farmer"), add_account("Cy", "carrier"))
+    before = traced(sale.case_id).body
+    path = "/places/{home}/reports"
+    report = "/reports/{ann.get(path).int_at("items.0.id")}"
+
+    expect hand_over(ann, home, bo.id).status() == 403
+    expect hand_over(officer(), home, carrier.id).status() == 400
+    expect hand_over(officer(), home, 99).status() == 400
+    expect hand_over(officer(), 99, bo.id).status() == 404
+    for _ in 0..2 {
+      handed = hand_over(officer(), home, bo.id)
+      expect handed.status() == 200 and handed.int_at("keeper_id") == bo.id
+      expect bo.client.get("/places").json_at("items") == "[{handed.body}]"
+    }
+
+    expect bo.client.get("/notices").text_at("items.0.urgency") == "critical"
+    expect bo.client.get(path).int_at("items.size") == 1
+    expect bo.client.delete(report).status() == 403
+
+    expect ["/notices", "/places"].all(list => ann.get(list).int_at("items.size") == 0)
+    expect ann.get(path).status() == 404 and ann.delete(report).status() == 404
+    expect sale.home.report("left", june(14), ["S"]).status() == 404
+    expect officer().get("/cases/{sale.case_id}").body == before
   })
 }
 
