@@ -154,6 +154,28 @@ test "a sold property, its notice and its reports go to the buyer, and no trace 
   })
 }
 
+test "once a handover has been answered, nothing that the seller had under way is saved" {
+  set_time_limit(5m)
+  with_server(() => {
+    (farm, bo) = (add_site("Home"), add_account("Bo", "farmer"))
+    earlier = farm.report("arrived", feb(1), ["A"]).int_at("id")
+    path = "/places/{farm.id}/reports"
+    replies = simulate(only: [], () => tasks.map_index(3, n => match n {
+      0 => farm.report("left", feb(2), ["A"])
+      1 => farm.keeper.delete("/reports/{earlier}")
+      else => {
+        expect hand_over(officer(), farm.id, bo.id).status() == 200
+        bo.client.get(path)
+      }
+    }))
+
+    inherited = replies[2]
+    expect bo.client.get(path).body == inherited.body
+    expect replies[0].status() == if inherited.int_at("items.size") == 2 { 201 } else { 404 }
+    expect replies[1].status() == if inherited.contains("withdrawn_at") { 204 } else { 404 }
+  })
+}
+
 // ## Reports
 
 // Each stay in the register, as its tag, its place, and the days that it starts and ends.
@@ -214,21 +236,22 @@ test "a keeper can't withdraw an officer's report, and the record says who did" 
 // Ann and Bo are farmers, and the other two are officers.
 type Person = ann | bo | vet | inspector
 type Nth = Int where 0 <= it <= 2
-type Act = report | withdraw(Nth)
+type Act = report | withdraw(Nth) | hand_to(Person)
 type Acts = List<(Person, Act)> where it.size <= 8
 
 data OnRecord is Json { id: Int, reported_by: Int, withdrawn_by: Int? }
 data Record is Json { items: List<OnRecord> }
 
-test "only its maker or an officer can withdraw a report, and the record names both" (acts: Acts) {
+test "a place is its present keeper's, who can withdraw only their own reports" (acts: Acts) {
   set_time_limit(5m)
   with_server(() => {
     accounts = Person.all.map(person => {
       add_account(person.name, if person is :ann | :bo { "farmer" } else { "officer" })
     })
 
-    keeper = Person.ann
+    var keeper = Person.ann
     place_id = post_place("property", "P", "Home", accounts[Int(keeper)].id).int_at("id")
+    _ = traced(post_case("SICK", place_id, 2, 8, 20).int_at("id"))
     var record = List<OnRecord>()
     first: List<(Person, Act)> = [(:ann, :report), (:vet, :report), (:ann, :report)]
     for (person, act) in first + acts {
@@ -254,6 +277,22 @@ test "only its maker or an officer can withdraw a report, and the record names b
             == if not is_there { 404 } else if may { 204 } else { 403 }
           if is_there and may { report.withdrawn_by = caller.id }
         }
+        :hand_to(buyer) => {
+          is_farmer = buyer is :ann | :bo
+          expect hand_over(caller.client, place_id, accounts[Int(buyer)].id).status()
+            == if not is_officer { 403 } else if is_farmer { 200 } else { 400 }
+          if is_officer and is_farmer { keeper = buyer }
+        }
+      }
+
+      for farmer in [Person.ann, :bo] {
+        client = accounts[Int(farmer)].client
+        for path in ["/places", "/notices"] {
+          expect client.get(path).contains("Home") == (farmer == keeper)
+        }
+
+        expect client.get("/places/{place_id}/reports").status()
+          == if farmer == keeper { 200 } else { 404 }
       }
     }
 
