@@ -1,11 +1,10 @@
 # Notes
 
 ## Open questions
-Either of the first two can leave a herd off the list.
+Either can leave a herd off the list.
 
 - **How far back does a sick animal's stay go, if it's found on a truck or in a yard that never reported it in?** The week's limit doesn't *end* that stay, and I took it still to apply going back, counted from `found_at`. So an animal that was there eight days before isn't linked. The alternative is no limit, which links every sale since `sources_from`.
 - **Should a property's report get its extra day inside a stop that's reported in full?** A yard reports an animal in on Monday and out on Friday, and a property reports it in and out on Wednesday. No departure is missing, so I gave it no day, and those Wednesday hours are cut from the stop. If the stop is over a week long, it does get the day.
-- **What happens when a property is sold?** Its keeper can't be changed, so the seller's account goes on getting its notices. The alternative is a route that hands it over.
 
 ## Rules that must always hold
 1. Every chain runs forward in time. An animal that left before a contact arrived is never linked through it.
@@ -17,6 +16,7 @@ Either of the first two can leave a herd off the list.
 7. In its own case, a sick animal that hasn't moved since it was found is listed there, and nowhere else.
 8. Opening a case changes nothing in another case.
 9. The extra day and the week's limit never shorten a stop whose arrival and departure were both reported.
+10. Only a place's present keeper, and officers, can see it or report for it.
 
 ## Other rules
 - Urgency goes by how few links lie between a property and the sick animal, and then by how early its contact was. README.md has the scale.
@@ -37,4 +37,5 @@ Either of the first two can leave a herd off the list.
 - A report is refused whole, with 409, if it has an animal both arrive at a place and leave it at one instant.
 - A time has to be after the start of 1970, and no more than 10 minutes ahead of the server's clock.
 - Tags and places' codes have 1 to 32 letters and digits. Case, spaces and hyphens are ignored.
-- A place has one keeper, who can't be changed: a farmer for a property, a carrier for a truck, and a saleyard's account for a saleyard.
+- A place has one keeper at a time: a farmer for a property, a carrier for a truck, and a saleyard's account for a saleyard.
+- A handover waits for the reports and withdrawals that are under way at that place. A seller who retries one of those under its `idempotency-key` still gets the first reply, and nothing new is saved.

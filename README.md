@@ -34,6 +34,7 @@ Each takes a bearer token, except `GET /healthz`. A write may have an `idempoten
 | `POST /accounts` | Officers | Adds a `farmer`, `carrier`, `saleyard` or `officer` |
 | `POST /accounts/:id/token` | Officers | Issues a token, and ends the last one. It refuses the first officer's account, with 409 |
 | `POST /places` | Officers | Registers a `property`, `truck` or `saleyard`, with its keeper |
+| `POST /places/:id/keeper` | Officers | Hands a place, with its notices and its earlier reports, to the account `keeper_id` |
 | `GET /places` | All | Lists the caller's places, or every place for an officer |
 | `POST /places/:id/reports` | Its keeper, officers | Reports that up to 5,000 animals `arrived` or `left` |
 | `GET /places/:id/reports` | Its keeper, officers | Lists its reports, with the account ids `reported_by` and, once withdrawn, `withdrawn_by` |
@@ -136,6 +137,7 @@ By the server, on every call:
 - Against a model that works from the reports alone, on drawn reports, withdrawals and cases: the server's properties, traced animals, chains and notices, and that any of those that's marked current has every report.
 - Against another: where each animal is listed, the sick one included, and that opening a case changes no other.
 - That only an account's newest token works.
+- On drawn reports, withdrawals and handovers, that only a place's present keeper and officers can see it or report for it (rule 10), and in a race, that nothing of the seller's is saved after a handover.
 - That the look-up returns just the stays asked for, which the trace's proof assumes.
 - That no reply to a keeper depends on another property's name, or on whether one further down a chain is traced. A farmer's, a carrier's and a saleyard's replies are compared in two worlds that differ only in that, and every route is tried as another farmer.
 - On the whole server: the rest of the SQL and the replies, late and withdrawn reports, races, crashes and lost replies, and a large outbreak on two copies.

@@ -70,6 +70,17 @@ pub fn places(user: User) -> sql.Rows<Places> {
   Places.rows().where("keeper_id = {account_id(user)}").read_only()
 }
 
+// Call this before checking whose a place is, if you'll then write for it. A handover waits for the
+// commit, so nothing of the seller's is saved after it. It isn't a lock on the row, since later
+// `for share` locks pass a waiting update, and a stream of reports could hold a handover off.
+pub fn hold_keeper(edit tx: Tx, place_id: Int) {
+  tx.execute("select pg_advisory_xact_lock_shared(hashtextextended('keeper', {place_id}))")
+}
+
+pub fn lock_keeper(edit tx: Tx, _: Officer, place_id: Int) {
+  tx.execute("select pg_advisory_xact_lock(hashtextextended('keeper', {place_id}))")
+}
+
 // A second check on that, for replies that name places, which doesn't rest on any SQL.
 pub fn check_keepers(user: User, keeper_ids: [Int]) {
   claim succeeds == every keeper_id in keeper_ids { may_see(user, keeper_id) }

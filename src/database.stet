@@ -218,5 +218,8 @@ pub Migrations is db.Schema {
           or exists (select 1 from account where id = new.withdrawn_by and role = 'officer')
         """,
     ),
+    // A place can now be handed over.
+    db_rules.on_update("place_keeps_kind", "place", "new.kind = old.kind"),
+    db_rules.drop("place_keeps_kind_and_keeper"),
   ]
 }

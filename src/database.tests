@@ -76,7 +76,7 @@ test "a change that would get round that check is refused" {
   expect commit(["update last_place set place_id = 2"]).contains("last_place_is_only_replaced")
   expect commit(["update mention set tag = tag || 'X'"]).contains("mention_is_final")
   expect commit(["delete from mention", clear_all]).contains("mention_is_kept")
-  expect commit(["update place set kind = 'truck'"]).contains("place_keeps_kind_and_keeper")
+  expect commit(["update place set kind = 'truck'"]).contains("place_keeps_kind")
   expect commit(["update report set tags = array['A']"]).contains("report_keeps_its_tags")
 }
 

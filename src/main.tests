@@ -1243,7 +1243,7 @@ fn set_up_farmer(name: Str) -> Customer {
   Customer {
     people: [farm.keeper],
     staff: [officer()],
-    staff_only: ["/accounts/*", "POST /places", "/cases/*"],
+    staff_only: ["/accounts/*", "POST /places", "POST /places/:id/keeper", "/cases/*"],
   }
 }
 

@@ -28,6 +28,7 @@ data NewReport is Json { movement: Movement, at: Moment, tags: Tags }
 data Added is Json { id: Int, animals: Int }
 
 fn add_report(user: User, edit tx: Tx, place_id: Int, new: NewReport) -> Created<Added> {
+  access.hold_keeper(edit tx, place_id)
   check_place(edit tx, user, place_id)
   times.check_past("at", new.at)
 
@@ -58,11 +59,16 @@ fn list_reports(user: User, edit tx: Tx, place_id: Int, paging: owned.Wanted<50>
   tx.page<Report>(access.reports(user).where("place_id = {place_id}"), "id", paging.page())
 }
 
+data Mistake is Row { place_id: Int, reported_by: Int, tags: List<Text> }
+
 // A mistaken report stays on record, but no longer counts. A keeper may withdraw only their own, or
 // they could undo an officer's and take their property off a list.
 fn withdraw_report(user: User, edit tx: Tx, id: Int) {
   in_force = access.reports(user).where("withdrawn_at is null")
-  report = error.found(tx.find<Report>(in_force, id))
+  report = error.found(tx.one<Mistake>("select * from {in_force} where id = {id}"))
+  access.hold_keeper(edit tx, report.place_id)
+  check_place(edit tx, user, report.place_id)
+
   caller_id = access.account_id(user)
   if user.staff is none and report.reported_by != caller_id { fail error.forbidden() }
 

@@ -3,12 +3,14 @@
 
 Each sale takes 5,000 head from 20 properties, and sends them to 20 others, which sell at the next.
 The reports are sent in a random order, several at once, after the case has been opened.
+Before that, a property is handed over while its seller is reporting.
 """
 import json
 import os
 import random
 import subprocess
 import time
+import urllib.error
 import urllib.request
 from concurrent.futures import ThreadPoolExecutor
 from datetime import datetime, timedelta, timezone
@@ -19,11 +21,11 @@ TOKEN = "a-token-for-this-test-alone"
 PORTS = [int(os.environ["PORT"]) + n for n in range(2)]
 
 
-def call(path, body=None, port=None):
+def call(path, body=None, port=None, token=TOKEN):
     request = urllib.request.Request(
         f"http://127.0.0.1:{port or random.choice(PORTS)}{path}",
         data=None if body is None else json.dumps(body).encode(),
-        headers={"Authorization": f"Bearer {TOKEN}", "Content-Type": "application/json"},
+        headers={"Authorization": f"Bearer {token}", "Content-Type": "application/json"},
     )
     with urllib.request.urlopen(request, timeout=60) as reply:
         return json.load(reply)
@@ -109,12 +111,42 @@ def check_outbreak():
     assert len(call(f"/places/{yard}/reports")["items"]) == min(2 * SALES, 50)
 
 
+def check_handover():
+    """A seller who keeps reporting can't hold a handover off, or get a report in after it."""
+    seller, buyer = (call("/accounts", {"name": name, "role": "farmer"})["id"] for name in "AB")
+    token = call(f"/accounts/{seller}/token", {})["token"]
+    body = {"kind": "property", "code": "sold", "name": "sold", "keeper_id": seller}
+    place = "/places/%d" % call("/places", body)["id"]
+
+    def count_reports():
+        return len(call(f"{place}/reports?limit=50")["items"])
+
+    def report_until_refused(mob):
+        head = [f"M{mob}N{n}" for n in range(1000)]
+        report = {"movement": "arrived", "at": at(0, 0).isoformat(), "tags": head}
+        for sent in range(30):
+            try:
+                call(f"{place}/reports", report, token=token)
+            except urllib.error.HTTPError as refusal:
+                assert refusal.code == 404, refusal
+                return sent
+        raise AssertionError("the handover was held off")
+
+    with ThreadPoolExecutor(6) as pool:
+        accepted = pool.map(report_until_refused, range(6))
+        wait_until(count_reports)
+        call(f"{place}/keeper", {"keeper_id": buyer})
+        inherited = count_reports()
+        assert min(sum(accepted), 50) == inherited
+
+
 servers = [
     subprocess.Popen(os.environ["PROGRAM"], env={**os.environ, "PORT": str(port), "ADMIN_TOKEN": TOKEN})
     for port in PORTS
 ]
 try:
     wait_until(lambda: all(map(is_up, PORTS)))
+    check_handover()
     check_outbreak()
 finally:
     for server in servers:
