@@ -129,6 +129,7 @@ pub data LastPlace is Row { tag: Text, place_id: Int, left_at: Moment? }
 // Of the places where an animal still is, a property comes before a truck or a yard.
 pub fn last_place(tag: Str, sightings: [Sighting]) -> LastPlace? {
   claim (result is none) == sightings.is_empty()
+  claim if result is some(found) { found.tag == tag and found.left_at != no_end }
 
   // With no day and no limit, it's there at `left_at`, or else for good, and nowhere later.
   claim if result is some(found) {
