@@ -1,7 +1,7 @@
 # Notes
 
 ## Open questions
-Either can leave a herd off the list.
+Either of these can leave a herd off the list.
 
 - **How far back does a sick animal's stay go, if it's found on a truck or in a yard that never reported it in?** The week's limit doesn't *end* that stay, and I took it still to apply going back, counted from `found_at`. So an animal that was there eight days before isn't linked. The alternative is no limit, which links every sale since `sources_from`.
 - **Should a property's report get its extra day inside a stop that's reported in full?** A yard reports an animal in on Monday and out on Friday, and a property reports it in and out on Wednesday. No departure is missing, so I gave it no day, and those Wednesday hours are cut from the stop. If the stop is over a week long, it does get the day.

@@ -9,7 +9,7 @@ An HTTP service on Postgres that follows cattle through properties, trucks and s
     export ADMIN_TOKEN=$(openssl rand -hex 16)
     kit/bin/with-database tmp/main &
 
-In production, run the program itself with DATABASE_URL, ADMIN_TOKEN, HOST, PORT and HOSTS (the names that it answers to). Several copies can share a database. ADMIN_TOKEN is the first officer's only token. To replace it, change that setting and restart every copy.
+In production, run the program itself with DATABASE_URL, ADMIN_TOKEN, HOST, PORT and HOSTS (the names that it answers to). Several copies can share a database, but stop them all before starting a newer build, since its migrations may change the rules. ADMIN_TOKEN is the first officer's only token. To replace it, change that setting and restart every copy.
 
 Once it's listening, this sells a steer, and then finds a sick animal in the herd that it left:
 
@@ -68,7 +68,7 @@ An animal's `exposed_at` is the earliest that it could have caught the disease, 
 
 In its own case, the sick animal's last place is where it was found, with no `left_at`, until it moves. It has moved if a report that isn't withdrawn is dated after `found_at`, or has it leaving that place at `found_at` exactly. Then its reports decide, as they do in every other case.
 
-On four cores, a case of 40,000 animals was current 2 s after its last report. One of 500,000 animals on 2,000 properties took 8 to 25 s, and about 550 MB. With two years of weekly sales, one that size took 40 s, and `?last_place_id=` took 5 s.
+On four cores, a case of 40,000 animals was current 2 s after its last report. One of 500,000 animals on 2,000 properties took 8 to 30 s and about 550 MB, and its `?last_place_id=` took 1 s. With two years of weekly sales, one that size took 40 s.
 
 ## A stop that's reported at only one end
 
