@@ -1,22 +1,22 @@
 # Notes
 
 ## Open questions
-Either of these can leave a herd off the list.
-
-- **How far back does a sick animal's stay go, if it's found on a truck or in a yard that never reported it in?** The week's limit doesn't *end* that stay, and I took it still to apply going back, counted from `found_at`. So an animal that was there eight days before isn't linked. The alternative is no limit, which links every sale since `sources_from`.
-- **Should a property's report get its extra day inside a stop that's reported in full?** A yard reports an animal in on Monday and out on Friday, and a property reports it in and out on Wednesday. No departure is missing, so I gave it no day, and those Wednesday hours are cut from the stop. If the stop is over a week long, it does get the day.
+- **Should one clear test be enough to clear the property where the sick animal was found?** Once the sick animal and every other traced one there has left or been cleared, any `clear` visit makes it `cleared` and ends its notice, though it may have cattle that were never reported. That's the rule for every property, so I made no exception. An `infected` visit there keeps the notice.
 
 ## Rules that must always hold
 1. Every chain runs forward in time. An animal that left before a contact arrived is never linked through it.
 2. No herd that a chain reaches is left off the list, and none had a contact earlier than the one shown.
 3. Each animal is counted once, however many chains reach it.
 4. A more urgent property is never listed below a less urgent one.
-5. A late report counts just as if it had come on time, and no reply says that it's current while it lacks a report accepted before the call.
+5. A late report counts just as if it had come on time, and no reply says that it's current while it lacks a report, a vet's visit or a withdrawal that was accepted before the call.
 6. A farmer never sees the name of another traced property.
 7. In its own case, a sick animal that hasn't moved since it was found is listed there, and nowhere else.
 8. Opening a case changes nothing in another case.
 9. The extra day and the week's limit never shorten a stop whose arrival and departure were both reported.
 10. Only a place's present keeper, and officers, can see it or report for it.
+11. A `clear` visit breaks a chain only at an animal that it names, and only before its `clear_before`.
+12. The same reports and visits in force give the same list, whatever order they came in, apart from revision numbers.
+13. A visit changes nothing in another case, not even `is_current`.
 
 ## Other rules
 - Urgency goes by how few links lie between a property and the sick animal, and then by how early its contact was. README.md has the scale.
@@ -39,3 +39,11 @@ Either of these can leave a herd off the list.
 - Tags and places' codes have 1 to 32 letters and digits. Case, spaces and hyphens are ignored.
 - A place has one keeper at a time: a farmer for a property, a carrier for a truck, and a saleyard's account for a saleyard.
 - A handover waits for the reports and withdrawals that are under way at that place. A seller who retries one of those under its `idempotency-key` still gets the first reply, and nothing new is saved.
+- Only officers record, list and withdraw vets' visits. A withdrawn visit stays on record, and counts for nothing.
+- In a visit's own case, an animal that it finds `clear` is traced as if it had been nowhere before its latest `clear_before`. The sick animal is never cleared, nor is one that an `infected` visit names.
+- A visit isn't a report. It puts no animal anywhere, and it clears the animals that it names wherever their reports have them.
+- A property with an `infected` visit is listed as `critical` and `infected`, whatever its other visits found. No chain starts there.
+- Any other is `cleared` if it has a `clear` visit, and none of the animals that it counts is there at or after the latest `clear_before` of its visits. That includes a possible source that stayed on or came back. The rest are `due`.
+- A case gives no notice for a property that's `cleared` in it.
+- A visit with bad input gets 400 even if its case is unknown or closed, and a second withdrawal gets 404 even in a closed case.
+- Closing a case waits for the visits and withdrawals that are under way in it, but not for their trace. If its list lacks one, it's never current again.
