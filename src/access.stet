@@ -94,8 +94,12 @@ pub spec fn may_see(user: User, keeper_id: Int) -> Bool {
   user.staff is not none or user.caller.id.to_int() == keeper_id
 }
 
-pub fn account_id(user: User) -> Int {
-  user.caller.id.to_int() else panic("sign_in only gives out account numbers")
+pub fn account_id(user: User) -> Int { number_of(user.caller.id) }
+
+pub fn officer_id(officer: Officer) -> Int { number_of(officer.id) }
+
+fn number_of(id: Str) -> Int {
+  id.to_int() else panic("sign_in only gives out account numbers")
 }
 
 // ## Reports
@@ -181,6 +185,12 @@ TracedAnimals is tables.Shared { name = "traced_animal" }
 
 pub fn cases(_: Officer) -> sql.Writable<Cases, sql.Everyone> { Cases.rows() }
 
+// A case's visits, their withdrawals and its closing take turns, so none is saved once it's closed.
+// It isn't a lock on the row, which is held for seconds while a large trace is saved.
+pub fn lock_case(edit tx: Tx, _: Officer, case_id: Int) {
+  tx.execute("select pg_advisory_xact_lock(hashtextextended('case', {case_id}))")
+}
+
 pub fn listings(_: Officer) -> sql.Rows<Listings> { Listings.rows().read_only() }
 
 pub fn traced_animals(_: Officer) -> sql.Rows<TracedAnimals> { TracedAnimals.rows().read_only() }
@@ -229,3 +239,14 @@ pub data Results {
 pub fn results() -> Results {
   Results { cases: Cases.rows(), listings: Listings.rows(), animals: TracedAnimals.rows() }
 }
+
+// ## Vets' visits
+
+pub type Visits {}
+
+Visits is tables.Shared {
+  name = "visit"
+  fixed = ["case_id", "place_id", "at", "result", "tags", "clear_before", "recorded_by"]
+}
+
+pub fn visits(_: Officer) -> sql.Writable<Visits, sql.Everyone> { Visits.rows() }

@@ -115,6 +115,7 @@ fn show_case(officer: Officer, edit tx: Tx, id: Int) -> Visits {
 }
 
 fn close_case(officer: Officer, edit tx: Tx, id: Int) {
+  access.lock_case(edit tx, officer, id)
   tx.must_change(
     "update {access.cases(officer)} set closed_at = coalesce(closed_at, now()) where id = {id}"
   )

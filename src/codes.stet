@@ -17,6 +17,11 @@ pub Code is FromText {
   }
 }
 
+// The animals that a report or a visit names.
+pub type Tags = List<Code> where 1 <= it.size <= 5000
+
+pub fn distinct(tags: Tags) -> List<Text> { Set.of(tags.map(tag => tag.text())).keys() }
+
 expect Code.read("982 000123456789")?.spelling == "982000123456789"
 expect Code.read(" 3abcd123-xbc00001")?.spelling == "3ABCD123XBC00001"
 expect Code.read("7".repeat(32)) is not none and Code.read("7".repeat(33)) is none

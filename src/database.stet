@@ -221,5 +221,24 @@ pub Migrations is db.Schema {
     // A place can now be handed over.
     db_rules.on_update("place_keeps_kind", "place", "new.kind = old.kind"),
     db_rules.drop("place_keeps_kind_and_keeper"),
+    db.step(
+      "create_visit",
+      """
+        create table visit (
+          id bigserial primary key,
+          case_id bigint not null references trace_case,
+          place_id bigint not null references place,
+          at timestamptz not null,
+          result text not null,
+          tags text[] not null,
+          clear_before timestamptz check (clear_before <= at),
+          recorded_by bigint not null references account,
+          withdrawn_at timestamptz,
+          withdrawn_by bigint references account,
+          check ((result = 'clear') = (clear_before is not null)),
+          check ((withdrawn_at is null) = (withdrawn_by is null)));
+        create index visit_by_case on visit (case_id, id) include (withdrawn_at)
+        """,
+    ),
   ]
 }

@@ -17,6 +17,7 @@ import ./notices
 import ./places
 import ./reports
 import ./revisions
+import ./vet_visits
 
 // Cases share nothing but the register, and only a report or a withdrawal changes that.
 claim never uses access.register_to_write except [reports.add_report, reports.withdraw_report]
@@ -41,6 +42,7 @@ fn add_routes(edit router: http.Router<Text>) {
   places.add_routes(edit router)
   reports.add_routes(edit router)
   cases.add_routes(edit router)
+  vet_visits.add_routes(edit router)
   animals.add_routes(edit router)
   notices.add_routes(edit router)
   router.background(revisions.run)

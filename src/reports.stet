@@ -9,7 +9,7 @@ import server/owned
 import server/row
 import server/verbs { Verbs }
 import ./access { User }
-import ./codes { Code }
+import ./codes { Tags }
 import ./register
 import ./stays { Movement }
 import ./times
@@ -22,8 +22,6 @@ pub fn add_routes(edit router: http.Router<Text>) {
   })
 }
 
-type Tags = List<Code> where 1 <= it.size <= 5000
-
 data NewReport is Json { movement: Movement, at: Moment, tags: Tags }
 data Added is Json { id: Int, animals: Int }
 
@@ -32,7 +30,7 @@ fn add_report(user: User, edit tx: Tx, place_id: Int, new: NewReport) -> Created
   check_place(edit tx, user, place_id)
   times.check_past("at", new.at)
 
-  tags = Set.of(new.tags.map(tag => tag.text())).keys()
+  tags = codes.distinct(new.tags)
   id = row.required(tx.execute_one<Int>("""
     insert into {access.reports(user)} (place_id, movement, at, tags, reported_by)
     values ({place_id}, {new.movement}, {new.at}, {tags}::text[], {access.account_id(user)})

@@ -1,5 +1,5 @@
 // What the tests of the whole server share: its callers, and the requests that set a scene.
-import json
+import json { Json }
 import server/scenarios { Reply, TestClient, as_user, becomes_true }
 
 pub const admin_token: Str = "the admin's token for tests"
@@ -155,4 +155,48 @@ pub fn june_sale() -> Sale {
   yard.leave(june(10, 16), ["S"])
   home.arrive(june(10, 18), ["S"])
   Sale { case_id: open_june_case(home, june(13)), home, buyer, yard, truck }
+}
+
+pub data Visited { case_id: Int, home: Site, buyer: Site, next: Site, far: Site, yard: Site }
+
+// A meets S at that sale, and joins B and C at Buyer. B goes on to Next, and Far has no part yet.
+pub fn june_outbreak() -> Visited {
+  (home, buyer, next, far) =
+    (add_site("Home"), add_site("Buyer"), add_site("Next"), add_site("Far"))
+  yard = add_site("Yard", "saleyard")
+  yard.arrive(june(10, 8), ["S", "A"])
+  yard.leave(june(10, 16), ["S", "A"])
+  home.arrive(june(10, 18), ["S"])
+  buyer.arrive(june(10, 18), ["A"])
+  buyer.arrive(june(1), ["B", "C"])
+  buyer.leave(june(15, 8), ["B"])
+  next.arrive(june(15, 12), ["B"])
+  Visited { case_id: open_june_case(home, june(13)), home, buyer, next, far, yard }
+}
+
+pub data VisitBody is Json {
+  place_id: Int,
+  at: Text,
+  result: Text,
+  tags: List<Text>,
+  clear_before: Text?,
+}
+
+pub fn clear_at(site: Site, tags: [Text], before: Str = june(20)) -> VisitBody {
+  VisitBody { place_id: site.id, at: june(28, 10), result: "clear", tags, clear_before: before }
+}
+
+pub fn infected_at(site: Site, tags: [Text], at: Str = june(29, 10)) -> VisitBody {
+  VisitBody { place_id: site.id, at, result: "infected", tags, clear_before: none }
+}
+
+pub fn post_visit(case_id: Int, body: VisitBody, caller: TestClient = officer()) -> Reply {
+  caller.post("/cases/{case_id}/visits", json.encode(body))
+}
+
+// Returns the visit's id.
+pub fn Visited.record(self, body: VisitBody) -> Int {
+  reply = post_visit(@case_id, body)
+  expect reply.status() == 201
+  reply.int_at("id")
 }
