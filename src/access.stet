@@ -220,12 +220,26 @@ pub fn notices(user: User) -> sql.Rows<Notice> {
     """
 }
 
+pub data Progress is Row { case_id: Int, visit_edition: Int, is_current: Bool }
+
+// Each visit and each withdrawal adds one to its own case's `visit_edition`, and neither can be
+// undone. So two snapshots with the same one have the same visits in force.
+pub fn progress() -> sql.Rows<Progress> {
+  """
+    select trace_case.id as case_id, visits.number as visit_edition,
+      traced_edition = edition.number and traced_visit_edition = visits.number as is_current
+    from {Cases.rows()} cross join {edition()} cross join lateral (
+      select count(*) + count(withdrawn_at) as number
+      from {Visits.rows()} where visit.case_id = trace_case.id) as visits
+    """
+}
+
 // It's the same for every caller, so it doesn't tell a keeper which cases concern them.
 pub fn are_cases_current(edit tx: Tx) -> Bool {
   row.required(tx.one<Bool>("""
     select not exists (
-      select from {Cases.rows()} cross join {edition()}
-      where closed_at is null and traced_edition <> edition.number)
+      select from {Cases.rows()} join {progress()} progress on progress.case_id = trace_case.id
+      where closed_at is null and not is_current)
     """))
 }
 

@@ -71,8 +71,8 @@ data Case is Json, Row {
 
 fn cases(officer: Officer) -> sql.Rows<Case> {
   """
-    select trace_case.*, traced_edition = edition.number as is_current
-    from {access.cases(officer)} cross join {access.edition()}
+    select trace_case.*, progress.is_current
+    from {access.cases(officer)} join {access.progress()} progress on progress.case_id = trace_case.id
     """
 }
 

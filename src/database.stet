@@ -240,5 +240,24 @@ pub Migrations is db.Schema {
         create index visit_by_case on visit (case_id, id) include (withdrawn_at)
         """,
     ),
+    // `traced_changes` rises with each trace that's saved, whichever edition called for it. An
+    // older build would save a list without its visits, and leave it marked as having them.
+    db.step(
+      "add_traced_visit_edition",
+      """
+        alter table trace_case add column traced_visit_edition bigint not null default 0;
+        alter table trace_case add column traced_changes bigint not null
+          generated always as (traced_edition + traced_visit_edition) stored
+        """,
+    ).block_rollback(),
+    // With these, every change to a case's visits raises its edition in `access.progress`.
+    db_rules.on_delete("visit_is_kept", "visit", "false"),
+    db_rules.on_update(
+      "visit_is_only_withdrawn",
+      "visit",
+      """
+        old.withdrawn_at is null and new.withdrawn_at is not null and new.case_id = old.case_id
+        """,
+    ),
   ]
 }

@@ -128,3 +128,22 @@ test "a list can't become current without being traced" {
       """,
   ]).contains("case_starts_untraced")
 }
+
+test "a visit can't be changed in any way that would leave its case current" {
+  set_up()
+  visit: Sql = """
+    insert into visit (case_id, place_id, at, result, tags, recorded_by)
+    values (1, 1, now(), 'infected', array['A'], 1)
+    """
+  withdrawal: Sql = "update visit set withdrawn_at = now(), withdrawn_by = 1"
+  moved: Sql = "update visit set withdrawn_at = now(), withdrawn_by = 1, case_id = 2"
+  restored: Sql = "update visit set withdrawn_at = null, withdrawn_by = null"
+  rule = "visit_is_only_withdrawn"
+
+  expect commit([open_case, open_case, visit]) == "saved"
+  expect commit(["delete from visit"]).contains("visit_is_kept")
+  expect commit(["update visit set tags = array['B']"]).contains(rule)
+  expect commit([moved]).contains(rule)
+  expect commit([withdrawal]) == "saved"
+  expect commit([restored]).contains(rule)
+}

@@ -1076,6 +1076,33 @@ test "notices are behind for every caller, straight after a report or a new case
   })
 }
 
+test "a visit or its withdrawal leaves its own case behind, and the notices, but no other case" {
+  with_server(() => {
+    scene = june_outbreak()
+    (case, other) = ("/cases/{scene.case_id}", open_june_case(scene.home, june(13)))
+    untouched = traced(other).body
+    for is_withdrawal in [false, true] {
+      _ = traced(scene.case_id)
+      if is_withdrawal {
+        expect officer().delete("/visits/1").status() == 204
+      } else {
+        _ = scene.record(clear_at(scene.far, ["Z"]))
+      }
+
+      for path in [copy case, "{case}/animals", "{case}/animals/S", "/notices"] {
+        expect officer().get(path).contains(`"is_current":false`)
+      }
+
+      expect officer().get("/cases/{other}").body == untouched
+
+      // Far isn't listed, so this visit leaves the list as it was.
+      expect traced(scene.case_id).int_at("case.revision") == 1
+      expect notices_are_current([officer()]) == ["true"]
+      expect officer().get("/cases/{other}").body == untouched
+    }
+  })
+}
+
 test "callers who read while a trace is saved aren't told that the old one is current" {
   set_time_limit(5m)
   with_server(() => {

@@ -1,5 +1,5 @@
-// Traces each open case whenever the register has changed, and saves what it finds. It's all traced
-// afresh, because a late report can break chains as well as make them.
+// Traces each open case whenever the register or its visits have changed, and saves what it finds.
+// It's all traced afresh, because a late report can break chains as well as make them.
 import json { Json }
 import serving
 import sql { Row }
@@ -7,6 +7,7 @@ import tasks
 import server/db { Tx }
 import server/jobs
 import server/jobs_sql
+import server/row
 import ./access
 import ./chains { Wanted }
 import ./findings { Finding }
@@ -19,10 +20,12 @@ data Case is Row { id: Int, sick: SickAnimal, place_id: Int, closed_at: Moment?,
 pub fn run() {
   jobs_sql.run_due(
     "trace cases",
-    () => access.results().cases
-      .where("closed_at is null and traced_edition < (select number from {access.edition()})"),
+    () => access.results().cases.where("""
+      closed_at is null and not (
+        select is_current from {access.progress()} progress where progress.case_id = trace_case.id)
+      """),
     none,
-    once_per: "traced_edition",
+    once_per: "traced_changes",
     begin,
 
     // A large case takes seconds, and requests on this core shouldn't wait for it.
@@ -35,7 +38,7 @@ pub fn run() {
 // Tracing only reads, so an attempt that was cut short is simply made again.
 fn begin(edit _tx: Tx, case: Case, _was_cut_short: Bool) -> Case? { copy case }
 
-data Traced { trace: Trace, edition: Int, at: Moment }
+data Traced { trace: Trace, edition: Int, visit_edition: Int, at: Moment }
 
 fn trace_case(edit tx: Tx, case: Case) -> Traced {
   // It's this case's trace, less the places that aren't properties, and it's still in order.
@@ -67,6 +70,7 @@ fn trace_case(edit tx: Tx, case: Case) -> Traced {
 
   at = Clock.now()
   edition = register.edition(edit tx)
+  visit_edition = visit_edition_of(edit tx, case.id)
 
   // The case knows where the sick animal was found, which the register may not.
   own_stays = sick_stays(edit tx, case)
@@ -76,7 +80,13 @@ fn trace_case(edit tx: Tx, case: Case) -> Traced {
 
   properties = register.properties_among(edit tx, found.places.map(place => place.place_id))
   found.places.retain(place => properties.has(place.place_id))
-  Traced { trace: found, edition, at }
+  Traced { trace: found, edition, visit_edition, at }
+}
+
+fn visit_edition_of(edit tx: Tx, case_id: Int) -> Int {
+  row.required(
+    tx.one<Int>("select visit_edition from {access.progress()} progress where case_id = {case_id}")
+  )
 }
 
 fn sick_stays(edit tx: Tx, case: Case) -> List<Stay> {
@@ -117,7 +127,7 @@ fn save(edit tx: Tx, found: Case?, traced: Traced) {
   tx.must_change("""
     update {access.results().cases}
     set revision = {revision}, traced_edition = {traced.edition}, traced_at = {traced.at},
-      animals = {traced.trace.animals.size}
+      traced_visit_edition = {traced.visit_edition}, animals = {traced.trace.animals.size}
     where id = {case.id}
     """)
 }

@@ -75,7 +75,7 @@ pub fn post_case(
   officer().post("/cases", body.finish())
 }
 
-// Waits until the case has taken in every report.
+// Waits until the case has taken in every report and visit.
 pub fn traced(case_id: Int) -> Reply {
   expect becomes_true(10m, () => officer().get("/cases/{case_id}").contains(`"is_current":true`))
   officer().get("/cases/{case_id}")
