@@ -8,5 +8,5 @@ limits src/main.stet
   // One file says which rows a statement can reach. Plain SQL can reach any.
   only src/access may use server/tables
   only src/register may use src/access.register, src/access.register_to_write
-  only src/revisions may use src/access.results
+  only src/revisions may use src/access.results, src/access.visits_in_force
   nobody may use db.unchecked

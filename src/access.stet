@@ -264,3 +264,8 @@ Visits is tables.Shared {
 }
 
 pub fn visits(_: Officer) -> sql.Writable<Visits, sql.Everyone> { Visits.rows() }
+
+// With no caller. package.stet lets only revisions.stet call this.
+pub fn visits_in_force(case_id: Int) -> sql.Rows<Visits> {
+  Visits.rows().where("case_id = {case_id} and withdrawn_at is null").read_only()
+}

@@ -16,9 +16,9 @@ import ./district { District }
 import ./herds
 import ./register
 import ./scenes {
-  Sale, Site, VisitBody, add_account, add_site, admin_token, clear_at, feb, infected_at, june,
-  june_outbreak, june_sale, officer, open_june_case, outbreak, post_case, post_place, post_visit,
-  traced, visits, with_token,
+  Sale, Site, VisitBody, Visited, add_account, add_site, admin_token, clear_at, feb, infected_at,
+  june, june_outbreak, june_sale, officer, open_june_case, outbreak, post_case, post_place,
+  post_visit, traced, visits, with_token,
 }
 import ./stays { Movement, Stay }
 
@@ -1242,6 +1242,114 @@ test "of two officers who withdraw a visit at once, one does, and the record nam
     statuses = simulate(only: [], () => tasks.map_index(2, n => callers[n].delete(path).status()))
     expect statuses.sorted() == [204, 404]
     expect statuses[officer().get("/cases/{id}/visits").int_at("items.0.withdrawn_by") - 1] == 204
+  })
+}
+
+// ## Cleared animals
+
+fn Visited.list(self) -> List<Text> { visits(@case_id) }
+
+fn all_three() -> List<Text> {
+  only_home() + ["Buyer high {june(10, 18)}", "Next medium {june(15, 12)}"]
+}
+
+// The urgency of its keeper's notice, once the case is current.
+fn Visited.notice(self, site: Site) -> Text? {
+  _ = traced(@case_id)
+  reply = site.keeper.get("/notices")
+  if reply.int_at("items.size") == 0 { none } else { reply.text_at("items.0.urgency") }
+}
+
+fn Visited.exposed_at(self, tag: Str) -> Text {
+  _ = traced(@case_id)
+  page = json.decode<Exposures>(officer().get("/cases/{@case_id}/animals").body)
+  page.items.first_where(animal => animal.tag == tag)?.exposed_at else "not exposed"
+}
+
+data Exposure { tag: Text, exposed_at: Text? }
+data Exposures is Json { items: List<Exposure> }
+
+test "herds whose only link has tested clear drop off, until that visit is withdrawn" {
+  with_server(() => {
+    scene = june_outbreak()
+    first = traced(scene.case_id)
+    expect scene.list() == all_three() and first.int_at("case.animals") == 4
+
+    id = scene.record(clear_at(scene.buyer, ["A", "C"]))
+    revised = traced(scene.case_id)
+    expect scene.list() == only_home() and revised.int_at("case.animals") == 1
+    expect revised.int_at("case.revision") > first.int_at("case.revision")
+    expect [scene.buyer, scene.next].all(site => scene.notice(site) is none)
+
+    expect officer().delete("/visits/{id}").status() == 204
+    expect scene.list() == all_three() and scene.notice(scene.buyer) == "high"
+    record = officer().get("/cases/{scene.case_id}/visits")
+    expect ["recorded_by", "withdrawn_by"].all(field => record.int_at("items.0.{field}") == 1)
+    expect officer().delete("/visits/{id}").status() == 404
+  })
+}
+
+test "a contact at the instant of clear_before still counts, and one a minute earlier doesn't" {
+  with_server(() => {
+    scene = june_outbreak()
+    _ = scene.record(clear_at(scene.buyer, ["A"], june(10, 16)))
+    expect scene.exposed_at("A") == june(10, 16) and scene.list() == all_three()
+
+    _ = scene.record(clear_at(scene.buyer, ["A"], june(10, 16, 1)))
+    expect scene.list() == only_home()
+  })
+}
+
+test "a cleared animal is exposed again by an untested herd mate, and keeps its last place" {
+  with_server(() => {
+    scene = june_outbreak()
+    sites = [scene.home, scene.buyer, scene.next, scene.far]
+    before = listed_animals(scene.case_id, sites)
+    _ = scene.record(clear_at(scene.buyer, ["C"]))
+    expect scene.list() == all_three() and traced(scene.case_id).int_at("properties.1.animals") == 3
+    expect scene.exposed_at("C") == june(20)
+    expect chain(scene.case_id, "C", "from_sick") == ["S A {june(10, 8)}", "A C {june(20)}"]
+
+    // A visit isn't a report, even if it's somewhere that the animal never was.
+    _ = scene.record(clear_at(scene.far, ["C"]))
+    expect scene.list() == all_three() and listed_animals(scene.case_id, sites) == before
+  })
+}
+
+test "the sick animal is never cleared, and a visit changes nothing in another case" {
+  with_server(() => {
+    first = june_outbreak()
+    second = Visited { ..first, case_id: open_june_case(first.home, june(13)) }
+    (_, before) = (traced(first.case_id), all_shown_of(second.case_id))
+
+    _ = first.record(clear_at(first.buyer, ["S", "A", "C"]))
+    expect becomes_true(10m, () => {
+      expect officer().get("/cases/{second.case_id}").body == before[0]
+      officer().get("/cases/{first.case_id}").contains(`"is_current":true`)
+    })
+
+    expect first.list() == only_home() and all_shown_of(second.case_id) == before
+    expect first.notice(first.buyer) == "high"
+    expect officer().post("/cases/{second.case_id}/close", "").status() == 204
+    expect first.notice(first.buyer) is none
+    expect post_visit(second.case_id, clear_at(first.buyer, ["A"])).status() == 409
+  })
+}
+
+test "visits, withdrawals and reports that are sent at once all count" {
+  set_time_limit(5m)
+  with_server(() => {
+    scene = june_outbreak()
+    mistake = scene.record(clear_at(scene.buyer, ["A"]))
+    _ = traced(scene.case_id)
+    replies = simulate(only: [], () => tasks.map_index(3, n => match n {
+      0 => post_visit(scene.case_id, clear_at(scene.next, ["B"]))
+      1 => officer().delete("/visits/{mistake}")
+      else => scene.far.report("arrived", june(16), ["C"])
+    }))
+
+    expect replies.map(reply => reply.status()) == [201, 204, 201]
+    expect scene.list() == only_home() + ["Buyer high {june(10, 18)}", "Far medium {june(16)}"]
   })
 }
 

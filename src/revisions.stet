@@ -14,6 +14,7 @@ import ./findings { Finding }
 import ./register
 import ./stays { Stay }
 import ./tracing { SickAnimal, Trace, TracedAnimal, TracedPlace }
+import ./vets { Visit }
 
 data Case is Row { id: Int, sick: SickAnimal, place_id: Int, closed_at: Moment?, revision: Int }
 
@@ -71,11 +72,16 @@ fn trace_case(edit tx: Tx, case: Case) -> Traced {
   at = Clock.now()
   edition = register.edition(edit tx)
   visit_edition = visit_edition_of(edit tx, case.id)
+  visits = tx.all<Visit>("select * from {access.visits_in_force(case.id)}")
+  cleared = vets.clearances(case.sick.tag, visits)
 
   // The case knows where the sick animal was found, which the register may not.
   own_stays = sick_stays(edit tx, case)
   var found = tracing.of(case.sick, wanted => {
-    with_own(register.look_up(edit tx, wanted), case.sick.tag, own_stays)
+    vets.without_cleared(
+      with_own(register.look_up(edit tx, wanted), case.sick.tag, own_stays),
+      cleared,
+    )
   })
 
   properties = register.properties_among(edit tx, found.places.map(place => place.place_id))
