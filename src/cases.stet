@@ -12,6 +12,7 @@ import ./access { Officer }
 import ./codes { Code }
 import ./times
 import ./tracing { Urgency }
+import ./vets { Status }
 
 pub fn add_routes(edit router: http.Router<Text>) {
   router.change("POST /cases", open_case)
@@ -93,6 +94,7 @@ data Property is Json, Row {
   code: Text,
   name: Text,
   urgency: Urgency,
+  status: Status,
   earliest_contact: Moment,
   exposed_from: Moment?,
   source_from: Moment?,
@@ -101,9 +103,9 @@ data Property is Json, Row {
 }
 
 // The list isn't paged, since a revision between two pages could hide a property.
-data Visits is Json { case: Case, properties: List<Property> }
+data CaseAndList is Json { case: Case, properties: List<Property> }
 
-fn show_case(officer: Officer, edit tx: Tx, id: Int) -> Visits {
+fn show_case(officer: Officer, edit tx: Tx, id: Int) -> CaseAndList {
   case = error.found(tx.find<Case>(cases(officer), id))
   properties = tx.all<Property>("""
     select listing.*, place.code, place.name
@@ -111,7 +113,7 @@ fn show_case(officer: Officer, edit tx: Tx, id: Int) -> Visits {
     where case_id = {id} order by rank
     """)
 
-  Visits { case, properties }
+  CaseAndList { case, properties }
 }
 
 fn close_case(officer: Officer, edit tx: Tx, id: Int) {

@@ -259,5 +259,6 @@ pub Migrations is db.Schema {
         old.withdrawn_at is null and new.withdrawn_at is not null and new.case_id = old.case_id
         """,
     ),
+    db.step("add_status", "alter table listing add column status text not null default 'due'"),
   ]
 }

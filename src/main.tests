@@ -1353,6 +1353,84 @@ test "visits, withdrawals and reports that are sent at once all count" {
   })
 }
 
+// ## A property's status
+
+// Each property's name, urgency and status, and how many animals it counts.
+fn Visited.statuses(self) -> List<Text> {
+  reply = traced(@case_id)
+  List.filled_by(reply.int_at("properties.size"), n => {
+    words = ["name", "urgency", "status"].map(field => reply.text_at("properties.{n}.{field}"))
+    "{words.join(" ")} {reply.int_at("properties.{n}.animals")}"
+  })
+}
+
+test "an infected visit undoes a clearance, and lists its property even if no chain reaches it" {
+  with_server(() => {
+    scene = june_outbreak()
+    expect scene.statuses() == ["Home critical due 1", "Buyer high due 3", "Next medium due 1"]
+    _ = scene.record(clear_at(scene.buyer, ["A", "C"]))
+    _ = scene.record(infected_at(scene.buyer, ["A"]))
+    expect scene.statuses()
+      == ["Home critical due 1", "Buyer critical infected 3", "Next medium due 1"]
+    expect scene.list()[1] == "Buyer critical {june(10, 18)}"
+
+    // M is there at the time, but no chain starts from the visit.
+    scene.far.arrive(june(1), ["M"])
+    id = scene.record(infected_at(scene.far, ["Z"]))
+    expect scene.statuses()[2..] == ["Far critical infected 0", "Next medium due 1"]
+    expect scene.list()[2] == "Far critical {june(29, 10)}"
+    shown = traced(scene.case_id)
+    expect not shown.json_at("properties.2").contains("_from") and shown.int_at("case.animals") == 4
+    expect scene.far.keeper.get("/notices").json_at("items")
+      == `[{"place_id":4,"name":"Far","urgency":"critical","earliest_contact":"2026-06-29T10:00:00.000Z"}]`
+
+    expect officer().delete("/visits/{id}").status() == 204
+    expect scene.statuses().size == 3 and scene.notice(scene.far) is none
+  })
+}
+
+test "a change of status alone raises the revision" {
+  with_server(() => {
+    scene = june_outbreak()
+    before = traced(scene.case_id)
+    _ = scene.record(infected_at(scene.home, ["S"]))
+    after = traced(scene.case_id)
+    expect after.json_at("properties.0")
+      == before.json_at("properties.0").replace("due", "infected")
+    expect after.int_at("case.revision") == before.int_at("case.revision") + 1
+  })
+}
+
+// An open case and a closed one, each with a current list that has only the farm.
+const rows_with_saved_lists: List<Sql> = [
+  "insert into place (kind, code, name, keeper_id) values ('property', 'P', 'Farm', 1)",
+  """
+    insert into trace_case (tag, place_id, sources_from, infectious_from, found_at, closed_at)
+    select 'S', 1, '2026-06-10Z', '2026-06-10Z', '2026-06-13Z', closed_at
+    from (values (null), (now())) as cases (closed_at)
+    """,
+  """
+    insert into listing
+    select id, 1, 0, 'critical', sources_from, sources_from, sources_from, 1, 1 from trace_case
+    """,
+  "update trace_case set traced_edition = (select number from edition), revision = 1, animals = 1",
+]
+
+test "a list that was saved before an upgrade is still current, with every property due" {
+  test_db.run(main, database.Migrations.steps[..29], inserts: rows_with_saved_lists, () => {
+    for id in [1, 2] {
+      shown = officer().get("/cases/{id}")
+      expect shown.json_at("case.is_current") == "true" and shown.int_at("case.revision") == 1
+      expect shown.text_at("properties.0.status") == "due"
+    }
+
+    // Tracing it again finds the same list.
+    farm = Site { id: 1, keeper: officer() }
+    expect post_visit(1, clear_at(farm, ["Z"])).status() == 201
+    expect traced(1).int_at("case.revision") == 1 and officer().get("/notices").contains("Farm")
+  })
+}
+
 // ## The whole server, against a model
 
 test "the properties, animals, chains and notices agree with the model, as reports come and go" (

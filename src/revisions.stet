@@ -13,8 +13,8 @@ import ./chains { Wanted }
 import ./findings { Finding }
 import ./register
 import ./stays { Stay }
-import ./tracing { SickAnimal, Trace, TracedAnimal, TracedPlace }
-import ./vets { Visit }
+import ./tracing { SickAnimal, TracedAnimal }
+import ./vets { Listed, Visit }
 
 data Case is Row { id: Int, sick: SickAnimal, place_id: Int, closed_at: Moment?, revision: Int }
 
@@ -39,22 +39,33 @@ pub fn run() {
 // Tracing only reads, so an attempt that was cut short is simply made again.
 fn begin(edit _tx: Tx, case: Case, _was_cut_short: Bool) -> Case? { copy case }
 
-data Traced { trace: Trace, edition: Int, visit_edition: Int, at: Moment }
+data Traced {
+  list: List<Listed>,
+  animals: Map<Text, TracedAnimal>,
+  edition: Int,
+  visit_edition: Int,
+  at: Moment,
+}
 
 fn trace_case(edit tx: Tx, case: Case) -> Traced {
-  // It's this case's trace, less the places that aren't properties, and it's still in order.
+  // It's this case's trace, less the places that aren't properties, with what its visits found.
   claim if succeeds {
     any tracing.of(sick, _) returned whole {
       any register.properties_among(_, asked) returned properties {
-        sick == case.sick
-          and asked == whole.places.map(place => place.place_id)
-          and result.trace.places == whole.places.filter(place => properties.has(place.place_id))
-          and identical(result.trace.animals, whole.animals)
+        any vets.list(traced, _) returned list {
+          sick == case.sick
+            and asked == whole.places.map(place => place.place_id)
+            and traced == whole.places.filter(place => properties.has(place.place_id))
+            and result.list == list
+            and identical(result.animals, whole.animals)
+        }
       }
     }
   }
 
-  claim if succeeds { tracing.is_most_urgent_first(result.trace.places) }
+  claim if succeeds {
+    tracing.is_most_urgent_first(result.list.map(listed => listed.place))
+  }
 
   // Its edition was read before any report or stay was, so it has every report of that edition.
   claim before register.edition(_) {
@@ -86,7 +97,13 @@ fn trace_case(edit tx: Tx, case: Case) -> Traced {
 
   properties = register.properties_among(edit tx, found.places.map(place => place.place_id))
   found.places.retain(place => properties.has(place.place_id))
-  Traced { trace: found, edition, visit_edition, at }
+  Traced {
+    list: vets.list(found.places, visits),
+    animals: found.animals,
+    edition,
+    visit_edition,
+    at,
+  }
 }
 
 fn visit_edition_of(edit tx: Tx, case_id: Int) -> Int {
@@ -119,41 +136,41 @@ fn with_own(take found: List<Stay>, tag: Text, own: [Stay]) -> List<Stay> {
 fn save(edit tx: Tx, found: Case?, traced: Traced) {
   // What was traced is saved whole, and under this case's id alone.
   claim before save_animals(_, case_id, animals) {
-    found?.id == case_id and identical(animals, traced.trace.animals)
+    found?.id == case_id and identical(animals, traced.animals)
   }
 
-  claim before save_list(_, own, places) { found?.id == own.id and places == traced.trace.places }
+  claim before save_list(_, own, list) { found?.id == own.id and list == traced.list }
   claim before db.Tx.must_change(_, _) { save_animals returned _ and save_list returned _ }
 
   case = found else panic("a case is never deleted")
   if case.closed_at is not none { return }
 
-  save_animals(edit tx, case.id, traced.trace.animals)
-  revision = save_list(edit tx, case, traced.trace.places)
+  save_animals(edit tx, case.id, traced.animals)
+  revision = save_list(edit tx, case, traced.list)
   tx.must_change("""
     update {access.results().cases}
     set revision = {revision}, traced_edition = {traced.edition}, traced_at = {traced.at},
-      traced_visit_edition = {traced.visit_edition}, animals = {traced.trace.animals.size}
+      traced_visit_edition = {traced.visit_edition}, animals = {traced.animals.size}
     where id = {case.id}
     """)
 }
 
-data Listing is Row { case_id: Int, rank: Int, place: TracedPlace, added_in_revision: Int }
+data Listing is Row { case_id: Int, rank: Int, listed: Listed, added_in_revision: Int }
 
 // Returns the list's revision, which only goes up if the list has changed.
-fn save_list(edit tx: Tx, case: Case, places: [TracedPlace]) -> Int {
+fn save_list(edit tx: Tx, case: Case, list: [Listed]) -> Int {
   listings = access.results().listings
   before = tx.all<Listing>("select * from {listings} where case_id = {case.id} order by rank")
-  if case.revision > 0 and before.map(listing => listing.place) == places { return case.revision }
+  if case.revision > 0 and before.map(listing => listing.listed) == list { return case.revision }
 
   revision = case.revision + 1
-  added_in = Map.of(before, listing => (listing.place.place_id, listing.added_in_revision))
+  added_in = Map.of(before, listing => (listing.listed.place.place_id, listing.added_in_revision))
   tx.execute("delete from {listings} where case_id = {case.id}")
-  _ = tx.insert_all(listings, List.filled_by(places.size, rank => Listing {
+  _ = tx.insert_all(listings, List.filled_by(list.size, rank => Listing {
     case_id: case.id,
     rank,
-    place: places[rank],
-    added_in_revision: added_in.get(places[rank].place_id) else revision,
+    listed: list[rank],
+    added_in_revision: added_in.get(list[rank].place.place_id) else revision,
   }))
 
   revision

@@ -40,6 +40,18 @@ pub data TracedPlace is Row {
   animals: Size,
 }
 
+// A place that no chain has added anything to.
+pub fn TracedPlace.unreached(place_id: Int, level: Urgency, at: Moment) -> TracedPlace {
+  TracedPlace {
+    place_id,
+    urgency: level,
+    earliest_contact: at,
+    exposed_from: none,
+    source_from: none,
+    animals: 0,
+  }
+}
+
 // `exposure` is the earliest that it could have caught the disease from the sick animal, and
 // `source` is the latest that it could have passed the disease toward it.
 pub data TracedAnimal { exposure: Contact? = none, source: Contact? = none }
@@ -242,15 +254,7 @@ data Tally { place: TracedPlace, tags: Set<Text> = Set() }
 fn tally(edit tallies: Map<Int, Tally>, direction: Direction, presence: Presence) {
   (place_id, at) = (presence.stay.place_id, presence.stay.starts_at)
   level = urgency(direction, presence.links)
-  first = TracedPlace {
-    place_id,
-    urgency: level,
-    earliest_contact: at,
-    exposed_from: none,
-    source_from: none,
-    animals: 0,
-  }
-
+  first = TracedPlace.unreached(place_id, level, at)
   edit found = tallies.get_or_insert(place_id, Tally { place: first })
   found.tags.add(presence.stay.tag)
 
@@ -264,7 +268,7 @@ fn tally(edit tallies: Map<Int, Tally>, direction: Direction, presence: Presence
 }
 
 // Of two places that are as urgent, the disease has had longer to spread at the earlier one.
-fn ranked(places: [TracedPlace]) -> List<TracedPlace> {
+pub fn ranked(places: [TracedPlace]) -> List<TracedPlace> {
   claim is_permutation(result, places) and is_most_urgent_first(result)
 
   places.sorted_by(place => (Int(place.urgency), place.earliest_contact, place.place_id))

@@ -26,3 +26,31 @@ test "a cleared animal keeps its stays from that instant on, and others keep the
   expect without_cleared(found, clearances("S", [clear(1, ["A"], 5)]))
     == [stay_at("A", 2, 5, 5), stay_at("A", 3, 5, 8), stay_at("A", 4, 6, 9), stay_at("B", 1, 0, 4)]
 }
+
+fn exposed(place_id: Int, urgency: tracing.Urgency, at: Int) -> TracedPlace {
+  TracedPlace {
+    ..TracedPlace.unreached(place_id, urgency, hour(at)),
+    exposed_from: hour(at),
+    animals: 1,
+  }
+}
+
+test "an infected property is critical from its earliest such visit, or from an earlier chain" {
+  traced = [
+    exposed(1, :critical, 5),
+    exposed(2, :high, 3),
+    exposed(3, :medium, 1),
+    exposed(4, :low, 9),
+  ]
+  visits = [infected(4, ["A"], 8), infected(5, ["A"], 6), infected(2, ["A"]), infected(4, ["A"], 7)]
+  expect list(traced, visits) == [
+    Listed { place: exposed(2, :critical, 3), status: :infected },
+    Listed { place: traced[0], status: :due },
+    Listed { place: TracedPlace.unreached(5, :critical, hour(6)), status: :infected },
+    Listed {
+      place: TracedPlace { ..exposed(4, :critical, 9), earliest_contact: hour(7) },
+      status: :infected,
+    },
+    Listed { place: traced[2], status: :due },
+  ]
+}
