@@ -195,8 +195,8 @@ pub fn listings(_: Officer) -> sql.Rows<Listings> { Listings.rows().read_only() 
 
 pub fn traced_animals(_: Officer) -> sql.Rows<TracedAnimals> { TracedAnimals.rows().read_only() }
 
-// A property has one notice, however many open cases list it. It names no case, and no animal,
-// since a printed tag begins with the code of the property that bred it.
+// A property has one notice, however many open cases list it and haven't cleared it. It names no
+// case, and no animal, since a printed tag begins with the code of the property that bred it.
 pub data Notice is Row {
   place_id: Int,
   name: Text,
@@ -215,7 +215,7 @@ pub fn notices(user: User) -> sql.Rows<Notice> {
     from {places(user)}
     join {Listings.rows()} on listing.place_id = place.id
     join {Cases.rows()} on trace_case.id = listing.case_id
-    where trace_case.closed_at is null
+    where trace_case.closed_at is null and listing.status <> 'cleared'
     group by place.id, place.name, place.keeper_id
     """
 }

@@ -1282,7 +1282,8 @@ test "herds whose only link has tested clear drop off, until that visit is withd
     expect [scene.buyer, scene.next].all(site => scene.notice(site) is none)
 
     expect officer().delete("/visits/{id}").status() == 204
-    expect scene.list() == all_three() and scene.notice(scene.buyer) == "high"
+    expect scene.list() == all_three() and scene.statuses() == all_due()
+    expect scene.notice(scene.buyer) == "high"
     record = officer().get("/cases/{scene.case_id}/visits")
     expect ["recorded_by", "withdrawn_by"].all(field => record.int_at("items.0.{field}") == 1)
     expect officer().delete("/visits/{id}").status() == 404
@@ -1306,7 +1307,7 @@ test "a cleared animal is exposed again by an untested herd mate, and keeps its 
     sites = [scene.home, scene.buyer, scene.next, scene.far]
     before = listed_animals(scene.case_id, sites)
     _ = scene.record(clear_at(scene.buyer, ["C"]))
-    expect scene.list() == all_three() and traced(scene.case_id).int_at("properties.1.animals") == 3
+    expect scene.statuses() == all_due()
     expect scene.exposed_at("C") == june(20)
     expect chain(scene.case_id, "C", "from_sick") == ["S A {june(10, 8)}", "A C {june(20)}"]
 
@@ -1328,7 +1329,7 @@ test "the sick animal is never cleared, and a visit changes nothing in another c
       officer().get("/cases/{first.case_id}").contains(`"is_current":true`)
     })
 
-    expect first.list() == only_home() and all_shown_of(second.case_id) == before
+    expect first.statuses() == ["Home critical due 1"] and all_shown_of(second.case_id) == before
     expect first.notice(first.buyer) == "high"
     expect officer().post("/cases/{second.case_id}/close", "").status() == 204
     expect first.notice(first.buyer) is none
@@ -1364,10 +1365,14 @@ fn Visited.statuses(self) -> List<Text> {
   })
 }
 
+fn all_due() -> List<Text> {
+  ["Home critical due 1", "Buyer high due 3", "Next medium due 1"]
+}
+
 test "an infected visit undoes a clearance, and lists its property even if no chain reaches it" {
   with_server(() => {
     scene = june_outbreak()
-    expect scene.statuses() == ["Home critical due 1", "Buyer high due 3", "Next medium due 1"]
+    expect scene.statuses() == all_due()
     _ = scene.record(clear_at(scene.buyer, ["A", "C"]))
     _ = scene.record(infected_at(scene.buyer, ["A"]))
     expect scene.statuses()
@@ -1386,6 +1391,75 @@ test "an infected visit undoes a clearance, and lists its property even if no ch
 
     expect officer().delete("/visits/{id}").status() == 204
     expect scene.statuses().size == 3 and scene.notice(scene.far) is none
+  })
+}
+
+test "a property is cleared once its traced animals have gone, and due again if one comes back" {
+  with_server(() => {
+    scene = june_outbreak()
+    scene.buyer.leave(june(12, 8), ["A"])
+    _ = scene.record(clear_at(scene.buyer, ["C"]))
+    expect scene.statuses() == ["Home critical due 1", "Buyer high cleared 2", "Next medium due 1"]
+    expect scene.notice(scene.buyer) is none and not officer().get("/notices").contains("Buyer")
+
+    scene.buyer.arrive(june(25, 9), ["A"])
+    expect scene.statuses() == all_due()
+    expect scene.notice(scene.buyer) == "high" and scene.exposed_at("C") == june(25, 9)
+  })
+}
+
+test "a possible source that's still there keeps its property due, until it tests clear" {
+  with_server(() => {
+    scene = june_outbreak()
+    scene.far.arrive(june(1), ["M"])
+    scene.far.leave(june(10, 6), ["A"])
+    expect scene.statuses()[2] == "Far medium due 2"
+    expect traced(scene.case_id).text_at("properties.2.source_from") == june(10)
+
+    _ = scene.record(clear_at(scene.far, ["Z"]))
+    expect scene.statuses()[2] == "Far medium due 2"
+
+    _ = scene.record(clear_at(scene.far, ["M"]))
+    expect scene.statuses()[2] == "Far medium cleared 1"
+
+    _ = scene.record(clear_at(scene.buyer, ["A"]))
+    expect scene.statuses() == ["Home critical due 1"]
+  })
+}
+
+test "a sick animal keeps the property where it was found due, though no report puts it there" {
+  with_server(() => {
+    home = add_site("Home")
+    id = open_june_case(home, june(13))
+    expect post_visit(id, clear_at(home, ["S"])).status() == 201
+    expect traced(id).text_at("properties.0.status") == "due"
+
+    home.leave(june(19), ["S"])
+    expect traced(id).text_at("properties.0.status") == "cleared"
+  })
+}
+
+test "a property that one case has cleared has only another's notice" {
+  with_server(() => {
+    scene = june_outbreak()
+    scene.buyer.leave(june(12, 8), ["A"])
+    _ = scene.record(clear_at(scene.buyer, ["C"]))
+
+    // This case is on X, which meets Y in the yard. Y then meets Z, which goes to Buyer.
+    scene.yard.arrive(june(21, 8), ["X", "Y"])
+    scene.yard.leave(june(21, 9), ["X"])
+    scene.yard.arrive(june(21, 10), ["Z"])
+    scene.buyer.arrive(june(22), ["Z"])
+    body = json.object()
+      .put("tag", "X")
+      .put("place_id", scene.yard.id)
+      .put("sources_from", june(21, 8))
+      .put("infectious_from", june(21, 8))
+      .put("found_at", june(21, 8))
+    _ = traced(officer().post("/cases", body.finish()).int_at("id"))
+
+    expect scene.statuses()[1] == "Buyer high cleared 2" and scene.notice(scene.buyer) == "medium"
+    expect scene.buyer.keeper.get("/notices").text_at("items.0.earliest_contact") == june(22)
   })
 }
 

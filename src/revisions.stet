@@ -52,7 +52,7 @@ fn trace_case(edit tx: Tx, case: Case) -> Traced {
   claim if succeeds {
     any tracing.of(sick, _) returned whole {
       any register.properties_among(_, asked) returned properties {
-        any vets.list(traced, _) returned list {
+        any vets.list(traced, _, _, _) returned list {
           sick == case.sick
             and asked == whole.places.map(place => place.place_id)
             and traced == whole.places.filter(place => properties.has(place.place_id))
@@ -84,26 +84,32 @@ fn trace_case(edit tx: Tx, case: Case) -> Traced {
   edition = register.edition(edit tx)
   visit_edition = visit_edition_of(edit tx, case.id)
   visits = tx.all<Visit>("select * from {access.visits_in_force(case.id)}")
-  cleared = vets.clearances(case.sick.tag, visits)
+  view = View {
+    sick_tag: case.sick.tag,
+    sick_stays: sick_stays(edit tx, case),
+    cleared: vets.clearances(case.sick.tag, visits),
+  }
 
-  // The case knows where the sick animal was found, which the register may not.
-  own_stays = sick_stays(edit tx, case)
-  var found = tracing.of(case.sick, wanted => {
-    vets.without_cleared(
-      with_own(register.look_up(edit tx, wanted), case.sick.tag, own_stays),
-      cleared,
-    )
-  })
-
+  var found = tracing.of(case.sick, wanted => view.look_up(edit tx, wanted))
   properties = register.properties_among(edit tx, found.places.map(place => place.place_id))
   found.places.retain(place => properties.has(place.place_id))
+  remaining = view.look_up(edit tx, vets.since_clear_visits(visits))
   Traced {
-    list: vets.list(found.places, visits),
+    list: vets.list(found.places, found.presences, visits, remaining),
     animals: found.animals,
     edition,
     visit_edition,
     at,
   }
+}
+
+// The register as one case sees it. Only that case knows where its sick animal was found, and which
+// animals its vets have cleared.
+data View { sick_tag: Text, sick_stays: List<Stay>, cleared: vets.Clearances }
+
+fn View.look_up(self, edit tx: Tx, wanted: Wanted) -> List<Stay> {
+  found = with_own(register.look_up(edit tx, wanted), @sick_tag, @sick_stays)
+  vets.without_cleared(found, @cleared)
 }
 
 fn visit_edition_of(edit tx: Tx, case_id: Int) -> Int {

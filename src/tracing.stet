@@ -34,7 +34,7 @@ table urgency(direction: Direction, links: Size) -> Urgency {
 pub data TracedPlace is Row {
   place_id: Int,
   urgency: Urgency,
-  earliest_contact: Moment,  // The earlier of the next two.
+  earliest_contact: Moment,  // The earliest of the next two, and of any infected visit.
   exposed_from: Moment?,  // When an animal that may have caught the disease was first there.
   source_from: Moment?,  // When an animal that may have passed it to the sick one was first there.
   animals: Size,
@@ -56,7 +56,12 @@ pub fn TracedPlace.unreached(place_id: Int, level: Urgency, at: Moment) -> Trace
 // `source` is the latest that it could have passed the disease toward it.
 pub data TracedAnimal { exposure: Contact? = none, source: Contact? = none }
 
-pub data Trace { places: List<TracedPlace>, animals: Map<Text, TracedAnimal> }
+// A place counts the animals that have one of `presences` there.
+pub data Trace {
+  places: List<TracedPlace>,
+  animals: Map<Text, TracedAnimal>,
+  presences: List<Presence>,
+}
 
 pub fn of<E>(sick: SickAnimal, fetch: fn(Wanted) -> List<Stay> fails E) -> Trace fails E {
   claim if succeeds { is_most_urgent_first(result.places) }
@@ -81,7 +86,8 @@ pub fn of<E>(sick: SickAnimal, fetch: fn(Wanted) -> List<Stay> fails E) -> Trace
     places_are_right(register, sick, forward.presences, backward.presences, places)
   }
 
-  Trace { places, animals: animals_of(forward.reached, backward.reached) }
+  animals = animals_of(forward.reached, backward.reached)
+  Trace { places, animals, presences: forward.presences + backward.presences }
 }
 
 fn animals_of(exposed: Map<Text, Contact>, sources: Map<Text, Contact>) -> Map<Text, TracedAnimal> {

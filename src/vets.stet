@@ -1,6 +1,7 @@
 // What vets' visits mean for a case.
 import json { Json }
 import sql { Row }
+import ./chains { Presence, Wanted, Window }
 import ./stays { Stay }
 import ./tracing { TracedPlace }
 
@@ -48,17 +49,30 @@ pub fn without_cleared(take found: List<Stay>, cleared: Clearances) -> List<Stay
 
 // ## The list
 
-pub type Status = infected | due
+pub type Status = infected | cleared | due
 pub Status is Json
 pub Status is Row
 
 pub data Listed is Row { place: TracedPlace, status: Status }
 
-pub fn list(traced: [TracedPlace], visits: [Visit]) -> List<Listed> {
+// `remaining` is the register's answer to `since_clear_visits`.
+pub fn list(
+  traced: [TracedPlace],
+  presences: [Presence],
+  visits: [Visit],
+  remaining: [Stay],
+) -> List<Listed> {
   infected = first_infections(visits)
+  cleared = cleared_places(presences, visits, remaining)
   tracing.ranked(with_infected(traced, infected)).map(place => {
-    Listed { place, status: if infected.has(place.place_id) { :infected } else { :due } }
+    Listed { place, status: status(infected.has(place.place_id), cleared.has(place.place_id)) }
   })
+}
+
+table status(is_infected: Bool, is_cleared: Bool) -> Status {
+  true  | _     => :infected
+  false | true  => :cleared
+  false | false => :due
 }
 
 // The time of each property's earliest infected visit.
@@ -83,4 +97,43 @@ fn with_infected(traced: [TracedPlace], infected: Map<Int, Moment>) -> List<Trac
   }
 
   places.values()
+}
+
+// Each property's latest `clear_before`. If any of its visits clears it, that one does.
+fn last_clear_times(visits: [Visit]) -> Map<Int, Moment> {
+  var last = Map<Int, Moment>()
+  for visit in visits {
+    before = visit.clear_before else continue
+    last[visit.place_id] = max(last.get(visit.place_id) else before, before)
+  }
+
+  last
+}
+
+// The stays that could keep a property due. A presence isn't enough to go by, since a possible
+// source's ends with its chain, and the animal may have stayed on or come back.
+pub fn since_clear_visits(visits: [Visit]) -> Wanted {
+  :during(last_clear_times(visits)
+    .map((place_id, starts_at) => { Window { place_id, starts_at, ends_at: stays.no_end } }))
+}
+
+fn cleared_places(presences: [Presence], visits: [Visit], remaining: [Stay]) -> Set<Int> {
+  times = last_clear_times(visits)
+  still_there = Set.of(remaining.filter_map(stay => {
+    if stay.ends_at >= try times.get(stay.place_id) {
+      some((stay.place_id, copy stay.tag))
+    } else {
+      none
+    }
+  }))
+
+  var cleared = Set.of(times.keys())
+  for presence in presences {
+    stay = presence.stay
+    if cleared.has(stay.place_id) and still_there.has((stay.place_id, copy stay.tag)) {
+      cleared.swap_remove(stay.place_id)
+    }
+  }
+
+  cleared
 }

@@ -43,7 +43,7 @@ test "an infected property is critical from its earliest such visit, or from an 
     exposed(4, :low, 9),
   ]
   visits = [infected(4, ["A"], 8), infected(5, ["A"], 6), infected(2, ["A"]), infected(4, ["A"], 7)]
-  expect list(traced, visits) == [
+  expect list(traced, [], visits, []) == [
     Listed { place: exposed(2, :critical, 3), status: :infected },
     Listed { place: traced[0], status: :due },
     Listed { place: TracedPlace.unreached(5, :critical, hour(6)), status: :infected },
@@ -53,4 +53,27 @@ test "an infected property is critical from its earliest such visit, or from an 
     },
     Listed { place: traced[2], status: :due },
   ]
+}
+
+test "a property is cleared once the animals that it counts have gone, by any one of its visits" {
+  // It counts A, which is there until the 5th hour. B is there for longer, but is traced elsewhere.
+  presences =
+    [stay_at("A", 1, 0, 1), stay_at("B", 2, 0, 9)].map(stay => Presence { stay, links: 1 })
+  remaining = [
+    stay_at("A", 1, 0, 1),
+    stay_at("A", 1, 4, 5),
+    stay_at("A", 2, 6, 9),
+    stay_at("B", 1, 0, 9),
+  ]
+  cases: List<(List<Visit>, Status)> = [
+    ([], :due),
+    ([clear(2, ["Z"], 6)], :due),
+    ([clear(1, ["Z"], 5)], :due),
+    ([clear(1, ["Z"], 6)], :cleared),
+    ([clear(1, ["Z"], 2), clear(1, ["Z"], 6), clear(1, ["Z"], 5)], :cleared),
+    ([infected(1, ["Z"], 2), clear(1, ["Z"], 6)], :infected),
+  ]
+  for (visits, expected) in cases {
+    expect list([exposed(1, :high, 0)], presences, visits, remaining)[0].status == expected
+  }
 }
