@@ -1,10 +1,10 @@
-// A model of the whole service, which works out every answer from the reports alone, and a scene
-// that holds the server to it. It calls none of the service's own code.
+// A model of the whole service, which works out every answer from the reports and visits alone,
+// and a scene that holds the server to it. It calls none of the service's own code.
 import json { Json }
 import random { Rng }
 import time
 import ./herds { Mark, hour, stay_at, times }
-import ./scenes { Site, add_site, officer, traced }
+import ./scenes { Site, VisitBody, add_site, officer, post_visit, traced }
 import ./stays { Filling, Movement, Stay }
 import ./tracing { TracedPlace, Urgency }
 
@@ -20,6 +20,9 @@ const last_tick = 22
 
 pub data Report { place_id: Int, movement: Movement, at: Int, tags: List<Text> }
 pub data Case { tag: Text, place_id: Int, sources_from: Int, infectious_from: Int, found_at: Int }
+
+// It's a clear visit if it has a `clear_before`, and otherwise an infected one.
+data Visit { case_id: Int, place_id: Int, at: Int, tags: List<Text>, clear_before: Int? }
 
 // The places lie along a road, and each animal mostly goes to and fro on its own stretch, so that
 // chains get long. Some reports are missing, some have the wrong time, and they come in any order.
@@ -54,6 +57,20 @@ pub fn drawn_case(edit rng: Rng, reports: [Report]) -> Case {
     sources_from: 12 * rng.between(0, infectious),
     infectious_from: 12 * infectious,
     found_at: 12 * found,
+  }
+}
+
+// Most are at a property that the case lists. A clear one may name any animals, or only one that
+// was never reported.
+fn drawn_visit(edit rng: Rng, case_id: Int, listed: [Int]) -> Visit {
+  choices: [Int] = if listed.is_empty() or rng.chance(0.2) { properties } else { listed }
+  (at, is_clear) = (rng.between(1, last_tick), rng.chance(0.8))
+  Visit {
+    case_id,
+    place_id: choices[rng.below(choices.size)],
+    at: 12 * at,
+    tags: tags.filter(_ => rng.chance(0.2)) + ["Z"],
+    clear_before: if is_clear { some(12 * rng.between(at / 2, at)) } else { none },
   }
 }
 
@@ -156,16 +173,59 @@ fn whereabouts(reports: [Report], case: Case) -> List<Stay> {
   found
 }
 
-data Expected { case: Case, stays: List<Stay>, forward: List<Mark>, backward: List<Mark> }
-
-fn Expected.new(reports: [Report], case: Case) -> Expected {
-  found = whereabouts(reports, case)
-  forward = herds.model(found, case.tag, ticks(case.infectious_from, 12 * last_tick))
-  backward = herds.model(found, case.tag, ticks(case.sources_from, case.found_at).reversed())
-  Expected { case, stays: found, forward, backward }
+fn is_cleared(stay: Stay, case: Case, visits: [Visit]) -> Bool {
+  own = visits.filter(visit => visit.tags.has(stay.tag))
+  stay.tag != case.tag
+    and own.all(visit => visit.clear_before is not none)
+    and own.any(visit => visit.clear_before is some(before) and stay.starts_at < hour(before))
 }
 
-fn Expected.list(self) -> List<TracedPlace> { herds.model_list(properties, @forward, @backward) }
+data Expected {
+  case: Case,
+  visits: List<Visit>,
+  stays: List<Stay>,
+  forward: List<Mark>,
+  backward: List<Mark>,
+}
+
+fn Expected.new(reports: [Report], case: Case, visits: [Visit]) -> Expected {
+  found = whereabouts(reports, case).filter(stay => not is_cleared(stay, case, visits))
+  forward = herds.model(found, case.tag, ticks(case.infectious_from, 12 * last_tick))
+  backward = herds.model(found, case.tag, ticks(case.sources_from, case.found_at).reversed())
+  Expected { case, visits, stays: found, forward, backward }
+}
+
+fn Expected.list(self) -> List<Property> {
+  reached = herds.model_list(properties, @forward, @backward)
+  listed =
+    properties.filter_map(id => @property(id, reached.first_where(place => place.place_id == id)))
+  listed.sorted_by(place => (Int(place.urgency), place.earliest_contact))
+}
+
+fn Expected.property(self, place_id: Int, reached: read TracedPlace?) -> Property? {
+  visits = @visits.filter(visit => visit.place_id == place_id)
+  var contacts = visits.filter(visit => visit.clear_before is none).map(visit => hour(visit.at))
+  is_infected = not contacts.is_empty()
+  if reached is some(place) { contacts.push(place.earliest_contact) }
+
+  marks = (@forward + @backward).filter(mark => mark.place_id == place_id)
+  counted =
+    @stays.filter(stay => stay.place_id == place_id and marks.any(mark => mark.tag == stay.tag))
+  is_clear = visits.any(visit => {
+    visit.clear_before is some(before) and counted.all(stay => stay.ends_at < hour(before))
+  })
+
+  Property {
+    place_id,
+    name: "Place {place_id}",
+    urgency: if is_infected { :critical } else { try reached?.urgency },
+    status: if is_infected { "infected" } else if is_clear { "cleared" } else { "due" },
+    earliest_contact: try contacts.min(),
+    exposed_from: reached?.exposed_from,
+    source_from: reached?.source_from,
+    animals: reached?.animals else 0,
+  }
+}
 
 data Animal is Json { tag: Text, exposed_at: Moment?, source_at: Moment? }
 
@@ -184,8 +244,8 @@ fn Expected.animals(self) -> List<Animal> {
 
 data Notice is Json { place_id: Int, name: Text, urgency: Urgency, earliest_contact: Moment }
 
-fn notice_for(place_id: Int, listed: [TracedPlace]) -> Notice? {
-  own = listed.filter(place => place.place_id == place_id)
+fn notice_for(place_id: Int, listed: [Property]) -> Notice? {
+  own = listed.filter(place => place.place_id == place_id and place.status != "cleared")
   Notice {
     place_id,
     name: "Place {place_id}",
@@ -196,13 +256,19 @@ fn notice_for(place_id: Int, listed: [TracedPlace]) -> Notice? {
 
 // ## The scene
 
-// The reports that stand and the open cases, by their ids. A site's id is one more than its index.
-pub type District { sites: List<Site>, reports: Map<Int, Report>, cases: Map<Int, Case> }
+// The reports and visits that stand and the open cases, by their ids. A site's id is one more than
+// its index.
+pub type District {
+  sites: List<Site>,
+  reports: Map<Int, Report>,
+  cases: Map<Int, Case>,
+  visits: Map<Int, Visit>,
+}
 
 pub fn District.set_up() -> District {
   sites = properties.map(id => add_site("Place {id}"))
     + [add_site("Place {truck}", "truck"), add_site("Place {yard}", "saleyard")]
-  District { sites, reports: Map(), cases: Map() }
+  District { sites, reports: Map(), cases: Map(), visits: Map() }
 }
 
 pub fn District.send(edit self, report: Report) {
@@ -234,19 +300,48 @@ pub fn District.open(edit self, case: Case) {
   @cases[officer().post("/cases", body.finish()).int_at("id")] = case
 }
 
+pub fn District.record_visits(edit self, edit rng: Rng, per_case: Int) {
+  for case_id in @cases.keys() {
+    listed = @expected(case_id).list().map(place => place.place_id)
+    for _ in 0..per_case {
+      visit = drawn_visit(edit rng, case_id, listed)
+      reply = post_visit(case_id, VisitBody {
+        place_id: visit.place_id,
+        at: time.format(hour(visit.at)),
+        result: if visit.clear_before is none { "infected" } else { "clear" },
+        tags: visit.tags,
+        clear_before: visit.clear_before.map(before => time.format(hour(before))),
+      })
+
+      @visits[reply.int_at("id")] = visit
+    }
+  }
+}
+
+pub fn District.withdraw_visit(edit self, edit rng: Rng) {
+  id = rng.choice(@visits.keys()) else panic("there's a visit left")
+  expect officer().delete("/visits/{id}").status() == 204
+  _ = @visits.swap_remove(id)
+}
+
+fn District.expected(self, case_id: Int) -> Expected {
+  visits = @visits.values().filter(visit => visit.case_id == case_id)
+  Expected(@reports.values(), @cases[case_id], visits)
+}
+
 data Page<T> { items: List<T>, is_current: Bool }
 Page<T: Json> is Json
 
-// Any reply may be behind the reports at first, but then it has to say so.
+// Any reply may be behind at first, but then it has to say so.
 pub fn District.check(self) {
-  expected = Map.of(@cases.keys(), id => (id, Expected(@reports.values(), @cases[id])))
+  expected = Map.of(@cases.keys(), id => (id, @expected(id)))
   @check_replies(expected, may_be_behind: true)
   for id, _ in @cases { _ = traced(id) }
   @check_replies(expected, may_be_behind: false)
 }
 
 fn District.check_replies(self, expected: Map<Int, Expected>, may_be_behind: Bool) {
-  var listed = List<TracedPlace>()
+  var listed = List<Property>()
   for id, answers in expected {
     check_list(id, answers, may_be_behind)
     check_animals(id, answers, may_be_behind)
@@ -272,28 +367,21 @@ data Property {
   place_id: Int,
   name: Text,
   urgency: Urgency,
+  status: Text,
   earliest_contact: Moment,
   exposed_from: Moment?,
   source_from: Moment?,
   animals: Int,
 }
 
-data Visits is Json { case: Total, properties: List<Property> }
+data CaseAndList is Json { case: Total, properties: List<Property> }
 
 fn check_list(id: Int, expected: Expected, may_be_behind: Bool) {
-  shown = json.decode<Visits>(officer().get("/cases/{id}").body)
+  shown = json.decode<CaseAndList>(officer().get("/cases/{id}").body)
   if may_be_behind and not shown.case.is_current { return }
 
   expect shown.case.animals == expected.animals().size
-  expect shown.properties == expected.list().map(place => Property {
-    place_id: place.place_id,
-    name: "Place {place.place_id}",
-    urgency: place.urgency,
-    earliest_contact: place.earliest_contact,
-    exposed_from: place.exposed_from,
-    source_from: place.source_from,
-    animals: place.animals,
-  })
+  expect shown.properties == expected.list()
 }
 
 data Link { from: Text, to: Text, place_id: Int, at: Moment }

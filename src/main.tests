@@ -1525,6 +1525,24 @@ test "the properties, animals, chains and notices agree with the model, as repor
   })
 }
 
+// The model has no history, so this also shows that the order of reports and visits doesn't matter.
+test "they agree with it as visits come and go too, before and after the reports" (seed: u32) {
+  set_time_limit(5m)
+  with_server(() => {
+    var rng = random.new(seed), scene = District.set_up()
+    reports = district.drawn_reports(edit rng)
+    for _ in 0..2 { scene.open(district.drawn_case(edit rng, reports)) }
+    for batch in [reports[..24], reports[24..], []] {
+      for report in batch { scene.send(report) }
+      scene.record_visits(edit rng, per_case: 2)
+      scene.check()
+    }
+
+    for _ in 0..4 { scene.withdraw_visit(edit rng) }
+    scene.check()
+  })
+}
+
 fn in_order(found: [Stay]) -> List<Stay> {
   found.sorted_by(stay => (stay.tag[..], stay.place_id, stay.starts_at))
 }
