@@ -3,7 +3,7 @@
 
 Each sale takes 5,000 head from 20 properties, and sends them to 20 others, which sell at the next.
 The reports are sent in a random order, several at once, after the case has been opened.
-Before that, a property is handed over while its seller is reporting.
+Then vets visit every property. Before all that, one is handed over while its seller is reporting.
 """
 import json
 import os
@@ -21,14 +21,15 @@ TOKEN = "a-token-for-this-test-alone"
 PORTS = [int(os.environ["PORT"]) + n for n in range(2)]
 
 
-def call(path, body=None, port=None, token=TOKEN):
+def call(path, body=None, port=None, token=TOKEN, method=None):
     request = urllib.request.Request(
         f"http://127.0.0.1:{port or random.choice(PORTS)}{path}",
         data=None if body is None else json.dumps(body).encode(),
         headers={"Authorization": f"Bearer {token}", "Content-Type": "application/json"},
+        method=method,
     )
     with urllib.request.urlopen(request, timeout=60) as reply:
-        return json.load(reply)
+        return None if reply.status == 204 else json.load(reply)
 
 
 def wait_until(is_done):
@@ -109,6 +110,37 @@ def check_outbreak():
     [sick] = call(f"{case}/animals?last_place_id={farms[0]}")["items"]
     assert sick["tag"] == "SICK" and "left_at" not in sick, sick
     assert len(call(f"/places/{yard}/reports")["items"]) == min(2 * SALES, 50)
+    return case, farms
+
+
+def check_visits(case, farms):
+    def visit(farm, head):
+        when = at(SALES + 1, 0).isoformat()
+        body = {"place_id": farm, "at": when, "result": "clear", "tags": head, "clear_before": when}
+        return call(f"{case}/visits", body)["id"]
+
+    def statuses():
+        wait_until(lambda: call(case)["case"]["is_current"])
+        return [(found["place_id"], found["status"]) for found in call(case)["properties"]]
+
+    # Every chain goes through the first sale.
+    everyone = statuses()
+    first_sale = visit(farms[FARMS], tags(0))
+    assert statuses() == [(farms[0], "due")]
+    call(f"/visits/{first_sale}", method="DELETE")
+    assert statuses() == everyone
+
+    # The last sale's buyers have all their cattle tested. The rest have one tested that isn't traced.
+    heads = [["UNTRACED"]] * (len(farms) - FARMS) + [tags(SALES - 1)[n::FARMS] for n in range(FARMS)]
+    started = time.monotonic()
+    with ThreadPoolExecutor(6) as pool:
+        list(pool.map(visit, farms, heads))
+    sent = time.monotonic()
+    assert statuses() == everyone[:-FARMS]
+    print(f"visited in {sent - started:.1f} s, and current {time.monotonic() - sent:.1f} s later")
+
+    send((farms[0], "left", at(SALES, 0), ["SICK"]))
+    assert statuses() == [(farms[0], "cleared")] + everyone[1:-FARMS]
 
 
 def check_handover():
@@ -147,7 +179,7 @@ servers = [
 try:
     wait_until(lambda: all(map(is_up, PORTS)))
     check_handover()
-    check_outbreak()
+    check_visits(*check_outbreak())
 finally:
     for server in servers:
         server.terminate()
