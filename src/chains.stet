@@ -265,7 +265,7 @@ pub spec fn has_just_their_visits(register: [Stay], origin: Origin, presences: [
   every visit: Visit { visit.is_in(presences) == visit.is_real(register, origin) }
 }
 
-spec fn was_at(stays: [Stay], tag: Text, place_id: Int, at: Moment) -> Bool {
+pub spec fn was_at(stays: [Stay], tag: Text, place_id: Int, at: Moment) -> Bool {
   any stay in stays {
     stay.tag == tag and stay.place_id == place_id and stay.starts_at <= at <= stay.ends_at
   }

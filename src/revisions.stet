@@ -52,10 +52,11 @@ fn trace_case(edit tx: Tx, case: Case) -> Traced {
   claim if succeeds {
     any tracing.of(sick, _) returned whole {
       any register.properties_among(_, asked) returned properties {
-        any vets.list(traced, _, _, _) returned list {
+        any vets.list(traced, presences, _, _) returned list {
           sick == case.sick
             and asked == whole.places.map(place => place.place_id)
             and traced == whole.places.filter(place => properties.has(place.place_id))
+            and presences == whole.presences
             and result.list == list
             and identical(result.animals, whole.animals)
         }
@@ -74,6 +75,15 @@ fn trace_case(edit tx: Tx, case: Case) -> Traced {
 
   claim if succeeds {
     any register.edition(_) returned number { number == result.edition }
+  }
+
+  // Likewise for its visits, which are its own.
+  claim before visit_edition_of(_, _) { not access.visits_in_force called }
+  claim before access.visits_in_force(case_id) { case_id == case.id }
+  claim if succeeds {
+    any visit_edition_of(_, case_id) returned number {
+      case_id == case.id and number == result.visit_edition
+    }
   }
 
   // It writes nothing, and reads no other case, so one case can't affect another's trace.

@@ -70,6 +70,7 @@ pub fn of<E>(sick: SickAnimal, fetch: fn(Wanted) -> List<Stay> fails E) -> Trace
     if succeeds and chains.was_fetched_from(register) {
       has_the_places(register, sick, result.places)
         and has_the_animals(register, sick, result.animals)
+        and has_the_counted(register, sick, result.presences)
     }
   }
 
@@ -84,6 +85,14 @@ pub fn of<E>(sick: SickAnimal, fetch: fn(Wanted) -> List<Stay> fails E) -> Trace
     if chains.was_fetched_from(register) { has_the_places(register, sick, places) }
   } by {
     places_are_right(register, sick, forward.presences, backward.presences, places)
+  }
+
+  prove every register: List<Stay> {
+    if chains.was_fetched_from(register) {
+      has_the_counted(register, sick, forward.presences + backward.presences)
+    }
+  } by {
+    presences_are_counted(register, sick, forward.presences, backward.presences)
   }
 
   animals = animals_of(forward.reached, backward.reached)
@@ -192,6 +201,27 @@ spec fn TracedPlace.counts_each_once(self, register: [Stay], sick: SickAnimal) -
         }
       }
     }
+  }
+}
+
+// An animal has a presence at just those places that count it.
+spec fn has_the_counted(register: [Stay], sick: SickAnimal, presences: [Presence]) -> Bool {
+  every tag: Text {
+    every place_id: Int {
+      is_present(tag, place_id, presences) == any direction: Direction {
+        any visit: Visit {
+          visit.tag == tag
+            and visit.place_id == place_id
+            and sick.is_traced(register, direction, visit)
+        }
+      }
+    }
+  }
+}
+
+pub spec fn is_present(tag: Text, place_id: Int, presences: [Presence]) -> Bool {
+  any presence in presences {
+    presence.stay.place_id == place_id and presence.stay.tag == tag
   }
 }
 

@@ -72,12 +72,6 @@ spec fn are_tags_of(
   }
 }
 
-spec fn is_present(tag: Text, place_id: Int, presences: [Presence]) -> Bool {
-  any presence in presences {
-    presence.stay.place_id == place_id and presence.stay.tag == tag
-  }
-}
-
 spec fn are_tallied(tallies: Map<Int, Tally>, forward: [Presence], backward: [Presence]) -> Bool {
   (every presence in forward { tallies.has(presence.stay.place_id) })
     and (every presence in backward { tallies.has(presence.stay.place_id) })
@@ -145,4 +139,18 @@ proof fn places_are_right(
   } by {
     place_is_right(register, sick, forward, backward, place)
   }
+}
+
+proof fn presences_are_counted(
+  register: [Stay],
+  sick: SickAnimal,
+  forward: [Presence],
+  backward: [Presence],
+) {
+  require chains.has_just_their_visits(register, sick.origin(:forward), forward)
+  require chains.has_just_their_visits(register, sick.origin(:backward), backward)
+  claim has_the_counted(register, sick, forward + backward)
+
+  prove are_found(register, sick, :forward, forward)
+  prove are_found(register, sick, :backward, backward)
 }
