@@ -1,6 +1,6 @@
 # Livestock contact tracing
 
-An HTTP service on Postgres that follows cattle through properties, trucks and saleyards in time order, to decide which herds need a veterinary visit. Farmers, carriers and saleyards (*keepers*) report tagged animals arriving and leaving. An officer opens a case on a sick animal, and gets a list of properties, most urgent first, which is revised as late reports come in.
+An HTTP service on Postgres that follows cattle through properties, trucks and saleyards in time order, to decide which herds need a veterinary visit. Farmers, carriers and saleyards (*keepers*) report tagged animals arriving and leaving. An officer opens a case on a sick animal, and gets a list of properties, most urgent first, which is revised as late reports and vets' results come in.
 
 ## Running it
 
@@ -23,7 +23,12 @@ Once it's listening, this sells a steer, and then finds a sick animal in the her
     api /cases --json '{"tag":"982 000000000001","place_id":1,"sources_from":"2026-10-20T00:00:00Z","infectious_from":"2026-11-05T00:00:00Z","found_at":"2026-11-12T00:00:00Z"}'
     sleep 2; api /cases/1
 
-That lists Wattle Downs as `critical`, and Ironbark as `high` with an earliest contact of 2026-11-09T05:00:00.000Z.
+That lists Wattle Downs as `critical`, and Ironbark as `high` with an earliest contact of 2026-11-09T05:00:00.000Z. Both are `due` a visit. This records that a vet tested the steer at Ironbark, and that it hadn't caught the disease before the 18th:
+
+    api /cases/1/visits --json '{"place_id":2,"at":"2026-11-25T00:00:00Z","result":"clear","tags":["982000000000002"],"clear_before":"2026-11-18T00:00:00Z"}'
+    sleep 2; api /cases/1
+
+The steer was Ironbark's only link, so only Wattle Downs is left.
 
 ## Routes
 
@@ -44,7 +49,10 @@ Each takes a bearer token, except `GET /healthz`. A write may have an `idempoten
 | `GET /cases/:id` | Officers | Shows a case, with all its properties in order of urgency |
 | `GET /cases/:id/animals` | Officers | Lists the traced animals, and where each was last. `?last_place_id=` picks one place's |
 | `GET /cases/:id/animals/:tag` | Officers | Shows an animal's chain from the sick one, and its chain to it |
-| `POST /cases/:id/close` | Officers | Stops revising a case, and ends its notices |
+| `POST /cases/:id/visits` | Officers | Records that up to 5,000 `tags` tested `clear` or `infected` at a property |
+| `GET /cases/:id/visits` | Officers | Lists its visits in the order recorded, with `recorded_by` and, once withdrawn, `withdrawn_at` and `withdrawn_by` |
+| `DELETE /visits/:id` | Officers | Withdraws a mistaken visit, which stays on record |
+| `POST /cases/:id/close` | Officers | Stops revising a case, and ends its notices. Recording or withdrawing a visit in it then gets 409 |
 | `GET /notices` | All | Lists the caller's own properties that need a visit, or every one for an officer |
 
 ## Reading a case
@@ -58,17 +66,33 @@ Companions are traced forward from `infectious_from`, with no end. Possible sour
 | `medium` | An animal two links away | An animal one link away |
 | `low` | Any further one | Any further one |
 
-Within one urgency, the `earliest_contact` comes first. That's the earlier of `exposed_from`, when an animal that may have caught the disease was first there, and `source_from`, when a possible source was.
+Within one urgency, the `earliest_contact` comes first. That's the earlier of `exposed_from`, when an animal that may have caught the disease was first there, and `source_from`, when a possible source was. An `infected` visit can make it more urgent, and that time earlier, as below.
 
-Cases are traced in the background. `is_current` is false until the list has every report, and `traced_at` says how far it has got. Every page of its animals, and an animal's chains, have both too. Every page of notices has `is_current`, which is true when every open case is current or none is open, and is the same for every caller. An animal that isn't traced yet gets a plain 404 for its chains, so check the case before you rely on that.
+Cases are traced in the background. `is_current` is false until the list has every report, visit and withdrawal, and `traced_at` says how far it has got. Every page of its animals, and an animal's chains, have both too. Every page of notices has `is_current`, which is true when every open case is current or none is open, and is the same for every caller. An animal that isn't traced yet gets a plain 404 for its chains, so check the case before you rely on that.
 
-`revision` is 0 before the first trace, and goes up whenever the list changes. A property's `added_in_revision` shows which are new.
+`revision` is 0 before the first trace, and goes up whenever the list changes, even if only a `status` does. A property's `added_in_revision` shows which are new.
 
 An animal's `exposed_at` is the earliest that it could have caught the disease, and its `source_at` the latest that it could have passed it toward the sick one. Its `last_place_id` comes from its reports, and it has a `left_at` if nobody has reported where it went next. If they leave it in more than one place, a property comes before a truck or a yard.
 
 In its own case, the sick animal's last place is where it was found, with no `left_at`, until it moves. It has moved if a report that isn't withdrawn is dated after `found_at`, or has it leaving that place at `found_at` exactly. Then its reports decide, as they do in every other case.
 
-On four cores, a case of 40,000 animals was current 2 s after its last report. One of 500,000 animals on 2,000 properties took 8 to 30 s and about 550 MB, and its `?last_place_id=` took 1 s. With two years of weekly sales, one that size took 40 s.
+On four cores, a case of 40,000 animals was current 2 s after its last report. One of 500,000 animals on 2,000 properties took 8 to 30 s and about 550 MB, and its `?last_place_id=` took 1 s. With two years of weekly sales, one that size took 40 s. After a visit at each of the 2,000 properties, it was current in 22 s, and recording one didn't wait for a trace.
+
+## Vets' visits
+
+A visit's `tags` are the animals that had its `result`, whether ever reported or not. A test misses a fresh infection, so a `clear` visit also has a `clear_before`, no later than its `at`: those animals hadn't caught the disease before then. An `infected` visit has none. A visit counts only in its own case. It isn't a report, so it puts no animal anywhere, and changes no last place.
+
+An animal that a `clear` visit names is traced, forward and backward, as if it had been nowhere before its latest `clear_before`. A contact at that instant or later still counts, and whatever no chain then reaches drops off the list. The sick animal is never cleared, nor is one that an `infected` visit names.
+
+Each listed property has the first `status` that fits:
+
+| Status | When |
+|-|-|
+| `infected` | It has an `infected` visit. It's listed as `critical` even if no chain reaches it, and its `earliest_contact` is the earliest such visit's `at`, unless a chain gives an earlier one. Its other fields come from chains alone |
+| `cleared` | It has a `clear` visit, and none of the animals that it counts is there at or after that visit's `clear_before`. This case gives it no notice |
+| `due` | Otherwise. A late report can make a `cleared` property `due` again |
+
+**One untested traced animal keeps its whole herd `due`.** While it's still there, it exposes its tested herd mates again from their `clear_before`, or, if it's only a possible source, it may still have the disease itself. `GET /cases/:id/animals?last_place_id=` lists the traced animals that were last there.
 
 ## A stop that's reported at only one end
 
@@ -82,6 +106,9 @@ So if a yard reports a steer in at 18:00 and never out, and its buyer reports it
 ## Limits that an officer should know
 
 - **Urgency counts only links and time.** It takes no account of the disease, the size of a herd or how long a contact lasted.
+- **No chain starts from an `infected` visit.** Open another case on that animal to trace it.
+- **`cleared` goes only by traced animals.** Once they've gone, any `clear` visit clears the property, however few of its other cattle were tested. An animal whose departure was never reported counts as still there.
+- **A closed case isn't traced again,** so wait until it's current before you close it.
 - **An empty truck or yard passes nothing on.** Animals are linked only if they were there together. For a disease that lingers in a place, such as foot-and-mouth, the list will be too short.
 - **A missing report is filled in toward more visits.** An animal is taken to have been at a place until it's next reported elsewhere, or since it last was, so some visits will be needless, and a late report can take a property off the list. A place where the animal was never reported or found can't be filled in.
 - **The extra day and the week are guesses.** The day can link an animal to the next day's stock, and doesn't make up for a buyer who's more than a day early. An animal that really spends ten days in a yard, which never reports it out, isn't linked there for the last three, though that's still shown as its last place.
@@ -107,11 +134,19 @@ The rules' numbers are those in NOTES.md. No proof sees what a SQL statement doe
 - The extra day and the week's limit take nothing from a stop that's reported at both ends, and change no stay on a property.
 - Its last place and `left_at` are where and when its latest stay ends, with no day and no limit. If it's still on a property, it's listed on one. Other ties, and that the replies show this, are only tested.
 
-**The trace** (rules 1 to 4), both forward and backward, whenever it finishes and the database gives it the stays that it asks for:
+**The trace** (rules 1 to 4), both forward and backward, whenever it finishes and the database gives it the stays that it asks for. Those are the stays that are left once animals have been cleared, and this is before any `infected` visit is added:
 - Every chain runs forward in time, and each link is an instant at which both animals were at that place.
 - It has just the animals and the places that chains reach, each once. An animal's `exposed_at` is the earliest that any chain gives, and its `source_at` the latest.
 - A place's urgency is exactly what the table above gives for the fewest links to it. Its contact times are the earliest that any chain gives, and it counts each of its animals once.
 - The most urgent places come first, and then the earliest. That still holds once trucks and saleyards have been taken out.
+
+**Visits** (rules 2 to 4 and 11), given a case's visits in force and its trace:
+- They put no animal anywhere. They hide one just when "Vets' visits" says so: a `clear` visit names it, the time is before that visit's `clear_before`, and it's neither the sick animal nor named by an `infected` visit.
+- The list has each property that a chain still reaches or that has an `infected` visit, once, and no other. One with no `infected` visit is just as the trace gave it, and none is less urgent or later than its chains make it.
+- Each status, and an infected property's fields, are what that section says. For `cleared`, that's so long as the database gives the stays that are asked for.
+- The most urgent still come first, and then the earliest.
+
+That the visits are read rightly, and that these steps are given them and the right stays, is only tested. So are the notices.
 
 **The sick animal** (rule 7), given its case and its reports:
 - It's taken to have moved just when "Reading a case" says so.
@@ -119,7 +154,7 @@ The rules' numbers are those in NOTES.md. No proof sees what a SQL statement doe
 - In its own case, it's still wherever it was reported, at those instants. The rest of its stays there, and that the trace is given them, are only tested.
 
 **What the code can reach:**
-- A trace reads the register's *edition*, which is the number that `is_current` compares, before it reads any report or stay (rule 5).
+- A trace reads the register's *edition*, which is the number that `is_current` compares, before it reads any report or stay. It does the same for its own case's visits, and asks for no other case's (rules 5 and 13).
 - Only the routes marked above for keepers or for all, and `/healthz`, admit anyone but an officer (rule 6). Telling an officer from a keeper is only tested.
 - Apart from migrations, only making or withdrawing a report writes to the stays. Opening a case makes at most one write, and can't write a report or a list. Working out a trace writes nothing, and reads no other case. That those statements, and the ones that save a trace, touch only their own case is only tested (rule 8).
 
@@ -128,6 +163,7 @@ The rules' numbers are those in NOTES.md. No proof sees what a SQL statement doe
 By the database, which refuses a commit that breaks one of these:
 - The stays and the last place of each animal that the commit touches are exactly what its reports give (rule 5). Rows from before this check are checked when their animal next changes. It adds about 10% to the time of a small report and 30% to that of a large mob, and can double it if thousands of animals all have different histories.
 - Each such commit raises the edition, so it leaves no list marked current. The edition never falls, and no list is ever ahead of it (rule 5). The database doesn't trace a list again to check its contents.
+- A visit is never deleted, and is changed only as it's withdrawn, once. So each visit and withdrawal leaves its case behind until it's traced again (rule 5).
 - No case has an animal or a property twice (rule 3).
 - A withdrawal names the report's maker or an officer. That it names the caller is only tested.
 
@@ -136,8 +172,9 @@ By the server, on every call:
 
 ### Only tested
 
-- Against a model that works from the reports alone, on drawn reports, withdrawals and cases: the server's properties, traced animals, chains and notices, and that any of those that's marked current has every report.
+- Against a model that works from the reports and visits alone, on drawn reports, visits, withdrawals and cases: the server's properties, statuses, traced animals, chains and notices, and that any of those that's marked current has every report and visit. The model knows nothing of their order, or of another case's visits (rules 12 and 13).
 - Against another: where each animal is listed, the sick one included, and that opening a case changes no other.
+- That a visit leaves another case current and at the same revision (rule 13), and in a race, that no visit or withdrawal is saved after its case is closed.
 - That only an account's newest token works.
 - On drawn reports, withdrawals and handovers, that only a place's present keeper and officers can see it or report for it (rule 10), and in a race, that nothing of the seller's is saved after a handover.
 - That the look-up returns just the stays asked for, which the trace's proof assumes.
