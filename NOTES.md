@@ -1,7 +1,7 @@
 # Notes
 
 ## Open questions
-- **Should one clear test be enough to clear the property where the sick animal was found?** Once the sick animal and every other traced one there has left or been cleared, any `clear` visit makes it `cleared` and ends its notice, though it may have cattle that were never reported. That's the rule for every property, so I made no exception. An `infected` visit there keeps the notice.
+- **Is "another property" the right `place` for a contact on someone else's property?** The ticket gives a place "normally by its name", but that property is traced, so rule 6 forbids it. The farmer gets the time, the `kind` and those two words. Officers get the name, and so does a farmer who keeps both. A buyer who knows where the animal was then can still work it out.
 
 ## Rules that must always hold
 1. Every chain runs forward in time. An animal that left before a contact arrived is never linked through it.
@@ -13,10 +13,13 @@
 7. In its own case, a sick animal that hasn't moved since it was found is listed there, and nowhere else.
 8. Opening a case changes nothing in another case.
 9. The extra day and the week's limit never shorten a stop whose arrival and departure were both reported.
-10. Only a place's present keeper, and officers, can see it or report for it.
+10. Only a place's present keeper, and officers, can see it or report for it. A notice's `contact` shows others only its kind, and a truck's or a saleyard's name.
 11. A `clear` visit breaks a chain only at an animal that it names, and only before its `clear_before`.
 12. The same reports and visits in force give the same list, whatever order they came in, apart from revision numbers.
 13. A visit changes nothing in another case, not even `is_current`.
+14. A notice's `contact` is a real link on a chain that reaches that property.
+15. Notices that are marked current have the `contact` that the reports and visits in force give.
+16. A `contact` has no bearing on which properties get notices, their urgency or their earliest contact, or on a case's own replies and `revision`.
 
 ## Other rules
 - Urgency goes by how few links lie between a property and the sick animal, and then by how early its contact was. README.md has the scale.
@@ -47,3 +50,7 @@
 - A case gives no notice for a property that's `cleared` in it.
 - A visit with bad input gets 400 even if its case is unknown or closed, and a second withdrawal gets 404 even in a closed case.
 - Closing a case waits for the visits and withdrawals that are under way in it, but not for their trace. If its list lacks one, it's never current again.
+- A notice's `contact` is the last link of one animal's chain from the sick one. Of those that were on the property at its `exposed_from`, and had been exposed at another place by then, it's the one with the earliest `exposed_at`, and then the first tag. With no such animal, there's no `contact`.
+- Of several open cases, a notice has the `contact` with the earliest `at`, and then that of the case that was opened first. A case in which the property is `cleared` gives none.
+- An animal that two places could have exposed at one instant was exposed where its chain shows, so a `contact` agrees with that chain.
+- Whether a `contact` names a property goes by who keeps it when the notice is read.
