@@ -2,10 +2,10 @@
 // and ranks the places that they were at.
 import json { Json }
 import sql { Row }
-import ./chains { Contact, Origin, Presence, Visit, Wanted }
+import ./chains { Chains, Contact, Origin, Presence, Visit, Wanted }
 import ./stays { Stay }
 
-part proofs/tracing
+part exposures, proofs/tracing
 
 pub data SickAnimal {
   tag: Text,
@@ -61,6 +61,7 @@ pub data Trace {
   places: List<TracedPlace>,
   animals: Map<Text, TracedAnimal>,
   presences: List<Presence>,
+  exposures: Map<Int, Exposure>,  // By the place that they were brought to.
 }
 
 pub fn of<E>(sick: SickAnimal, fetch: fn(Wanted) -> List<Stay> fails E) -> Trace fails E {
@@ -96,7 +97,8 @@ pub fn of<E>(sick: SickAnimal, fetch: fn(Wanted) -> List<Stay> fails E) -> Trace
   }
 
   animals = animals_of(forward.reached, backward.reached)
-  Trace { places, animals, presences: forward.presences + backward.presences }
+  exposures = exposures_of(places, forward)
+  Trace { places, animals, presences: forward.presences + backward.presences, exposures }
 }
 
 fn animals_of(exposed: Map<Text, Contact>, sources: Map<Text, Contact>) -> Map<Text, TracedAnimal> {
