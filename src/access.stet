@@ -11,6 +11,7 @@ import server/http { MaybeStaff, Staff }
 import server/row
 import server/row_ids
 import server/tables
+import ./places { Kind }
 import ./tracing { Urgency }
 
 // ## Callers
@@ -195,28 +196,37 @@ pub fn listings(_: Officer) -> sql.Rows<Listings> { Listings.rows().read_only() 
 
 pub fn traced_animals(_: Officer) -> sql.Rows<TracedAnimals> { TracedAnimals.rows().read_only() }
 
-// A property has one notice, however many open cases list it and haven't cleared it. It names no
-// case, and no animal, since a printed tag begins with the code of the property that bred it.
-pub data Notice is Row {
+pub data NoticeRow is Row {
   place_id: Int,
   name: Text,
+  keeper_id: Int,
   urgency: Urgency,
   earliest_contact: Moment,
-  keeper_id: Int = 0,
+  contact_at: Moment?,
+  contact_kind: Kind?,
+  contact_keeper_id: Int?,
+  contact_name: Text?,
 }
 
-pub Notice is Json { skip keeper_id }
-
-pub fn notices(user: User) -> sql.Rows<Notice> {
+// A property has one notice, however many open cases list it and haven't cleared it. Any property
+// where a contact took place is traced too, so only those who may see it get its name.
+pub fn notices(user: User) -> sql.Rows<NoticeRow> {
   """
-    select place.id as place_id, place.name, place.keeper_id,
-      min(earliest_contact) as earliest_contact,
-      (array_agg(urgency order by array_position({Urgency.all}::text[], urgency)))[1] as urgency
-    from {places(user)}
-    join {Listings.rows()} on listing.place_id = place.id
-    join {Cases.rows()} on trace_case.id = listing.case_id
-    where trace_case.closed_at is null and listing.status <> 'cleared'
-    group by place.id, place.name, place.keeper_id
+    select notice.*, place.kind as contact_kind, place.keeper_id as contact_keeper_id,
+      case when place.kind <> 'property' or place.id in (select id from {places(user)})
+        then place.name end as contact_name
+    from (
+      select place.id as place_id, place.name, place.keeper_id,
+        min(earliest_contact) as earliest_contact,
+        (array_agg(urgency order by array_position({Urgency.all}::text[], urgency)))[1] as urgency,
+        min(contact_at) as contact_at,
+        (array_agg(contact_place_id order by contact_at nulls last, case_id))[1] as contact_place_id
+      from {places(user)}
+      join {Listings.rows()} on listing.place_id = place.id
+      join {Cases.rows()} on trace_case.id = listing.case_id
+      where trace_case.closed_at is null and listing.status <> 'cleared'
+      group by place.id, place.name, place.keeper_id) as notice
+    left join {Places.rows()} on place.id = notice.contact_place_id
     """
 }
 

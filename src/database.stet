@@ -260,5 +260,15 @@ pub Migrations is db.Schema {
         """,
     ),
     db.step("add_status", "alter table listing add column status text not null default 'due'"),
+    // An older build would save a list without its contacts, and leave it marked as current.
+    db.step(
+      "add_contact",
+      """
+        alter table listing
+          add column contact_at timestamptz,
+          add column contact_place_id bigint references place,
+          add check ((contact_at is null) = (contact_place_id is null))
+        """,
+    ).block_rollback(),
   ]
 }

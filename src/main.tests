@@ -16,9 +16,9 @@ import ./district { District }
 import ./herds
 import ./register
 import ./scenes {
-  Sale, Site, VisitBody, Visited, add_account, add_site, admin_token, clear_at, feb, infected_at,
-  june, june_outbreak, june_sale, officer, open_june_case, outbreak, post_case, post_place,
-  post_visit, traced, visits, with_token,
+  RomaSale, Sale, Site, VisitBody, Visited, add_account, add_site, admin_token, clear_at, feb,
+  infected_at, june, june_outbreak, june_sale, officer, open_june_case, outbreak, post_case,
+  post_place, post_visit, roma_sale, traced, visits, with_token,
 }
 import ./stays { Movement, Stay }
 
@@ -1400,7 +1400,8 @@ test "a property is cleared once its traced animals have gone, and due again if 
     scene.buyer.leave(june(12, 8), ["A"])
     _ = scene.record(clear_at(scene.buyer, ["C"]))
     expect scene.statuses() == ["Home critical due 1", "Buyer high cleared 2", "Next medium due 1"]
-    expect scene.notice(scene.buyer) is none and not officer().get("/notices").contains("Buyer")
+    expect scene.notice(scene.buyer) is none
+      and not officer().get("/notices").contains(`"name":"Buyer"`)
 
     scene.buyer.arrive(june(25, 9), ["A"])
     expect scene.statuses() == all_due()
@@ -1505,6 +1506,182 @@ test "a list that was saved before an upgrade is still current, with every prope
   })
 }
 
+// ## Where a farmer's cattle met the disease
+
+data ShownContact { at: Text, kind: Text, place: Text }
+data ShownNotice { place_id: Int, urgency: Text, earliest_contact: Text, contact: ShownContact? }
+data ShownNotices is Json { items: List<ShownNotice> }
+
+// This reader's one notice for that property, once notices are current.
+fn notice_read_by(reader: TestClient, site: Site) -> ShownNotice {
+  expect becomes_true(10m, () => notices_are_current([reader]) == ["true"])
+  page = json.decode<ShownNotices>(reader.get("/notices").body)
+  [notice] = page.items.filter(shown => shown.place_id == site.id) else {
+    panic("it has one notice")
+  }
+
+  notice
+}
+
+fn notice_at(site: Site) -> ShownNotice { notice_read_by(site.keeper, site) }
+
+fn at_roma(at: Str) -> ShownContact {
+  ShownContact { at, kind: "saleyard", place: "Roma Saleyards" }
+}
+
+fn on_crate(at: Str) -> ShownContact { ShownContact { at, kind: "truck", place: "Crate 7" } }
+
+test "a buyer is told of the sale, and the sick animal's owner has no contact" {
+  with_server(() => {
+    sale = roma_sale()
+    expected = ShownNotice {
+      place_id: sale.buyer.id,
+      urgency: "high",
+      earliest_contact: june(10, 18),
+      contact: at_roma(june(10, 8)),
+    }
+
+    expect notice_at(sale.buyer) == expected and notice_read_by(officer(), sale.buyer) == expected
+    expect sale.home.keeper.get("/notices").json_at("items")
+      == `[{"place_id":1,"name":"Home","urgency":"critical","earliest_contact":"2026-06-10T18:00:00.000Z"}]`
+  })
+}
+
+test "a contact follows late reports and their withdrawal, and that alone changes no list" {
+  with_server(() => {
+    sale = roma_sale()
+    before = traced(sale.case_id)
+    trip = [("arrived", 5), ("left", 7)].map(((movement, hour)) => {
+      sale.crate.report(movement, june(10, hour), ["S", "A"]).int_at("id")
+    })
+
+    expect notice_at(sale.buyer).contact == on_crate(june(10, 5))
+    expect traced(sale.case_id).json_at("properties") == before.json_at("properties")
+    expect traced(sale.case_id).int_at("case.revision") == before.int_at("case.revision")
+
+    for id in trip {
+      expect sale.crate.keeper.delete("/reports/{id}").status() == 204
+    }
+
+    expect notice_at(sale.buyer).contact == at_roma(june(10, 8))
+    expect traced(sale.case_id).int_at("case.revision") == before.int_at("case.revision")
+  })
+}
+
+test "the contact is that of the earliest exposed animal among those that came first" {
+  with_server(() => {
+    sale = roma_sale()
+    sale.roma.arrive(june(10, 12), ["B"])
+    sale.roma.leave(june(10, 16), ["B"])
+    id = sale.buyer.report("arrived", june(10, 18), ["B"]).int_at("id")
+    expect notice_at(sale.buyer).contact == at_roma(june(10, 8))
+
+    expect sale.buyer.keeper.delete("/reports/{id}").status() == 204
+    sale.buyer.arrive(june(10, 17), ["B"])
+    expect notice_at(sale.buyer).contact == at_roma(june(10, 12))
+  })
+}
+
+test "an animal that's in a yard and on a property at once gives the yard, and its herd mate doesn't count" {
+  with_server(() => {
+    sale = roma_sale()
+    sale.far.arrive(june(1), ["B"])
+    sale.roma.arrive(june(9, 18), ["M"])
+    sale.far.arrive(june(10), ["M"])
+    expect notice_at(sale.far) == ShownNotice {
+      place_id: sale.far.id,
+      urgency: "high",
+      earliest_contact: june(10),
+      contact: at_roma(june(10, 8)),
+    }
+  })
+}
+
+test "a property that only had a possible source has no contact, even once it's infected" {
+  with_server(() => {
+    sale = roma_sale()
+    sale.far.leave(june(10, 6), ["A"])
+    expect notice_at(sale.far) is ShownNotice { urgency: "medium", contact: none, .. }
+
+    expect post_visit(sale.case_id, infected_at(sale.far, ["Z"], june(28, 10))).status() == 201
+    expect notice_at(sale.far) is ShownNotice { urgency: "critical", contact: none, .. }
+  })
+}
+
+test "a contact follows a clear visit, and its withdrawal" {
+  with_server(() => {
+    sale = roma_sale()
+    id = post_visit(sale.case_id, clear_at(sale.buyer, ["A"], june(10, 12))).int_at("id")
+    expect notice_at(sale.buyer).contact == at_roma(june(10, 12))
+
+    expect officer().delete("/visits/{id}").status() == 204
+    expect notice_at(sale.buyer).contact == at_roma(june(10, 8))
+  })
+}
+
+// T and B share the truck for two hours, and then T goes to Far and B to Buyer. Opens a case on T.
+fn RomaSale.open_second(self, day: Int, hour: Int) -> Int {
+  @crate.arrive(june(day, hour), ["T", "B"])
+  @crate.leave(june(day, hour + 2), ["T", "B"])
+  @far.arrive(june(day, hour + 4), ["T"])
+  @buyer.arrive(june(day, hour + 4), ["B"])
+  open_june_case(@far, june(day + 1), "T", june(day))
+}
+
+test "of two open cases, the earlier contact is given" {
+  with_server(() => {
+    sale = roma_sale()
+    second = sale.open_second(5, 5)
+    expect notice_at(sale.buyer).contact == on_crate(june(5, 5))
+
+    expect officer().post("/cases/{second}/close", "").status() == 204
+    expect notice_at(sale.buyer).contact == at_roma(june(10, 8))
+  })
+}
+
+test "of two contacts at one instant, the older case's is given" {
+  with_server(() => {
+    sale = roma_sale()
+    _ = sale.open_second(10, 8)
+    expect notice_at(sale.buyer).contact == at_roma(june(10, 8))
+
+    expect officer().post("/cases/{sale.case_id}/close", "").status() == 204
+    _ = open_june_case(sale.home, june(13))
+    expect notice_at(sale.buyer).contact == on_crate(june(10, 8))
+  })
+}
+
+test "a case that has cleared the property gives no contact, and one with none hides no other's" {
+  with_server(() => {
+    sale = roma_sale()
+    second = sale.open_second(5, 5)
+    sale.buyer.leave(june(6), ["B"])
+    expect post_visit(second, clear_at(sale.buyer, ["Z"])).status() == 201
+    expect notice_at(sale.buyer).contact == at_roma(june(10, 8))
+
+    // The first case has no contact for Home, but this one does.
+    _ = open_june_case(sale.buyer, june(13), "A")
+    expect notice_at(sale.home).contact == at_roma(june(10, 8))
+  })
+}
+
+test "a contact on a property is named only to officers, and to whoever keeps it now" {
+  with_server(() => {
+    scene = june_outbreak()
+    named = ShownContact { at: june(10, 18), kind: "property", place: "Buyer" }
+    unnamed = ShownContact { ..named, place: "another property" }
+    expect notice_at(scene.next).contact == unnamed
+    expect notice_read_by(officer(), scene.next).contact == named
+
+    keepers =
+      [scene.next, scene.buyer].map(site => site.keeper.get("/places").int_at("items.0.keeper_id"))
+    for (keeper_id, expected) in [(keepers[0], named), (keepers[1], unnamed)] {
+      expect hand_over(officer(), scene.buyer.id, keeper_id).status() == 200
+      expect notice_at(scene.next).contact == expected
+    }
+  })
+}
+
 // ## The whole server, against a model
 
 test "the properties, animals, chains and notices agree with the model, as reports come and go" (
@@ -1583,7 +1760,8 @@ test "a farmer is told of their own property for as long as an open case lists i
     _ = traced(scene.case_id)
     expect scene.buyer.keeper.get("/notices").json_at("items")
       == `[{"place_id":5,"name":"Buyer Creek","urgency":"high",`
-        + `"earliest_contact":"2027-02-10T12:00:00.000Z"}]`
+        + `"earliest_contact":"2027-02-10T12:00:00.000Z",`
+        + `"contact":{"at":"2027-02-10T08:00:00.000Z","kind":"truck","place":"Kenworth"}}]`
     expect scene.clear.keeper.get("/notices").int_at("items.size") == 0
 
     // With two cases, the notice has the greater urgency and the earliest contact.
@@ -1622,7 +1800,13 @@ test "keepers on a chain are sent the same replies whatever another property on 
     owner = add_account("owner", "farmer")
     added = worlds.secretly_either(
       owner: owner.client,
-      outsiders: [scene.buyer.keeper, scene.yard.keeper, scene.truck.keeper, anonymous()],
+      outsiders: [
+        scene.buyer.keeper,
+        scene.clear.keeper,
+        scene.yard.keeper,
+        scene.truck.keeper,
+        anonymous(),
+      ],
       () => post_place("property", "QA1", "Acacia", owner.id),
       () => post_place("property", "NZ999", "Zamia Station", owner.id),
     )
@@ -1631,7 +1815,12 @@ test "keepers on a chain are sent the same replies whatever another property on 
     hidden = Site { id: added.int_at("id"), keeper: owner.client }
     scene.buyer.leave(feb(13), ["CALF"])
     for day, site in [scene.truck, hidden, scene.yard] { site.arrive(feb(13 + 2 * day), ["CALF"]) }
-    expect traced(scene.case_id).int_at("properties.size") == 4
+
+    // A heifer meets it there, and takes that contact to Clearwater.
+    hidden.leave(feb(16), ["HEIFER"])
+    scene.clear.arrive(feb(16), ["HEIFER"])
+    expect traced(scene.case_id).int_at("properties.size") == 5
+    expect notice_at(scene.clear).contact?.kind == "property"
     expect scene.buyer.report("arrived", feb(13), ["CALF"]).status() == 409
   })
 }

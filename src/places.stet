@@ -17,14 +17,14 @@ pub fn add_routes(edit router: http.Router<Text>) {
   router.read("GET /places", list_places)
 }
 
-table Kind | keeper: Role {
-  property | :farmer
-  truck    | :carrier
-  saleyard | :saleyard
+pub table Kind | keeper: Role {
+  property     | :farmer
+  truck        | :carrier
+  saleyard     | :saleyard
 }
 
-Kind is Json
-Kind is Row
+pub Kind is Json
+pub Kind is Row
 
 type Name = Text where 1 <= it.char_count() <= 100
 

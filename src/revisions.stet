@@ -13,7 +13,7 @@ import ./chains { Wanted }
 import ./findings { Finding }
 import ./register
 import ./stays { Stay }
-import ./tracing { SickAnimal, TracedAnimal }
+import ./tracing { Exposure, SickAnimal, TracedAnimal }
 import ./vets { Listed, Visit }
 
 data Case is Row { id: Int, sick: SickAnimal, place_id: Int, closed_at: Moment?, revision: Int }
@@ -42,6 +42,7 @@ fn begin(edit _tx: Tx, case: Case, _was_cut_short: Bool) -> Case? { copy case }
 data Traced {
   list: List<Listed>,
   animals: Map<Text, TracedAnimal>,
+  exposures: Map<Int, Exposure>,
   edition: Int,
   visit_edition: Int,
   at: Moment,
@@ -59,6 +60,7 @@ fn trace_case(edit tx: Tx, case: Case) -> Traced {
             and presences == whole.presences
             and result.list == list
             and identical(result.animals, whole.animals)
+            and identical(result.exposures, whole.exposures)
         }
       }
     }
@@ -107,6 +109,7 @@ fn trace_case(edit tx: Tx, case: Case) -> Traced {
   Traced {
     list: vets.list(found.places, found.presences, visits, remaining),
     animals: found.animals,
+    exposures: found.exposures,
     edition,
     visit_edition,
     at,
@@ -155,14 +158,17 @@ fn save(edit tx: Tx, found: Case?, traced: Traced) {
     found?.id == case_id and identical(animals, traced.animals)
   }
 
-  claim before save_list(_, own, list) { found?.id == own.id and list == traced.list }
+  claim before save_list(_, own, list, exposures) {
+    found?.id == own.id and list == traced.list and identical(exposures, traced.exposures)
+  }
+
   claim before db.Tx.must_change(_, _) { save_animals returned _ and save_list returned _ }
 
   case = found else panic("a case is never deleted")
   if case.closed_at is not none { return }
 
   save_animals(edit tx, case.id, traced.animals)
-  revision = save_list(edit tx, case, traced.list)
+  revision = save_list(edit tx, case, traced.list, traced.exposures)
   tx.must_change("""
     update {access.results().cases}
     set revision = {revision}, traced_edition = {traced.edition}, traced_at = {traced.at},
@@ -171,23 +177,40 @@ fn save(edit tx: Tx, found: Case?, traced: Traced) {
     """)
 }
 
-data Listing is Row { case_id: Int, rank: Int, listed: Listed, added_in_revision: Int }
+data Listing is Row {
+  case_id: Int,
+  rank: Int,
+  listed: Listed,
+  added_in_revision: Int,
+  contact_at: Moment?,
+  contact_place_id: Int?,
+}
 
-// Returns the list's revision, which only goes up if the list has changed.
-fn save_list(edit tx: Tx, case: Case, list: [Listed]) -> Int {
+// Returns the list's revision, which only goes up if the list has changed. Only notices show the
+// contacts, so those don't count.
+fn save_list(edit tx: Tx, case: Case, list: [Listed], exposures: Map<Int, Exposure>) -> Int {
   listings = access.results().listings
   before = tx.all<Listing>("select * from {listings} where case_id = {case.id} order by rank")
-  if case.revision > 0 and before.map(listing => listing.listed) == list { return case.revision }
+  is_same = case.revision > 0 and before.map(listing => listing.listed) == list
+  revision = if is_same { case.revision } else { case.revision + 1 }
 
-  revision = case.revision + 1
   added_in = Map.of(before, listing => (listing.listed.place.place_id, listing.added_in_revision))
-  tx.execute("delete from {listings} where case_id = {case.id}")
-  _ = tx.insert_all(listings, List.filled_by(list.size, rank => Listing {
-    case_id: case.id,
-    rank,
-    listed: list[rank],
-    added_in_revision: added_in.get(list[rank].place.place_id) else revision,
-  }))
+  after = List.filled_by(list.size, rank => {
+    place_id = list[rank].place.place_id
+    Listing {
+      case_id: case.id,
+      rank,
+      listed: list[rank],
+      added_in_revision: added_in.get(place_id) else revision,
+      contact_at: exposures.get(place_id)?.at,
+      contact_place_id: exposures.get(place_id)?.place_id,
+    }
+  })
+
+  if after != before {
+    tx.execute("delete from {listings} where case_id = {case.id}")
+    _ = tx.insert_all(listings, after)
+  }
 
   revision
 }

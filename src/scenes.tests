@@ -134,13 +134,13 @@ pub fn june(day: Int, hour: Int = 0, minute: Int = 0) -> Text {
   "2026-06-{day.zero_pad(2)}T{hour.zero_pad(2)}:{minute.zero_pad(2)}:00.000Z"
 }
 
-// Opens a case on S that's traced from the 10th of June.
-pub fn open_june_case(site: Site, found_at: Str) -> Int {
+// Opens a case that's traced from one time in both directions.
+pub fn open_june_case(site: Site, found_at: Str, tag: Str = "S", from: Str = june(10)) -> Int {
   body = json.object()
-    .put("tag", "S")
+    .put("tag", tag)
     .put("place_id", site.id)
-    .put("sources_from", june(10))
-    .put("infectious_from", june(10))
+    .put("sources_from", from)
+    .put("infectious_from", from)
     .put("found_at", found_at)
   officer().post("/cases", body.finish()).int_at("id")
 }
@@ -172,6 +172,19 @@ pub fn june_outbreak() -> Visited {
   buyer.leave(june(15, 8), ["B"])
   next.arrive(june(15, 12), ["B"])
   Visited { case_id: open_june_case(home, june(13)), home, buyer, next, far, yard }
+}
+
+pub data RomaSale { case_id: Int, home: Site, buyer: Site, far: Site, roma: Site, crate: Site }
+
+// A meets S at Roma on the 10th of June, and goes to Buyer. Far and the truck have no part yet.
+pub fn roma_sale() -> RomaSale {
+  (home, buyer, far) = (add_site("Home"), add_site("Buyer"), add_site("Far"))
+  (roma, crate) = (add_site("Roma Saleyards", "saleyard"), add_site("Crate 7", "truck"))
+  roma.arrive(june(10, 8), ["S", "A"])
+  roma.leave(june(10, 16), ["S", "A"])
+  home.arrive(june(10, 18), ["S"])
+  buyer.arrive(june(10, 18), ["A"])
+  RomaSale { case_id: open_june_case(home, june(13)), home, buyer, far, roma, crate }
 }
 
 pub data VisitBody is Json {
