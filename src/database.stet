@@ -9,6 +9,7 @@ const check_register: Sql = embed "check_register.sql"
 const reported_stays: Sql = embed "reported_stays.sql"
 const last_place: Sql = embed "last_place.sql"
 const half_stops: Sql = embed "half_stops.sql"
+pub const fill_contacts: Sql = embed "fill_contacts.sql"
 
 pub type Migrations {}
 
@@ -270,5 +271,6 @@ pub Migrations is db.Schema {
           add check ((contact_at is null) = (contact_place_id is null))
         """,
     ).block_rollback(),
+    db.step("fill_contacts", fill_contacts),
   ]
 }

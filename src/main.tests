@@ -1682,6 +1682,53 @@ test "a contact on a property is named only to officers, and to whoever keeps it
   })
 }
 
+// A met S at Roma, and went to Buyer. Two cases on S have saved that, but only the first is
+// current.
+const rows_without_contacts: List<Sql> = [
+  """
+    insert into place (kind, code, name, keeper_id)
+    values ('saleyard', 'R', 'Roma Saleyards', 1), ('property', 'B', 'Buyer', 1)
+    """,
+  """
+    do $$ begin
+      insert into animal values ('A');
+      insert into report (place_id, movement, at, tags, reported_by) values
+        (1, 'arrived', '2026-06-10 08:00Z', array['A'], 1),
+        (1, 'left', '2026-06-10 16:00Z', array['A'], 1),
+        (2, 'arrived', '2026-06-10 18:00Z', array['A'], 1);
+      insert into mention select 'A', id from report;
+      insert into stay values
+        ('A', 1, '2026-06-10 08:00Z', '2026-06-10 16:00Z'),
+        ('A', 2, '2026-06-10 18:00Z', '9999-12-31 23:59:59Z');
+      insert into last_place values ('A', 2, null);
+    end $$
+    """,
+  """
+    insert into trace_case (tag, place_id, sources_from, infectious_from, found_at, revision, animals)
+    select 'S', 1, '2026-06-10Z', '2026-06-10Z', '2026-06-10Z', 1, 2 from generate_series(1, 2)
+    """,
+  """
+    insert into listing
+    select id, 2, 0, 'high', '2026-06-10 18:00Z', '2026-06-10 18:00Z', null, 1, 1 from trace_case
+    """,
+  """
+    insert into traced_animal (case_id, tag, exposed_at, exposed_by, exposed_place_id)
+    select id, 'S', infectious_from, null, null from trace_case
+    union all select id, 'A', '2026-06-10 08:00Z', 'S', 1 from trace_case
+    """,
+  "update trace_case set traced_edition = (select number from edition) where id = 1",
+]
+
+test "cases that were open before an upgrade get their contacts, and keep their revisions" {
+  (kept, closed) = each((1, 2), (2, 1))
+  test_db.run(main, database.Migrations.steps[..34], inserts: rows_without_contacts, () => {
+    expect officer().get("/cases/1").json_at("case.is_current") == "true"
+    expect officer().post("/cases/{closed}/close", "").status() == 204
+    expect notice_at(Site { id: 2, keeper: officer() }).contact == at_roma(june(10, 8))
+    expect traced(kept).int_at("case.revision") == 1
+  })
+}
+
 // ## The whole server, against a model
 
 test "the properties, animals, chains and notices agree with the model, as reports come and go" (
