@@ -242,15 +242,63 @@ fn Expected.animals(self) -> List<Animal> {
   all.filter(animal => animal.exposed_at is not none or animal.source_at is not none)
 }
 
-data Notice is Json { place_id: Int, name: Text, urgency: Urgency, earliest_contact: Moment }
+// Chains may tie, so `last_links` says where each animal's ends. `check_animals` holds those to the
+// model.
+fn Expected.contact(self, place: Property, last_links: Map<Text, Link>) -> Link? {
+  from = try place.exposed_from
+  there = tags.filter(tag => {
+    @stays.has(Stay { tag, place_id: place.place_id, starts_at: from, ends_at: from })
+  })
 
-fn notice_for(place_id: Int, listed: [Property]) -> Notice? {
-  own = listed.filter(place => place.place_id == place_id and place.status != "cleared")
+  links = there.filter_map(tag => copy last_links.get(tag))
+  elsewhere = links.filter(link => link.at <= from and link.place_id != place.place_id)
+  copy elsewhere.min_by(link => (link.at, link.to[..]))
+}
+
+// A property as one case lists it, with the contact that the case gives it.
+data Entry { case_id: Int, place: Property, link: Link? }
+
+data Contact { at: Moment, kind: Text, place: Text }
+
+data Notice is Json {
+  place_id: Int,
+  name: Text,
+  urgency: Urgency,
+  earliest_contact: Moment,
+  contact: Contact?,
+}
+
+// Each farmer keeps just one property, so only an officer is told another's name.
+fn notice_for(place_id: Int, entries: [Entry], is_officer: Bool) -> Notice? {
+  own = entries.filter(
+    entry => entry.place.place_id == place_id and entry.place.status != "cleared"
+  )
+  links = own.sorted_by(entry => entry.case_id).filter_map(entry => copy entry.link)
   Notice {
     place_id,
     name: "Place {place_id}",
-    urgency: try own.min_by(place => Int(place.urgency))?.urgency,
-    earliest_contact: try own.map(place => place.earliest_contact).min(),
+    urgency: try own.min_by(entry => Int(entry.place.urgency))?.place.urgency,
+    earliest_contact: try own.map(entry => entry.place.earliest_contact).min(),
+    contact: links.sorted_by(link => link.at).first().map(link => contact_of(link, is_officer)),
+  }
+}
+
+fn contact_of(link: Link, is_officer: Bool) -> Contact {
+  is_property = properties.has(link.place_id)
+  Contact {
+    at: link.at,
+    kind: if is_property {
+      "property"
+    } else if link.place_id == truck {
+      "truck"
+    } else {
+      "saleyard"
+    },
+    place: if is_property and not is_officer {
+      "another property"
+    } else {
+      "Place {link.place_id}"
+    },
   }
 }
 
@@ -335,24 +383,37 @@ Page<T: Json> is Json
 // Any reply may be behind at first, but then it has to say so.
 pub fn District.check(self) {
   expected = Map.of(@cases.keys(), id => (id, @expected(id)))
-  @check_replies(expected, may_be_behind: true)
-  for id, _ in @cases { _ = traced(id) }
-  @check_replies(expected, may_be_behind: false)
-}
-
-fn District.check_replies(self, expected: Map<Int, Expected>, may_be_behind: Bool) {
-  var listed = List<Property>()
   for id, answers in expected {
-    check_list(id, answers, may_be_behind)
-    check_animals(id, answers, may_be_behind)
-    listed += answers.list()
+    check_list(id, answers, may_be_behind: true)
+    _ = check_animals(id, answers, may_be_behind: true)
   }
 
-  notices = properties.filter_map(place_id => notice_for(place_id, listed))
-  check_page(officer().get("/notices").body, notices, may_be_behind)
-  for site in @sites {
-    own = notices.filter(notice => notice.place_id == site.id)
-    check_page(site.keeper.get("/notices").body, own, may_be_behind)
+  early_notices = @read_notices()
+  for id, _ in @cases { _ = traced(id) }
+
+  var entries = List<Entry>()
+  for case_id, answers in expected {
+    check_list(case_id, answers, may_be_behind: false)
+    last_links = check_animals(case_id, answers, may_be_behind: false)
+    entries += answers.list().map(place => {
+      Entry { case_id, place, link: answers.contact(place, last_links) }
+    })
+  }
+
+  check_notices(early_notices, entries, may_be_behind: true)
+  check_notices(@read_notices(), entries, may_be_behind: false)
+}
+
+// An officer's page, and then that of each site's keeper, at the site's id.
+fn District.read_notices(self) -> List<Text> {
+  [officer().get("/notices").body] + @sites.map(site => site.keeper.get("/notices").body)
+}
+
+fn check_notices(pages: [Text], entries: [Entry], may_be_behind: Bool) {
+  for reader, body in pages {
+    is_officer = reader == 0
+    visible = properties.filter(id => is_officer or id == reader)
+    check_page(body, visible.filter_map(id => notice_for(id, entries, is_officer)), may_be_behind)
   }
 }
 
@@ -387,8 +448,10 @@ fn check_list(id: Int, expected: Expected, may_be_behind: Bool) {
 data Link { from: Text, to: Text, place_id: Int, at: Moment }
 data Chains is Json { from_sick: List<Link>?, to_sick: List<Link>?, is_current: Bool }
 
-// Several chains may tie, so any will do that's real and gets there at the model's time.
-fn check_animals(id: Int, expected: Expected, may_be_behind: Bool) {
+// Several chains may tie, so any will do that's real and gets there at the model's time. Returns
+// the last link of each animal's chain from the sick one.
+fn check_animals(id: Int, expected: Expected, may_be_behind: Bool) -> Map<Text, Link> {
+  var last_links = Map<Text, Link>()
   (case, animals) = (expected.case, expected.animals())
   check_page(officer().get("/cases/{id}/animals").body, animals, may_be_behind)
   for animal in animals {
@@ -404,6 +467,7 @@ fn check_animals(id: Int, expected: Expected, may_be_behind: Bool) {
     if shown.from_sick is some(links) {
       check_chain(links, case.tag, animal.tag, expected.stays)
       expect links.all(link => start <= link.at)
+      if links.last() is some(last) { last_links[animal.tag] = last }
     }
 
     if shown.to_sick is some(links) {
@@ -411,6 +475,8 @@ fn check_animals(id: Int, expected: Expected, may_be_behind: Bool) {
       expect links.all(link => hour(case.sources_from) <= link.at <= end)
     }
   }
+
+  last_links
 }
 
 fn check_chain(links: [Link], from: Text, to: Text, found: [Stay]) {

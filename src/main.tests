@@ -1764,7 +1764,20 @@ test "they agree with it as visits come and go too, before and after the reports
 
     for _ in 0..4 { scene.withdraw_visit(edit rng) }
     scene.check()
+    check_upgrade_gives_same_contacts()
   })
+}
+
+// The upgrade has its own copy of the rule for contacts.
+fn check_upgrade_gives_same_contacts() {
+  query: Sql = "select contact_at, contact_place_id from listing order by case_id, rank"
+  from_traces = test_db.rows(query)
+  with db.Pool = db.new_pool(), Db = test_db.of_scene() {
+    _ = db.execute(db.unchecked("update listing set contact_at = null, contact_place_id = null"))
+    _ = db.execute(db.unchecked(copy database.fill_contacts))
+  }
+
+  expect test_db.rows(query) == from_traces
 }
 
 fn in_order(found: [Stay]) -> List<Stay> {
