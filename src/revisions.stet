@@ -60,9 +60,14 @@ fn trace_case(edit tx: Tx, case: Case) -> Traced {
             and presences == whole.presences
             and result.list == list
             and identical(result.animals, whole.animals)
-            and identical(result.exposures, whole.exposures)
         }
       }
+    }
+  }
+
+  claim if succeeds {
+    any tracing.of(sick, _) returned whole {
+      sick == case.sick and identical(result.exposures, whole.exposures)
     }
   }
 

@@ -5,7 +5,7 @@ import sql { Row }
 import ./chains { Chains, Contact, Origin, Presence, Visit, Wanted }
 import ./stays { Stay }
 
-part exposures, proofs/tracing
+part exposures, proofs/exposures, proofs/tracing
 
 pub data SickAnimal {
   tag: Text,
@@ -75,6 +75,13 @@ pub fn of<E>(sick: SickAnimal, fetch: fn(Wanted) -> List<Stay> fails E) -> Trace
     }
   }
 
+  claim every register: List<Stay> {
+    if succeeds and chains.was_fetched_from(register) {
+      has_the_exposures(register, result.places, result.animals, result.exposures)
+        and are_on_chains(register, sick, result.places, result.exposures)
+    }
+  }
+
   forward = chains.follow(Origin { tag: sick.tag, at: sick.infectious_from }, fetch)
   backward = chains.follow(
     Origin { tag: sick.tag, at: sick.found_at, course: :back_to(sick.sources_from) },
@@ -98,6 +105,15 @@ pub fn of<E>(sick: SickAnimal, fetch: fn(Wanted) -> List<Stay> fails E) -> Trace
 
   animals = animals_of(forward.reached, backward.reached)
   exposures = exposures_of(places, forward)
+  prove every register: List<Stay> {
+    if chains.was_fetched_from(register) {
+      has_the_exposures(register, places, animals, exposures)
+        and are_on_chains(register, sick, places, exposures)
+    }
+  } by {
+    exposures_are_right(register, sick, forward, places, animals, exposures)
+  }
+
   Trace { places, animals, presences: forward.presences + backward.presences, exposures }
 }
 

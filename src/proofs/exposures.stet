@@ -1,0 +1,146 @@
+part of tracing
+
+// ## The terms that `exposures_of` uses
+
+spec fn is_first_for(
+  place: TracedPlace,
+  reached: Map<Text, Contact>,
+  presences: [Presence],
+  chosen: Exposure?,
+) -> Bool {
+  (if chosen is some(first) {
+    any presence in presences { brought_by(place, reached, presence.stay) == first }
+  })
+    and every presence in presences {
+      if brought_by(place, reached, presence.stay) is some(other) {
+        chosen is some(first) and first.is_no_later_than(other)
+      }
+    }
+}
+
+spec fn brought_by(place: TracedPlace, reached: Map<Text, Contact>, stay: Stay) -> Exposure? {
+  if stay.place_id != place.place_id or place.exposed_from != stay.starts_at { return none }
+  exposure_elsewhere(reached, stay)
+}
+
+// ## From the search's presences to the register
+
+proof fn presence_is_brought(
+  register: [Stay],
+  sick: SickAnimal,
+  forward: Chains,
+  place: TracedPlace,
+  animals: Map<Text, TracedAnimal>,
+  presence: Presence,
+  link: Exposure,
+) {
+  require forward.are_right(register, sick.origin(:forward))
+  require are_contacts_of(forward.reached, :forward, animals)
+  require forward.presences.has(presence), brought_by(place, forward.reached, presence.stay) == link
+  claim link.was_brought_to(place, register, animals)
+
+  prove first_visit(presence).is_in(forward.presences)
+  prove first_visit(presence).is_real(register, sick.origin(:forward))
+}
+
+proof fn brought_has_presence(
+  register: [Stay],
+  sick: SickAnimal,
+  forward: Chains,
+  place: TracedPlace,
+  animals: Map<Text, TracedAnimal>,
+  link: Exposure,
+) {
+  require forward.are_right(register, sick.origin(:forward))
+  require are_contacts_of(forward.reached, :forward, animals)
+  require is_first_of(place.exposed_from, place.place_id, forward.presences)
+  require link.was_brought_to(place, register, animals)
+  claim any presence in forward.presences {
+    brought_by(place, forward.reached, presence.stay) == link
+  }
+
+  from = place.exposed_from else return
+  prove any links: Size {
+    chains.is_linked(register, sick.origin(:forward), link.tag, from, links)
+  }
+
+  prove every links: Size {
+    if chains.is_linked(register, sick.origin(:forward), link.tag, from, links) {
+      Visit { tag: link.tag, place_id: place.place_id, at: from, links }.is_in(forward.presences)
+    }
+  }
+}
+
+proof fn brought_is_on_chain(
+  register: [Stay],
+  sick: SickAnimal,
+  forward: Chains,
+  place: TracedPlace,
+  animals: Map<Text, TracedAnimal>,
+  link: Exposure,
+) {
+  require forward.are_right(register, sick.origin(:forward))
+  require are_contacts_of(forward.reached, :forward, animals)
+  require link.was_brought_to(place, register, animals)
+  claim link.leads_to(place.place_id, register, sick)
+
+  via = forward.reached.get(link.tag)?.via else return
+  prove any links: Size {
+    chains.is_linked(register, sick.origin(:forward), via.tag, link.at, links)
+  }
+
+  prove every links: Size {
+    if chains.is_linked(register, sick.origin(:forward), via.tag, link.at, links) {
+      sick.is_traced(register, :forward, Visit {
+        tag: via.tag,
+        place_id: link.place_id,
+        at: link.at,
+        links,
+      })
+    }
+  }
+}
+
+proof fn exposures_are_right(
+  register: [Stay],
+  sick: SickAnimal,
+  forward: Chains,
+  places: [TracedPlace],
+  animals: Map<Text, TracedAnimal>,
+  exposures: Map<Int, Exposure>,
+) {
+  require forward.are_right(register, sick.origin(:forward))
+  require are_contacts_of(forward.reached, :forward, animals)
+  require every place in places {
+    is_first_of(place.exposed_from, place.place_id, forward.presences)
+      and is_first_for(place, forward.reached, forward.presences, exposures.get(place.place_id))
+  }
+
+  claim has_the_exposures(register, places, animals, exposures)
+  claim are_on_chains(register, sick, places, exposures)
+
+  prove every place in places {
+    every presence in forward.presences {
+      every link: Exposure {
+        if brought_by(place, forward.reached, presence.stay) == link {
+          link.was_brought_to(place, register, animals)
+        }
+      }
+    }
+  } by {
+    presence_is_brought(register, sick, forward, place, animals, presence, link)
+  }
+
+  prove every place in places {
+    every link: Exposure {
+      if link.was_brought_to(place, register, animals) {
+        link.leads_to(place.place_id, register, sick) and any presence in forward.presences {
+          brought_by(place, forward.reached, presence.stay) == link
+        }
+      }
+    }
+  } by {
+    brought_has_presence(register, sick, forward, place, animals, link)
+    brought_is_on_chain(register, sick, forward, place, animals, link)
+  }
+}
