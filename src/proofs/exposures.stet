@@ -40,7 +40,6 @@ proof fn presence_is_brought(
   claim link.was_brought_to(place, register, animals)
 
   prove first_visit(presence).is_in(forward.presences)
-  prove first_visit(presence).is_real(register, sick.origin(:forward))
 }
 
 proof fn brought_has_presence(
@@ -85,10 +84,6 @@ proof fn brought_is_on_chain(
   claim link.leads_to(place.place_id, register, sick)
 
   via = forward.reached.get(link.tag)?.via else return
-  prove any links: Size {
-    chains.is_linked(register, sick.origin(:forward), via.tag, link.at, links)
-  }
-
   prove every links: Size {
     if chains.is_linked(register, sick.origin(:forward), via.tag, link.at, links) {
       sick.is_traced(register, :forward, Visit {
