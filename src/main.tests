@@ -1582,6 +1582,23 @@ test "the contact is that of the earliest exposed animal among those that came f
   })
 }
 
+test "of two that came together, the earlier exposed counts, and then the first tag" {
+  (tag, boarded, expected) = each(
+    ("B", 7, on_crate(june(10, 7))),
+    ("9", 9, at_roma(june(10, 8))),
+    ("9", 8, on_crate(june(10, 8))),
+    ("B", 8, at_roma(june(10, 8))),
+  )
+  with_server(() => {
+    sale = roma_sale()
+    sale.crate.arrive(june(10, boarded), ["S", tag])
+    sale.crate.leave(june(10, 10), ["S", tag])
+    sale.buyer.arrive(june(10, 18), [tag])
+    expect notice_at(sale.buyer).contact == expected
+    check_upgrade_gives_same_contacts()
+  })
+}
+
 test "an animal that's in a yard and on a property at once gives the yard, and its herd mate doesn't count" {
   with_server(() => {
     sale = roma_sale()

@@ -113,6 +113,23 @@ def check_outbreak():
     return case, farms
 
 
+def check_contacts(farms):
+    """Each buyer's first tag was exposed on the first of that sale's vendors, before it was sold."""
+    page = call("/notices?limit=50")
+    notices = page["items"]
+    while page.get("next"):
+        page = call(f"/notices?limit=50&after={page['next']}")
+        notices += page["items"]
+
+    assert [notice["place_id"] for notice in notices] == farms[:1] + farms[FARMS:]
+    assert page["is_current"] and "contact" not in notices[0]
+    for n, notice in enumerate(notices[1:]):
+        sale, contact = n // FARMS, notice["contact"]
+        wanted = (at(sale - 1, 18) if sale else at(0, 0), "property", f"property {sale * FARMS}")
+        got = (datetime.fromisoformat(contact["at"]), contact["kind"], contact["place"])
+        assert wanted == got, (wanted, got)
+
+
 def check_visits(case, farms):
     def visit(farm, head):
         when = at(SALES + 1, 0).isoformat()
@@ -179,7 +196,9 @@ servers = [
 try:
     wait_until(lambda: all(map(is_up, PORTS)))
     check_handover()
-    check_visits(*check_outbreak())
+    case, farms = check_outbreak()
+    check_contacts(farms)
+    check_visits(case, farms)
 finally:
     for server in servers:
         server.terminate()
