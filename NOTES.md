@@ -50,7 +50,4 @@
 - A case gives no notice for a property that's `cleared` in it.
 - A visit with bad input gets 400 even if its case is unknown or closed, and a second withdrawal gets 404 even in a closed case.
 - Closing a case waits for the visits and withdrawals that are under way in it, but not for their trace. If its list lacks one, it's never current again.
-- A notice's `contact` is the last link of one animal's chain from the sick one. Of those that were on the property at its `exposed_from`, and had been exposed at another place by then, it's the one with the earliest `exposed_at`, and then the first tag. With no such animal, there's no `contact`.
-- Of several open cases, a notice has the `contact` with the earliest `at`, and then that of the case that was opened first. A case in which the property is `cleared` gives none.
 - An animal that two places could have exposed at one instant was exposed where its chain shows, so a `contact` agrees with that chain.
-- Whether a `contact` names a property goes by who keeps it when the notice is read.

@@ -23,7 +23,7 @@ Once it's listening, this sells a steer, and then finds a sick animal in the her
     api /cases --json '{"tag":"982 000000000001","place_id":1,"sources_from":"2026-10-20T00:00:00Z","infectious_from":"2026-11-05T00:00:00Z","found_at":"2026-11-12T00:00:00Z"}'
     sleep 2; api /cases/1
 
-That lists Wattle Downs as `critical`, and Ironbark as `high` with an earliest contact of 2026-11-09T05:00:00.000Z. Both are `due` a visit. This records that a vet tested the steer at Ironbark, and that it hadn't caught the disease before the 18th:
+That lists Wattle Downs as `critical`, and Ironbark as `high` with an earliest contact of 2026-11-09T05:00:00.000Z. Both are `due` a visit, and `api /notices` shows what their farmers are told. This records that a vet tested the steer at Ironbark, and that it hadn't caught the disease before the 18th:
 
     api /cases/1/visits --json '{"place_id":2,"at":"2026-11-25T00:00:00Z","result":"clear","tags":["982000000000002"],"clear_before":"2026-11-18T00:00:00Z"}'
     sleep 2; api /cases/1
@@ -53,7 +53,7 @@ Each takes a bearer token, except `GET /healthz`. A write may have an `idempoten
 | `GET /cases/:id/visits` | Officers | Lists its visits in the order recorded, with `recorded_by` and, once withdrawn, `withdrawn_at` and `withdrawn_by` |
 | `DELETE /visits/:id` | Officers | Withdraws a mistaken visit, which stays on record |
 | `POST /cases/:id/close` | Officers | Stops revising a case, and ends its notices. Recording or withdrawing a visit in it then gets 409 |
-| `GET /notices` | All | Lists the caller's own properties that need a visit, or every one for an officer |
+| `GET /notices` | All | Lists the caller's own properties that need a visit, or every one for an officer, and where their cattle met the disease |
 
 ## Reading a case
 
@@ -94,6 +94,19 @@ Each listed property has the first `status` that fits:
 
 **One untested traced animal keeps its whole herd `due`.** While it's still there, it exposes its tested herd mates again from their `clear_before`, or, if it's only a possible source, it may still have the disease itself. `GET /cases/:id/animals?last_place_id=` lists the traced animals that were last there.
 
+## Notices
+
+A property has one notice, with the greatest urgency and the earliest contact of the open cases that list it and haven't cleared it:
+
+    {"place_id":7,"name":"Myall Creek","urgency":"high","earliest_contact":"2026-06-10T18:00:00.000Z",
+     "contact":{"at":"2026-06-10T08:00:00.000Z","kind":"saleyard","place":"Roma Saleyards"}}
+
+`contact` tells the farmer which mob to keep apart. Take the animals that were on the property at its `exposed_from`, and had been exposed at another place by then. Choose the one with the earliest `exposed_at`, and then the first tag. `contact` is the last link of that animal's chain from the sick one: its time, its place's `kind`, and that place's name. With no such animal there's no `contact`, as when only the sick animal came, or only a possible source was there.
+
+**If the link was on someone else's property, `place` is `another property`,** since a farmer never sees the name of another traced one. Officers get the name, and so does that property's present keeper.
+
+Of several cases, the notice has the `contact` with the earliest `at`, and then that of the case that was opened first. It follows late reports, visits and withdrawals, and a change of `contact` alone doesn't raise a case's `revision`.
+
 ## A stop that's reported at only one end
 
 An animal with no reported departure stays until a report from elsewhere stands in for it, and likewise back from a departure with no arrival. For a truck or a saleyard, there are two more rules:
@@ -107,7 +120,9 @@ So if a yard reports a steer in at 18:00 and never out, and its buyer reports it
 
 - **Urgency counts only links and time.** It takes no account of the disease, the size of a herd or how long a contact lasted.
 - **No chain starts from an `infected` visit.** Open another case on that animal to trace it.
-- **`cleared` goes only by traced animals.** Once they've gone, any `clear` visit clears the property, however few of its other cattle were tested. An animal whose departure was never reported counts as still there.
+- **`cleared` goes only by traced animals.** Once they've gone, any `clear` visit clears the property, however few of its other cattle were tested. An animal whose departure was never reported counts as still there. That goes for the property where the sick animal was found too, but an `infected` visit there keeps its notice.
+- **A `contact` is only the first.** Cattle that were exposed elsewhere may have come later, and the notice doesn't mention them.
+- **A `contact` can hint at another property.** A buyer who knows where an animal was at that time can tell which one is meant. Trucks and saleyards are always named, so don't register one under a property's name.
 - **A closed case isn't traced again,** so wait until it's current before you close it.
 - **An empty truck or yard passes nothing on.** Animals are linked only if they were there together. For a disease that lingers in a place, such as foot-and-mouth, the list will be too short.
 - **A missing report is filled in toward more visits.** An animal is taken to have been at a place until it's next reported elsewhere, or since it last was, so some visits will be needless, and a late report can take a property off the list. A place where the animal was never reported or found can't be filled in.
@@ -139,6 +154,7 @@ The rules' numbers are those in NOTES.md. No proof sees what a SQL statement doe
 - It has just the animals and the places that chains reach, each once. An animal's `exposed_at` is the earliest that any chain gives, and its `source_at` the latest.
 - A place's urgency is exactly what the table above gives for the fewest links to it. Its contact times are the earliest that any chain gives, and it counts each of its animals once.
 - The most urgent places come first, and then the earliest. That still holds once trucks and saleyards have been taken out.
+- Each place that it has gets just the `contact` that "Notices" gives for one case, or none. That's a real meeting with another animal that a chain had reached, and the animal was at the place then or later (rule 14). That it's saved and shown rightly, and the choice between cases, are only tested.
 
 **Visits** (rules 2 to 4 and 11), given a case's visits in force and its trace:
 - They put no animal anywhere. They hide one just when "Vets' visits" says so: a `clear` visit names it, the time is before that visit's `clear_before`, and it's neither the sick animal nor named by an `infected` visit.
@@ -168,15 +184,16 @@ By the database, which refuses a commit that breaks one of these:
 - A withdrawal names the report's maker or an officer. That it names the caller is only tested.
 
 By the server, on every call:
-- `GET /places` and `GET /notices` fail rather than send a keeper someone else's place (rule 6). They're the only replies to keepers that name a place.
+- `GET /places` and `GET /notices` fail rather than send a keeper someone else's place (rule 6). Notices also fail rather than name someone else's property in a `contact`, going by the kind and the keeper that the database gives. They're the only replies to keepers that name a place.
 
 ### Only tested
 
-- Against a model that works from the reports and visits alone, on drawn reports, visits, withdrawals and cases: the server's properties, statuses, traced animals, chains and notices, and that any of those that's marked current has every report and visit. The model knows nothing of their order, or of another case's visits (rules 12 and 13).
+- Against a model that works from the reports and visits alone, on drawn reports, visits, withdrawals and cases: the server's properties, statuses, traced animals, chains and notices, and that any of those that's marked current has every report and visit. The model knows nothing of their order, or of another case's visits (rules 12 and 13). For a `contact`, it takes each animal's last link from the server's chain, once it has found that chain real and earliest (rules 14 to 16).
+- That a change of `contact` alone leaves `revision` as it was, and that an upgrade gives open cases the contacts that a trace would.
 - Against another: where each animal is listed, the sick one included, and that opening a case changes no other.
 - That a visit leaves another case current and at the same revision (rule 13), and in a race, that no visit or withdrawal is saved after its case is closed.
 - That only an account's newest token works.
 - On drawn reports, withdrawals and handovers, that only a place's present keeper and officers can see it or report for it (rule 10), and in a race, that nothing of the seller's is saved after a handover.
 - That the look-up returns just the stays asked for, which the trace's proof assumes.
-- That no reply to a keeper depends on another property's name, or on whether one further down a chain is traced. A farmer's, a carrier's and a saleyard's replies are compared in two worlds that differ only in that, and every route is tried as another farmer.
+- That no reply to a keeper depends on another property's name, even one where their `contact` was, or on whether one further down a chain is traced. A farmer's, a carrier's and a saleyard's replies are compared in two worlds that differ only in that, and every route is tried as another farmer.
 - On the whole server: the rest of the SQL and the replies, late and withdrawn reports, races, crashes and lost replies, and a large outbreak on two copies.
