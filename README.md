@@ -137,42 +137,46 @@ So if a yard reports a steer in at 18:00 and never out, and its buyer reports it
 
 ## What's proved, and what's tested
 
-The rules' numbers are those in NOTES.md. No proof sees what a SQL statement does, so each stops at the database.
+The rules' numbers are those in NOTES.md.
 
 ### Proved
 
-**Stays** (rules 2, 5 and 9), given an animal's reports:
-- They cover every instant at which the rules here and in NOTES.md put it at a place, and no other. The order of the reports, and repeats of them, make no difference to that.
-- It's wherever it was reported, and after an arrival it stays at least until it's next reported, or for a week on a truck or in a yard. It's never there between leaving and coming back.
-- If a place reports it arriving and then leaving, it's there throughout, unless another place reports it in between and more than a day from both. On a truck or in a yard, that's for a stay of up to a week.
-- A property's report that's up to a day early doesn't take it out of the first week of a stop that has no departure. A truck or a yard holds it only within a week of its own reports, or between an arrival and a departure there.
-- The extra day and the week's limit take nothing from a stop that's reported at both ends, and change no stay on a property.
-- Its last place and `left_at` are where and when its latest stay ends, with no day and no limit. If it's still on a property, it's listed on one. Other ties, and that the replies show this, are only tested.
+**No proof sees the database.** Each takes the reports, stays and visits that it's handed to be the right ones. Fetching those, saving a trace and showing it to a caller are only tested, except where this section or the next says otherwise. The proofs also go by what was reported, so the limits above still apply.
 
-**The trace** (rules 1 to 4), both forward and backward, whenever it finishes and the database gives it the stays that it asks for. Those are the stays that are left once animals have been cleared, and this is before any `infected` visit is added:
+**Where an animal was** (rules 2, 5 and 9). A *stay* is its time at one place, and a *stop* is a stay on a truck or in a yard.
+- It's traced just where and when the rules here and in NOTES.md put it. The order of its reports, and sending one twice, make no difference.
+- It's wherever it was reported, and is never at a place between leaving it and coming back.
+- After an arrival it stays at least until it's next reported, though a stop may end after a week.
+- If a place reports it arriving, and **that place's next report** has it leaving, it's there throughout. Only a report from elsewhere that's more than a day from both ends can cut into that. For a stop, this is promised only if it lasts a week or less.
+- The extra day and the week's limit take nothing from a stop that's reported in that way, however long it is, and change no stay on a property.
+- Those two promises don't cover the time between two arrivals in a row, or two departures. So a yard that scans an animal in twice can lose contacts between the two scans.
+- If a stop has no departure, a property's report that's up to a day early can't cut its first week short.
+- Its last place and `left_at` are where and when its latest stay ends, without the extra day or the week's limit. If it's still on a property, its last place is a property. Other ties are only tested.
+
+**The trace** (rules 1 to 4 and 14), forward and backward, before any `infected` visit is added. Nothing proves that it finishes, or how soon.
 - Every chain runs forward in time, and each link is an instant at which both animals were at that place.
 - It has just the animals and the places that chains reach, each once. An animal's `exposed_at` is the earliest that any chain gives, and its `source_at` the latest.
-- A place's urgency is exactly what the table above gives for the fewest links to it. Its contact times are the earliest that any chain gives, and it counts each of its animals once.
-- The most urgent places come first, and then the earliest. That still holds once trucks and saleyards have been taken out.
-- Each place that it has gets just the `contact` that "Notices" gives for one case, or none. That's a real meeting with another animal that a chain had reached, and the animal was at the place then or later (rule 14). That it's saved and shown rightly, and the choice between cases, are only tested.
+- A place has the urgency that the table above gives for the fewest links to it, and the earliest contact times that any chain gives. It counts each of its animals once.
+- The most urgent properties come first, and then the earliest.
+- In each case, a traced place gets just the `contact` that "Notices" describes, or none. That's a real meeting with an animal that a chain had reached, and the exposed animal was at the place then or later. Who gets a notice, and the choice between cases, are only tested.
 
-**Visits** (rules 2 to 4 and 11), given a case's visits in force and its trace:
-- They put no animal anywhere. They hide one just when "Vets' visits" says so: a `clear` visit names it, the time is before that visit's `clear_before`, and it's neither the sick animal nor named by an `infected` visit.
-- The list has each property that a chain still reaches or that has an `infected` visit, once, and no other. One with no `infected` visit is just as the trace gave it, and none is less urgent or later than its chains make it.
-- Each status, and an infected property's fields, are what that section says. For `cleared`, that's so long as the database gives the stays that are asked for.
-- The most urgent still come first, and then the earliest.
+**Vets' visits** (rules 2 to 4 and 11):
+- A visit puts no animal anywhere. It hides one only if it's `clear` and names it, and then for just the time before its `clear_before`. It never hides the sick animal, or one that an `infected` visit names. That the trace is run with those animals hidden is only tested.
+- The list has each property that a chain still reaches or that has an `infected` visit, once, and no other.
+- A property with no `infected` visit is just as the trace gave it. One that has such a visit is never less urgent, or later, than its chains make it.
+- Each `status`, and an infected property's fields, are what "Vets' visits" says, and the list stays in order.
 
-That the visits are read rightly, and that these steps are given them and the right stays, is only tested. So are the notices.
-
-**The sick animal** (rule 7), given its case and its reports:
+**The sick animal** (rule 7), in its own case:
 - It's taken to have moved just when "Reading a case" says so.
-- Until then, any page that shows it has it where it was found, with no `left_at`, and its stays in its own case keep it there. That it's on the list, and that `?last_place_id=` agrees, are only tested.
-- In its own case, it's still wherever it was reported, at those instants. The rest of its stays there, and that the trace is given them, are only tested.
+- Until then, any page of animals that has it shows it where it was found, with no `left_at`. That it's on one of the pages, and that `?last_place_id=` agrees, are only tested.
+- So long as it hasn't moved, its stays keep it there. They always have it wherever it was reported, at those instants. The rest of its stays, and that the trace uses them, are only tested.
 
-**What the code can reach:**
-- A trace reads the register's *edition*, which is the number that `is_current` compares, before it reads any report or stay. It does the same for its own case's visits, and asks for no other case's (rules 5 and 13).
+**Who can do what:**
 - Only the routes marked above for keepers or for all, and `/healthz`, admit anyone but an officer (rule 6). Telling an officer from a keeper is only tested.
-- Apart from migrations, only making or withdrawing a report writes to the stays. Opening a case makes at most one write, and can't write a report or a list. Working out a trace writes nothing, and reads no other case. That those statements, and the ones that save a trace, touch only their own case is only tested (rule 8).
+- Apart from migrations, only making or withdrawing a report changes the stays that all cases share.
+- Opening a case can't write a report or a list. Working out a trace writes nothing, can't read any case's saved list, and asks for no other case's visits. That opening a case and saving its trace leave every other case alone is only tested (rules 8 and 13).
+
+**Whether a list is current** (rule 5). The database's *edition* is a number that rises whenever the reports change. A trace notes it before it reads any report or stay, and does the same for its case's visits. Only that order is proved. That `is_current` comes out right is partly checked as it runs, and otherwise tested.
 
 ### Checked as it runs
 
