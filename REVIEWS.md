@@ -47,3 +47,45 @@ Each of these follows README.md or NOTES.md, and I saw each happen. Dates are in
 - Strangers and other keepers on the officers' routes and on someone else's reports, and `idempotency-key` repeated, raced and reused.
 - Odd names, tags, times, ids and paging.
 - 110 reports of one mob of 5,000. All were accepted, though they slowed from 1.5 s to 9 s each.
+
+## 2027-01-08, a second review, of 35b6de8
+
+The code is as it was above, so that bug and those questions stand. This looked at long histories, upgrades, failures of the database and sick animals with missing reports. It found two bugs, each of which needs unusual conditions. No list or notice differed from what the rules give.
+
+### Bug 1: once a herd has about 2,350 reports, its next gets 500, and so does a withdrawal
+
+**Input.** Register two properties, Dairy and Block, and take 500 tags. Each day from 2020-01-01, report all 500 `left` one of them at 06:00 and `arrived` at the other at 08:00, turn about. That makes 2,350 reports in a little over three years. A herd that went out and back daily would have as many in 20 months.
+
+I sent 920 through the API on one database. To save hours, I loaded most of a longer history into another by SQL, in commits that passed the database's own check of the stays. Every reply below is the built server's.
+
+**Right answer.** 201 for each report, and 204 for a withdrawal. README.md allows 5,000 animals in a report, and sets no limit on an animal's history.
+
+**What it did.**
+- Report 1,001 took 3 s, and report 2,301 took 7 s.
+- Report 2,351 got 500: "this needs more than a request's memory limit of 268435456 bytes: it may have been done". It wasn't saved. A retry got 500 too, and so did **a buyer's report of those cattle arriving.**
+- The same movement was accepted as two reports of 250, though nothing tells the keeper to try that.
+- After two such movements, **an officer's `DELETE /reports/:id` of a report of all 500 got 500, twice,** and the report stayed in force. A withdrawal can't be split.
+
+### Bug 2: an upgrade straight after a first large trace keeps the service down for 10 minutes
+
+**Input.** On a new database, run a build of b178b00, from before notices had a `contact`. Send the reports of test/outbreak.py for 60 sales, which is 300,000 animals on 1,220 properties, but leave the last 100 head out of each of the yard's departures. Then open its case. As soon as that's current, stop the server and start this build.
+
+**Right answer.** It's listening in seconds. With a wait of 90 s before the stop, the same upgrade took 6 s.
+
+**What it did.** It stayed in the step `fill_contacts` for 580 s, and for 14 minutes in another run on a busier machine. It served nothing meanwhile, and README.md has every other copy stopped for an upgrade. A database that has already had this step isn't affected.
+
+### For the owner to decide
+
+These go on from the eight above. Each follows the written rules, and I saw each happen. Dates are in June 2026. In 9 and 10, Roma has the sick S and another animal, A, on the 10th from 08:00 to 16:00, and S arrives at Home at 18:00.
+
+9. **Should a farmer who knows only the day be able to report cattle coming home unsold?** Far reports A leaving at 06:00, and arriving back "on the 10th", as 00:00. A is then taken never to have come back, and its last place is Roma. Far falls from `high` to `medium`, with no `contact`, and is off the list if the case's times begin at 07:00. If Far gives 00:00 for both, the return is refused with 409, and Far is `medium` again.
+10. **Should opening a case warn that no report has its tag?** A goes to Buyer. With S's tag mistyped, the case is accepted and becomes current, with Home `critical` and Buyer missing. It even counts animals, since S is traced as a herd mate.
+11. **Should a possible source's other buyers be listed?** Far sells A to Home on the 3rd, where S is later found, and its herd mate B to Other on the 5th. Far is listed as a possible source, and B is traced, but Other isn't listed, even after an `infected` visit at Far.
+
+### What else I tried, and found right
+- 1,100 drawn districts, in which the sick animal's reports were missing, tied or at odds with where it was found, against a new model: lists, animals' times and 2,142 contacts. The model took the place of each animal's last link from the server. 500 of them were loaded and traced by builds of b178b00 or 7dbb214, and then upgraded.
+- Upgrades from both of those with 300,000 animals, after the 90 s wait. They took 6 and 20 s, and gave the notices that a new trace did.
+- 1,075 reports and 235 withdrawals, over 18,000 tags with mixed histories, at a microsecond either side of a day, a week and the start of 1970. The database's check refused none.
+- Cutting 318 of the database's connections during 1,319 reports, which were retried under their keys. Each was saved once, and the case was right 41 s after the last cut.
+- A case of 2,000,000 animals (22 s), 20 cases of 30,000 properties each (22 s in all) with their notices paged, and a chain of 2,999 links.
+- 40 reports of 5,000 head at once, closing a case during its trace, and a new case among six large ones that steady reports kept behind.
