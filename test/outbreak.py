@@ -5,45 +5,17 @@ Each sale takes 5,000 head from 20 properties, and sends them to 20 others, whic
 The reports are sent in a random order, several at once, after the case has been opened.
 Then vets visit every property. Before all that, one is handed over while its seller is reporting.
 """
-import json
 import os
 import random
-import subprocess
 import time
 import urllib.error
-import urllib.request
 from concurrent.futures import ThreadPoolExecutor
 from datetime import datetime, timedelta, timezone
 
+from service import add_places, call, running, send, wait_until
+
 SALES = int(os.environ.get("SALES", 8))
 FARMS, MOB = 20, 250
-TOKEN = "a-token-for-this-test-alone"
-PORTS = [int(os.environ["PORT"]) + n for n in range(2)]
-
-
-def call(path, body=None, port=None, token=TOKEN, method=None):
-    request = urllib.request.Request(
-        f"http://127.0.0.1:{port or random.choice(PORTS)}{path}",
-        data=None if body is None else json.dumps(body).encode(),
-        headers={"Authorization": f"Bearer {token}", "Content-Type": "application/json"},
-        method=method,
-    )
-    with urllib.request.urlopen(request, timeout=60) as reply:
-        return None if reply.status == 204 else json.load(reply)
-
-
-def wait_until(is_done):
-    deadline = time.monotonic() + 300
-    while not is_done():
-        assert time.monotonic() < deadline, "gave up waiting"
-        time.sleep(0.2)
-
-
-def is_up(port):
-    try:
-        return call("/places", port=port)
-    except OSError:
-        return False
 
 
 def at(sale, hour):
@@ -55,13 +27,6 @@ def tags(sale):
     return [f"{sale * FARMS * MOB + n:032}" for n in range(FARMS * MOB)]
 
 
-def add_places(kind, role, count):
-    keeper = call("/accounts", {"name": role, "role": role})["id"]
-    names = [f"{kind} {n}" for n in range(count)]
-    bodies = [{"kind": kind, "code": name, "name": name, "keeper_id": keeper} for name in names]
-    return [call("/places", body)["id"] for body in bodies]
-
-
 def reports_of(sale, yard, farms):
     head = tags(sale)
     yield yard, "arrived", at(sale, 8), head
@@ -69,11 +34,6 @@ def reports_of(sale, yard, farms):
     for n in range(FARMS):
         yield farms[sale * FARMS + n], "left", at(sale, 6), head[n * MOB : (n + 1) * MOB]
         yield farms[(sale + 1) * FARMS + n], "arrived", at(sale, 18), head[n::FARMS]
-
-
-def send(report):
-    place, movement, when, head = report
-    call(f"/places/{place}/reports", {"movement": movement, "at": when.isoformat(), "tags": head})
 
 
 def check_outbreak():
@@ -189,17 +149,8 @@ def check_handover():
         assert min(sum(accepted), 50) == inherited
 
 
-servers = [
-    subprocess.Popen(os.environ["PROGRAM"], env={**os.environ, "PORT": str(port), "ADMIN_TOKEN": TOKEN})
-    for port in PORTS
-]
-try:
-    wait_until(lambda: all(map(is_up, PORTS)))
+with running(copies=2):
     check_handover()
     case, farms = check_outbreak()
     check_contacts(farms)
     check_visits(case, farms)
-finally:
-    for server in servers:
-        server.terminate()
-        server.wait()

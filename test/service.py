@@ -1,0 +1,67 @@
+"""What the scripts share: starting the built server, and calling it."""
+import json
+import os
+import random
+import subprocess
+import time
+import urllib.request
+from contextlib import contextmanager
+
+TOKEN = "a-token-for-this-test-alone"
+ports = []
+
+
+@contextmanager
+def running(copies=1):
+    """Runs that many copies of the server on one database. Each call goes to any of them."""
+    ports[:] = [int(os.environ["PORT"]) + n for n in range(copies)]
+    servers = [
+        subprocess.Popen(os.environ["PROGRAM"], env={**os.environ, "PORT": str(port), "ADMIN_TOKEN": TOKEN})
+        for port in ports
+    ]
+    try:
+        wait_until(lambda: all(map(is_up, ports)))
+        yield
+    finally:
+        for server in servers:
+            server.terminate()
+            server.wait()
+
+
+def call(path, body=None, port=None, token=TOKEN, method=None):
+    request = urllib.request.Request(
+        f"http://127.0.0.1:{port or random.choice(ports)}{path}",
+        data=None if body is None else json.dumps(body).encode(),
+        headers={"Authorization": f"Bearer {token}", "Content-Type": "application/json"},
+        method=method,
+    )
+    with urllib.request.urlopen(request, timeout=60) as reply:
+        return None if reply.status == 204 else json.load(reply)
+
+
+def wait_until(is_done, seconds=300):
+    deadline = time.monotonic() + seconds
+    while not is_done():
+        assert time.monotonic() < deadline, f"gave up waiting after {seconds} s"
+        time.sleep(0.2)
+
+
+def is_up(port):
+    try:
+        return call("/places", port=port)
+    except OSError:
+        return False
+
+
+def add_places(kind, role, count):
+    keeper = call("/accounts", {"name": role, "role": role})["id"]
+    names = [f"{kind} {n}" for n in range(count)]
+    bodies = [{"kind": kind, "code": name, "name": name, "keeper_id": keeper} for name in names]
+    return [call("/places", body)["id"] for body in bodies]
+
+
+def send(report):
+    """Returns its id."""
+    place, movement, when, head = report
+    body = {"movement": movement, "at": when.isoformat(), "tags": head}
+    return call(f"/places/{place}/reports", body)["id"]
