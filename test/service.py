@@ -65,3 +65,18 @@ def send(report):
     place, movement, when, head = report
     body = {"movement": movement, "at": when.isoformat(), "tags": head}
     return call(f"/places/{place}/reports", body)["id"]
+
+
+def open_case(tag, place, since, found_at):
+    """Returns the path of a case that's traced from one time in both directions."""
+    times = {"sources_from": since, "infectious_from": since, "found_at": found_at}
+    body = {"tag": tag, "place_id": place, **{name: at.isoformat() for name, at in times.items()}}
+    return "/cases/%d" % call("/cases", body)["id"]
+
+
+def traced(cases, seconds=300):
+    """Returns the cases once they're all current, which has to be within that time."""
+    started = time.monotonic()
+    wait_until(lambda: all(call(case)["case"]["is_current"] for case in cases), seconds)
+    print(f"current in {time.monotonic() - started:.1f} s")
+    return [call(case) for case in cases]
