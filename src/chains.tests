@@ -1,3 +1,4 @@
+import random { Rng }
 import ./herds { drawn_register, hour, hours, last_hour, look_up, model, stay_at }
 
 fn from_a0(register: [Stay], since: Int = 0) -> Map<Text, Contact> {
@@ -49,4 +50,78 @@ test "the animals reached, and when, agree with the model" {
     expect Map.of_pairs(from_a0(register, since).map((tag, contact) => (copy tag, contact.at)))
       == expected
   }
+}
+
+// Each round follows its animals through the whole of their stays, and looks at every other stay.
+fn plain_search(register: [Stay], since: Int) -> Map<Text, Contact> {
+  var reached = Map<Text, Contact>()
+  reached["A0"] = Contact { at: hour(since), via: none, round: 0 }
+  for round in 0..register.size {
+    hosts = register.filter_map(stay => {
+      contact = try reached.get(stay.tag)
+      if contact.round == round { stay.since(contact.at) } else { none }
+    })
+
+    for visitor in register {
+      for host in hosts.sorted_by(stay => stay.starts_at) {
+        at = max(host.starts_at, visitor.starts_at)
+        if host.place_id != visitor.place_id or at > min(host.ends_at, visitor.ends_at) { continue }
+        if reached.get(visitor.tag) is some(known) and known.at <= at { continue }
+
+        via = Meeting { tag: host.tag, place_id: host.place_id }
+        reached[visitor.tag] = Contact { at, via, round: round + 1 }
+      }
+    }
+  }
+
+  reached
+}
+
+test "of chains that tie, it finds the one that a search with no short cuts does" (seed: u32) {
+  (register, since) = (drawn_register(seed), Int(seed % 8))
+  expect from_a0(register, since) == plain_search(register, since)
+}
+
+// ## How much a search reads
+
+const mobs = 120
+
+// Each day's animal takes the same drawn route, which begins with a night at place 0 that overlaps
+// the next one's. So chains get long, and lead again and again to places that hold many at once.
+fn drawn_supply_line(edit rng: Rng) -> List<Stay> {
+  var route: List<(Int, Int)> = [(0, 26)]
+  for _ in 0..rng.between(1, 4) {
+    route.push((rng.below(4), [2, 26, 240, 1200, 100_000][rng.below(5)]))
+  }
+
+  var register = List<Stay>()
+  for day in 0..mobs {
+    var from = 24 * day
+    for (place_id, length) in route {
+      register.push(stay_at("A{day}", place_id, from, from + length))
+      from += length + 4
+    }
+  }
+
+  register
+}
+
+// A stay is read for its animal, and for its place, when that's first reached and when an earlier
+// chain is found. A search that goes back over old ground reads it for most of the 120 links.
+test "a search reads each stay only a few times, however long its chains get" (seed: u32) {
+  var rng = random.new(seed), register = drawn_supply_line(edit rng)
+  var origin = Origin { tag: "A{rng.below(mobs / 2)}", at: hour(0) }
+  if rng.chance(0.5) {
+    register = register.map(mirror_stay)
+    origin = Origin { tag: origin.tag, at: mirror(hour(0)), course: :back_to(mirror(stays.no_end)) }
+  }
+
+  var stays_read = 0
+  _ = follow(origin, wanted => {
+    found = look_up(register, wanted)
+    stays_read += found.size
+    found
+  })
+
+  expect stays_read <= 8 * register.size
 }
