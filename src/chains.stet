@@ -1,7 +1,8 @@
 // Follows chains of contact forward in time from one animal. Round 1 finds its companions, round 2
 // their later companions, and so on. An animal is followed again if a longer chain reaches it
-// earlier. Each round asks only for the stays that it needs, so the size of a trace doesn't depend
-// on the size of the register. reversal.stet has the same search run backward.
+// earlier, but its companions are then sought only in the time that it has gained. Each round asks
+// only for the stays that it needs, so the size of a trace doesn't depend on the size of the
+// register. reversal.stet has the same search run backward.
 import ./stays { Stay }
 
 part reversal, proofs/chains, proofs/reversal
@@ -71,18 +72,18 @@ fn search<E>(origin: Origin, course: Course, fetch: fn(Wanted) -> List<Stay> fai
 
   var reached = Map<Text, Contact>(), presences = List<Presence>()
   reached[origin.tag] = Contact { at: origin.at, via: none, round: 0 }
-  var round: Size = 0
+  var round: Size = 0, newest = Newest()
+  newest[origin.tag] = none
   loop {
     invariant every _, contact in reached { contact.round <= round }
     invariant every register: List<Stay> {
       if was_seen_in(register) {
         runs_forward(register, origin, reached)
-          and has_followed(register, reached, presences, round)
+          and has_followed(register, reached, presences, newest)
           and has_counted(register, origin, reached, presences, round)
       }
     }
 
-    newest = reached_in(reached, round)
     if newest.is_empty() {
       prove every register: List<Stay> {
         if was_seen_in(register) {
@@ -90,7 +91,7 @@ fn search<E>(origin: Origin, course: Course, fetch: fn(Wanted) -> List<Stay> fai
             and has_just_their_visits(register, origin, presences)
         }
       } by {
-        last_round_has_all(register, origin, reached, presences, round)
+        last_round_has_all(register, origin, reached, presences, newest, round)
       }
 
       return Chains { reached, presences }
@@ -98,30 +99,32 @@ fn search<E>(origin: Origin, course: Course, fetch: fn(Wanted) -> List<Stay> fai
 
     spec before = reached
     spec listed = presences
-    own = look(course, :of_animals(copy newest), fetch)
+    own = look(course, :of_animals(newest.keys()), fetch)
     risky = after_contact(reached, own)
     presences += risky.map(stay => Presence { stay, links: round })
 
-    hosts = hosts_by_place(risky)
+    fresh = not_yet_followed(newest, risky)
+    hosts = hosts_by_place(fresh)
     spans = windows(hosts)
     visitors = look(course, :during(copy spans), fetch)
-    meet(edit reached, round + 1, hosts, visitors)
+    next = meet(edit reached, round + 1, hosts, visitors)
 
     prove every register: List<Stay> {
       if was_seen_in(register) {
         runs_forward(register, origin, reached)
-          and has_followed(register, reached, presences, round + 1)
+          and has_followed(register, reached, presences, next)
           and has_counted(register, origin, reached, presences, round + 1)
       }
     } by {
-      round_runs_forward(register, origin, before, reached, round, own, risky, hosts, visitors)
+      round_runs_forward(register, origin, before, reached, round, own, fresh, hosts, visitors)
       round_is_followed(
-        register, before, reached, listed, presences, round, newest, own, risky, hosts, spans,
+        register, before, reached, listed, presences, newest, next, own, risky, fresh, hosts, spans,
         visitors,
       )
       round_is_counted(register, origin, before, reached, listed, presences, round, own, risky)
     }
 
+    newest = next
     round += 1
   }
 }
@@ -277,13 +280,9 @@ spec fn is_reached_by(reached: Map<Text, Contact>, tag: Text, at: Moment) -> Boo
 
 // ## The steps of a round
 
-fn reached_in(reached: Map<Text, Contact>, round: Size) -> List<Text> {
-  claim every tag, contact in reached {
-    if contact.round == round { result.has(tag) }
-  }
-
-  reached.filter_map((tag, contact) => if contact.round == round { some(copy tag) } else { none })
-}
+// The animals that the last round reached. Any that had been reached before has that later time,
+// from which it has already been followed.
+type Newest = Map<Text, Moment?>
 
 // Cuts off the part of each stay that came before its animal was reached.
 fn after_contact(reached: Map<Text, Contact>, stays: [Stay]) -> List<Stay> {
@@ -300,6 +299,25 @@ fn after_contact(reached: Map<Text, Contact>, stays: [Stay]) -> List<Stay> {
   stays.filter_map(stay => {
     contact = try reached.get(stay.tag)
     stay.since(contact.at)
+  })
+}
+
+// Cuts off the part of each stay that an earlier round followed, which can reach nobody sooner.
+// Otherwise each link of a long chain that leads to one feedlot would read its whole herd again.
+fn not_yet_followed(newest: Newest, risky: [Stay]) -> List<Stay> {
+  claim every fresh in result {
+    any stay in risky { is_fresh_part(newest, stay, fresh) }
+  }
+
+  claim every stay in risky {
+    if has_fresh_part(newest, stay) {
+      any fresh in result { is_fresh_part(newest, stay, fresh) }
+    }
+  }
+
+  risky.filter_map(stay => match try newest.get(stay.tag) {
+    some(followed_from) => stay.before(followed_from)
+    none => some(copy stay)
   })
 }
 
@@ -328,17 +346,17 @@ fn hosts_by_place(risky: [Stay]) -> Hosts {
   hosts
 }
 
+// Each host has its own, since a busy place may have had any number of animals between two.
 fn windows(hosts: Hosts) -> List<Window> {
-  proved require are_in_order(hosts)
   claim every _, here in hosts {
     every host in here {
       any window in result { window.surrounds(host) }
     }
   }
 
-  hosts.map((place_id, here) => {
-    Window { place_id, starts_at: here[0].starts_at, ends_at: here[here.size - 1].ends_at }
-  })
+  hosts.values().flat_map(here => here.map(host => {
+    Window { place_id: host.place_id, starts_at: host.starts_at, ends_at: host.ends_at }
+  }))
 }
 
 // Of the hosts that this stay overlaps, the one that it meets first.
@@ -357,7 +375,7 @@ fn first_met(hosts: Hosts, visitor: Stay) -> read Stay? {
   if host.starts_at <= visitor.ends_at { host } else { none }
 }
 
-fn meet(edit reached: Map<Text, Contact>, round: Size, hosts: Hosts, visitors: [Stay]) {
+fn meet(edit reached: Map<Text, Contact>, round: Size, hosts: Hosts, visitors: [Stay]) -> Newest {
   proved require are_in_order(hosts)
   claim only_gets_earlier(old reached, reached)
   claim every tag, contact in reached {
@@ -366,13 +384,19 @@ fn meet(edit reached: Map<Text, Contact>, round: Size, hosts: Hosts, visitors: [
   }
 
   claim every visitor in visitors { has_met_hosts(reached, hosts, visitor) }
+  claim are_changes(result, old reached, reached)
 
+  var newest = Newest()
   for visitor in visitors {
     host = first_met(hosts, visitor) else continue
     at = max(host.starts_at, visitor.starts_at)
-    if reached.get(visitor.tag) is some(known) and known.at <= at { continue }
+    known_at = reached.get(visitor.tag)?.at
+    if known_at is some(known) and known <= at { continue }
 
+    if not newest.has(visitor.tag) { newest[visitor.tag] = known_at }
     via = Meeting { tag: host.tag, place_id: host.place_id }
     reached[visitor.tag] = Contact { at, via, round }
   }
+
+  newest
 }

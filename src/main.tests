@@ -1819,6 +1819,12 @@ test "the look-up returns the stays that it's asked for, to the microsecond" {
             Window { place_id: stay.place_id + 1, starts_at: at - 48h, ends_at: at - 12h },
           ]))
         }
+
+        // Several at one place, which overlap, touch or lie apart, and are in any order.
+        asks.push(:during(List.filled_by(4, _ => {
+          starts_at = herds.hour(12 * rng.below(22)) + 1us * rng.below(2)
+          Window { place_id: stay.place_id, starts_at, ends_at: starts_at + 12h * rng.below(4) }
+        })))
       }
 
       for wanted in asks {

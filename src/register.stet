@@ -59,21 +59,42 @@ pub fn edition(edit tx: Tx) -> Int {
   row.required(tx.one<Int>("select number from {access.edition()}"))
 }
 
+// Call this first in a transaction that makes many look-ups. Going by its statistics, Postgres may
+// read a whole table for each, or spend longer compiling it or starting workers than running it.
+pub fn prefer_indexes(edit tx: Tx) {
+  _ = tx.one<Text>("""
+    select set_config('enable_seqscan', 'off', true) || set_config('jit', 'off', true)
+      || set_config('max_parallel_workers_per_gather', '0', true)
+    """)
+}
+
 // The order settles ties between chains, so it mustn't depend on when the reports came.
 pub fn look_up(edit tx: Tx, wanted: Wanted) -> List<Stay> {
   rows = access.register().stays
   match wanted {
     :of_animals(tags) => tx.all<Stay>("select * from {rows} where tag = any({tags}) order by tag")
+
+    // Windows that touch are joined, and a stay is returned only for the first span that it's in.
+    // `offset 0` has each span looked up by itself.
     :during(windows) => tx.all<Stay>("""
       select stay.*
-      from unnest(
-        {windows.map(window => window.place_id)}::bigint[],
-        {windows.map(window => window.starts_at)}::timestamptz[],
-        {windows.map(window => window.ends_at)}::timestamptz[]
-      ) as span (place_id, starts_at, ends_at)
-      join {rows} on stay.place_id = span.place_id
-        and stay.ends_at >= span.starts_at and stay.starts_at <= span.ends_at
-      order by stay.place_id
+      from (
+        select place_id, span,
+          lag(upper(span), 1, '-infinity') over (partition by place_id order by span) as last_end
+        from (
+          select place_id, unnest(range_agg(tstzrange(starts_at, ends_at, '[]'))) as span
+          from unnest(
+            {windows.map(window => window.place_id)}::bigint[],
+            {windows.map(window => window.starts_at)}::timestamptz[],
+            {windows.map(window => window.ends_at)}::timestamptz[]
+          ) as given (place_id, starts_at, ends_at)
+          group by place_id) as joined) as wanted,
+        lateral (
+          select * from {rows}
+          where stay.place_id = wanted.place_id and stay.ends_at >= lower(wanted.span)
+            and stay.starts_at <= upper(wanted.span) and stay.starts_at > wanted.last_end
+          offset 0) as stay
+      order by wanted.place_id
       """)
   }
 }

@@ -22,6 +22,12 @@ pub fn Stay.since(self, start: Moment) -> Stay? {
   Stay { ..self, starts_at: max(@starts_at, start) }
 }
 
+// The part of this stay that's before `end`.
+pub fn Stay.before(self, end: Moment) -> Stay? {
+  if end <= @starts_at { return none }
+  Stay { ..self, ends_at: min(@ends_at, end - 1us) }
+}
+
 // The ends of a stay that no report bounds. Every report's time lies strictly between them.
 pub const no_start = Moment.epoch()
 pub const no_end = Moment.from_seconds(253_402_300_799)  // the end of the year 9999

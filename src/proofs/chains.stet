@@ -10,12 +10,33 @@ spec fn Window.surrounds(self, stay: Stay) -> Bool {
   @place_id == stay.place_id and @starts_at <= stay.starts_at and stay.ends_at <= @ends_at
 }
 
+spec fn is_part_of(stay: Stay, part: Stay) -> Bool {
+  part.tag == stay.tag
+    and part.place_id == stay.place_id
+    and stay.starts_at <= part.starts_at
+    and part.ends_at <= stay.ends_at
+}
+
 spec fn is_risky_part(reached: Map<Text, Contact>, stay: Stay, risky: Stay) -> Bool {
   reached.get(stay.tag) is some(contact)
     and risky.tag == stay.tag
     and risky.place_id == stay.place_id
     and risky.starts_at == max(stay.starts_at, contact.at)
     and risky.ends_at == stay.ends_at
+}
+
+spec fn has_fresh_part(newest: Newest, stay: Stay) -> Bool {
+  newest.get(stay.tag) is some(followed_from)
+    and not (followed_from is some(from) and from <= stay.starts_at)
+}
+
+spec fn is_fresh_part(newest: Newest, stay: Stay, fresh: Stay) -> Bool {
+  newest.get(stay.tag) is some(followed_from)
+    and fresh.tag == stay.tag
+    and fresh.place_id == stay.place_id
+    and fresh.starts_at == stay.starts_at
+    and fresh.ends_at
+      == if followed_from is some(from) { min(stay.ends_at, from - 1us) } else { stay.ends_at }
 }
 
 spec fn hosts_at(hosts: Hosts, place_id: Int) -> [Stay] { hosts.get(place_id) else [] }
@@ -50,6 +71,11 @@ spec fn only_gets_earlier(before: Map<Text, Contact>, after: Map<Text, Contact>)
   }
 }
 
+spec fn are_changes(newest: Newest, before: Map<Text, Contact>, after: Map<Text, Contact>) -> Bool {
+  (every tag, contact in after { newest.has(tag) or before.get(tag) == contact })
+    and every tag, followed_from in newest { followed_from == before.get(tag)?.at }
+}
+
 spec fn is_meeting(hosts: Hosts, visitors: [Stay], tag: Text, contact: Contact) -> Bool {
   contact.via is some(via)
     and was_at(hosts_at(hosts, via.place_id), via.tag, via.place_id, contact.at)
@@ -66,19 +92,36 @@ spec fn has_met_hosts(reached: Map<Text, Contact>, hosts: Hosts, visitor: Stay) 
 
 // ## A round keeps what `follow` promises
 
-// The animals that earlier rounds reached have been followed to all their places and companions.
+// The animals that earlier rounds reached have been followed to all their places, and to all their
+// companions from the time that those rounds gave them.
 spec fn has_followed(
   register: [Stay],
   reached: Map<Text, Contact>,
   presences: [Presence],
-  round: Int,
+  newest: Newest,
 ) -> Bool {
   every giver in register {
-    if reached.get(giver.tag) is some(contact) and contact.round < round {
-      is_listed(reached, presences, giver)
-        and every taker in register { passes_on(reached, giver, taker) }
-    }
+    (newest.has(giver.tag) or is_listed(reached, presences, giver))
+      and if followed_since(reached, newest, giver.tag) is some(from) {
+        every taker in register { passes_on_from(from, reached, giver, taker) }
+      }
   }
+}
+
+spec fn followed_since(reached: Map<Text, Contact>, newest: Newest, tag: Text) -> Moment? {
+  if newest.get(tag) is some(followed_from) { followed_from } else { reached.get(tag)?.at }
+}
+
+spec fn passes_on_from(
+  from: Moment,
+  reached: Map<Text, Contact>,
+  giver: Stay,
+  taker: Stay,
+) -> Bool {
+  at = max(from, max(giver.starts_at, taker.starts_at))
+  giver.place_id != taker.place_id
+    or at > min(giver.ends_at, taker.ends_at)
+    or is_reached_by(reached, taker.tag, at)
 }
 
 proof fn round_runs_forward(
@@ -88,7 +131,7 @@ proof fn round_runs_forward(
   after: Map<Text, Contact>,
   round: Int,
   own: [Stay],
-  risky: [Stay],
+  fresh: [Stay],
   hosts: Hosts,
   visitors: [Stay],
 ) {
@@ -96,11 +139,11 @@ proof fn round_runs_forward(
   require every _, contact in before { contact.round <= round }
   require every stay in own { register.has(stay) }
   require every stay in visitors { register.has(stay) }
-  require every part in risky {
-    any stay in own { is_risky_part(before, stay, part) }
+  require every part in fresh {
+    is_reached_by(before, part.tag, part.starts_at) and any stay in own { is_part_of(stay, part) }
   }
 
-  require are_among(hosts, risky), only_gets_earlier(before, after)
+  require are_among(hosts, fresh), only_gets_earlier(before, after)
   require every tag, contact in after {
     before.get(tag) == contact
       or (contact.round == round + 1 and is_meeting(hosts, visitors, tag, contact))
@@ -116,21 +159,18 @@ proof fn round_is_followed(
   after: Map<Text, Contact>,
   listed: [Presence],
   presences: [Presence],
-  round: Int,
-  newest: List<Text>,
+  newest: Newest,
+  next: Newest,
   own: [Stay],
   risky: [Stay],
+  fresh: [Stay],
   hosts: Hosts,
   spans: List<Window>,
   visitors: [Stay],
 ) {
-  require has_followed(register, before, listed, round)
-  require every _, contact in before { contact.round <= round }
-  require every tag, contact in before {
-    if contact.round == round { newest.has(tag) }
-  }
-
-  require answers(register, :of_animals(newest), own), answers(register, :during(spans), visitors)
+  require has_followed(register, before, listed, newest)
+  require answers(register, :of_animals(newest.keys()), own),
+    answers(register, :during(spans), visitors)
   require every stay in own {
     if is_reached_by(before, stay.tag, stay.ends_at) {
       any part in risky { is_risky_part(before, stay, part) }
@@ -142,17 +182,22 @@ proof fn round_is_followed(
     any presence in presences { presence.stay == stay }
   }
 
-  require are_in_order(hosts), every stay in risky { has_host_around(hosts, stay) }
+  require every stay in risky {
+    if has_fresh_part(newest, stay) {
+      any part in fresh { is_fresh_part(newest, stay, part) }
+    }
+  }
+
+  require are_in_order(hosts), every stay in fresh { has_host_around(hosts, stay) }
   require every _, here in hosts {
     every host in here {
       any window in spans { window.surrounds(host) }
     }
   }
 
-  require only_gets_earlier(before, after)
-  require every tag, contact in after { before.get(tag) == contact or contact.round == round + 1 }
+  require only_gets_earlier(before, after), are_changes(next, before, after)
   require every visitor in visitors { has_met_hosts(after, hosts, visitor) }
-  claim has_followed(register, after, presences, round + 1)
+  claim has_followed(register, after, presences, next)
   claim adds_all_companions(register, before, after)
   claim every stay in register { is_listed(before, presences, stay) }
 }
@@ -285,11 +330,11 @@ proof fn last_round_has_all(
   origin: Origin,
   reached: Map<Text, Contact>,
   presences: [Presence],
+  newest: Newest,
   round: Size,
 ) {
   require has_counted(register, origin, reached, presences, round)
-  require has_followed(register, reached, presences, round)
-  require every _, contact in reached { contact.round < round }
+  require has_followed(register, reached, presences, newest), newest.is_empty()
   claim has_just_the_linked(register, origin, reached)
   claim has_just_their_visits(register, origin, presences)
 
