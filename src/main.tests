@@ -18,7 +18,7 @@ import ./register
 import ./scenes {
   RomaSale, Sale, Site, VisitBody, Visited, add_account, add_site, admin_token, clear_at, feb,
   infected_at, june, june_outbreak, june_sale, officer, open_june_case, outbreak, post_case,
-  post_place, post_visit, roma_sale, traced, visits, with_token,
+  post_june_case, post_place, post_visit, roma_sale, traced, visits, with_token,
 }
 import ./stays { Movement, Stay }
 
@@ -1743,6 +1743,52 @@ test "cases that were open before an upgrade get their contacts, and keep their 
     expect officer().post("/cases/{closed}/close", "").status() == 204
     expect notice_at(Site { id: 2, keeper: officer() }).contact == at_roma(june(10, 8))
     expect traced(kept).int_at("case.revision") == 1
+  })
+}
+
+// ## Whether a case's tag is reported
+
+// What the case shows by itself, which the list of cases has to agree with.
+fn is_tag_reported(case_id: Int) -> Text {
+  shown = officer().get("/cases/{case_id}").json_at("case.is_tag_reported")
+  expect officer().get("/cases").json_at("items.{case_id - 1}.is_tag_reported") == shown
+  shown
+}
+
+test "a case on a mistyped tag is accepted, and says that no report names it" {
+  with_server(() => {
+    home = roma_sale().home
+    (mistyped, right) = (post_june_case(home, june(13), "X"), post_june_case(home, june(13), "s"))
+    expect mistyped.status() == 201 and mistyped.json_at("is_tag_reported") == "false"
+    expect right.status() == 201 and right.json_at("is_tag_reported") == "true"
+
+    (x, s) = (mistyped.int_at("id"), right.int_at("id"))
+    expect traced(x).int_at("case.animals") == 3 and visits(x, "status") == ["Home critical due"]
+    expect visits(s, "status") == ["Home critical due", "Buyer high due"]
+    expect is_tag_reported(x) == "false" and is_tag_reported(s) == "true"
+  })
+}
+
+test "that follows reports and withdrawals at once, even in a closed case, and not visits" {
+  with_server(() => {
+    home = roma_sale().home
+    id = open_june_case(home, june(13), "X")
+    expect post_visit(id, infected_at(home, ["X"], june(14))).status() == 201
+    expect is_tag_reported(id) == "false"
+    report_id = home.report("arrived", june(1), ["X"]).int_at("id")
+    expect is_tag_reported(id) == "true"
+    expect home.keeper.delete("/reports/{report_id}").status() == 204
+    expect is_tag_reported(id) == "false"
+
+    before = traced(id)
+    expect officer().post("/cases/{id}/close", "").status() == 204
+    home.arrive(june(2), ["X"])
+    expect is_tag_reported(id) == "true"
+    wait(10s)
+    after = officer().get("/cases/{id}")
+    for field in ["properties", "case.revision"] {
+      expect after.json_at(field) == before.json_at(field)
+    }
   })
 }
 

@@ -135,14 +135,18 @@ pub fn june(day: Int, hour: Int = 0, minute: Int = 0) -> Text {
 }
 
 // Opens a case that's traced from one time in both directions.
-pub fn open_june_case(site: Site, found_at: Str, tag: Str = "S", from: Str = june(10)) -> Int {
+pub fn post_june_case(site: Site, found_at: Str, tag: Str, from: Str = june(10)) -> Reply {
   body = json.object()
     .put("tag", tag)
     .put("place_id", site.id)
     .put("sources_from", from)
     .put("infectious_from", from)
     .put("found_at", found_at)
-  officer().post("/cases", body.finish()).int_at("id")
+  officer().post("/cases", body.finish())
+}
+
+pub fn open_june_case(site: Site, found_at: Str, tag: Str = "S", from: Str = june(10)) -> Int {
+  post_june_case(site, found_at, tag, from).int_at("id")
 }
 
 pub data Sale { case_id: Int, home: Site, buyer: Site, yard: Site, truck: Site }
