@@ -345,7 +345,9 @@ pub fn District.open(edit self, case: Case) {
     .put("sources_from", hour(case.sources_from))
     .put("infectious_from", hour(case.infectious_from))
     .put("found_at", hour(case.found_at))
-  @cases[officer().post("/cases", body.finish()).int_at("id")] = case
+  reply = officer().post("/cases", body.finish())
+  expect json.decode<Flag>(reply.body) == @flag_of(reply.int_at("id"), case)
+  @cases[reply.int_at("id")] = case
 }
 
 pub fn District.record_visits(edit self, edit rng: Rng, per_case: Int) {
@@ -375,6 +377,21 @@ pub fn District.withdraw_visit(edit self, edit rng: Rng) {
 fn District.expected(self, case_id: Int) -> Expected {
   visits = @visits.values().filter(visit => visit.case_id == case_id)
   Expected(@reports.values(), @cases[case_id], visits)
+}
+
+data Flag is Json { id: Int, is_tag_reported: Bool }
+
+fn District.flag_of(self, id: Int, case: Case) -> Flag {
+  Flag { id, is_tag_reported: @reports.any((_, report) => report.tags.has(case.tag)) }
+}
+
+// These are never behind.
+pub fn District.check_flags(self) {
+  flags = @cases.map((id, case) => @flag_of(id, case))
+  expect json.decode<List<Flag>>(officer().get("/cases").json_at("items")) == flags
+  for flag in flags {
+    expect json.decode<Flag>(officer().get("/cases/{flag.id}").json_at("case")) == flag
+  }
 }
 
 data Page<T> { items: List<T>, is_current: Bool }

@@ -1792,6 +1792,26 @@ test "that follows reports and withdrawals at once, even in a closed case, and n
   })
 }
 
+test "a case's tag is reported just when a report in force names it, wherever and whenever" (
+  seed: u32,
+) {
+  with_server(() => {
+    var rng = random.new(seed), scene = District.set_up()
+    reports = copy district.drawn_reports(edit rng)[..6]
+    for report in reports {
+      scene.open(district.drawn_case(edit rng, reports))
+      scene.send(report)
+      scene.check_flags()
+    }
+
+    for _ in 0..3 {
+      scene.withdraw_one(edit rng)
+      scene.open(district.drawn_case(edit rng, reports))
+      scene.check_flags()
+    }
+  })
+}
+
 // ## The whole server, against a model
 
 test "the properties, animals, chains and notices agree with the model, as reports come and go" (
