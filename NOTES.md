@@ -1,7 +1,7 @@
 # Notes
 
 ## Open questions
-- **Is "another property" the right `place` for a contact on someone else's property?** The ticket gives a place "normally by its name", but that property is traced, so rule 6 forbids it. The farmer gets the time, the `kind` and those two words. Officers get the name, and so does a farmer who keeps both. A buyer who knows where the animal was then can still work it out.
+None.
 
 ## Rules that must always hold
 1. Every chain runs forward in time. An animal that left before a contact arrived is never linked through it.
@@ -20,6 +20,7 @@
 14. A notice's `contact` is a real link on a chain that reaches that property.
 15. Notices that are marked current have the `contact` that the reports and visits in force give.
 16. A `contact` has no bearing on which properties get notices, their urgency or their earliest contact, or on a case's own replies and `revision`.
+17. `is_tag_reported` is true just when a report in force names the case's tag. It has no bearing on the list, `revision` or `is_current`.
 
 ## Other rules
 - Urgency goes by how few links lie between a property and the sick animal, and then by how early its contact was. README.md has the scale.
@@ -42,6 +43,7 @@
 - Tags and places' codes have 1 to 32 letters and digits. Case, spaces and hyphens are ignored.
 - A place has one keeper at a time: a farmer for a property, a carrier for a truck, and a saleyard's account for a saleyard.
 - A handover waits for the reports and withdrawals that are under way at that place. A seller who retries one of those under its `idempotency-key` still gets the first reply, and nothing new is saved.
+- A `POST /cases` that's retried under its `idempotency-key` gets the first reply, with `is_tag_reported` as it was then.
 - Only officers record, list and withdraw vets' visits. A withdrawn visit stays on record, and counts for nothing.
 - In a visit's own case, an animal that it finds `clear` is traced as if it had been nowhere before its latest `clear_before`. The sick animal is never cleared, nor is one that an `infected` visit names.
 - A visit isn't a report. It puts no animal anywhere, and it clears the animals that it names wherever their reports have them.

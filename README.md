@@ -44,7 +44,7 @@ Each takes a bearer token, except `GET /healthz`. A write may have an `idempoten
 | `POST /places/:id/reports` | Its keeper, officers | Reports that up to 5,000 animals `arrived` or `left` |
 | `GET /places/:id/reports` | Its keeper, officers | Lists its reports, with the account ids `reported_by` and, once withdrawn, `withdrawn_by` |
 | `DELETE /reports/:id` | The keeper who made it, officers | Withdraws a mistaken report, which stays on record. Another's report at the caller's own place gets 403 |
-| `POST /cases` | Officers | Opens a case on an animal that was found sick at `place_id` |
+| `POST /cases` | Officers | Opens a case on an animal that was found sick at `place_id`, and replies with its `id` and `is_tag_reported` |
 | `GET /cases` | Officers | Lists the cases |
 | `GET /cases/:id` | Officers | Shows a case, with all its properties in order of urgency |
 | `GET /cases/:id/animals` | Officers | Lists the traced animals, and where each was last. `?last_place_id=` picks one place's |
@@ -56,6 +56,10 @@ Each takes a bearer token, except `GET /healthz`. A write may have an `idempoten
 | `GET /notices` | All | Lists the caller's own properties that need a visit, or every one for an officer, and where their cattle met the disease |
 
 ## Reading a case
+
+**If a case's `is_tag_reported` is false, check its tag.** A homebred animal may truly have no reports. But a mistyped tag has none either, and its list looks sound while it lacks the real animal's contacts. If so, close the case and open another. A slip onto another reported tag isn't caught.
+
+That field is true just when a report that isn't withdrawn names the tag, at any place and any time. A vet's visit isn't a report. It goes by the reports at the time of the call, even in a case that's behind or closed, and has no bearing on the list, `revision` or `is_current`.
 
 Companions are traced forward from `infectious_from`, with no end. Possible sources are traced backward from `found_at` to `sources_from`. A *link* is two animals being at one place at the same instant.
 

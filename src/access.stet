@@ -137,6 +137,15 @@ pub fn edition() -> sql.Rows<Edition> { Edition.rows().read_only() }
 
 pub fn last_places(_: Officer) -> sql.Rows<LastPlaces> { LastPlaces.rows().read_only() }
 
+// Each tag that a report in force names.
+pub fn mentions_in_force(_: Officer) -> sql.Rows<Mentions> {
+  Mentions.rows()
+    .where(
+      "(select withdrawn_at is null from {Reports.rows()} where report.id = mention.report_id)"
+    )
+    .read_only()
+}
+
 // A keeper's report reaches the register, so that isn't given any place's name or code.
 pub data PlaceKind is Row { id: Int, is_property: Bool }
 

@@ -30,7 +30,7 @@ data NewCase is Json {
   found_at: Moment,
 }
 
-data Opened is Json, Row { id: Int }
+data Opened is Json, Row { id: Int, is_tag_reported: Bool }
 
 fn open_case(officer: Officer, edit tx: Tx, new: NewCase) -> Created<Opened> {
   // It makes just one write, and has no way to write a report, a stay or any case's list.
@@ -49,16 +49,19 @@ fn open_case(officer: Officer, edit tx: Tx, new: NewCase) -> Created<Opened> {
     fail error.bad_request("place_id must be a registered place")
   }
 
-  Created(row.required(tx.execute_one<Opened>("""
+  id = row.required(tx.execute_one<Int>("""
     insert into {access.cases(officer)} (tag, place_id, sources_from, infectious_from, found_at)
     values ({new.tag}, {new.place_id}, {new.sources_from}, {new.infectious_from}, {new.found_at})
     returning id
-    """)))
+    """))
+
+  Created(row.required(tx.find<Opened>(cases(officer), id)))
 }
 
 data Case is Json, Row {
   id: Int,
   tag: Text,
+  is_tag_reported: Bool,  // If it's false, the animal is homebred or the tag was mistyped.
   place_id: Int,
   sources_from: Moment,
   infectious_from: Moment,
@@ -70,9 +73,12 @@ data Case is Json, Row {
   animals: Int,
 }
 
+// With `exists` in place of the order and the limit, Postgres may read every mention of any tag.
 fn cases(officer: Officer) -> sql.Rows<Case> {
   """
-    select trace_case.*, progress.is_current
+    select trace_case.*, progress.is_current, (
+      select report_id from {access.mentions_in_force(officer)}
+      where mention.tag = trace_case.tag order by report_id limit 1) is not null as is_tag_reported
     from {access.cases(officer)} join {access.progress()} progress on progress.case_id = trace_case.id
     """
 }
