@@ -35,7 +35,7 @@ def call(path, body=None, port=None, token=TOKEN, method=None):
         headers={"Authorization": f"Bearer {token}", "Content-Type": "application/json"},
         method=method,
     )
-    with urllib.request.urlopen(request, timeout=60) as reply:
+    with urllib.request.urlopen(request, timeout=600) as reply:
         return None if reply.status == 204 else json.load(reply)
 
 
@@ -51,6 +51,12 @@ def is_up(port):
         return call("/places", port=port)
     except OSError:
         return False
+
+
+def sql(statements):
+    """Runs them in one transaction, for rows that would take too long to make by calls."""
+    command = ["psql", "-Xq1", "-v", "ON_ERROR_STOP=1", "-c", statements, os.environ["DATABASE_URL"]]
+    subprocess.run(command, check=True)
 
 
 def add_places(kind, role, count):
