@@ -373,6 +373,35 @@ test "reports are accepted for hundreds of different histories, with gaps of abo
   })
 }
 
+// Each stay, with the transaction that wrote it.
+fn stay_versions() -> Map<Text?, Text?> {
+  Map.of(test_db.rows("select stay::text, xmin::text from stay"), row => (copy row[0], copy row[1]))
+}
+
+// The database would refuse a change that left any of a mob with the wrong stays.
+test "as mobs split and mix, a report or a withdrawal rewrites only the stays that it changes" (
+  seed: u32,
+) {
+  with_server(() => {
+    sites = [add_site("Home"), add_site("Block"), add_site("Yard", "saleyard")]
+    var rng = random.new(seed), in_force = List<Int>()
+    for n in 0..16 {
+      before = stay_versions()
+      if n % 4 == 3 {
+        id = in_force.remove(rng.below(in_force.size))
+        expect officer().delete("/reports/{id}").status() == 204
+      } else {
+        (first, at) = (rng.below(3), herds.hour(20 * rng.below(20) + n))
+        tags = List.filled_by(3 * rng.between(1, 3), number => "A{3 * first + number}")
+        reply = sites[rng.below(3)].report(Movement.all[rng.below(2)].name, "{at}", tags)
+        in_force.push(reply.int_at("id"))
+      }
+
+      expect stay_versions().all((stay, version) => not before.has(stay) or before[stay] == version)
+    }
+  })
+}
+
 test "the database agrees that a yard's arrival and departure pair up for just a week" {
   with_server(() => {
     (_, buyer, yard) = home_buyer_and_yard()

@@ -10,9 +10,10 @@ def in_2023(month, day):
     return datetime(2023, month, day, tzinfo=timezone.utc)
 
 
-def load_history(head, places, days):
+def load_history(head, places, days, intakes=1):
     """Each day up to 2023-04-14, the herd leaves one of these places at 06:00, and is at the next at
-    08:00. It ends at the first. The database checks these rows against each other as usual."""
+    08:00. It ends at the first. Its animals joined it over the first `intakes` days, which gives it
+    that many different histories. The database checks these rows against each other as usual."""
     sql(f"""
         create temporary table leg as
         select n, (array{places})[({days} - n) % {len(places)} + 1] as place_id,
@@ -20,7 +21,8 @@ def load_history(head, places, days):
           case when n < {days} then day + interval '30 hours' end as went
         from generate_series(0, {days}) as n,
           lateral (select timestamptz '2023-04-14Z' - interval '24 hours' * ({days} - n) as day) as days;
-        create temporary table member as select tag, 0 as first_leg from unnest(array{head}) as tag;
+        create temporary table member as
+        select tag, n % {intakes} as first_leg from unnest(array{head}) with ordinality as head (tag, n);
 
         insert into animal select tag from member;
         with added as (
