@@ -32,24 +32,77 @@ pub fn revise(edit tx: Tx, tags: [Text]) {
     "(tag) do update set tag = excluded.tag",
   )
 
-  // Batches keep a large mob with a long history from holding up other requests.
-  for batch in tags.chunks(500) { replace_stays(edit tx, batch) }
+  tx.execute("select {quick_plans}")
+  for batch in in_batches(mobs_among(edit tx, tags)) { revise_mobs(edit tx, batch) }
 }
 
-fn replace_stays(edit tx: Tx, tags: [Text]) {
-  var revised = List<Stay>(), last_places = List<LastPlace>()
-  for tag, history in histories(edit tx, tags) {
+// Animals that the same reports name. They have the same stays, so the first can stand for all.
+data Mob is Row { tags: List<Text>, reports: Int }
+
+fn mobs_among(edit tx: Tx, tags: [Text]) -> List<Mob> {
+  tx.all<Mob>("""
+    select array_agg(tag) as tags, cardinality(report_ids) as reports
+    from (
+      select wanted.tag, array(
+        select report_id from {access.register().mentions}
+        where mention.tag = wanted.tag order by report_id) as report_ids
+      from unnest({tags}::text[]) as wanted (tag)) as animals
+    group by report_ids
+    """)
+}
+
+// A batch is full once its histories have this many reports between them. That bounds a request's
+// memory, and how long it holds up others, however many animals it has.
+const batch_reports = 20_000
+
+fn in_batches(take mobs: List<Mob>) -> List<List<Mob>> {
+  var batches = List<List<Mob>>(), room = 0
+  for mob in take mobs {
+    if room <= 0 {
+      batches.push([])
+      room = batch_reports
+    }
+
+    room -= mob.reports
+    batches[batches.size - 1].push(mob)
+  }
+
+  batches
+}
+
+// A report changes few of an animal's stays, so this writes only those that differ.
+fn revise_mobs(edit tx: Tx, mobs: [Mob]) {
+  firsts = mobs.map(mob => copy mob.tags[0])
+  reported = histories(edit tx, firsts)
+  saved = look_up(edit tx, :of_animals(firsts)).group_by(stay => copy stay.tag)
+
+  var stale = List<Stay>(), added = List<Stay>(), last_places = List<LastPlace>()
+  for mob in mobs {
+    first = mob.tags[0]
+    history: [Sighting] = reported.get(first) else []
     if stays.is_ambiguous(history) {
       fail error.conflict("an animal can't both arrive at a place and leave it at one instant")
     }
 
-    revised.append(stays.of_animal(tag, history))
-    last_places.push(stays.last_place(tag, history) else panic("a history has a report"))
+    (before, after) = (Set.of(saved.get(first) else []), Set.of(stays.of_animal(first, history)))
+    for stay in before.difference(after) { stale += mob.tags.map(tag => Stay { ..stay, tag }) }
+    for stay in after.difference(before) { added += mob.tags.map(tag => Stay { ..stay, tag }) }
+    if stays.last_place(first, history) is some(last) {
+      last_places += mob.tags.map(tag => LastPlace { ..last, tag })
+    }
   }
 
   tables = access.register_to_write()
-  tx.execute("delete from {tables.stays} where tag = any({tags})")
-  _ = tx.insert_all(tables.stays, revised)
+  tx.execute("""
+    delete from {tables.stays} where (tag, place_id, starts_at) in (
+      select * from unnest(
+        {stale.map(stay => copy stay.tag)}::text[],
+        {stale.map(stay => stay.place_id)}::bigint[],
+        {stale.map(stay => stay.starts_at)}::timestamptz[]))
+    """)
+  _ = tx.insert_all(tables.stays, added)
+
+  tags = mobs.flat_map(mob => copy mob.tags)
   tx.execute("delete from {tables.last_places} where tag = any({tags})")
   _ = tx.insert_all(tables.last_places, last_places)
 }
@@ -59,14 +112,16 @@ pub fn edition(edit tx: Tx) -> Int {
   row.required(tx.one<Int>("select number from {access.edition()}"))
 }
 
-// Call this first in a transaction that makes many look-ups. Going by its statistics, Postgres may
-// read a whole table for each, or spend longer compiling it or starting workers than running it.
-pub fn prefer_indexes(edit tx: Tx) {
-  _ = tx.one<Text>("""
-    select set_config('enable_seqscan', 'off', true) || set_config('jit', 'off', true)
-      || set_config('max_parallel_workers_per_gather', '0', true)
-    """)
-}
+// Going by its statistics, Postgres may read a whole table for a look-up, or spend longer planning
+// it, compiling it or starting workers than running it. These last until the transaction ends.
+const quick_plans: Sql = """
+  set_config('enable_seqscan', 'off', true), set_config('jit', 'off', true),
+  set_config('max_parallel_workers_per_gather', '0', true),
+  set_config('plan_cache_mode', 'force_generic_plan', true)
+  """
+
+// Call this first in a snapshot that makes many look-ups.
+pub fn prefer_indexes(edit tx: Tx) { _ = tx.one<Text>("select concat({quick_plans})") }
 
 // The order settles ties between chains, so it mustn't depend on when the reports came.
 pub fn look_up(edit tx: Tx, wanted: Wanted) -> List<Stay> {

@@ -16,9 +16,13 @@ import ./times
 
 pub fn add_routes(edit router: http.Router<Text>) {
   router.with(http.Options { max_body: 256 << 10, cpu: 2s }, group => {
-    group.change("POST /places/:place_id/reports", add_report)
     group.query("GET /places/:place_id/reports", list_reports)
-    group.change("DELETE /reports/:id", withdraw_report)
+
+    // These take as long as their animals' histories call for, and a withdrawal can't be split.
+    group.with(http.Options { time_limit: 10m }, changes => {
+      changes.change("POST /places/:place_id/reports", add_report)
+      changes.change("DELETE /reports/:id", withdraw_report)
+    })
   })
 }
 

@@ -90,15 +90,13 @@ pub fn of_animal(tag: Str, sightings: [Sighting], filling: Filling = :traced) ->
 // The stay that one sighting begins or ends.
 fn stay_from(tag: Str, history: [Sighting], index: Size, filling: Filling) -> Stay {
   require index < history.size
-  proved require every j, later in history {
-    every earlier in history[..j] { earlier.at <= later.at }
-  }
+  proved require is_in_time_order(history)
 
   claim result.tag == tag and result.is_given_by(history[index], history, filling)
   claim filling.has_limit or result.starts_with_one_of(history)
 
   sighting = history[index]
-  length = if sighting.is_property { none } else { sighting.time_to_other_end(history) }
+  length = if sighting.is_property { none } else { time_to_other_end(history, index) }
   is_half_a_stop = not sighting.is_property and (length else forever) > longest_stop
   is_limited = filling.has_limit and not sighting.is_property and length is none
 
@@ -213,14 +211,37 @@ fn Sighting.is_bounded_by(self, other: Sighting, is_half_a_stop: Bool) -> Bool {
 }
 
 // The length of the stay, if this place's nearest report on that side is the far end of it.
-fn Sighting.time_to_other_end(self, sightings: [Sighting]) -> Duration? {
-  claim (result is not none) == @has_other_end(sightings)
-  claim (result is some(length) and length <= 168h) == @is_paired(sightings)
+fn time_to_other_end(history: [Sighting], index: Size) -> Duration? {
+  require index < history.size
+  proved require is_in_time_order(history)
 
-  ends = sightings.filter(other => other.place_id == @place_id and @time_to(other) > 0s)
-  nearest = @time_to(try ends.min_by(end => @time_to(end)))
-  is_other_end = ends.any(end => end.movement != @movement and @time_to(end) == nearest)
-  if is_other_end { nearest } else { none }
+  claim (result is not none) == history[index].has_other_end(history)
+  claim (result is some(length) and length <= 168h) == history[index].is_paired(history)
+
+  own = history[index]
+  length = own.time_to(try nearest(history, index, other => {
+    other.place_id == own.place_id and own.time_to(other) > 0s
+  }))
+
+  // That place may have several reports at that instant.
+  end = try nearest(history, index, other => {
+    own.time_to(other) > length
+      or (own.time_to(other) == length
+        and other.place_id == own.place_id
+        and other.movement != own.movement)
+  })
+
+  if own.time_to(end) == length { length } else { none }
+}
+
+// Looks outward from a sighting, on its stay's side, so a long history isn't read for each stop.
+fn nearest(history: [Sighting], index: Size, fits: fn(Sighting) -> Bool) -> read Sighting? {
+  require index < history.size
+
+  match history[index].movement {
+    :arrived => history[index + 1..].first_where(fits)
+    :left => history[..index].last_where(fits)
+  }
 }
 
 // It's counted forward from an arrival, and backward from a departure.
@@ -277,6 +298,12 @@ fn merged(stays: [Stay]) -> List<Stay> {
 }
 
 // ## What's promised of stays
+
+spec fn is_in_time_order(history: [Sighting]) -> Bool {
+  every j, later in history {
+    every earlier in history[..j] { earlier.at <= later.at }
+  }
+}
 
 spec fn Stay.covers(self, place_id: Int, from: Moment, to: Moment) -> Bool {
   @place_id == place_id and @starts_at <= from and to <= @ends_at
