@@ -27,10 +27,10 @@ def tags(sale):
     return [f"{sale * FARMS * MOB + n:032}" for n in range(FARMS * MOB)]
 
 
-def reports_of(sale, yard, farms):
+def reports_of(sale, yard, farms, unscanned=0):
     head = tags(sale)
     yield yard, "arrived", at(sale, 8), head
-    yield yard, "left", at(sale, 16), head
+    yield yard, "left", at(sale, 16), head[: len(head) - unscanned]
     for n in range(FARMS):
         yield farms[sale * FARMS + n], "left", at(sale, 6), head[n * MOB : (n + 1) * MOB]
         yield farms[(sale + 1) * FARMS + n], "arrived", at(sale, 18), head[n::FARMS]
@@ -149,8 +149,9 @@ def check_handover():
         assert min(sum(accepted), 50) == inherited
 
 
-with running(copies=2):
-    check_handover()
-    case, farms = check_outbreak()
-    check_contacts(farms)
-    check_visits(case, farms)
+if __name__ == "__main__":
+    with running(copies=2):
+        check_handover()
+        case, farms = check_outbreak()
+        check_contacts(farms)
+        check_visits(case, farms)

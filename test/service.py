@@ -12,7 +12,7 @@ ports = []
 
 
 @contextmanager
-def running(copies=1):
+def running(copies=1, seconds_to_start=300):
     """Runs that many copies of the server on one database. Each call goes to any of them."""
     ports[:] = [int(os.environ["PORT"]) + n for n in range(copies)]
     servers = [
@@ -20,7 +20,7 @@ def running(copies=1):
         for port in ports
     ]
     try:
-        wait_until(lambda: all(map(is_up, ports)))
+        wait_until(lambda: all(map(is_up, ports)), seconds_to_start)
         yield
     finally:
         for server in servers:

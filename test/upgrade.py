@@ -1,0 +1,53 @@
+#!/usr/bin/env python3
+"""Upgrades a database from before notices had a contact, straight after its first large trace.
+
+Postgres has no statistics on the traced animals by then. SALES=60 makes that 300,001 animals.
+"""
+import os
+import time
+
+from outbreak import FARMS, MOB, at, reports_of
+from service import add_places, call, open_case, running, send, sql, traced
+
+SALES = int(os.environ.get("SALES", 20))
+
+
+def trace_sales():
+    [yard] = add_places("saleyard", "saleyard", 1)
+    farms = add_places("property", "farmer", FARMS * (SALES + 1))
+    for sale in range(SALES):
+        for report in reports_of(sale, yard, farms, unscanned=100):
+            send(report)
+
+    sql("analyze report, mention, stay")
+    [found] = traced([open_case("SICK", farms[0], at(0, 0), at(0, 0))])
+    assert found["case"]["animals"] == SALES * FARMS * MOB + 1
+
+
+def check_notices():
+    page = call("/notices?limit=1000")
+    notices = page["items"]
+    while page.get("next"):
+        page = call(f"/notices?limit=1000&after={page['next']}")
+        notices += page["items"]
+
+    assert page["is_current"]
+    assert ["contact" in notice for notice in notices] == [False] + [True] * SALES * FARMS
+
+
+if __name__ == "__main__":
+    with running():
+        sql("""
+            alter table listing set (autovacuum_enabled = false);
+            alter table traced_animal set (autovacuum_enabled = false)""")
+        trace_sales()
+
+    # This leaves the database as that older build would have.
+    sql("""
+        alter table listing drop column contact_at, drop column contact_place_id;
+        delete from st_step where name in ('gather_statistics', 'add_contact', 'fill_contacts')""")
+
+    started = time.monotonic()
+    with running(seconds_to_start=SALES):
+        print(f"upgraded in {time.monotonic() - started:.1f} s")
+        check_notices()
