@@ -1,7 +1,8 @@
 #!/usr/bin/env python3
 """Upgrades a database from before notices had a contact, straight after its first large trace.
 
-Postgres has no statistics on the traced animals by then. SALES=60 makes that 300,001 animals.
+Postgres has no statistics on the traced animals by then, and the upgrade mustn't depend on them.
+SALES=60 makes that 300,001 animals.
 """
 import os
 import time
@@ -35,6 +36,18 @@ def check_notices():
     assert ["contact" in notice for notice in notices] == [False] + [True] * SALES * FARMS
 
 
+def check_upgrade():
+    # This leaves the database as that older build would have.
+    sql("""
+        alter table listing drop column contact_at, drop column contact_place_id;
+        delete from st_step where name like '%contact%'""")
+
+    started = time.monotonic()
+    with running(seconds_to_start=SALES):
+        print(f"upgraded in {time.monotonic() - started:.1f} s")
+        check_notices()
+
+
 if __name__ == "__main__":
     with running():
         sql("""
@@ -42,12 +55,14 @@ if __name__ == "__main__":
             alter table traced_animal set (autovacuum_enabled = false)""")
         trace_sales()
 
-    # This leaves the database as that older build would have.
-    sql("""
-        alter table listing drop column contact_at, drop column contact_place_id;
-        delete from st_step where name in ('gather_statistics', 'add_contact', 'fill_contacts')""")
+    check_upgrade()
 
-    started = time.monotonic()
-    with running(seconds_to_start=SALES):
-        print(f"upgraded in {time.monotonic() - started:.1f} s")
-        check_notices()
+    # With these, the statistics are fresh, but say that any case is small.
+    sql("""
+        with closed as (
+          insert into trace_case (tag, place_id, sources_from, infectious_from, found_at, closed_at)
+          select 'OLD1', 2, now(), now(), now(), now() from generate_series(1, 3000) returning id
+        ), listed as (insert into listing select id, 2, 0, 'critical', now(), now(), null, 20, 1 from closed)
+        insert into traced_animal (case_id, tag) select id, 'OLD' || n from closed, generate_series(1, 20) n;
+        analyze trace_case, listing, traced_animal""")
+    check_upgrade()
