@@ -271,6 +271,7 @@ pub Migrations is db.Schema {
           add check ((contact_at is null) = (contact_place_id is null))
         """,
     ).block_rollback(),
-    db.step("fill_contacts", fill_contacts),
+    // Some databases have had a step named `fill_contacts` here, so don't use that name again.
+    db.step("fill_missing_contacts", fill_contacts).ignorable(),
   ]
 }
