@@ -80,7 +80,7 @@ An animal's `exposed_at` is the earliest that it could have caught the disease, 
 
 In its own case, the sick animal's last place is where it was found, with no `left_at`, until it moves. It has moved if a report that isn't withdrawn is dated after `found_at`, or has it leaving that place at `found_at` exactly. Then its reports decide, as they do in every other case.
 
-On four cores, a case of 40,000 animals was current 2 s after its last report. One of 500,000 animals on 2,000 properties took 8 to 30 s and about 550 MB, and its `?last_place_id=` took 1 s. With two years of weekly sales, one that size took 40 s. After a visit at each of the 2,000 properties, it was current in 22 s, and recording one didn't wait for a trace.
+On four cores, a case of 40,000 animals was current 2 s after its last report. One of 500,000 animals on 2,000 properties took 8 to 30 s and about 550 MB, and its `?last_place_id=` took 1 s. With two years of weekly sales, one that size took 40 s. After a visit at each of the 2,000 properties, it was current in 22 s, and recording one didn't wait for a trace. A chain of 729 links through a depot to one feedlot took 2 s with 146,000 animals, and two such cases of 584,000 took 20 s together.
 
 ## Vets' visits
 
@@ -128,6 +128,10 @@ So if a yard reports a steer in at 18:00 and never out, and its buyer reports it
 - **A `contact` is only the first.** Cattle that were exposed elsewhere may have come later, and the notice doesn't mention them.
 - **A `contact` can hint at another property.** A buyer who knows where an animal was at that time can tell which one is meant. Trucks and saleyards are always named, so don't register one under a property's name.
 - **A closed case isn't traced again,** so wait until it's current before you close it.
+- **On a busy day a case is seldom `is_current`.** Before closing one, check that its `traced_at` is later than the last report that matters.
+- **A possible source's other buyers aren't traced from it.** That takes another case.
+- **A truck or a yard that reports an animal in twice is taken to have had it twice.** That can lose a contact between the two, until the repeat is withdrawn.
+- **Cattle that come home unsold need a time of return that's later than their departure.** The day alone can leave their herd off the list.
 - **An empty truck or yard passes nothing on.** Animals are linked only if they were there together. For a disease that lingers in a place, such as foot-and-mouth, the list will be too short.
 - **A missing report is filled in toward more visits.** An animal is taken to have been at a place until it's next reported elsewhere, or since it last was, so some visits will be needless, and a late report can take a property off the list. A place where the animal was never reported or found can't be filled in.
 - **The extra day and the week are guesses.** The day can link an animal to the next day's stock, and doesn't make up for a buyer who's more than a day early. An animal that really spends ten days in a yard, which never reports it out, isn't linked there for the last three, though that's still shown as its last place.
@@ -136,6 +140,8 @@ So if a yard reports a steer in at 18:00 and never out, and its buyer reports it
 - **A missing arrival doesn't reach back past a sighting elsewhere.** A homebred animal is found sick at a yard on the 12th, and its only report has it leaving Home on the 14th. It's taken to have been at Home only since the 12th, so a buyer of its herd mates on the 8th isn't listed.
 - **Links make no allowance for clocks.** If a carrier's clock is slow, an exposed animal's trip can seem to end before it was exposed, and the others on the truck aren't traced.
 - **A week is the longest stop that's kept whole against other places' reports.** A yard reports an animal in at 08:00 on the 1st, and out on the 12th. If a carrier with a fast clock reports the trip there as 09:00 to 12:00, those hours are cut from the stop.
+- **A report or a withdrawal has 10 minutes, which is what limits its animals' history.** On four cores, 500 head with the same 2,400 reports took 3 s. If no two have the same history, it's 10 to 15 s for each million of head times reports. So the limit is about 40 million, or 8,000 reports for each of 5,000 head. Past that, a report has to be split, and a withdrawal can't be made.
+- **A trace is slower if longer and longer chains keep reaching one large herd earlier,** since the herd is traced again for each. That takes mobs arriving in the opposite order to the one in which they were exposed.
 - **One tag is one animal.** A replacement tag, or a tag's printed number in place of its electronic one, counts as another animal and breaks the chain.
 - **Keepers are trusted.** They can report any tag at their own places, so a mistyped tag can end that animal's stay on someone else's property until the report is withdrawn. A farmer who falsely reports a neighbour's tag could tell from their own notice that the animal is traced. Every report stays on record, with who made it and who withdrew it. Withdrawals from before that was recorded have no `withdrawn_by`.
 
@@ -197,6 +203,8 @@ By the server, on every call:
 ### Only tested
 
 - Against a model that works from the reports and visits alone, on drawn reports, visits, withdrawals and cases: the server's properties, statuses, traced animals, chains and notices, and that any of those that's marked current has every report and visit. The model knows nothing of their order, or of another case's visits (rules 12 and 13). For a `contact`, it takes each animal's last link from the server's chain, once it has found that chain real and earliest (rules 14 to 16).
+- On drawn reports and withdrawals, that `is_tag_reported` is right in all three replies straight after each (rule 17).
+- That a trace reads each stay only a few times on drawn routes with long chains, and settles ties between chains as a plain search does.
 - That a change of `contact` alone leaves `revision` as it was, and that an upgrade gives open cases the contacts that a trace would.
 - Against another: where each animal is listed, the sick one included, and that opening a case changes no other.
 - That a visit leaves another case current and at the same revision (rule 13), and in a race, that no visit or withdrawal is saved after its case is closed.
@@ -205,3 +213,4 @@ By the server, on every call:
 - That the look-up returns just the stays asked for, which the trace's proof assumes.
 - That no reply to a keeper depends on another property's name, even one where their `contact` was, or on whether one further down a chain is traced. A farmer's, a carrier's and a saleyard's replies are compared in two worlds that differ only in that, and every route is tried as another farmer.
 - On the whole server: the rest of the SQL and the replies, late and withdrawn reports, races, crashes and lost replies, and a large outbreak on two copies.
+- On the built server: how soon a long chain is traced and a large database is upgraded, and that a herd with years of reports can be sold. Those scripts need `psql`. slow/ has larger ones, which are run by hand, as in `DATA=$(mktemp -d) PROGRAM=tmp/main PORT=8090 kit/bin/with-database slow/old_herds.py`.
