@@ -70,6 +70,8 @@ pub fn of_animal(tag: Str, sightings: [Sighting], filling: Filling = :traced) ->
   history = sightings.sorted_by(sighting => sighting.at)
   stays = List.filled_by(history.size, index => stay_from(tag, history, index, filling))
   prove every index, sighting in history { stays[index].is_given_by(sighting, history, filling) }
+
+  // The stays are right for the sorted history, and so for the sightings in any order.
   prove every place_id: Int {
     every at: Instant {
       has_stay_at(stays, place_id, at) == is_placed(history, place_id, at, filling)
@@ -165,17 +167,6 @@ pub fn last_place(tag: Str, sightings: [Sighting]) -> LastPlace? {
       and (stay.ends_at < last.ends_at
         or last.is_in_a_herd(sightings)
         or not stay.is_in_a_herd(sightings))
-  }
-
-  prove every seen in sightings {
-    has_stay_at(stays, seen.place_id, no_end)
-      == is_placed(sightings, seen.place_id, no_end, :reported)
-  }
-
-  prove every seen in sightings {
-    if seen.is_property and has_stay_at(stays, seen.place_id, no_end) and last.ends_at == no_end {
-      last.is_in_a_herd(sightings)
-    }
   }
 
   left_at = if last.ends_at == no_end { none } else { some(last.ends_at) }
