@@ -55,8 +55,8 @@ def is_up(port):
 
 def sql(statements):
     """Runs them in one transaction, for rows that would take too long to make by calls."""
-    command = ["psql", "-Xq1", "-v", "ON_ERROR_STOP=1", "-c", statements, os.environ["DATABASE_URL"]]
-    subprocess.run(command, check=True)
+    command = ["psql", "-Xq1", "-v", "ON_ERROR_STOP=1", "-f", "-", os.environ["DATABASE_URL"]]
+    subprocess.run(command, input=statements, text=True, check=True)
 
 
 def add_places(kind, role, count):
