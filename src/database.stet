@@ -273,5 +273,11 @@ pub Migrations is db.Schema {
     ).block_rollback(),
     // Some databases have had a step named `fill_contacts` here, so don't use that name again.
     db.step("fill_missing_contacts", fill_contacts).ignorable(),
+    // The check knows a mob by comparing its animals' lists of stays. A bitmap scan gives those in
+    // their order on disk, which differs between animals, so each would be checked by itself.
+    db.step(
+      "check_in_index_order",
+      "alter function check_register set enable_bitmapscan = off",
+    ).ignorable(),
   ]
 }
