@@ -140,7 +140,7 @@ So if a yard reports a steer in at 18:00 and never out, and its buyer reports it
 - **A missing arrival doesn't reach back past a sighting elsewhere.** A homebred animal is found sick at a yard on the 12th, and its only report has it leaving Home on the 14th. It's taken to have been at Home only since the 12th, so a buyer of its herd mates on the 8th isn't listed.
 - **Links make no allowance for clocks.** If a carrier's clock is slow, an exposed animal's trip can seem to end before it was exposed, and the others on the truck aren't traced.
 - **A week is the longest stop that's kept whole against other places' reports.** A yard reports an animal in at 08:00 on the 1st, and out on the 12th. If a carrier with a fast clock reports the trip there as 09:00 to 12:00, those hours are cut from the stop.
-- **A report or a withdrawal has 10 minutes, which is what limits its animals' history.** On four cores, 500 head with the same 2,400 reports took 3 s. If no two have the same history, it's 10 to 15 s for each million of head times reports. So the limit is about 40 million, or 8,000 reports for each of 5,000 head. Past that, a report has to be split, and a withdrawal can't be made.
+- **A report or a withdrawal has 10 minutes, which is what limits its animals' history.** On four cores, 500 head with the same 2,400 reports took 3 s, and 5,000 took 65 s. A case on those 5,000 took three minutes. If no two have the same history, it's 10 to 15 s for each million of head times reports. That puts the limit at roughly 40 million, or 8,000 reports for each of 5,000 head. Past that, a report has to be split, and a withdrawal can't be made.
 - **A trace is slower if longer and longer chains keep reaching one large herd earlier,** since the herd is traced again for each. That takes mobs arriving in the opposite order to the one in which they were exposed.
 - **One tag is one animal.** A replacement tag, or a tag's printed number in place of its electronic one, counts as another animal and breaks the chain.
 - **Keepers are trusted.** They can report any tag at their own places, so a mistyped tag can end that animal's stay on someone else's property until the report is withdrawn. A farmer who falsely reports a neighbour's tag could tell from their own notice that the animal is traced. Every report stays on record, with who made it and who withdrew it. Withdrawals from before that was recorded have no `withdrawn_by`.
