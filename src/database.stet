@@ -275,9 +275,7 @@ pub Migrations is db.Schema {
     db.step("fill_missing_contacts", fill_contacts).ignorable(),
     // The check knows a mob by comparing its animals' lists of stays. A bitmap scan gives those in
     // their order on disk, which differs between animals, so each would be checked by itself.
-    db.step(
-      "check_in_index_order",
-      "alter function check_register set enable_bitmapscan = off",
-    ).ignorable(),
+    db.step("check_in_index_order", "alter function check_register set enable_bitmapscan = off")
+      .ignorable(),
   ]
 }
