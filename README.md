@@ -93,7 +93,7 @@ Each listed property has the first `status` that fits:
 | Status | When |
 |-|-|
 | `infected` | It has an `infected` visit. It's listed as `critical` even if no chain reaches it, and its `earliest_contact` is the earliest such visit's `at`, unless a chain gives an earlier one. Its other fields come from chains alone |
-| `cleared` | It has a `clear` visit, and none of the animals that it counts is there at or after that visit's `clear_before`. This case gives it no notice |
+| `cleared` | It has a `clear` visit, and none of the animals that it counts is there at or after that visit's `clear_before`, not even a possible source that stayed on or came back. This case gives it no notice |
 | `due` | Otherwise. A late report can make a `cleared` property `due` again |
 
 **One untested traced animal keeps its whole herd `due`.** While it's still there, it exposes its tested herd mates again from their `clear_before`, or, if it's only a possible source, it may still have the disease itself. `GET /cases/:id/animals?last_place_id=` lists the traced animals that were last there.
@@ -133,7 +133,7 @@ So if a yard reports a steer in at 18:00 and never out, and its buyer reports it
 - **A truck or a yard that reports an animal in twice is taken to have had it twice.** That can lose a contact between the two, until the repeat is withdrawn.
 - **Cattle that come home unsold need a time of return that's later than their departure.** The day alone can leave their herd off the list.
 - **An empty truck or yard passes nothing on.** Animals are linked only if they were there together. For a disease that lingers in a place, such as foot-and-mouth, the list will be too short.
-- **A missing report is filled in toward more visits.** An animal is taken to have been at a place until it's next reported elsewhere, or since it last was, so some visits will be needless, and a late report can take a property off the list. A place where the animal was never reported or found can't be filled in.
+- **A missing report is filled in toward more visits,** since a needless visit costs less than a missed one. An animal is taken to have been at a place until it's next reported elsewhere, or since it last was, so some visits will be needless, and a late report can take a property off the list. A place where the animal was never reported or found can't be filled in.
 - **The extra day and the week are guesses.** The day can link an animal to the next day's stock, and doesn't make up for a buyer who's more than a day early. An animal that really spends ten days in a yard, which never reports it out, isn't linked there for the last three, though that's still shown as its last place.
 - **A sick animal that's found on a truck or in a yard that never reported it in reaches back a week.** That's counted from `found_at`, so an animal that was there eight days before isn't linked.
 - **A property's report inside a fully reported stop gets no extra day.** A yard reports an animal in on Monday and out on Friday, and a property reports it in and out on Wednesday. No departure is missing, so those Wednesday hours are cut from the stop. If the stop is over a week long, the report does get the day.
@@ -163,14 +163,14 @@ The rules' numbers are those in NOTES.md.
 - If a stop has no departure, a property's report that's up to a day early can't cut its first week short.
 - Its last place and `left_at` are where and when its latest stay ends, without the extra day or the week's limit. If it's still on a property, its last place is a property. Other ties are only tested.
 
-**The trace** (rules 1 to 4 and 14), forward and backward, before any `infected` visit is added. Nothing proves that it finishes, or how soon.
+**The trace** (rules 1 to 4 and 11), forward and backward, before any `infected` visit is added. Nothing proves that it finishes, or how soon.
 - Every chain runs forward in time, and each link is an instant at which both animals were at that place.
 - It has just the animals and the places that chains reach, each once. An animal's `exposed_at` is the earliest that any chain gives, and its `source_at` the latest.
 - A place has the urgency that the table above gives for the fewest links to it, and the earliest contact times that any chain gives. It counts each of its animals once.
 - The most urgent properties come first, and then the earliest.
 - In each case, a traced place gets just the `contact` that "Notices" describes, or none. That's a real meeting with an animal that a chain had reached, and the exposed animal was at the place then or later. Who gets a notice, and the choice between cases, are only tested.
 
-**Vets' visits** (rules 2 to 4 and 11):
+**Vets' visits** (rules 2 to 4 and 10):
 - A visit puts no animal anywhere. It hides one only if it's `clear` and names it, and then for just the time before its `clear_before`. It never hides the sick animal, or one that an `infected` visit names. That the trace is run with those animals hidden is only tested.
 - The list has each property that a chain still reaches or that has an `infected` visit, once, and no other.
 - A property with no `infected` visit is just as the trace gave it. One that has such a visit is never less urgent, or later, than its chains make it.
@@ -184,7 +184,7 @@ The rules' numbers are those in NOTES.md.
 **Who can do what:**
 - Only the routes marked above for keepers or for all, and `/healthz`, admit anyone but an officer (rule 6). Telling an officer from a keeper is only tested.
 - Apart from migrations, only making or withdrawing a report changes the stays that all cases share.
-- Opening a case can't write a report or a list. Working out a trace writes nothing, can't read any case's saved list, and asks for no other case's visits. That opening a case and saving its trace leave every other case alone is only tested (rules 8 and 13).
+- Opening a case can't write a report or a list. Working out a trace writes nothing, can't read any case's saved list, and asks for no other case's visits. That opening a case and saving its trace leave every other case alone is only tested (rule 8).
 
 **Whether a list is current** (rule 5). The database's *edition* is a number that rises whenever the reports change. A trace notes it before it reads any report or stay, and does the same for its case's visits. Only that order is proved. That `is_current` comes out right is partly checked as it runs, and otherwise tested.
 
@@ -202,14 +202,14 @@ By the server, on every call:
 
 ### Only tested
 
-- Against a model that works from the reports and visits alone, on drawn reports, visits, withdrawals and cases: the server's properties, statuses, traced animals, chains and notices, and that any of those that's marked current has every report and visit. The model knows nothing of their order, or of another case's visits (rules 12 and 13). For a `contact`, it takes each animal's last link from the server's chain, once it has found that chain real and earliest (rules 14 to 16).
-- On drawn reports and withdrawals, that `is_tag_reported` is right in all three replies straight after each (rule 17).
+- Against a model that works from the reports and visits alone, on drawn reports, visits, withdrawals and cases: the server's properties, statuses, traced animals, chains and notices, and that any of those that's marked current has every report and visit. The model knows nothing of their order, or of another case's visits (rules 5 and 8). For a `contact`, it takes each animal's last link from the server's chain, once it has found that chain real and earliest (rule 11).
+- On drawn reports and withdrawals, that `is_tag_reported` is right in all three replies straight after each (rule 12).
 - That a trace reads each stay only a few times on drawn routes with long chains, and settles ties between chains as a plain search does.
 - That a change of `contact` alone leaves `revision` as it was, and that an upgrade gives open cases the contacts that a trace would.
 - Against another: where each animal is listed, the sick one included, and that opening a case changes no other.
-- That a visit leaves another case current and at the same revision (rule 13), and in a race, that no visit or withdrawal is saved after its case is closed.
+- That a visit leaves another case current and at the same revision (rule 8), and in a race, that no visit or withdrawal is saved after its case is closed.
 - That only an account's newest token works.
-- On drawn reports, withdrawals and handovers, that only a place's present keeper and officers can see it or report for it (rule 10), and in a race, that nothing of the seller's is saved after a handover.
+- On drawn reports, withdrawals and handovers, that only a place's present keeper and officers can see it or report for it (rule 6), and in a race, that nothing of the seller's is saved after a handover.
 - That the look-up returns just the stays asked for, which the trace's proof assumes.
 - That no reply to a keeper depends on another property's name, even one where their `contact` was, or on whether one further down a chain is traced. A farmer's, a carrier's and a saleyard's replies are compared in two worlds that differ only in that, and every route is tried as another farmer.
 - On the whole server: the rest of the SQL and the replies, late and withdrawn reports, races, crashes and lost replies, and a large outbreak on two copies.
