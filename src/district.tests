@@ -4,7 +4,7 @@ import json { Json }
 import random { Rng }
 import time
 import ./herds { Mark, hour, stay_at, times }
-import ./scenes { Site, VisitBody, add_site, officer, post_visit, traced }
+import ./scenes { CaseBody, Site, VisitBody, add_site, officer, post_case, post_visit, traced }
 import ./stays { Filling, Movement, Stay }
 import ./tracing { TracedPlace, Urgency }
 
@@ -339,13 +339,14 @@ pub fn District.withdraw_one(edit self, edit rng: Rng) {
 }
 
 pub fn District.open(edit self, case: Case) {
-  body = json.object()
-    .put("tag", case.tag)
-    .put("place_id", case.place_id)
-    .put("sources_from", hour(case.sources_from))
-    .put("infectious_from", hour(case.infectious_from))
-    .put("found_at", hour(case.found_at))
-  reply = officer().post("/cases", body.finish())
+  reply = post_case(CaseBody {
+    tag: case.tag,
+    place_id: case.place_id,
+    sources_from: time.format(hour(case.sources_from)),
+    infectious_from: time.format(hour(case.infectious_from)),
+    found_at: time.format(hour(case.found_at)),
+  })
+
   expect json.decode<Flag>(reply.body) == @flag_of(reply.int_at("id"), case)
   @cases[reply.int_at("id")] = case
 }

@@ -17,8 +17,8 @@ import ./herds
 import ./register
 import ./scenes {
   RomaSale, Sale, Site, VisitBody, Visited, add_account, add_site, admin_token, clear_at, feb,
-  infected_at, june, june_outbreak, june_sale, officer, open_june_case, outbreak, post_case,
-  post_june_case, post_place, post_visit, roma_sale, traced, visits, with_token,
+  infected_at, june, june_outbreak, june_sale, officer, open_case, feb_case, june_case, outbreak,
+  post_case, post_place, post_visit, roma_sale, traced, visits, with_token,
 }
 import ./stays { Movement, Stay }
 
@@ -252,7 +252,7 @@ test "a place is its present keeper's, who can withdraw only their own reports" 
 
     var keeper = Person.ann
     place_id = post_place("property", "P", "Home", accounts[Int(keeper)].id).int_at("id")
-    _ = traced(post_case("SICK", place_id, 2, 8, 20).int_at("id"))
+    _ = traced(open_case(feb_case("SICK", place_id, 2, 8, 20)))
     var record = List<OnRecord>()
     first: List<(Person, Act)> = [(:ann, :report), (:vet, :report), (:ann, :report)]
     for (person, act) in first + acts {
@@ -493,7 +493,7 @@ test "a sick animal that was never reported is traced from where it was found" {
     (home, buyer) = (add_site("Home"), add_site("Buyer"))
     home.leave(feb(9), ["SOLD"])
     buyer.arrive(feb(9, 5), ["SOLD"])
-    expect visits(post_case("HOMEBRED", home.id, 2, 8, 20).int_at("id"))
+    expect visits(open_case(feb_case("HOMEBRED", home.id, 2, 8, 20)))
       == ["Home critical {feb(2)}", "Buyer high {feb(9, 5)}"]
   })
 }
@@ -504,7 +504,7 @@ test "an animal that's found sick as it arrives isn't linked to one that had alr
     home.leave(feb(9), ["SOLD"])
     buyer.arrive(feb(9, 5), ["SOLD"])
     home.arrive(feb(20), ["SICK"])
-    expect visits(post_case("SICK", home.id, 2, 8, 20).int_at("id")) == ["Home critical {feb(20)}"]
+    expect visits(open_case(feb_case("SICK", home.id, 2, 8, 20))) == ["Home critical {feb(20)}"]
   })
 }
 
@@ -516,7 +516,7 @@ test "a report from elsewhere at the instant that an animal is found doesn't hid
     buyer.arrive(feb(14), ["VISITOR"])
     buyer.leave(feb(16), ["VISITOR"])
     next.arrive(feb(16), ["VISITOR"])
-    id = post_case("SICK", buyer.id, 1, 5, 12).int_at("id")
+    id = open_case(feb_case("SICK", buyer.id, 1, 5, 12))
     expect visits(id).has("Next high {feb(16)}")
 
     // This only confirms that it was at Buyer, so it mustn't take Next off the list.
@@ -531,7 +531,7 @@ test "an animal that leaves just as it's found sick isn't linked to one that com
     home = add_site("Home")
     home.leave(feb(12), ["SICK"])
     home.arrive(feb(14), ["VISITOR"])
-    expect traced(post_case("SICK", home.id, 1, 5, 12).int_at("id")).int_at("case.animals") == 1
+    expect traced(open_case(feb_case("SICK", home.id, 1, 5, 12))).int_at("case.animals") == 1
   })
 }
 
@@ -544,7 +544,7 @@ test "a carrier's fast clock doesn't hide a contact that a saleyard reported in 
     yard.arrive(feb(5, 10), ["MATE"])
     yard.leave(feb(5, 11), ["MATE"])
     buyer.arrive(feb(5, 13), ["MATE"])
-    id = post_case("SICK", home.id, 1, 2, 12).int_at("id")
+    id = open_case(feb_case("SICK", home.id, 1, 2, 12))
     expected = ["Home critical {feb(5, 18)}", "Buyer high {feb(5, 13)}"]
     expect visits(id) == expected
 
@@ -599,10 +599,10 @@ test "an upgrade joins the stays that other places' clocks had split, and revise
 test "a case needs a real place, and times in order" {
   with_server(() => {
     home = add_site("Home")
-    expect post_case("A", 99, 2, 8, 20).status() == 400
-    expect post_case("A", home.id, 9, 8, 20).status() == 400
-    expect post_case("A", home.id, 2, 8, 7).status() == 400
-    expect post_case("A", home.id, 8, 8, 8).status() == 201
+    expect post_case(feb_case("A", 99, 2, 8, 20)).status() == 400
+    expect post_case(feb_case("A", home.id, 9, 8, 20)).status() == 400
+    expect post_case(feb_case("A", home.id, 2, 8, 7)).status() == 400
+    expect post_case(feb_case("A", home.id, 8, 8, 8)).status() == 201
     expect officer().get("/cases/99").status() == 404
   })
 }
@@ -623,7 +623,7 @@ test "whatever fails while a case is revised, its list ends up with every report
   set_time_limit(5m)
   with_server(() => {
     (home, buyer) = (add_site("Home"), add_site("Buyer"))
-    id = post_case("SICK", home.id, 2, 8, 20).int_at("id")
+    id = open_case(feb_case("SICK", home.id, 2, 8, 20))
     reports = [(home, "left"), (buyer, "arrived")]
     replies = simulate(() => tasks.map_index(2, n => {
       reply = reports[n].0.report(reports[n].1, feb(9), ["SOLD"])
@@ -651,8 +651,8 @@ test "cases that are opened while reports are made and withdrawn each get their 
     home.leave(feb(9), ["SOLD"])
     mistake = other.report("arrived", feb(9), ["SOLD"]).int_at("id")
     replies = simulate(only: [], () => tasks.map_index(4, n => match n {
-      0 => post_case("SICK", home.id, 2, 8, 20)
-      1 => post_case("SICK", other.id, 2, 8, 20)
+      0 => post_case(feb_case("SICK", home.id, 2, 8, 20))
+      1 => post_case(feb_case("SICK", other.id, 2, 8, 20))
       2 => buyer.report("arrived", feb(9), ["SOLD"])
       else => other.keeper.delete("/reports/{mistake}")
     }))
@@ -741,7 +741,7 @@ fn home_buyer_and_yard() -> (Site, Site, Site) {
   (add_site("Home"), add_site("Buyer"), add_site("Yard", "saleyard"))
 }
 
-fn found_on_12th(tag: Str, site: Site) -> Int { post_case(tag, site.id, 1, 5, 12).int_at("id") }
+fn found_on_12th(tag: Str, site: Site) -> Int { open_case(feb_case(tag, site.id, 1, 5, 12)) }
 
 test "a sick animal that no report mentions is listed where it was found" {
   with_server(() => {
@@ -758,7 +758,7 @@ test "a sick animal whose arrival wasn't reported is listed where it was found, 
     expected = [gone_from("M", home, feb(9, 7)), still_at("S", buyer)]
     expect listed_animals(own, [home, buyer, yard]) == expected
 
-    other = post_case("M", home.id, 1, 5, 8).int_at("id")
+    other = open_case(feb_case("M", home.id, 1, 5, 8))
     expect listed_animals(other, [home, buyer, yard])
       == ["M", "S"].map(tag => gone_from(tag, home, feb(9, 7)))
     expect listed_animals(own, [home, buyer, yard]) == expected
@@ -903,7 +903,7 @@ test "each case lists its animals where the model has them, and opening one chan
         }
         :open(found) => {
           before = cases.map((id, _) => all_shown_of(id))
-          id = post_case(found.beast.tag(), sites[found.site].id, 1, 5, found.day).int_at("id")
+          id = open_case(feb_case(found.beast.tag(), sites[found.site].id, 1, 5, found.day))
           _ = traced(id)
           expect cases.map((other, _) => all_shown_of(other)) == before
           cases[id] = found
@@ -1011,7 +1011,7 @@ test "a sick animal that's found in a yard stays there past the week, in its own
   with_server(() => {
     (home, buyer, yard) = home_buyer_and_yard()
     yard.arrive(june(10, 8), ["S"])
-    id = open_june_case(yard, june(10, 12))
+    id = open_case(june_case(yard, found_at: june(10, 12)))
     yard.arrive(june(24, 8), ["A"])
     yard.leave(june(24, 16), ["A"])
     buyer.arrive(june(24, 18), ["A"])
@@ -1096,7 +1096,7 @@ test "notices are behind for every caller, straight after a report or a new case
     expect notices_are_current(callers) == List.filled(4, "false")
 
     _ = traced(sale.case_id)
-    second = open_june_case(sale.buyer, june(13))
+    second = open_case(june_case(sale.buyer))
     expect notices_are_current(callers) == List.filled(4, "false")
     expect officer().get("/cases/{second}/animals").json_at("is_current") == "false"
 
@@ -1108,7 +1108,7 @@ test "notices are behind for every caller, straight after a report or a new case
 test "a visit or its withdrawal leaves its own case behind, and the notices, but no other case" {
   with_server(() => {
     scene = june_outbreak()
-    (case, other) = ("/cases/{scene.case_id}", open_june_case(scene.home, june(13)))
+    (case, other) = ("/cases/{scene.case_id}", open_case(june_case(scene.home)))
     untouched = traced(other).body
     for is_withdrawal in [false, true] {
       _ = traced(scene.case_id)
@@ -1165,7 +1165,7 @@ test "callers who read while a trace is saved aren't told that the old one is cu
 test "a case's visits are listed in the order recorded, and a withdrawn one stays on record" {
   with_server(() => {
     scene = june_outbreak()
-    (vet, other_case) = (add_account("vet", "officer"), open_june_case(scene.home, june(13)))
+    (vet, other_case) = (add_account("vet", "officer"), open_case(june_case(scene.home)))
     first = post_visit(scene.case_id, infected_at(scene.far, ["z 1", "Z-1"]), vet.client)
     expect first.status() == 201 and first.body == `{"id":1}`
     expect post_visit(other_case, clear_at(scene.next, ["B"])).status() == 201
@@ -1243,7 +1243,7 @@ test "once a case's closing has been answered, no visit or withdrawal that was u
   set_time_limit(5m)
   with_server(() => {
     home = add_site("Home")
-    (id, body) = (open_june_case(home, june(13)), clear_at(home, ["A"]))
+    (id, body) = (open_case(june_case(home)), clear_at(home, ["A"]))
     earlier = post_visit(id, body).int_at("id")
     path = "/cases/{id}/visits"
     replies = simulate(only: [], () => tasks.map_index(3, n => match n {
@@ -1266,7 +1266,7 @@ test "of two officers who withdraw a visit at once, one does, and the record nam
   with_server(() => {
     callers = [officer(), add_account("vet", "officer").client]  // Their accounts are 1 and 2.
     home = add_site("Home")
-    id = open_june_case(home, june(13))
+    id = open_case(june_case(home))
     path = "/visits/{post_visit(id, clear_at(home, ["A"])).int_at("id")}"
     statuses = simulate(only: [], () => tasks.map_index(2, n => callers[n].delete(path).status()))
     expect statuses.sorted() == [204, 404]
@@ -1349,7 +1349,7 @@ test "a cleared animal is exposed again by an untested herd mate, and keeps its 
 test "the sick animal is never cleared, and a visit changes nothing in another case" {
   with_server(() => {
     first = june_outbreak()
-    second = Visited { ..first, case_id: open_june_case(first.home, june(13)) }
+    second = Visited { ..first, case_id: open_case(june_case(first.home)) }
     (_, before) = (traced(first.case_id), all_shown_of(second.case_id))
 
     _ = first.record(clear_at(first.buyer, ["S", "A", "C"]))
@@ -1460,7 +1460,7 @@ test "a possible source that's still there keeps its property due, until it test
 test "a sick animal keeps the property where it was found due, though no report puts it there" {
   with_server(() => {
     home = add_site("Home")
-    id = open_june_case(home, june(13))
+    id = open_case(june_case(home))
     expect post_visit(id, clear_at(home, ["S"])).status() == 201
     expect traced(id).text_at("properties.0.status") == "due"
 
@@ -1480,13 +1480,7 @@ test "a property that one case has cleared has only another's notice" {
     scene.yard.leave(june(21, 9), ["X"])
     scene.yard.arrive(june(21, 10), ["Z"])
     scene.buyer.arrive(june(22), ["Z"])
-    body = json.object()
-      .put("tag", "X")
-      .put("place_id", scene.yard.id)
-      .put("sources_from", june(21, 8))
-      .put("infectious_from", june(21, 8))
-      .put("found_at", june(21, 8))
-    _ = traced(officer().post("/cases", body.finish()).int_at("id"))
+    _ = traced(open_case(june_case(scene.yard, "X", june(21, 8), june(21, 8))))
 
     expect scene.statuses()[1] == "Buyer high cleared 2" and scene.notice(scene.buyer) == "medium"
     expect scene.buyer.keeper.get("/notices").text_at("items.0.earliest_contact") == june(22)
@@ -1671,7 +1665,7 @@ fn RomaSale.open_second(self, day: Int, hour: Int) -> Int {
   @crate.leave(june(day, hour + 2), ["T", "B"])
   @far.arrive(june(day, hour + 4), ["T"])
   @buyer.arrive(june(day, hour + 4), ["B"])
-  open_june_case(@far, june(day + 1), "T", june(day))
+  open_case(june_case(@far, "T", june(day), june(day + 1)))
 }
 
 test "of two open cases, the earlier contact is given" {
@@ -1692,7 +1686,7 @@ test "of two contacts at one instant, the older case's is given" {
     expect notice_at(sale.buyer).contact == at_roma(june(10, 8))
 
     expect officer().post("/cases/{sale.case_id}/close", "").status() == 204
-    _ = open_june_case(sale.home, june(13))
+    _ = open_case(june_case(sale.home))
     expect notice_at(sale.buyer).contact == on_crate(june(10, 8))
   })
 }
@@ -1706,7 +1700,7 @@ test "a case that has cleared the property gives no contact, and one with none h
     expect notice_at(sale.buyer).contact == at_roma(june(10, 8))
 
     // The first case has no contact for Home, but this one does.
-    _ = open_june_case(sale.buyer, june(13), "A")
+    _ = open_case(june_case(sale.buyer, "A"))
     expect notice_at(sale.home).contact == at_roma(june(10, 8))
   })
 }
@@ -1787,7 +1781,7 @@ fn is_tag_reported(case_id: Int) -> Text {
 test "a case on a mistyped tag is accepted, and says that no report names it" {
   with_server(() => {
     home = roma_sale().home
-    (mistyped, right) = (post_june_case(home, june(13), "X"), post_june_case(home, june(13), "s"))
+    (mistyped, right) = (post_case(june_case(home, "X")), post_case(june_case(home, "s")))
     expect mistyped.status() == 201 and mistyped.json_at("is_tag_reported") == "false"
     expect right.status() == 201 and right.json_at("is_tag_reported") == "true"
 
@@ -1801,7 +1795,7 @@ test "a case on a mistyped tag is accepted, and says that no report names it" {
 test "that follows reports and withdrawals at once, even in a closed case, and not visits" {
   with_server(() => {
     home = roma_sale().home
-    id = open_june_case(home, june(13), "X")
+    id = open_case(june_case(home, "X"))
     expect post_visit(id, infected_at(home, ["X"], june(14))).status() == 201
     expect is_tag_reported(id) == "false"
     report_id = home.report("arrived", june(1), ["X"]).int_at("id")
@@ -1943,7 +1937,7 @@ test "a farmer is told of their own property for as long as an open case lists i
     expect scene.clear.keeper.get("/notices").int_at("items.size") == 0
 
     // With two cases, the notice has the greater urgency and the earliest contact.
-    second = post_case("HOMEBRED", scene.home.id, 2, 8, 20).int_at("id")
+    second = open_case(feb_case("HOMEBRED", scene.home.id, 2, 8, 20))
     scene.buyer.leave(feb(3), ["SICK"])
     _ = (traced(scene.case_id), traced(second))
     both = scene.buyer.keeper.get("/notices")
@@ -2020,7 +2014,7 @@ fn set_up_farmer(name: Str) -> Customer {
   farm.arrive(feb(10), [name])
   farm.leave(feb(12), [name])
   farms[1].arrive(feb(12), [name])
-  case_id = post_case(name, farm.id, 2, 8, 11).int_at("id")
+  case_id = open_case(feb_case(name, farm.id, 2, 8, 11))
   for body in [clear_at(farm, [name]), infected_at(farm, [name])] { _ = post_visit(case_id, body) }
   wait(3s)  // Both set-ups have to send the same requests, so this can't poll.
 

@@ -47,6 +47,10 @@ pub fn feb(day: Int, hour: Int = 0) -> Text {
   "2027-02-{day.zero_pad(2)}T{hour.zero_pad(2)}:00:00.000Z"
 }
 
+pub fn june(day: Int, hour: Int = 0, minute: Int = 0) -> Text {
+  "2026-06-{day.zero_pad(2)}T{hour.zero_pad(2)}:{minute.zero_pad(2)}:00.000Z"
+}
+
 pub fn Site.report(self, movement: Str, at: Str, tags: [Text]) -> Reply {
   body = json.object().put("movement", movement).put("at", at).put("tags", tags).finish()
   @keeper.post("/places/{@id}/reports", body)
@@ -58,22 +62,47 @@ pub fn Site.arrive(self, at: Str, tags: [Text]) {
 
 pub fn Site.leave(self, at: Str, tags: [Text]) { expect @report("left", at, tags).status() == 201 }
 
+pub data CaseBody is Json {
+  tag: Text,
+  place_id: Int,
+  sources_from: Text,
+  infectious_from: Text,
+  found_at: Text,
+}
+
 // The times are days of February.
-pub fn post_case(
+pub fn feb_case(
   tag: Str,
   place_id: Int,
   sources_from: Int,
   infectious_from: Int,
   found_at: Int,
-) -> Reply {
-  body = json.object()
-    .put("tag", tag)
-    .put("place_id", place_id)
-    .put("sources_from", feb(sources_from))
-    .put("infectious_from", feb(infectious_from))
-    .put("found_at", feb(found_at))
-  officer().post("/cases", body.finish())
+) -> CaseBody {
+  CaseBody {
+    tag,
+    place_id,
+    sources_from: feb(sources_from),
+    infectious_from: feb(infectious_from),
+    found_at: feb(found_at),
+  }
 }
+
+// A case that's traced from one time in both directions.
+pub fn june_case(
+  site: Site,
+  tag: Str = "S",
+  from: Str = june(10),
+  found_at: Str = june(13),
+) -> CaseBody {
+  CaseBody { tag, place_id: site.id, sources_from: from, infectious_from: from, found_at }
+}
+
+pub fn post_case(body: CaseBody, caller: TestClient = officer()) -> Reply {
+  caller.post("/cases", json.encode(body))
+}
+
+// Returns the case's id.
+pub fn open_case(body: CaseBody) -> Int { post_case(body).int_at("id") }
 
 // Waits until the case has taken in every report and visit.
 pub fn traced(case_id: Int) -> Reply {
@@ -120,7 +149,7 @@ pub fn outbreak() -> Outbreak {
   buyer.arrive(feb(10, 12), ["MATE"])
 
   Outbreak {
-    case_id: post_case("sick", home.id, 2, 8, 20).int_at("id"),
+    case_id: open_case(feb_case("sick", home.id, 2, 8, 20)),
     vendor,
     yard,
     truck,
@@ -128,25 +157,6 @@ pub fn outbreak() -> Outbreak {
     buyer,
     clear,
   }
-}
-
-pub fn june(day: Int, hour: Int = 0, minute: Int = 0) -> Text {
-  "2026-06-{day.zero_pad(2)}T{hour.zero_pad(2)}:{minute.zero_pad(2)}:00.000Z"
-}
-
-// Opens a case that's traced from one time in both directions.
-pub fn post_june_case(site: Site, found_at: Str, tag: Str, from: Str = june(10)) -> Reply {
-  body = json.object()
-    .put("tag", tag)
-    .put("place_id", site.id)
-    .put("sources_from", from)
-    .put("infectious_from", from)
-    .put("found_at", found_at)
-  officer().post("/cases", body.finish())
-}
-
-pub fn open_june_case(site: Site, found_at: Str, tag: Str = "S", from: Str = june(10)) -> Int {
-  post_june_case(site, found_at, tag, from).int_at("id")
 }
 
 pub data Sale { case_id: Int, home: Site, buyer: Site, yard: Site, truck: Site }
@@ -158,7 +168,7 @@ pub fn june_sale() -> Sale {
   yard.arrive(june(10, 8), ["S"])
   yard.leave(june(10, 16), ["S"])
   home.arrive(june(10, 18), ["S"])
-  Sale { case_id: open_june_case(home, june(13)), home, buyer, yard, truck }
+  Sale { case_id: open_case(june_case(home)), home, buyer, yard, truck }
 }
 
 pub data Visited { case_id: Int, home: Site, buyer: Site, next: Site, far: Site, yard: Site }
@@ -175,7 +185,7 @@ pub fn june_outbreak() -> Visited {
   buyer.arrive(june(1), ["B", "C"])
   buyer.leave(june(15, 8), ["B"])
   next.arrive(june(15, 12), ["B"])
-  Visited { case_id: open_june_case(home, june(13)), home, buyer, next, far, yard }
+  Visited { case_id: open_case(june_case(home)), home, buyer, next, far, yard }
 }
 
 pub data RomaSale { case_id: Int, home: Site, buyer: Site, far: Site, roma: Site, crate: Site }
@@ -188,7 +198,7 @@ pub fn roma_sale() -> RomaSale {
   roma.leave(june(10, 16), ["S", "A"])
   home.arrive(june(10, 18), ["S"])
   buyer.arrive(june(10, 18), ["A"])
-  RomaSale { case_id: open_june_case(home, june(13)), home, buyer, far, roma, crate }
+  RomaSale { case_id: open_case(june_case(home)), home, buyer, far, roma, crate }
 }
 
 pub data VisitBody is Json {
