@@ -16,9 +16,9 @@ import ./district { District }
 import ./herds
 import ./register
 import ./scenes {
-  RomaSale, Sale, Site, VisitBody, Visited, add_account, add_site, admin_token, clear_at, feb,
-  infected_at, june, june_outbreak, june_sale, officer, open_case, feb_case, june_case, outbreak,
-  post_case, post_place, post_visit, roma_sale, traced, visits, with_token,
+  Sale, Site, VisitBody, add_account, add_site, admin_token, clear_at, feb, infected_at, june,
+  june_sale, officer, open_case, feb_case, june_case, outbreak, post_case, post_place, post_visit,
+  traced, visits, with_token,
 }
 import ./stays { Movement, Stay }
 
@@ -1107,7 +1107,7 @@ test "notices are behind for every caller, straight after a report or a new case
 
 test "a visit or its withdrawal leaves its own case behind, and the notices, but no other case" {
   with_server(() => {
-    scene = june_outbreak()
+    scene = june_sale(:to_next)
     (case, other) = ("/cases/{scene.case_id}", open_case(june_case(scene.home)))
     untouched = traced(other).body
     for is_withdrawal in [false, true] {
@@ -1164,7 +1164,7 @@ test "callers who read while a trace is saved aren't told that the old one is cu
 
 test "a case's visits are listed in the order recorded, and a withdrawn one stays on record" {
   with_server(() => {
-    scene = june_outbreak()
+    scene = june_sale(:to_next)
     (vet, other_case) = (add_account("vet", "officer"), open_case(june_case(scene.home)))
     first = post_visit(scene.case_id, infected_at(scene.far, ["z 1", "Z-1"]), vet.client)
     expect first.status() == 201 and first.body == `{"id":1}`
@@ -1177,7 +1177,7 @@ test "a case's visits are listed in the order recorded, and a withdrawn one stay
     page = officer().get("{path}?limit=1")
     expect page.json_at("items")
       == `[{"id":1,"place_id":4,"at":"2026-06-29T10:00:00.000Z","result":"infected","tags":["Z1"],`
-        + `"recorded_by":7,"withdrawn_at":`
+        + `"recorded_by":8,"withdrawn_at":`
         + page.json_at("items.0.withdrawn_at")
         + `,"withdrawn_by":1}]`
     expect page.text_at("items.0.withdrawn_at").starts_with("2027-03-01")
@@ -1189,7 +1189,7 @@ test "a case's visits are listed in the order recorded, and a withdrawn one stay
 
 test "a farmer's visit, or one that can't be right, is refused and isn't saved" {
   with_server(() => {
-    scene = june_outbreak()
+    scene = june_sale(:to_next)
     (path, farmer) = ("/cases/{scene.case_id}/visits", scene.buyer.keeper)
     good = clear_at(scene.buyer, ["A"])
     id = scene.record(VisitBody { ..good, clear_before: good.at })
@@ -1224,7 +1224,7 @@ test "a farmer's visit, or one that can't be right, is refused and isn't saved" 
 
 test "a closed case keeps its visits, and a 400 or a 404 comes before its 409" {
   with_server(() => {
-    scene = june_outbreak()
+    scene = june_sale(:to_next)
     (path, body) = ("/cases/{scene.case_id}/visits", clear_at(scene.buyer, ["A"]))
     (kept, withdrawn) = (scene.record(body), scene.record(body))
     expect officer().delete("/visits/{withdrawn}").status() == 204
@@ -1276,20 +1276,20 @@ test "of two officers who withdraw a visit at once, one does, and the record nam
 
 // ## Cleared animals
 
-fn Visited.list(self) -> List<Text> { visits(@case_id) }
+fn Sale.list(self) -> List<Text> { visits(@case_id) }
 
 fn all_three() -> List<Text> {
   only_home() + ["Buyer high {june(10, 18)}", "Next medium {june(15, 12)}"]
 }
 
 // The urgency of its keeper's notice, once the case is current.
-fn Visited.notice(self, site: Site) -> Text? {
+fn Sale.notice(self, site: Site) -> Text? {
   _ = traced(@case_id)
   reply = site.keeper.get("/notices")
   if reply.int_at("items.size") == 0 { none } else { reply.text_at("items.0.urgency") }
 }
 
-fn Visited.exposed_at(self, tag: Str) -> Text {
+fn Sale.exposed_at(self, tag: Str) -> Text {
   _ = traced(@case_id)
   page = json.decode<Exposures>(officer().get("/cases/{@case_id}/animals").body)
   page.items.first_where(animal => animal.tag == tag)?.exposed_at else "not exposed"
@@ -1300,7 +1300,7 @@ data Exposures is Json { items: List<Exposure> }
 
 test "herds whose only link has tested clear drop off, until that visit is withdrawn" {
   with_server(() => {
-    scene = june_outbreak()
+    scene = june_sale(:to_next)
     first = traced(scene.case_id)
     expect scene.list() == all_three() and first.int_at("case.animals") == 4
 
@@ -1321,7 +1321,7 @@ test "herds whose only link has tested clear drop off, until that visit is withd
 
 test "a contact at the instant of clear_before still counts, and one a minute earlier doesn't" {
   with_server(() => {
-    scene = june_outbreak()
+    scene = june_sale(:to_next)
     _ = scene.record(clear_at(scene.buyer, ["A"], june(10, 16)))
     expect scene.exposed_at("A") == june(10, 16) and scene.list() == all_three()
 
@@ -1332,7 +1332,7 @@ test "a contact at the instant of clear_before still counts, and one a minute ea
 
 test "a cleared animal is exposed again by an untested herd mate, and keeps its last place" {
   with_server(() => {
-    scene = june_outbreak()
+    scene = june_sale(:to_next)
     sites = [scene.home, scene.buyer, scene.next, scene.far]
     before = listed_animals(scene.case_id, sites)
     _ = scene.record(clear_at(scene.buyer, ["C"]))
@@ -1348,8 +1348,8 @@ test "a cleared animal is exposed again by an untested herd mate, and keeps its 
 
 test "the sick animal is never cleared, and a visit changes nothing in another case" {
   with_server(() => {
-    first = june_outbreak()
-    second = Visited { ..first, case_id: open_case(june_case(first.home)) }
+    first = june_sale(:to_next)
+    second = Sale { ..first, case_id: open_case(june_case(first.home)) }
     (_, before) = (traced(first.case_id), all_shown_of(second.case_id))
 
     _ = first.record(clear_at(first.buyer, ["S", "A", "C"]))
@@ -1369,7 +1369,7 @@ test "the sick animal is never cleared, and a visit changes nothing in another c
 test "visits, withdrawals and reports that are sent at once all count" {
   set_time_limit(5m)
   with_server(() => {
-    scene = june_outbreak()
+    scene = june_sale(:to_next)
     mistake = scene.record(clear_at(scene.buyer, ["A"]))
     _ = traced(scene.case_id)
     replies = simulate(only: [], () => tasks.map_index(3, n => match n {
@@ -1386,7 +1386,7 @@ test "visits, withdrawals and reports that are sent at once all count" {
 // ## A property's status
 
 // Each property's name, urgency and status, and how many animals it counts.
-fn Visited.statuses(self) -> List<Text> {
+fn Sale.statuses(self) -> List<Text> {
   reply = traced(@case_id)
   List.filled_by(reply.int_at("properties.size"), n => {
     words = ["name", "urgency", "status"].map(field => reply.text_at("properties.{n}.{field}"))
@@ -1400,7 +1400,7 @@ fn all_due() -> List<Text> {
 
 test "an infected visit undoes a clearance, and lists its property even if no chain reaches it" {
   with_server(() => {
-    scene = june_outbreak()
+    scene = june_sale(:to_next)
     expect scene.statuses() == all_due()
     _ = scene.record(clear_at(scene.buyer, ["A", "C"]))
     _ = scene.record(infected_at(scene.buyer, ["A"]))
@@ -1425,7 +1425,7 @@ test "an infected visit undoes a clearance, and lists its property even if no ch
 
 test "a property is cleared once its traced animals have gone, and due again if one comes back" {
   with_server(() => {
-    scene = june_outbreak()
+    scene = june_sale(:to_next)
     scene.buyer.leave(june(12, 8), ["A"])
     _ = scene.record(clear_at(scene.buyer, ["C"]))
     expect scene.statuses() == ["Home critical due 1", "Buyer high cleared 2", "Next medium due 1"]
@@ -1440,7 +1440,7 @@ test "a property is cleared once its traced animals have gone, and due again if 
 
 test "a possible source that's still there keeps its property due, until it tests clear" {
   with_server(() => {
-    scene = june_outbreak()
+    scene = june_sale(:to_next)
     scene.far.arrive(june(1), ["M"])
     scene.far.leave(june(10, 6), ["A"])
     expect scene.statuses()[2] == "Far medium due 2"
@@ -1471,7 +1471,7 @@ test "a sick animal keeps the property where it was found due, though no report 
 
 test "a property that one case has cleared has only another's notice" {
   with_server(() => {
-    scene = june_outbreak()
+    scene = june_sale(:to_next)
     scene.buyer.leave(june(12, 8), ["A"])
     _ = scene.record(clear_at(scene.buyer, ["C"]))
 
@@ -1489,7 +1489,7 @@ test "a property that one case has cleared has only another's notice" {
 
 test "a change of status alone raises the revision" {
   with_server(() => {
-    scene = june_outbreak()
+    scene = june_sale(:to_next)
     before = traced(scene.case_id)
     _ = scene.record(infected_at(scene.home, ["S"]))
     after = traced(scene.case_id)
@@ -1556,7 +1556,7 @@ fn on_crate(at: Str) -> ShownContact { ShownContact { at, kind: "truck", place: 
 
 test "a buyer is told of the sale, and the sick animal's owner has no contact" {
   with_server(() => {
-    sale = roma_sale()
+    sale = june_sale(:to_buyer)
     expected = ShownNotice {
       place_id: sale.buyer.id,
       urgency: "high",
@@ -1572,10 +1572,10 @@ test "a buyer is told of the sale, and the sick animal's owner has no contact" {
 
 test "a contact follows late reports and their withdrawal, and that alone changes no list" {
   with_server(() => {
-    sale = roma_sale()
+    sale = june_sale(:to_buyer)
     before = traced(sale.case_id)
     trip = [("arrived", 5), ("left", 7)].map(((movement, hour)) => {
-      sale.crate.report(movement, june(10, hour), ["S", "A"]).int_at("id")
+      sale.truck.report(movement, june(10, hour), ["S", "A"]).int_at("id")
     })
 
     expect notice_at(sale.buyer).contact == on_crate(june(10, 5))
@@ -1583,7 +1583,7 @@ test "a contact follows late reports and their withdrawal, and that alone change
     expect traced(sale.case_id).int_at("case.revision") == before.int_at("case.revision")
 
     for id in trip {
-      expect sale.crate.keeper.delete("/reports/{id}").status() == 204
+      expect sale.truck.keeper.delete("/reports/{id}").status() == 204
     }
 
     expect notice_at(sale.buyer).contact == at_roma(june(10, 8))
@@ -1593,9 +1593,9 @@ test "a contact follows late reports and their withdrawal, and that alone change
 
 test "the contact is that of the earliest exposed animal among those that came first" {
   with_server(() => {
-    sale = roma_sale()
-    sale.roma.arrive(june(10, 12), ["B"])
-    sale.roma.leave(june(10, 16), ["B"])
+    sale = june_sale(:to_buyer)
+    sale.yard.arrive(june(10, 12), ["B"])
+    sale.yard.leave(june(10, 16), ["B"])
     id = sale.buyer.report("arrived", june(10, 18), ["B"]).int_at("id")
     expect notice_at(sale.buyer).contact == at_roma(june(10, 8))
 
@@ -1613,9 +1613,9 @@ test "of two that came together, the earlier exposed counts, and then the first 
     ("B", 8, at_roma(june(10, 8))),
   )
   with_server(() => {
-    sale = roma_sale()
-    sale.crate.arrive(june(10, boarded), ["S", tag])
-    sale.crate.leave(june(10, 10), ["S", tag])
+    sale = june_sale(:to_buyer)
+    sale.truck.arrive(june(10, boarded), ["S", tag])
+    sale.truck.leave(june(10, 10), ["S", tag])
     sale.buyer.arrive(june(10, 18), [tag])
     expect notice_at(sale.buyer).contact == expected
     check_upgrade_gives_same_contacts()
@@ -1624,9 +1624,9 @@ test "of two that came together, the earlier exposed counts, and then the first 
 
 test "an animal that's in a yard and on a property at once gives the yard, and its herd mate doesn't count" {
   with_server(() => {
-    sale = roma_sale()
+    sale = june_sale(:to_buyer)
     sale.far.arrive(june(1), ["B"])
-    sale.roma.arrive(june(9, 18), ["M"])
+    sale.yard.arrive(june(9, 18), ["M"])
     sale.far.arrive(june(10), ["M"])
     expect notice_at(sale.far) == ShownNotice {
       place_id: sale.far.id,
@@ -1639,7 +1639,7 @@ test "an animal that's in a yard and on a property at once gives the yard, and i
 
 test "a property that only had a possible source has no contact, even once it's infected" {
   with_server(() => {
-    sale = roma_sale()
+    sale = june_sale(:to_buyer)
     sale.far.leave(june(10, 6), ["A"])
     expect notice_at(sale.far) is ShownNotice { urgency: "medium", contact: none, .. }
 
@@ -1650,7 +1650,7 @@ test "a property that only had a possible source has no contact, even once it's 
 
 test "a contact follows a clear visit, and its withdrawal" {
   with_server(() => {
-    sale = roma_sale()
+    sale = june_sale(:to_buyer)
     id = post_visit(sale.case_id, clear_at(sale.buyer, ["A"], june(10, 12))).int_at("id")
     expect notice_at(sale.buyer).contact == at_roma(june(10, 12))
 
@@ -1660,9 +1660,9 @@ test "a contact follows a clear visit, and its withdrawal" {
 }
 
 // T and B share the truck for two hours, and then T goes to Far and B to Buyer. Opens a case on T.
-fn RomaSale.open_second(self, day: Int, hour: Int) -> Int {
-  @crate.arrive(june(day, hour), ["T", "B"])
-  @crate.leave(june(day, hour + 2), ["T", "B"])
+fn Sale.open_second(self, day: Int, hour: Int) -> Int {
+  @truck.arrive(june(day, hour), ["T", "B"])
+  @truck.leave(june(day, hour + 2), ["T", "B"])
   @far.arrive(june(day, hour + 4), ["T"])
   @buyer.arrive(june(day, hour + 4), ["B"])
   open_case(june_case(@far, "T", june(day), june(day + 1)))
@@ -1670,7 +1670,7 @@ fn RomaSale.open_second(self, day: Int, hour: Int) -> Int {
 
 test "of two open cases, the earlier contact is given" {
   with_server(() => {
-    sale = roma_sale()
+    sale = june_sale(:to_buyer)
     second = sale.open_second(5, 5)
     expect notice_at(sale.buyer).contact == on_crate(june(5, 5))
 
@@ -1681,7 +1681,7 @@ test "of two open cases, the earlier contact is given" {
 
 test "of two contacts at one instant, the older case's is given" {
   with_server(() => {
-    sale = roma_sale()
+    sale = june_sale(:to_buyer)
     _ = sale.open_second(10, 8)
     expect notice_at(sale.buyer).contact == at_roma(june(10, 8))
 
@@ -1693,7 +1693,7 @@ test "of two contacts at one instant, the older case's is given" {
 
 test "a case that has cleared the property gives no contact, and one with none hides no other's" {
   with_server(() => {
-    sale = roma_sale()
+    sale = june_sale(:to_buyer)
     second = sale.open_second(5, 5)
     sale.buyer.leave(june(6), ["B"])
     expect post_visit(second, clear_at(sale.buyer, ["Z"])).status() == 201
@@ -1707,7 +1707,7 @@ test "a case that has cleared the property gives no contact, and one with none h
 
 test "a contact on a property is named only to officers, and to whoever keeps it now" {
   with_server(() => {
-    scene = june_outbreak()
+    scene = june_sale(:to_next)
     named = ShownContact { at: june(10, 18), kind: "property", place: "Buyer" }
     unnamed = ShownContact { ..named, place: "another property" }
     expect notice_at(scene.next).contact == unnamed
@@ -1780,7 +1780,7 @@ fn is_tag_reported(case_id: Int) -> Text {
 
 test "a case on a mistyped tag is accepted, and says that no report names it" {
   with_server(() => {
-    home = roma_sale().home
+    home = june_sale(:to_buyer).home
     (mistyped, right) = (post_case(june_case(home, "X")), post_case(june_case(home, "s")))
     expect mistyped.status() == 201 and mistyped.json_at("is_tag_reported") == "false"
     expect right.status() == 201 and right.json_at("is_tag_reported") == "true"
@@ -1794,7 +1794,7 @@ test "a case on a mistyped tag is accepted, and says that no report names it" {
 
 test "that follows reports and withdrawals at once, even in a closed case, and not visits" {
   with_server(() => {
-    home = roma_sale().home
+    home = june_sale(:to_buyer).home
     id = open_case(june_case(home, "X"))
     expect post_visit(id, infected_at(home, ["X"], june(14))).status() == 201
     expect is_tag_reported(id) == "false"

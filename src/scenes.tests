@@ -159,46 +159,41 @@ pub fn outbreak() -> Outbreak {
   }
 }
 
-pub data Sale { case_id: Int, home: Site, buyer: Site, yard: Site, truck: Site }
-
-// S goes through a sale on the 10th of June, and is found sick at Home on the 13th.
-pub fn june_sale() -> Sale {
-  (home, buyer) = (add_site("Home"), add_site("Buyer"))
-  (yard, truck) = (add_site("Yard", "saleyard"), add_site("Truck", "truck"))
-  yard.arrive(june(10, 8), ["S"])
-  yard.leave(june(10, 16), ["S"])
-  home.arrive(june(10, 18), ["S"])
-  Sale { case_id: open_case(june_case(home)), home, buyer, yard, truck }
+pub data Sale {
+  case_id: Int,
+  home: Site,
+  buyer: Site,
+  next: Site,
+  far: Site,
+  yard: Site,
+  truck: Site,
 }
 
-pub data Visited { case_id: Int, home: Site, buyer: Site, next: Site, far: Site, yard: Site }
+// How far the disease may have got from the sale. Each goes on from the one before.
+pub type Spread =
+  | to_home   // S is alone at the sale.
+  | to_buyer  // A meets it there, and goes to Buyer.
+  | to_next   // A joins B and C at Buyer, and B goes on to Next.
 
-// A meets S at that sale, and joins B and C at Buyer. B goes on to Next, and Far has no part yet.
-pub fn june_outbreak() -> Visited {
+// S goes through a sale at Roma on the 10th of June, and is found sick at Home on the 13th. Far and
+// the truck have no part yet.
+pub fn june_sale(spread: Spread = :to_home) -> Sale {
   (home, buyer, next, far) =
     (add_site("Home"), add_site("Buyer"), add_site("Next"), add_site("Far"))
-  yard = add_site("Yard", "saleyard")
-  yard.arrive(june(10, 8), ["S", "A"])
-  yard.leave(june(10, 16), ["S", "A"])
-  home.arrive(june(10, 18), ["S"])
-  buyer.arrive(june(10, 18), ["A"])
-  buyer.arrive(june(1), ["B", "C"])
-  buyer.leave(june(15, 8), ["B"])
-  next.arrive(june(15, 12), ["B"])
-  Visited { case_id: open_case(june_case(home)), home, buyer, next, far, yard }
-}
+  (yard, truck) = (add_site("Roma Saleyards", "saleyard"), add_site("Crate 7", "truck"))
 
-pub data RomaSale { case_id: Int, home: Site, buyer: Site, far: Site, roma: Site, crate: Site }
-
-// A meets S at Roma on the 10th of June, and goes to Buyer. Far and the truck have no part yet.
-pub fn roma_sale() -> RomaSale {
-  (home, buyer, far) = (add_site("Home"), add_site("Buyer"), add_site("Far"))
-  (roma, crate) = (add_site("Roma Saleyards", "saleyard"), add_site("Crate 7", "truck"))
-  roma.arrive(june(10, 8), ["S", "A"])
-  roma.leave(june(10, 16), ["S", "A"])
+  mob: List<Text> = if spread is :to_home { ["S"] } else { ["S", "A"] }
+  yard.arrive(june(10, 8), mob)
+  yard.leave(june(10, 16), mob)
   home.arrive(june(10, 18), ["S"])
-  buyer.arrive(june(10, 18), ["A"])
-  RomaSale { case_id: open_case(june_case(home)), home, buyer, far, roma, crate }
+  if mob.has("A") { buyer.arrive(june(10, 18), ["A"]) }
+  if spread is :to_next {
+    buyer.arrive(june(1), ["B", "C"])
+    buyer.leave(june(15, 8), ["B"])
+    next.arrive(june(15, 12), ["B"])
+  }
+
+  Sale { case_id: open_case(june_case(home)), home, buyer, next, far, yard, truck }
 }
 
 pub data VisitBody is Json {
@@ -222,7 +217,7 @@ pub fn post_visit(case_id: Int, body: VisitBody, caller: TestClient = officer())
 }
 
 // Returns the visit's id.
-pub fn Visited.record(self, body: VisitBody) -> Int {
+pub fn Sale.record(self, body: VisitBody) -> Int {
   reply = post_visit(@case_id, body)
   expect reply.status() == 201
   reply.int_at("id")
