@@ -18,7 +18,7 @@ import ./register
 import ./scenes {
   Sale, Site, VisitBody, add_account, add_site, admin_token, clear_at, feb, infected_at, june,
   june_sale, officer, open_case, feb_case, june_case, outbreak, post_case, post_place, post_visit,
-  traced, visits, with_token,
+  traced, properties, with_token,
 }
 import ./stays { Movement, Stay }
 
@@ -461,7 +461,7 @@ fn first_list() -> List<Text> {
 test "a case lists where companions went and where sources came from, most urgent first" {
   with_server(() => {
     id = outbreak().case_id
-    expect visits(id) == first_list()
+    expect properties(id) == first_list()
     expect officer().get("/cases").int_at("items.0.animals") == 3
   })
 }
@@ -477,14 +477,14 @@ test "late reports add a property and take it off again, and others leave the re
     scene.buyer.leave(feb(13), ["CALF"])
     at_once = officer().get("/cases/{scene.case_id}")
     expect at_once.contains("Clearwater") == at_once.contains(`"is_current":true`)
-    expect visits(scene.case_id) == first_list() + ["Clearwater medium {feb(14)}"]
+    expect properties(scene.case_id) == first_list() + ["Clearwater medium {feb(14)}"]
     revised = traced(scene.case_id)
     expect [0, 3].map(n => revised.int_at("properties.{n}.added_in_revision")) == [1, 2]
 
     // The calf turns out to have come only after MATE had gone.
     scene.buyer.leave(feb(11), ["MATE"])
     scene.buyer.arrive(feb(12), ["CALF"])
-    expect visits(scene.case_id) == first_list()
+    expect properties(scene.case_id) == first_list()
   })
 }
 
@@ -493,7 +493,7 @@ test "a sick animal that was never reported is traced from where it was found" {
     (home, buyer) = (add_site("Home"), add_site("Buyer"))
     home.leave(feb(9), ["SOLD"])
     buyer.arrive(feb(9, 5), ["SOLD"])
-    expect visits(open_case(feb_case("HOMEBRED", home.id, 2, 8, 20)))
+    expect properties(open_case(feb_case("HOMEBRED", home.id, 2, 8, 20)))
       == ["Home critical {feb(2)}", "Buyer high {feb(9, 5)}"]
   })
 }
@@ -504,7 +504,7 @@ test "an animal that's found sick as it arrives isn't linked to one that had alr
     home.leave(feb(9), ["SOLD"])
     buyer.arrive(feb(9, 5), ["SOLD"])
     home.arrive(feb(20), ["SICK"])
-    expect visits(open_case(feb_case("SICK", home.id, 2, 8, 20))) == ["Home critical {feb(20)}"]
+    expect properties(open_case(feb_case("SICK", home.id, 2, 8, 20))) == ["Home critical {feb(20)}"]
   })
 }
 
@@ -517,12 +517,12 @@ test "a report from elsewhere at the instant that an animal is found doesn't hid
     buyer.leave(feb(16), ["VISITOR"])
     next.arrive(feb(16), ["VISITOR"])
     id = open_case(feb_case("SICK", buyer.id, 1, 5, 12))
-    expect visits(id).has("Next high {feb(16)}")
+    expect properties(id).has("Next high {feb(16)}")
 
     // This only confirms that it was at Buyer, so it mustn't take Next off the list.
     buyer.arrive(feb(9), ["SICK"])
     expect listed_animals(id, [home, buyer]).has(still_at("SICK", buyer))
-    expect visits(id).has("Next high {feb(16)}")
+    expect properties(id).has("Next high {feb(16)}")
   })
 }
 
@@ -546,13 +546,13 @@ test "a carrier's fast clock doesn't hide a contact that a saleyard reported in 
     buyer.arrive(feb(5, 13), ["MATE"])
     id = open_case(feb_case("SICK", home.id, 1, 2, 12))
     expected = ["Home critical {feb(5, 18)}", "Buyer high {feb(5, 13)}"]
-    expect visits(id) == expected
+    expect properties(id) == expected
 
     // The trip to the yard was from 05:00 to 08:00.
     truck = add_site("Truck", "truck")
     truck.arrive(feb(5, 9), ["SICK"])
     truck.leave(feb(5, 12), ["SICK"])
-    expect visits(id) == expected
+    expect properties(id) == expected
   })
 }
 
@@ -639,7 +639,7 @@ test "whatever fails while a case is revised, its list ends up with every report
       )
     }
 
-    expect visits(id) == ["Home critical {feb(2)}", "Buyer high {feb(9)}"]
+    expect properties(id) == ["Home critical {feb(2)}", "Buyer high {feb(9)}"]
     expect officer().get("/cases/{id}/animals").int_at("items.size") == 2
   })
 }
@@ -658,8 +658,8 @@ test "cases that are opened while reports are made and withdrawn each get their 
     }))
 
     expect replies.map(reply => reply.status()) == [201, 201, 201, 204]
-    expect visits(replies[0].int_at("id")) == ["Home critical {feb(2)}", "Buyer high {feb(9)}"]
-    expect visits(replies[1].int_at("id")) == ["Other critical {feb(2)}"]
+    expect properties(replies[0].int_at("id")) == ["Home critical {feb(2)}", "Buyer high {feb(9)}"]
+    expect properties(replies[1].int_at("id")) == ["Other critical {feb(2)}"]
   })
 }
 
@@ -922,7 +922,7 @@ test "each case lists its animals where the model has them, and opening one chan
 
 // ## Stops that are reported at only one end
 
-fn Sale.exposures(self) -> List<Text> { visits(@case_id, "exposed_from") }
+fn Sale.exposed_from(self) -> List<Text> { properties(@case_id, ["exposed_from"]) }
 
 fn only_home() -> List<Text> { ["Home critical {june(10, 18)}"] }
 
@@ -937,14 +937,14 @@ test "a buyer who knows only the day doesn't take an animal out of the sale, but
     sale = june_sale()
     sale.yard.arrive(june(9, 18), ["A"])
     sale.buyer.arrive(june(10), ["A"])
-    expect sale.exposures() == home_and_buyer(june(10, 8))
+    expect sale.exposed_from() == home_and_buyer(june(10, 8))
 
     sale.buyer.leave(june(10, 20), ["A"])
     expect sale.listing_of("A") == gone_from("A", sale.buyer, june(10, 20))
 
     sale.truck.arrive(june(10, 6), ["A"])
     sale.truck.leave(june(10, 7), ["A"])
-    expect sale.exposures() == only_home()
+    expect sale.exposed_from() == only_home()
   })
 }
 
@@ -954,7 +954,7 @@ test "a property's report that stands in for a yard's counts as just 24 hours la
     sale = june_sale()
     sale.yard.arrive(june(8, 18), ["A"])
     sale.buyer.arrive(at, ["A"])
-    expect sale.exposures() == expected
+    expect sale.exposed_from() == expected
   })
 }
 
@@ -963,7 +963,7 @@ test "an animal that's never reported out of a yard misses a sale more than a we
     sale = june_sale()
     sale.buyer.arrive(june(3), ["A"])
     sale.yard.arrive(june(3, 7), ["A"])
-    expect sale.exposures() == only_home()
+    expect sale.exposed_from() == only_home()
   })
 }
 
@@ -972,7 +972,7 @@ test "it meets a sale just a week later, and is listed on the property where it 
     sale = june_sale()
     sale.buyer.arrive(june(3), ["A"])
     sale.yard.arrive(june(3, 8), ["A"])
-    expect sale.exposures() == home_and_buyer(june(10, 8))
+    expect sale.exposed_from() == home_and_buyer(june(10, 8))
     expect sale.listing_of("A") == still_at("A", sale.buyer)
   })
 }
@@ -1000,10 +1000,10 @@ test "a departure from a yard reaches back a week, or to its arrival however lon
     sale = june_sale()
     sale.yard.leave(june(20, 17), ["A"])
     sale.buyer.arrive(june(20, 19), ["A"])
-    expect sale.exposures() == only_home()
+    expect sale.exposed_from() == only_home()
 
     sale.yard.arrive(june(1, 7), ["A"])
-    expect sale.exposures() == home_and_buyer(june(20, 19))
+    expect sale.exposed_from() == home_and_buyer(june(20, 19))
   })
 }
 
@@ -1015,7 +1015,7 @@ test "a sick animal that's found in a yard stays there past the week, in its own
     yard.arrive(june(24, 8), ["A"])
     yard.leave(june(24, 16), ["A"])
     buyer.arrive(june(24, 18), ["A"])
-    expect visits(id, "exposed_from") == ["Buyer high {june(24, 18)}"]
+    expect properties(id, ["exposed_from"]) == ["Buyer high {june(24, 18)}"]
     expect listed_animals(id, [home, buyer, yard]) == [still_at("A", buyer), still_at("S", yard)]
   })
 }
@@ -1276,7 +1276,7 @@ test "of two officers who withdraw a visit at once, one does, and the record nam
 
 // ## Cleared animals
 
-fn Sale.list(self) -> List<Text> { visits(@case_id) }
+fn Sale.list(self) -> List<Text> { properties(@case_id) }
 
 fn all_three() -> List<Text> {
   only_home() + ["Buyer high {june(10, 18)}", "Next medium {june(15, 12)}"]
@@ -1291,12 +1291,12 @@ fn Sale.notice(self, site: Site) -> Text? {
 
 fn Sale.exposed_at(self, tag: Str) -> Text {
   _ = traced(@case_id)
-  page = json.decode<Exposures>(officer().get("/cases/{@case_id}/animals").body)
+  page = json.decode<ExposedPage>(officer().get("/cases/{@case_id}/animals").body)
   page.items.first_where(animal => animal.tag == tag)?.exposed_at else "not exposed"
 }
 
-data Exposure { tag: Text, exposed_at: Text? }
-data Exposures is Json { items: List<Exposure> }
+data ExposedAnimal { tag: Text, exposed_at: Text? }
+data ExposedPage is Json { items: List<ExposedAnimal> }
 
 test "herds whose only link has tested clear drop off, until that visit is withdrawn" {
   with_server(() => {
@@ -1385,14 +1385,7 @@ test "visits, withdrawals and reports that are sent at once all count" {
 
 // ## A property's status
 
-// Each property's name, urgency and status, and how many animals it counts.
-fn Sale.statuses(self) -> List<Text> {
-  reply = traced(@case_id)
-  List.filled_by(reply.int_at("properties.size"), n => {
-    words = ["name", "urgency", "status"].map(field => reply.text_at("properties.{n}.{field}"))
-    "{words.join(" ")} {reply.int_at("properties.{n}.animals")}"
-  })
-}
+fn Sale.statuses(self) -> List<Text> { properties(@case_id, ["status", "animals"]) }
 
 fn all_due() -> List<Text> {
   ["Home critical due 1", "Buyer high due 3", "Next medium due 1"]
@@ -1786,8 +1779,9 @@ test "a case on a mistyped tag is accepted, and says that no report names it" {
     expect right.status() == 201 and right.json_at("is_tag_reported") == "true"
 
     (x, s) = (mistyped.int_at("id"), right.int_at("id"))
-    expect traced(x).int_at("case.animals") == 3 and visits(x, "status") == ["Home critical due"]
-    expect visits(s, "status") == ["Home critical due", "Buyer high due"]
+    expect traced(x).int_at("case.animals") == 3
+      and properties(x, ["status"]) == ["Home critical due"]
+    expect properties(s, ["status"]) == ["Home critical due", "Buyer high due"]
     expect is_tag_reported(x) == "false" and is_tag_reported(s) == "true"
   })
 }

@@ -110,11 +110,12 @@ pub fn traced(case_id: Int) -> Reply {
   officer().get("/cases/{case_id}")
 }
 
-// Each property's name and urgency, and one of its times.
-pub fn visits(case_id: Int, time_field: Str = "earliest_contact") -> List<Text> {
+// A line for each property on the case's list, with its name, its urgency and these fields.
+pub fn properties(case_id: Int, fields: [Text] = ["earliest_contact"]) -> List<Text> {
   reply = traced(case_id)
+  shown: List<Text> = ["name", "urgency"] + fields
   List.filled_by(reply.int_at("properties.size"), n => {
-    ["name", "urgency", time_field].map(field => reply.text_at("properties.{n}.{field}")).join(" ")
+    shown.map(field => reply.text_at("properties.{n}.{field}")).join(" ")
   })
 }
 
