@@ -1,34 +1,33 @@
 // These tests run the real server beside an empty database, on a simulated network and clock. The
 // clock starts on 2027-03-01, just after 09:00 UTC.
 import json { Json }
-import keys { FakeKeys }
 import random
 import sql
 import tasks
 import time
 import server/access_test { Customer }
 import server/db { Schema }
-import server/scenarios { Reply, TestClient, anonymous, becomes_true, wait }
+import server/scenarios { TestClient, anonymous, becomes_true, wait }
 import server/test_db
 import server/two_worlds
 import ./chains { Wanted, Window }
-import ./district { District }
 import ./herds
 import ./register
-import ./scenes {
-  Sale, Site, VisitBody, add_account, add_site, admin_token, clear_at, feb, infected_at, june,
-  june_sale, officer, open_case, feb_case, june_case, outbreak, post_case, post_place, post_visit,
-  traced, properties, with_token,
-}
 import ./stays { Movement, Stay }
+import ./server_tests/helpers/district { District }
+import ./server_tests/helpers/replies {
+  ListedAnimal, ShownContact, ShownNotice, all_shown_of, animals_at, at_roma, chain, gone_from,
+  listed_animals, listing_of, notice_at, notice_read_by, notices_are_current, on_crate, properties,
+  still_at, traced,
+}
+import ./server_tests/helpers/rows { check_upgrade_gives_same_contacts, saved_stays }
+import ./server_tests/helpers/scenes {
+  Sale, Site, VisitBody, add_account, add_site, clear_at, feb, feb_case, hand_over,
+  home_buyer_and_yard, infected_at, june, june_case, june_sale, officer, only_home, open_case,
+  outbreak, post_case, post_place, post_visit, with_token,
+}
 
-with scenarios
-
-// The test database accepts any client, so its password is empty.
-with Keys, KeyChecks =
-  FakeKeys.with_keys([("DATABASE_URL", "".bytes), ("ADMIN_TOKEN", admin_token.bytes)])
-
-fn with_server(scene: fn()) { test_db.run(main, database.Migrations.steps, scene) }
+with main
 
 // ## Accounts
 
@@ -121,10 +120,6 @@ test "a place needs a keeper of the right role, and a code of its own" {
   })
 }
 
-fn hand_over(caller: TestClient, place_id: Int, keeper_id: Int) -> Reply {
-  caller.post("/places/{place_id}/keeper", json.object().put("keeper_id", keeper_id).finish())
-}
-
 test "a sold property, its notice and its reports go to the buyer, and no trace changes" {
   with_server(() => {
     sale = june_sale()
@@ -179,16 +174,6 @@ test "once a handover has been answered, nothing that the seller had under way i
 
 // ## Reports
 
-// Each stay in the register, as its tag, its place, and the days that it starts and ends.
-fn saved_stays() -> List<Text> {
-  test_db.rows("""
-    select concat_ws(' ', tag, place_id, to_char(starts_at at time zone 'UTC', 'YYYY-MM-DD'),
-      to_char(ends_at at time zone 'UTC', 'YYYY-MM-DD'))
-    from stay order by tag, starts_at
-    """)
-    .filter_map(row => row[0])
-}
-
 test "a late report splits a stay, and withdrawing it puts the stay back" {
   with_server(() => {
     farm = add_site("Home")
@@ -223,7 +208,7 @@ test "a keeper can't withdraw an officer's report, and the record says who did" 
     (farmer, vet) = (sale.home.keeper, add_account("vet", "officer"))
     id = Site { ..sale.home, keeper: vet.client }.report("arrived", june(11, 9), ["B"]).int_at("id")
     expect farmer.delete("/reports/{id}").status() == 403
-    expect sale.listing_of("B") == still_at("B", sale.home)
+    expect listing_of(sale, "B") == still_at("B", sale.home)
     expect sale.buyer.keeper.delete("/reports/{id}").status() == 404
 
     expect vet.client.delete("/reports/{id}").status() == 204
@@ -683,14 +668,6 @@ test "an officer sees each traced animal once, with where it went" {
   })
 }
 
-fn chain(case_id: Int, tag: Str, direction: Str) -> List<Text> {
-  _ = traced(case_id)
-  reply = officer().get("/cases/{case_id}/animals/{tag}")
-  List.filled_by(reply.int_at("{direction}.size"), n => {
-    ["from", "to", "at"].map(field => reply.text_at("{direction}.{n}.{field}")).join(" ")
-  })
-}
-
 test "an animal's chains run forward in time, and change with late reports" {
   with_server(() => {
     scene = outbreak()
@@ -710,36 +687,6 @@ test "an animal's chains run forward in time, and change with late reports" {
 }
 
 // ## Where the sick animal is listed
-
-data Listed is Json { tag: Text, last_place_id: Int?, left_at: Moment? }
-data ListedPage is Json { items: List<Listed> }
-
-fn read_list(path: Str) -> List<Listed> { json.decode<ListedPage>(officer().get(path).body).items }
-
-// A case's animals, once it's current. `?last_place_id=` has to agree with them at each site.
-fn listed_animals(case_id: Int, sites: [Site]) -> List<Listed> {
-  _ = traced(case_id)
-  path = "/cases/{case_id}/animals"
-  all = read_list(path)
-  for site in sites {
-    expect read_list("{path}?last_place_id={site.id}")
-      == all.filter(animal => animal.last_place_id == site.id)
-  }
-
-  all
-}
-
-fn still_at(tag: Str, site: Site) -> Listed {
-  Listed { tag, last_place_id: site.id, left_at: none }
-}
-
-fn gone_from(tag: Str, site: Site, at: Str) -> Listed {
-  Listed { tag, last_place_id: site.id, left_at: time.parse(at) }
-}
-
-fn home_buyer_and_yard() -> (Site, Site, Site) {
-  (add_site("Home"), add_site("Buyer"), add_site("Yard", "saleyard"))
-}
 
 fn found_on_12th(tag: Str, site: Site) -> Int { open_case(feb_case(tag, site.id, 1, 5, 12)) }
 
@@ -830,10 +777,10 @@ test "a closed case lists its sick animal where it was found, until it moves" {
     _ = traced(id)
     expect officer().post("/cases/{id}/close", "").status() == 204
     path = "/cases/{id}/animals"
-    expect read_list(path) == [still_at("S", home)]
+    expect animals_at(path) == [still_at("S", home)]
 
     home.leave(feb(14), ["S"])
-    expect read_list(path) == [gone_from("S", home, feb(14))]
+    expect animals_at(path) == [gone_from("S", home, feb(14))]
   })
 }
 
@@ -850,7 +797,7 @@ type Steps = List<Step> where it.size <= 8
 fn Beast.tag(self) -> Text { @name.upper_ascii() }
 
 // Where a case should list an animal, given the reports that haven't been withdrawn.
-fn model_listed(tag: Str, found: Finding, reports: [Move], sites: [Site]) -> Listed {
+fn model_listed(tag: Str, found: Finding, reports: [Move], sites: [Site]) -> ListedAnimal {
   own = reports.filter(move => move.beast.tag() == tag)
   has_moved = own.any(move => move.day > found.day)
     or own.has(Move { beast: found.beast, site: found.site, movement: :left, day: found.day })
@@ -870,11 +817,7 @@ fn model_listed(tag: Str, found: Finding, reports: [Move], sites: [Site]) -> Lis
     stay => (stay.ends_at, stay.starts_at, -stay.place_id)
   ) else panic("only a report can bring another animal into a case")
   left_at = if last.ends_at == stays.no_end { none } else { some(last.ends_at) }
-  Listed { tag, last_place_id: last.place_id, left_at }
-}
-
-fn all_shown_of(case_id: Int) -> List<Text> {
-  [traced(case_id).body, officer().get("/cases/{case_id}/animals").body]
+  ListedAnimal { tag, last_place_id: last.place_id, left_at }
 }
 
 test "each case lists its animals where the model has them, and opening one changes no other" (
@@ -924,13 +867,7 @@ test "each case lists its animals where the model has them, and opening one chan
 
 fn Sale.exposed_from(self) -> List<Text> { properties(@case_id, ["exposed_from"]) }
 
-fn only_home() -> List<Text> { ["Home critical {june(10, 18)}"] }
-
 fn home_and_buyer(exposed_from: Str) -> List<Text> { only_home() + ["Buyer high {exposed_from}"] }
-
-fn Sale.listing_of(self, tag: Str) -> Listed? {
-  listed_animals(@case_id, [@home, @buyer, @yard, @truck]).first_where(animal => animal.tag == tag)
-}
 
 test "a buyer who knows only the day doesn't take an animal out of the sale, but a truck does" {
   with_server(() => {
@@ -940,7 +877,7 @@ test "a buyer who knows only the day doesn't take an animal out of the sale, but
     expect sale.exposed_from() == home_and_buyer(june(10, 8))
 
     sale.buyer.leave(june(10, 20), ["A"])
-    expect sale.listing_of("A") == gone_from("A", sale.buyer, june(10, 20))
+    expect listing_of(sale, "A") == gone_from("A", sale.buyer, june(10, 20))
 
     sale.truck.arrive(june(10, 6), ["A"])
     sale.truck.leave(june(10, 7), ["A"])
@@ -973,7 +910,7 @@ test "it meets a sale just a week later, and is listed on the property where it 
     sale.buyer.arrive(june(3), ["A"])
     sale.yard.arrive(june(3, 8), ["A"])
     expect sale.exposed_from() == home_and_buyer(june(10, 8))
-    expect sale.listing_of("A") == still_at("A", sale.buyer)
+    expect listing_of(sale, "A") == still_at("A", sale.buyer)
   })
 }
 
@@ -991,7 +928,7 @@ test "an animal is among its buyer's, whatever a truck or a yard says of the day
 
     path = "/cases/{sale.case_id}/animals?last_place_id={sale.buyer.id}&limit=100"
     _ = traced(sale.case_id)
-    expect read_list(path) == tags.map(tag => still_at(tag, sale.buyer))
+    expect animals_at(path) == tags.map(tag => still_at(tag, sale.buyer))
   })
 }
 
@@ -1081,10 +1018,6 @@ test "a case's animals and chains say whether it's current, and notices whether 
 fn standing_at(path: Str) -> (Text, Text) {
   reply = officer().get(path)
   (reply.json_at("is_current"), reply.text_at("traced_at"))
-}
-
-fn notices_are_current(callers: [TestClient]) -> List<Text> {
-  callers.map(caller => caller.get("/notices").json_at("is_current"))
 }
 
 test "notices are behind for every caller, straight after a report or a new case" {
@@ -1524,29 +1457,6 @@ test "a list that was saved before an upgrade is still current, with every prope
 
 // ## Where a farmer's cattle met the disease
 
-data ShownContact { at: Text, kind: Text, place: Text }
-data ShownNotice { place_id: Int, urgency: Text, earliest_contact: Text, contact: ShownContact? }
-data ShownNotices is Json { items: List<ShownNotice> }
-
-// This reader's one notice for that property, once notices are current.
-fn notice_read_by(reader: TestClient, site: Site) -> ShownNotice {
-  expect becomes_true(10m, () => notices_are_current([reader]) == ["true"])
-  page = json.decode<ShownNotices>(reader.get("/notices").body)
-  [notice] = page.items.filter(shown => shown.place_id == site.id) else {
-    panic("it has one notice")
-  }
-
-  notice
-}
-
-fn notice_at(site: Site) -> ShownNotice { notice_read_by(site.keeper, site) }
-
-fn at_roma(at: Str) -> ShownContact {
-  ShownContact { at, kind: "saleyard", place: "Roma Saleyards" }
-}
-
-fn on_crate(at: Str) -> ShownContact { ShownContact { at, kind: "truck", place: "Crate 7" } }
-
 test "a buyer is told of the sale, and the sick animal's owner has no contact" {
   with_server(() => {
     sale = june_sale(:to_buyer)
@@ -1866,18 +1776,6 @@ test "they agree with it as visits come and go too, before and after the reports
     scene.check()
     check_upgrade_gives_same_contacts()
   })
-}
-
-// The upgrade has its own copy of the rule for contacts.
-fn check_upgrade_gives_same_contacts() {
-  query: Sql = "select contact_at, contact_place_id from listing order by case_id, rank"
-  from_traces = test_db.rows(query)
-  with db.Pool = db.new_pool(), Db = test_db.of_scene() {
-    _ = db.execute(db.unchecked("update listing set contact_at = null, contact_place_id = null"))
-    _ = db.execute(db.unchecked(copy database.fill_contacts))
-  }
-
-  expect test_db.rows(query) == from_traces
 }
 
 fn in_order(found: [Stay]) -> List<Stay> {

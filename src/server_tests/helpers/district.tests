@@ -3,10 +3,11 @@
 import json { Json }
 import random { Rng }
 import time
-import ./herds { Mark, hour, stay_at, times }
-import ./scenes { CaseBody, Site, VisitBody, add_site, officer, post_case, post_visit, traced }
-import ./stays { Filling, Movement, Stay }
-import ./tracing { TracedPlace, Urgency }
+import /src/herds { Mark, hour, stay_at, times }
+import ./replies { traced }
+import ./scenes { CaseBody, Site, VisitBody, add_site, officer, post_case, post_visit }
+import /src/stays { Filling, Movement, Stay }
+import /src/tracing { TracedPlace, Urgency }
 
 // ## What's drawn
 // Times are in hours, and are multiples of 12. So ties are common, and gaps fall on both sides of a

@@ -1,6 +1,8 @@
-// What the tests of the whole server share: its callers, and the requests that set a scene.
+// The server's callers, and the requests that set a scene. replies.tests reads the results.
 import json { Json }
-import server/scenarios { Reply, TestClient, as_user, becomes_true }
+import server/scenarios { Reply, TestClient, as_user }
+
+// ## Callers and places
 
 pub const admin_token: Str = "the admin's token for tests"
 
@@ -42,6 +44,16 @@ pub fn add_site(name: Str, kind: Str = "property") -> Site {
   }
 }
 
+pub fn home_buyer_and_yard() -> (Site, Site, Site) {
+  (add_site("Home"), add_site("Buyer"), add_site("Yard", "saleyard"))
+}
+
+pub fn hand_over(caller: TestClient, place_id: Int, keeper_id: Int) -> Reply {
+  caller.post("/places/{place_id}/keeper", json.object().put("keeper_id", keeper_id).finish())
+}
+
+// ## Times and reports
+
 // A time in the month before the scene begins.
 pub fn feb(day: Int, hour: Int = 0) -> Text {
   "2027-02-{day.zero_pad(2)}T{hour.zero_pad(2)}:00:00.000Z"
@@ -61,6 +73,8 @@ pub fn Site.arrive(self, at: Str, tags: [Text]) {
 }
 
 pub fn Site.leave(self, at: Str, tags: [Text]) { expect @report("left", at, tags).status() == 201 }
+
+// ## Cases
 
 pub data CaseBody is Json {
   tag: Text,
@@ -104,20 +118,7 @@ pub fn post_case(body: CaseBody, caller: TestClient = officer()) -> Reply {
 // Returns the case's id.
 pub fn open_case(body: CaseBody) -> Int { post_case(body).int_at("id") }
 
-// Waits until the case has taken in every report and visit.
-pub fn traced(case_id: Int) -> Reply {
-  expect becomes_true(10m, () => officer().get("/cases/{case_id}").contains(`"is_current":true`))
-  officer().get("/cases/{case_id}")
-}
-
-// A line for each property on the case's list, with its name, its urgency and these fields.
-pub fn properties(case_id: Int, fields: [Text] = ["earliest_contact"]) -> List<Text> {
-  reply = traced(case_id)
-  shown: List<Text> = ["name", "urgency"] + fields
-  List.filled_by(reply.int_at("properties.size"), n => {
-    shown.map(field => reply.text_at("properties.{n}.{field}")).join(" ")
-  })
-}
+// ## Ready-made outbreaks
 
 pub data Outbreak {
   case_id: Int,
@@ -196,6 +197,11 @@ pub fn june_sale(spread: Spread = :to_home) -> Sale {
 
   Sale { case_id: open_case(june_case(home)), home, buyer, next, far, yard, truck }
 }
+
+// What `properties` gives for `june_sale(:to_home)`.
+pub fn only_home() -> List<Text> { ["Home critical {june(10, 18)}"] }
+
+// ## Vets' visits
 
 pub data VisitBody is Json {
   place_id: Int,
