@@ -6,7 +6,7 @@ import tasks
 import time
 import server/access_test { Customer }
 import server/db
-import server/scenarios { TestClient, anonymous, becomes_true, wait }
+import server/scenarios { anonymous, becomes_true, wait }
 import server/test_db
 import server/two_worlds
 import ./chains { Wanted, Window }
@@ -19,385 +19,14 @@ import ./server_tests/helpers/replies {
   listed_animals, listing_of, notice_at, notice_read_by, notices_are_current, on_crate, properties,
   still_at, traced,
 }
-import ./server_tests/helpers/rows { check_upgrade_gives_same_contacts, saved_stays }
+import ./server_tests/helpers/rows { check_upgrade_gives_same_contacts }
 import ./server_tests/helpers/scenes {
   Sale, Site, VisitBody, add_account, add_site, clear_at, feb, feb_case, hand_over,
   home_buyer_and_yard, infected_at, june, june_case, june_sale, officer, only_home, open_case,
-  outbreak, post_case, post_place, post_visit, with_token,
+  outbreak, post_case, post_place, post_visit,
 }
 
 with main
-
-// ## Accounts
-
-test "only officers add accounts and hand out tokens, and a new token ends the last one" {
-  with_server(() => {
-    body = `{"name":"eve","role":"officer"}`
-    expect anonymous().post("/accounts", body).status() == 401
-    for role in ["farmer", "carrier", "saleyard"] {
-      account = add_account(role, role)
-      expect account.client.post("/accounts", body).status() == 403
-      expect account.client.post("/accounts/1/token", "").status() == 403
-    }
-
-    vet = add_account("vet", "officer")
-    expect vet.client.post("/accounts", body).status() == 201
-    expect officer().post("/accounts/{vet.id}/token", "").status() == 201
-    expect vet.client.post("/accounts", body).status() == 401
-  })
-}
-
-test "the first officer isn't issued a token, since that couldn't end ADMIN_TOKEN" {
-  with_server(() => {
-    vet = add_account("vet", "officer")
-    expect vet.client.post("/accounts/1/token", "").status() == 409
-    expect officer().get("/cases").status() == 200
-  })
-}
-
-// The first officer's account, and then one of each role.
-type AccountId = Int where 1 <= it <= 5
-type AccountIds = List<AccountId> where it.size <= 6
-
-test "each account's newest token works, and no other does" (asked: AccountIds) {
-  with_server(() => {
-    var holders: List<(Int, TestClient)> = [(1, officer())]
-    for role in access.Role.all {
-      account = add_account(role.name, role.name)
-      holders.push((account.id, account.client))
-    }
-
-    for id in asked {
-      vet = holders.last_where(holder => holder.0 == 5) else panic("the last role is officer")
-      reply = vet.1.post("/accounts/{id}/token", "")
-      expect reply.status() == 201 or id == 1
-      if reply.status() == 201 {
-        holders.push((id, with_token("holder {holders.size}", reply.text_at("token"))))
-      }
-    }
-
-    for n, (id, client) in holders {
-      is_newest = holders[n + 1..].all(later => later.0 != id)
-      expect client.get("/places").status() == if is_newest { 200 } else { 401 }
-    }
-  })
-}
-
-// ## Places
-
-test "an officer sees every place, and a keeper only their own" {
-  with_server(() => {
-    (_, truck) = (add_site("Wattle Downs"), add_site("Road train", "truck"))
-    expect officer().get("/places").int_at("items.size") == 2
-    own = truck.keeper.get("/places")
-    expect own.int_at("items.size") == 1 and own.text_at("items.0.name") == "Road train"
-  })
-}
-
-test "a place needs a keeper of the right role, and a code of its own" {
-  with_server(() => {
-    farmer = add_account("ann", "farmer")
-    expect post_place("truck", "T1", "Ute", farmer.id).status() == 400
-    expect post_place("property", "P1", "Home", 99).status() == 400
-    expect post_place("property", "qabc 1234", "Home", farmer.id).text_at("code") == "QABC1234"
-    expect post_place("property", "QABC1234", "Other", farmer.id).status() == 409
-  })
-}
-
-test "a sold property, its notice and its reports go to the buyer, and no trace changes" {
-  with_server(() => {
-    sale = june_sale()
-    (home, ann) = (sale.home.id, sale.home.keeper)
-    (bo, carrier) = (add_account("Bo", "farmer"), add_account("Cy", "carrier"))
-    before = traced(sale.case_id).body
-    path = "/places/{home}/reports"
-    report = "/reports/{ann.get(path).int_at("items.0.id")}"
-
-    expect hand_over(ann, home, bo.id).status() == 403
-    expect hand_over(officer(), home, carrier.id).status() == 400
-    expect hand_over(officer(), home, 99).status() == 400
-    expect hand_over(officer(), 99, bo.id).status() == 404
-    for _ in 0..2 {
-      handed = hand_over(officer(), home, bo.id)
-      expect handed.status() == 200 and handed.int_at("keeper_id") == bo.id
-      expect bo.client.get("/places").json_at("items") == "[{handed.body}]"
-    }
-
-    expect bo.client.get("/notices").text_at("items.0.urgency") == "critical"
-    expect bo.client.get(path).int_at("items.size") == 1
-    expect bo.client.delete(report).status() == 403
-
-    expect ["/notices", "/places"].all(list => ann.get(list).int_at("items.size") == 0)
-    expect ann.get(path).status() == 404 and ann.delete(report).status() == 404
-    expect sale.home.report("left", june(14), ["S"]).status() == 404
-    expect officer().get("/cases/{sale.case_id}").body == before
-  })
-}
-
-test "once a handover has been answered, nothing that the seller had under way is saved" {
-  set_time_limit(5m)
-  with_server(() => {
-    (farm, bo) = (add_site("Home"), add_account("Bo", "farmer"))
-    earlier = farm.report("arrived", feb(1), ["A"]).int_at("id")
-    path = "/places/{farm.id}/reports"
-    replies = simulate(only: [], () => tasks.map_index(3, n => match n {
-      0 => farm.report("left", feb(2), ["A"])
-      1 => farm.keeper.delete("/reports/{earlier}")
-      else => {
-        expect hand_over(officer(), farm.id, bo.id).status() == 200
-        bo.client.get(path)
-      }
-    }))
-
-    inherited = replies[2]
-    expect bo.client.get(path).body == inherited.body
-    expect replies[0].status() == if inherited.int_at("items.size") == 2 { 201 } else { 404 }
-    expect replies[1].status() == if inherited.contains("withdrawn_at") { 204 } else { 404 }
-  })
-}
-
-// ## Reports
-
-test "a late report splits a stay, and withdrawing it puts the stay back" {
-  with_server(() => {
-    farm = add_site("Home")
-    farm.arrive(feb(1), ["a 1", "A1"])
-    farm.arrive(feb(9), ["A-1"])
-    late = farm.report("left", feb(5), ["A1"]).int_at("id")
-    expect saved_stays() == ["A1 1 2027-02-01 2027-02-05", "A1 1 2027-02-09 9999-12-31"]
-
-    expect farm.keeper.delete("/reports/{late}").status() == 204
-    expect saved_stays() == ["A1 1 2027-02-01 9999-12-31"]
-    expect farm.keeper.delete("/reports/{late}").status() == 404
-    listed = farm.keeper.get("/places/{farm.id}/reports")
-    expect listed.text_at("items.2.withdrawn_at").starts_with("2027-03-01")
-  })
-}
-
-test "only a place's keeper and officers can make, read or withdraw its reports" {
-  with_server(() => {
-    (farm, other) = (add_site("Home"), add_site("Next door").keeper)
-    id = Site { ..farm, keeper: officer() }.report("left", feb(1), ["A"]).int_at("id")
-    expect Site { ..farm, keeper: other }.report("left", feb(2), ["A"]).status() == 404
-    expect other.get("/places/{farm.id}/reports").status() == 404
-    expect other.delete("/reports/{id}").status() == 404
-    expect officer().delete("/reports/{id}").status() == 204
-    expect saved_stays().is_empty()
-  })
-}
-
-test "a keeper can't withdraw an officer's report, and the record says who did" {
-  with_server(() => {
-    sale = june_sale()
-    (farmer, vet) = (sale.home.keeper, add_account("vet", "officer"))
-    id = Site { ..sale.home, keeper: vet.client }.report("arrived", june(11, 9), ["B"]).int_at("id")
-    expect farmer.delete("/reports/{id}").status() == 403
-    expect listing_of(sale, "B") == still_at("B", sale.home)
-    expect sale.buyer.keeper.delete("/reports/{id}").status() == 404
-
-    expect vet.client.delete("/reports/{id}").status() == 204
-    listed = farmer.get("/places/{sale.home.id}/reports")
-    expect ["reported_by", "withdrawn_by"].all(field => listed.int_at("items.1.{field}") == vet.id)
-    expect not listed.json_at("items.0").contains("withdrawn_by")
-    expect farmer.delete("/reports/{listed.int_at("items.0.id")}").status() == 204
-  })
-}
-
-// Ann and Bo are farmers, and the other two are officers.
-type Person = ann | bo | vet | inspector
-type Nth = Int where 0 <= it <= 2
-type Act = report | withdraw(Nth) | hand_to(Person)
-type Acts = List<(Person, Act)> where it.size <= 8
-
-data OnRecord is Json { id: Int, reported_by: Int, withdrawn_by: Int? }
-data Record is Json { items: List<OnRecord> }
-
-test "a place is its present keeper's, who can withdraw only their own reports" (acts: Acts) {
-  set_time_limit(5m)
-  with_server(() => {
-    accounts = Person.all.map(person => {
-      add_account(person.name, if person is :ann | :bo { "farmer" } else { "officer" })
-    })
-
-    var keeper = Person.ann
-    place_id = post_place("property", "P", "Home", accounts[Int(keeper)].id).int_at("id")
-    _ = traced(open_case(feb_case("SICK", place_id, 2, 8, 20)))
-    var record = List<OnRecord>()
-    first: List<(Person, Act)> = [(:ann, :report), (:vet, :report), (:ann, :report)]
-    for (person, act) in first + acts {
-      (caller, is_officer) = (accounts[Int(person)], person is :vet | :inspector)
-      has_place = is_officer or person == keeper
-      match act {
-        :report => {
-          reply = Site { id: place_id, keeper: caller.client }.report("left", feb(1), ["A"])
-          expect reply.status() == if has_place { 201 } else { 404 }
-          if has_place {
-            record.push(OnRecord {
-              id: reply.int_at("id"),
-              reported_by: caller.id,
-              withdrawn_by: none,
-            })
-          }
-        }
-        :withdraw(nth) => {
-          edit report = record[record.size - 1 - nth]
-          is_there = has_place and report.withdrawn_by is none
-          may = is_officer or report.reported_by == caller.id
-          expect caller.client.delete("/reports/{report.id}").status()
-            == if not is_there { 404 } else if may { 204 } else { 403 }
-          if is_there and may { report.withdrawn_by = caller.id }
-        }
-        :hand_to(buyer) => {
-          is_farmer = buyer is :ann | :bo
-          expect hand_over(caller.client, place_id, accounts[Int(buyer)].id).status()
-            == if not is_officer { 403 } else if is_farmer { 200 } else { 400 }
-          if is_officer and is_farmer { keeper = buyer }
-        }
-      }
-
-      for farmer in [Person.ann, :bo] {
-        client = accounts[Int(farmer)].client
-        for path in ["/places", "/notices"] {
-          expect client.get(path).contains("Home") == (farmer == keeper)
-        }
-
-        expect client.get("/places/{place_id}/reports").status()
-          == if farmer == keeper { 200 } else { 404 }
-      }
-    }
-
-    expect json.decode<Record>(officer().get("/places/{place_id}/reports").body).items == record
-  })
-}
-
-test "of two who withdraw a report at once, one does, and the record names them" {
-  with_server(() => {
-    farm = add_site("Home")
-    id = farm.report("left", feb(1), ["A"]).int_at("id")
-    callers = [officer(), farm.keeper]  // Their accounts are 1 and 2.
-    statuses =
-      simulate(only: [], () => tasks.map_index(2, n => callers[n].delete("/reports/{id}").status()))
-    expect statuses.sorted() == [204, 404]
-    by = officer().get("/places/{farm.id}/reports").int_at("items.0.withdrawn_by")
-    expect statuses[by - 1] == 204
-  })
-}
-
-test "a report that can't be right is refused whole" {
-  with_server(() => {
-    farm = add_site("Home")
-    for at in [
-      "2027-03-01T09:30:00Z", "9999-01-01T00:00:00Z", "1970-01-01T00:00:00Z", "2027-02-01",
-    ] {
-      expect farm.report("left", at, ["A"]).status() == 400
-    }
-
-    expect farm.report("left", feb(1), []).status() == 400
-    expect farm.report("left", feb(1), ["A", "?"]).status() == 400
-    expect farm.report("left", feb(1), List.filled_by(5001, n => "A{n}")).status() == 400
-
-    farm.leave("2027-02-01T10:00:00+10:00", ["A"])
-    expect farm.report("arrived", feb(1), ["B", "A"]).status() == 409
-    expect saved_stays() == ["A 1 1970-01-01 2027-02-01"]
-  })
-}
-
-// The database has its own copy of the rule for stays, and would refuse a report if they differed.
-test "reports are accepted for hundreds of different histories, with gaps of about a day or a week" {
-  // Each time is at one of these hours, or a microsecond later.
-  hours = each(List.filled_by(7, n => 12 * n), [0, 12, 24, 144, 156, 168, 180, 192, 336])
-  with_server(() => {
-    sites = [
-      add_site("Home"),
-      add_site("Buyer"),
-      add_site("Truck", "truck"),
-      add_site("Yard", "saleyard"),
-    ]
-    var rng = random.new(1), movements = Map<(Int, Moment), Movement>()
-    for _ in 0..80 {
-      site = sites[rng.below(4)]
-      at = herds.hour(hours[rng.below(hours.size)]) + 1us * rng.below(2)
-      movement = copy movements.get_or_insert((site.id, at), Movement.all[rng.below(2)])
-      tags = List.filled_by(400, n => "A{n}").filter(_ => rng.chance(0.06))
-      expect site.report(movement.name, "{at}", tags).status() == 201
-    }
-  })
-}
-
-// Each stay, with the transaction that wrote it.
-fn stay_versions() -> Map<Text?, Text?> {
-  Map.of(test_db.rows("select stay::text, xmin::text from stay"), row => (copy row[0], copy row[1]))
-}
-
-// The database would refuse a change that left any of a mob with the wrong stays.
-test "as mobs split and mix, a report or a withdrawal rewrites only the stays that it changes" (
-  seed: u32,
-) {
-  with_server(() => {
-    sites = [add_site("Home"), add_site("Block"), add_site("Yard", "saleyard")]
-    var rng = random.new(seed), in_force = List<Int>()
-    for n in 0..16 {
-      before = stay_versions()
-      if n % 4 == 3 {
-        id = in_force.remove(rng.below(in_force.size))
-        expect officer().delete("/reports/{id}").status() == 204
-      } else {
-        (first, at) = (rng.below(3), herds.hour(20 * rng.below(20) + n))
-        tags = List.filled_by(3 * rng.between(1, 3), number => "A{3 * first + number}")
-        reply = sites[rng.below(3)].report(Movement.all[rng.below(2)].name, "{at}", tags)
-        in_force.push(reply.int_at("id"))
-      }
-
-      expect stay_versions().all((stay, version) => not before.has(stay) or before[stay] == version)
-    }
-  })
-}
-
-test "the database agrees that a yard's arrival and departure pair up for just a week" {
-  with_server(() => {
-    (_, buyer, yard) = home_buyer_and_yard()
-    yard.arrive(feb(1), ["A", "B"])
-    buyer.arrive(feb(2), ["A", "B"])
-    buyer.leave(feb(7), ["A", "B"])
-    yard.leave(feb(8), ["A"])
-    yard.leave("2027-02-08T00:00:00.000001Z", ["B"])
-    expect saved_stays() == [
-      "A 3 2027-02-01 2027-02-08",
-      "A 2 2027-02-02 2027-02-07",
-      "B 3 2027-02-01 2027-02-03",
-      "B 2 2027-02-02 2027-02-07",
-      "B 3 2027-02-07 2027-02-08",
-    ]
-  })
-}
-
-test "reports of the same animals that are sent at once all count" {
-  with_server(() => {
-    farms = ["One", "Two", "Three"].map(name => add_site(name))
-    simulate(only: [], () => {
-      _ = tasks.map_index(
-        3,
-        n => farms[n].arrive(feb(1 + 3 * n), if n == 1 { ["B", "A"] } else { ["A", "B"] }),
-      )
-    })
-
-    expect saved_stays() == ["A", "B"].flat_map(tag => [
-      "{tag} 1 2027-02-01 2027-02-04",
-      "{tag} 2 2027-02-04 2027-02-07",
-      "{tag} 3 2027-02-07 9999-12-31",
-    ])
-  })
-}
-
-test "a retry doesn't report twice, even if a reply is lost" {
-  with_server(() => {
-    var farm = add_site("Home")
-    farm.keeper = farm.keeper.with_header("idempotency-key", "k")
-    _ = simulate(only: [:lost_reply], () => farm.report("left", feb(1), ["A"]))
-    farm.leave(feb(1), ["A"])
-    expect farm.keeper.get("/places/{farm.id}/reports").int_at("items.size") == 1
-  })
-}
 
 // ## Cases
 
