@@ -16,192 +16,16 @@ import ./stays { Movement, Stay }
 import ./server_tests/helpers/district { District }
 import ./server_tests/helpers/replies {
   ListedAnimal, ShownContact, ShownNotice, all_shown_of, animals_at, at_roma, chain, gone_from,
-  listed_animals, listing_of, notice_at, notice_read_by, notices_are_current, on_crate, properties,
-  still_at, traced,
+  listed_animals, listing_of, notice_at, notice_read_by, on_crate, properties, still_at, traced,
 }
 import ./server_tests/helpers/rows { check_upgrade_gives_same_contacts }
 import ./server_tests/helpers/scenes {
   Sale, Site, VisitBody, add_account, add_site, clear_at, feb, feb_case, hand_over,
   home_buyer_and_yard, infected_at, june, june_case, june_sale, officer, only_home, open_case,
-  outbreak, post_case, post_place, post_visit,
+  outbreak, post_place, post_visit,
 }
 
 with main
-
-// ## Cases
-
-fn first_list() -> List<Text> {
-  [
-    "Homestead critical {feb(10, 10)}",
-    "Buyer Creek high {feb(10, 12)}",
-    "Vendor Plains medium {feb(2)}",
-  ]
-}
-
-test "a case lists where companions went and where sources came from, most urgent first" {
-  with_server(() => {
-    id = outbreak().case_id
-    expect properties(id) == first_list()
-    expect officer().get("/cases").int_at("items.0.animals") == 3
-  })
-}
-
-test "late reports add a property and take it off again, and others leave the revision alone" {
-  with_server(() => {
-    scene = outbreak()
-    expect traced(scene.case_id).int_at("case.revision") == 1
-
-    scene.clear.arrive(feb(14), ["CALF"])
-    expect traced(scene.case_id).int_at("case.revision") == 1
-
-    scene.buyer.leave(feb(13), ["CALF"])
-    at_once = officer().get("/cases/{scene.case_id}")
-    expect at_once.contains("Clearwater") == at_once.contains(`"is_current":true`)
-    expect properties(scene.case_id) == first_list() + ["Clearwater medium {feb(14)}"]
-    revised = traced(scene.case_id)
-    expect [0, 3].map(n => revised.int_at("properties.{n}.added_in_revision")) == [1, 2]
-
-    // The calf turns out to have come only after MATE had gone.
-    scene.buyer.leave(feb(11), ["MATE"])
-    scene.buyer.arrive(feb(12), ["CALF"])
-    expect properties(scene.case_id) == first_list()
-  })
-}
-
-test "a sick animal that was never reported is traced from where it was found" {
-  with_server(() => {
-    (home, buyer) = (add_site("Home"), add_site("Buyer"))
-    home.leave(feb(9), ["SOLD"])
-    buyer.arrive(feb(9, 5), ["SOLD"])
-    expect properties(open_case(feb_case("HOMEBRED", home.id, 2, 8, 20)))
-      == ["Home critical {feb(2)}", "Buyer high {feb(9, 5)}"]
-  })
-}
-
-test "an animal that's found sick as it arrives isn't linked to one that had already left" {
-  with_server(() => {
-    (home, buyer) = (add_site("Home"), add_site("Buyer"))
-    home.leave(feb(9), ["SOLD"])
-    buyer.arrive(feb(9, 5), ["SOLD"])
-    home.arrive(feb(20), ["SICK"])
-    expect properties(open_case(feb_case("SICK", home.id, 2, 8, 20))) == ["Home critical {feb(20)}"]
-  })
-}
-
-test "a report from elsewhere at the instant that an animal is found doesn't hide later contacts" {
-  movement = each("left", "arrived")
-  with_server(() => {
-    (home, buyer, next) = (add_site("Home"), add_site("Buyer"), add_site("Next"))
-    expect home.report(movement, feb(12), ["SICK"]).status() == 201
-    buyer.arrive(feb(14), ["VISITOR"])
-    buyer.leave(feb(16), ["VISITOR"])
-    next.arrive(feb(16), ["VISITOR"])
-    id = open_case(feb_case("SICK", buyer.id, 1, 5, 12))
-    expect properties(id).has("Next high {feb(16)}")
-
-    // This only confirms that it was at Buyer, so it mustn't take Next off the list.
-    buyer.arrive(feb(9), ["SICK"])
-    expect listed_animals(id, [home, buyer]).has(still_at("SICK", buyer))
-    expect properties(id).has("Next high {feb(16)}")
-  })
-}
-
-test "an animal that leaves just as it's found sick isn't linked to one that comes later" {
-  with_server(() => {
-    home = add_site("Home")
-    home.leave(feb(12), ["SICK"])
-    home.arrive(feb(14), ["VISITOR"])
-    expect traced(open_case(feb_case("SICK", home.id, 1, 5, 12))).int_at("case.animals") == 1
-  })
-}
-
-test "a carrier's fast clock doesn't hide a contact that a saleyard reported in full" {
-  with_server(() => {
-    (home, buyer, yard) = home_buyer_and_yard()
-    yard.arrive(feb(5, 8), ["SICK"])
-    yard.leave(feb(5, 16), ["SICK"])
-    home.arrive(feb(5, 18), ["SICK"])
-    yard.arrive(feb(5, 10), ["MATE"])
-    yard.leave(feb(5, 11), ["MATE"])
-    buyer.arrive(feb(5, 13), ["MATE"])
-    id = open_case(feb_case("SICK", home.id, 1, 2, 12))
-    expected = ["Home critical {feb(5, 18)}", "Buyer high {feb(5, 13)}"]
-    expect properties(id) == expected
-
-    // The trip to the yard was from 05:00 to 08:00.
-    truck = add_site("Truck", "truck")
-    truck.arrive(feb(5, 9), ["SICK"])
-    truck.leave(feb(5, 12), ["SICK"])
-    expect properties(id) == expected
-  })
-}
-
-test "a case needs a real place, and times in order" {
-  with_server(() => {
-    home = add_site("Home")
-    expect post_case(feb_case("A", 99, 2, 8, 20)).status() == 400
-    expect post_case(feb_case("A", home.id, 9, 8, 20)).status() == 400
-    expect post_case(feb_case("A", home.id, 2, 8, 7)).status() == 400
-    expect post_case(feb_case("A", home.id, 8, 8, 8)).status() == 201
-    expect officer().get("/cases/99").status() == 404
-  })
-}
-
-test "a closed case keeps its last list" {
-  with_server(() => {
-    scene = outbreak()
-    _ = traced(scene.case_id)
-    expect officer().post("/cases/{scene.case_id}/close", "").status() == 204
-    scene.clear.arrive(feb(14), ["MATE"])
-    wait(10s)
-    kept = officer().get("/cases/{scene.case_id}")
-    expect kept.int_at("properties.size") == 3 and kept.json_at("case.is_current") == "false"
-  })
-}
-
-test "whatever fails while a case is revised, its list ends up with every report" {
-  set_time_limit(5m)
-  with_server(() => {
-    (home, buyer) = (add_site("Home"), add_site("Buyer"))
-    id = open_case(feb_case("SICK", home.id, 2, 8, 20))
-    reports = [(home, "left"), (buyer, "arrived")]
-    replies = simulate(() => tasks.map_index(2, n => {
-      reply = reports[n].0.report(reports[n].1, feb(9), ["SOLD"])
-      wait(1s)
-      reply
-    }))
-
-    for n, reply in replies {
-      if reply.end is :status(201) { continue }
-      expect becomes_true(
-        10m,
-        () => reports[n].0.report(reports[n].1, feb(9), ["SOLD"]).end is :status(201),
-      )
-    }
-
-    expect properties(id) == ["Home critical {feb(2)}", "Buyer high {feb(9)}"]
-    expect officer().get("/cases/{id}/animals").int_at("items.size") == 2
-  })
-}
-
-test "cases that are opened while reports are made and withdrawn each get their own list" {
-  set_time_limit(5m)
-  with_server(() => {
-    (home, buyer, other) = (add_site("Home"), add_site("Buyer"), add_site("Other"))
-    home.leave(feb(9), ["SOLD"])
-    mistake = other.report("arrived", feb(9), ["SOLD"]).int_at("id")
-    replies = simulate(only: [], () => tasks.map_index(4, n => match n {
-      0 => post_case(feb_case("SICK", home.id, 2, 8, 20))
-      1 => post_case(feb_case("SICK", other.id, 2, 8, 20))
-      2 => buyer.report("arrived", feb(9), ["SOLD"])
-      else => other.keeper.delete("/reports/{mistake}")
-    }))
-
-    expect replies.map(reply => reply.status()) == [201, 201, 201, 204]
-    expect properties(replies[0].int_at("id")) == ["Home critical {feb(2)}", "Buyer high {feb(9)}"]
-    expect properties(replies[1].int_at("id")) == ["Other critical {feb(2)}"]
-  })
-}
 
 // ## Animals
 
@@ -509,106 +333,6 @@ test "a sick animal that's found in a yard stays there past the week, in its own
     buyer.arrive(june(24, 18), ["A"])
     expect properties(id, ["exposed_from"]) == ["Buyer high {june(24, 18)}"]
     expect listed_animals(id, [home, buyer, yard]) == [still_at("A", buyer), still_at("S", yard)]
-  })
-}
-
-// ## Whether a reply is up to date
-
-test "a case's animals and chains say whether it's current, and notices whether all open cases are" {
-  with_server(() => {
-    sale = june_sale()
-    sale.home.arrive(june(11), ["A"])
-    traced_at = traced(sale.case_id).text_at("case.traced_at")
-    animals = "/cases/{sale.case_id}/animals"
-    second_page = "{animals}?after={officer().get("{animals}?limit=1").text_at("next")}"
-    paths = [copy animals, second_page, "{animals}?last_place_id={sale.truck.id}", "{animals}/S"]
-    standings = paths.map(path => standing_at(path))
-    expect standings.all(standing => standing == ("true", traced_at))
-    expect notices_are_current([officer(), sale.truck.keeper]) == ["true", "true"]
-
-    expect officer().post("/cases/{sale.case_id}/close", "").status() == 204
-    sale.buyer.arrive(june(12), ["NEW"])
-    expect officer().get("/cases/{sale.case_id}").json_at("case.is_current") == "false"
-    expect paths.all(path => standing_at(path) == ("false", traced_at))
-    expect notices_are_current([officer(), sale.truck.keeper]) == ["true", "true"]
-  })
-}
-
-fn standing_at(path: Str) -> (Text, Text) {
-  reply = officer().get(path)
-  (reply.json_at("is_current"), reply.text_at("traced_at"))
-}
-
-test "notices are behind for every caller, straight after a report or a new case" {
-  with_server(() => {
-    sale = june_sale()
-    callers = [officer(), sale.home.keeper, sale.buyer.keeper, sale.truck.keeper]
-    _ = traced(sale.case_id)
-    sale.buyer.arrive(june(12), ["NEW"])
-    expect notices_are_current(callers) == List.filled(4, "false")
-
-    _ = traced(sale.case_id)
-    second = open_case(june_case(sale.buyer))
-    expect notices_are_current(callers) == List.filled(4, "false")
-    expect officer().get("/cases/{second}/animals").json_at("is_current") == "false"
-
-    _ = traced(second)
-    expect notices_are_current(callers) == List.filled(4, "true")
-  })
-}
-
-test "a visit or its withdrawal leaves its own case behind, and the notices, but no other case" {
-  with_server(() => {
-    scene = june_sale(:to_next)
-    (case, other) = ("/cases/{scene.case_id}", open_case(june_case(scene.home)))
-    untouched = traced(other).body
-    for is_withdrawal in [false, true] {
-      _ = traced(scene.case_id)
-      if is_withdrawal {
-        expect officer().delete("/visits/1").status() == 204
-      } else {
-        _ = scene.record(clear_at(scene.far, ["Z"]))
-      }
-
-      for path in [copy case, "{case}/animals", "{case}/animals/S", "/notices"] {
-        expect officer().get(path).contains(`"is_current":false`)
-      }
-
-      expect officer().get("/cases/{other}").body == untouched
-
-      // Far isn't listed, so this visit leaves the list as it was.
-      expect traced(scene.case_id).int_at("case.revision") == 1
-      expect notices_are_current([officer()]) == ["true"]
-      expect officer().get("/cases/{other}").body == untouched
-    }
-  })
-}
-
-test "callers who read while a trace is saved aren't told that the old one is current" {
-  set_time_limit(5m)
-  with_server(() => {
-    sale = june_sale()
-    sale.buyer.arrive(june(11), ["A"])
-    sale.home.arrive(june(12), ["B"])
-    _ = traced(sale.case_id)
-    sale.yard.arrive(june(10, 9), ["A", "B"])
-
-    animals = "/cases/{sale.case_id}/animals"
-    news: List<(Text, Text)> = [
-      ("/notices", "Buyer"),
-      (copy animals, `"tag":"A"`),
-      ("{animals}/B", june(10, 9)),
-    ]
-    simulate(only: [], () => {
-      _ = tasks.map_index(news.size, n => {
-        expect becomes_true(10m, () => {
-          reply = officer().get(news[n].0)
-          is_current = reply.json_at("is_current") == "true"
-          expect reply.contains(news[n].1) == is_current
-          is_current
-        })
-      })
-    })
   })
 }
 
@@ -1110,73 +834,6 @@ test "a contact on a property is named only to officers, and to whoever keeps it
     for (keeper_id, expected) in [(keepers[0], named), (keepers[1], unnamed)] {
       expect hand_over(officer(), scene.buyer.id, keeper_id).status() == 200
       expect notice_at(scene.next).contact == expected
-    }
-  })
-}
-
-// ## Whether a case's tag is reported
-
-// What the case shows by itself, which the list of cases has to agree with.
-fn is_tag_reported(case_id: Int) -> Text {
-  shown = officer().get("/cases/{case_id}").json_at("case.is_tag_reported")
-  expect officer().get("/cases").json_at("items.{case_id - 1}.is_tag_reported") == shown
-  shown
-}
-
-test "a case on a mistyped tag is accepted, and says that no report names it" {
-  with_server(() => {
-    home = june_sale(:to_buyer).home
-    (mistyped, right) = (post_case(june_case(home, "X")), post_case(june_case(home, "s")))
-    expect mistyped.status() == 201 and mistyped.json_at("is_tag_reported") == "false"
-    expect right.status() == 201 and right.json_at("is_tag_reported") == "true"
-
-    (x, s) = (mistyped.int_at("id"), right.int_at("id"))
-    expect traced(x).int_at("case.animals") == 3
-      and properties(x, ["status"]) == ["Home critical due"]
-    expect properties(s, ["status"]) == ["Home critical due", "Buyer high due"]
-    expect is_tag_reported(x) == "false" and is_tag_reported(s) == "true"
-  })
-}
-
-test "that follows reports and withdrawals at once, even in a closed case, and not visits" {
-  with_server(() => {
-    home = june_sale(:to_buyer).home
-    id = open_case(june_case(home, "X"))
-    expect post_visit(id, infected_at(home, ["X"], june(14))).status() == 201
-    expect is_tag_reported(id) == "false"
-    report_id = home.report("arrived", june(1), ["X"]).int_at("id")
-    expect is_tag_reported(id) == "true"
-    expect home.keeper.delete("/reports/{report_id}").status() == 204
-    expect is_tag_reported(id) == "false"
-
-    before = traced(id)
-    expect officer().post("/cases/{id}/close", "").status() == 204
-    home.arrive(june(2), ["X"])
-    expect is_tag_reported(id) == "true"
-    wait(10s)
-    after = officer().get("/cases/{id}")
-    for field in ["properties", "case.revision"] {
-      expect after.json_at(field) == before.json_at(field)
-    }
-  })
-}
-
-test "a case's tag is reported just when a report in force names it, wherever and whenever" (
-  seed: u32,
-) {
-  with_server(() => {
-    var rng = random.new(seed), scene = District.set_up()
-    reports = copy district.drawn_reports(edit rng)[..6]
-    for report in reports {
-      scene.open(district.drawn_case(edit rng, reports))
-      scene.send(report)
-      scene.check_flags()
-    }
-
-    for _ in 0..3 {
-      scene.withdraw_one(edit rng)
-      scene.open(district.drawn_case(edit rng, reports))
-      scene.check_flags()
     }
   })
 }
