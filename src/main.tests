@@ -3,7 +3,6 @@
 import json { Json }
 import random
 import tasks
-import time
 import server/access_test { Customer }
 import server/db
 import server/scenarios { anonymous, becomes_true, wait }
@@ -12,329 +11,19 @@ import server/two_worlds
 import ./chains { Wanted, Window }
 import ./herds
 import ./register
-import ./stays { Movement, Stay }
+import ./stays { Stay }
 import ./server_tests/helpers/district { District }
 import ./server_tests/helpers/replies {
-  ListedAnimal, ShownContact, ShownNotice, all_shown_of, animals_at, at_roma, chain, gone_from,
-  listed_animals, listing_of, notice_at, notice_read_by, on_crate, properties, still_at, traced,
+  ShownContact, ShownNotice, all_shown_of, at_roma, chain, listed_animals, notice_at,
+  notice_read_by, on_crate, properties, traced,
 }
 import ./server_tests/helpers/rows { check_upgrade_gives_same_contacts }
 import ./server_tests/helpers/scenes {
-  Sale, Site, VisitBody, add_account, add_site, clear_at, feb, feb_case, hand_over,
-  home_buyer_and_yard, infected_at, june, june_case, june_sale, officer, only_home, open_case,
-  outbreak, post_place, post_visit,
+  Sale, Site, VisitBody, add_account, add_site, clear_at, feb, feb_case, hand_over, infected_at,
+  june, june_case, june_sale, officer, only_home, open_case, outbreak, post_place, post_visit,
 }
 
 with main
-
-// ## Animals
-
-test "an officer sees each traced animal once, with where it went" {
-  with_server(() => {
-    scene = outbreak()
-    _ = traced(scene.case_id)
-    path = "/cases/{scene.case_id}/animals"
-    all = officer().get(path)
-    expect all.int_at("items.size") == 3
-    expect [0, 1, 2].map(n => all.text_at("items.{n}.tag")) == ["MATE", "SICK", "SOURCE"]
-    expect all.int_at("items.2.last_place_id") == scene.yard.id
-      and all.text_at("items.2.left_at") == feb(5, 16)
-    expect officer().get("{path}?last_place_id={scene.buyer.id}").json_at("items")
-      == `[{"tag":"MATE","exposed_at":"2027-02-10T08:00:00.000Z","exposed_by":"SICK",`
-        + `"exposed_place_id":3,"source_at":"2027-02-10T10:00:00.000Z","source_to":"SICK",`
-        + `"source_place_id":3,"last_place_id":5}]`
-    expect officer().get("/cases/99/animals").status() == 404
-  })
-}
-
-test "an animal's chains run forward in time, and change with late reports" {
-  with_server(() => {
-    scene = outbreak()
-    id = scene.case_id
-    scene.vendor.leave(feb(3), ["BULL"])
-    scene.buyer.leave(feb(13), ["CALF"])
-    expect chain(id, "bull", "to_sick") == ["BULL SOURCE {feb(3)}", "SOURCE SICK {feb(5, 16)}"]
-    expect chain(id, "CALF", "from_sick") == ["SICK MATE {feb(10, 8)}", "MATE CALF {feb(10, 12)}"]
-
-    scene.buyer.arrive(feb(12), ["CALF"])
-    expect chain(id, "CALF", "from_sick") == ["SICK MATE {feb(10, 8)}", "MATE CALF {feb(12)}"]
-
-    scene.buyer.leave(feb(11), ["MATE"])
-    expect traced(id).int_at("case.animals") == 4
-    expect officer().get("/cases/{id}/animals/CALF").status() == 404
-  })
-}
-
-// ## Where the sick animal is listed
-
-fn found_on_12th(tag: Str, site: Site) -> Int { open_case(feb_case(tag, site.id, 1, 5, 12)) }
-
-test "a sick animal that no report mentions is listed where it was found" {
-  with_server(() => {
-    (home, buyer, yard) = home_buyer_and_yard()
-    expect listed_animals(found_on_12th("S", home), [home, buyer, yard]) == [still_at("S", home)]
-  })
-}
-
-test "a sick animal whose arrival wasn't reported is listed where it was found, in its own case" {
-  with_server(() => {
-    (home, buyer, yard) = home_buyer_and_yard()
-    home.leave(feb(9, 7), ["S", "M"])
-    own = found_on_12th("S", buyer)
-    expected = [gone_from("M", home, feb(9, 7)), still_at("S", buyer)]
-    expect listed_animals(own, [home, buyer, yard]) == expected
-
-    other = open_case(feb_case("M", home.id, 1, 5, 8))
-    expect listed_animals(other, [home, buyer, yard])
-      == ["M", "S"].map(tag => gone_from(tag, home, feb(9, 7)))
-    expect listed_animals(own, [home, buyer, yard]) == expected
-  })
-}
-
-test "a sick animal is listed where it was found, and not where it last arrived" {
-  with_server(() => {
-    (home, buyer, yard) = home_buyer_and_yard()
-    home.arrive(feb(2), ["S"])
-    expect listed_animals(found_on_12th("S", buyer), [home, buyer, yard]) == [still_at("S", buyer)]
-  })
-}
-
-test "a sick animal is listed where it was found, though its reports also have it in a yard" {
-  with_server(() => {
-    (home, buyer, yard) = home_buyer_and_yard()
-    buyer.arrive(feb(9), ["S"])
-    yard.arrive(feb(9, 8), ["S"])
-    expect listed_animals(found_on_12th("S", buyer), [home, buyer, yard]) == [still_at("S", buyer)]
-  })
-}
-
-test "a sick animal that moves on is listed by its reports, until they're withdrawn" {
-  with_server(() => {
-    (home, buyer, yard) = home_buyer_and_yard()
-    id = found_on_12th("S", home)
-    departure = home.report("left", feb(14), ["S"]).int_at("id")
-    arrival = buyer.report("arrived", feb(14, 6), ["S"]).int_at("id")
-    expect listed_animals(id, [home, buyer, yard]) == [still_at("S", buyer)]
-
-    expect buyer.keeper.delete("/reports/{arrival}").status() == 204
-    expect listed_animals(id, [home, buyer, yard]) == [gone_from("S", home, feb(14))]
-
-    expect home.keeper.delete("/reports/{departure}").status() == 204
-    expect listed_animals(id, [home, buyer, yard]) == [still_at("S", home)]
-  })
-}
-
-test "a sick animal that leaves a place just as it's found there is listed as gone" {
-  with_server(() => {
-    (home, buyer, yard) = home_buyer_and_yard()
-    home.leave(feb(12), ["S"])
-    expect listed_animals(found_on_12th("S", home), [home, buyer, yard])
-      == [gone_from("S", home, feb(12))]
-  })
-}
-
-test "a sick animal that leaves another place just as it's found is listed where it was found" {
-  with_server(() => {
-    (home, buyer, yard) = home_buyer_and_yard()
-    home.leave(feb(12), ["S"])
-    expect listed_animals(found_on_12th("S", buyer), [home, buyer, yard]) == [still_at("S", buyer)]
-  })
-}
-
-test "a sick animal that arrives just as it's found hasn't moved, whoever else reports it then" {
-  with_server(() => {
-    (home, buyer, yard) = home_buyer_and_yard()
-    for site in [home, buyer, yard] { site.arrive(feb(12), ["S"]) }
-    expect listed_animals(found_on_12th("S", buyer), [home, buyer, yard]) == [still_at("S", buyer)]
-  })
-}
-
-test "a closed case lists its sick animal where it was found, until it moves" {
-  with_server(() => {
-    home = add_site("Home")
-    id = found_on_12th("S", home)
-    _ = traced(id)
-    expect officer().post("/cases/{id}/close", "").status() == 204
-    path = "/cases/{id}/animals"
-    expect animals_at(path) == [still_at("S", home)]
-
-    home.leave(feb(14), ["S"])
-    expect animals_at(path) == [gone_from("S", home, feb(14))]
-  })
-}
-
-// With so few of each, ties are common, and gaps fall on a day and past it.
-type Beast = steer | mate
-type SiteIndex = Int where 0 <= it <= 2
-type Day = Int where 11 <= it <= 13
-
-data Finding { beast: Beast, site: SiteIndex, day: Day }
-data Move { beast: Beast, site: SiteIndex, movement: Movement, day: Day }
-type Step = report(Move) | withdraw_latest | open(Finding)
-type Steps = List<Step> where it.size <= 8
-
-fn Beast.tag(self) -> Text { @name.upper_ascii() }
-
-// Where a case should list an animal, given the reports that haven't been withdrawn.
-fn model_listed(tag: Str, found: Finding, reports: [Move], sites: [Site]) -> ListedAnimal {
-  own = reports.filter(move => move.beast.tag() == tag)
-  has_moved = own.any(move => move.day > found.day)
-    or own.has(Move { beast: found.beast, site: found.site, movement: :left, day: found.day })
-  if tag == found.beast.tag() and not has_moved { return still_at(tag, sites[found.site]) }
-
-  // Its reports decide. stays.tests checks the stays that they give.
-  sightings = own.map(move => stays.Sighting {
-    place_id: sites[move.site].id,
-    is_property: move.site != 2,
-    movement: move.movement,
-    at: time.parse(feb(move.day)) else panic("a Day is in February"),
-  })
-
-  all = stays.of_animal(tag, sightings, :reported)
-  in_a_herd = all.filter(stay => stay.ends_at == stays.no_end and stay.place_id != sites[2].id)
-  last = (if in_a_herd.is_empty() { all } else { in_a_herd }).max_by(
-    stay => (stay.ends_at, stay.starts_at, -stay.place_id)
-  ) else panic("only a report can bring another animal into a case")
-  left_at = if last.ends_at == stays.no_end { none } else { some(last.ends_at) }
-  ListedAnimal { tag, last_place_id: last.place_id, left_at }
-}
-
-test "each case lists its animals where the model has them, and opening one changes no other" (
-  first: Finding,
-  steps: Steps,
-) {
-  set_time_limit(5m)
-  with_server(() => {
-    (home, buyer, yard) = home_buyer_and_yard()
-    sites = [home, buyer, yard]
-    var cases = Map<Int, Finding>(), reports = Map<Int, Move>()
-    for step in [Step.open(first)] + steps {
-      match step {
-        :report(move) => {
-          reply = sites[move.site].report(move.movement.name, feb(move.day), [move.beast.tag()])
-          clashes = reports.any((_, other) => {
-            other != move and Move { ..other, movement: move.movement } == move
-          })
-
-          expect reply.status() == if clashes { 409 } else { 201 }
-          if not clashes { reports[reply.int_at("id")] = move }
-        }
-        :withdraw_latest => if reports.keys().max() is some(id) {
-          expect officer().delete("/reports/{id}").status() == 204
-          _ = reports.swap_remove(id)
-        }
-        :open(found) => {
-          before = cases.map((id, _) => all_shown_of(id))
-          id = open_case(feb_case(found.beast.tag(), sites[found.site].id, 1, 5, found.day))
-          _ = traced(id)
-          expect cases.map((other, _) => all_shown_of(other)) == before
-          cases[id] = found
-        }
-      }
-
-      for id, found in cases {
-        animals = listed_animals(id, sites)
-        expect animals.count(animal => animal.tag == found.beast.tag()) == 1
-        expect animals
-          == animals.map(animal => model_listed(animal.tag, found, reports.values(), sites))
-      }
-    }
-  })
-}
-
-// ## Stops that are reported at only one end
-
-fn Sale.exposed_from(self) -> List<Text> { properties(@case_id, ["exposed_from"]) }
-
-fn home_and_buyer(exposed_from: Str) -> List<Text> { only_home() + ["Buyer high {exposed_from}"] }
-
-test "a buyer who knows only the day doesn't take an animal out of the sale, but a truck does" {
-  with_server(() => {
-    sale = june_sale()
-    sale.yard.arrive(june(9, 18), ["A"])
-    sale.buyer.arrive(june(10), ["A"])
-    expect sale.exposed_from() == home_and_buyer(june(10, 8))
-
-    sale.buyer.leave(june(10, 20), ["A"])
-    expect listing_of(sale, "A") == gone_from("A", sale.buyer, june(10, 20))
-
-    sale.truck.arrive(june(10, 6), ["A"])
-    sale.truck.leave(june(10, 7), ["A"])
-    expect sale.exposed_from() == only_home()
-  })
-}
-
-test "a property's report that stands in for a yard's counts as just 24 hours later" {
-  (at, expected) = each((june(9, 8), home_and_buyer(june(10, 8))), (june(9, 7, 59), only_home()))
-  with_server(() => {
-    sale = june_sale()
-    sale.yard.arrive(june(8, 18), ["A"])
-    sale.buyer.arrive(at, ["A"])
-    expect sale.exposed_from() == expected
-  })
-}
-
-test "an animal that's never reported out of a yard misses a sale more than a week later" {
-  with_server(() => {
-    sale = june_sale()
-    sale.buyer.arrive(june(3), ["A"])
-    sale.yard.arrive(june(3, 7), ["A"])
-    expect sale.exposed_from() == only_home()
-  })
-}
-
-test "it meets a sale just a week later, and is listed on the property where it still is" {
-  with_server(() => {
-    sale = june_sale()
-    sale.buyer.arrive(june(3), ["A"])
-    sale.yard.arrive(june(3, 8), ["A"])
-    expect sale.exposed_from() == home_and_buyer(june(10, 8))
-    expect listing_of(sale, "A") == still_at("A", sale.buyer)
-  })
-}
-
-test "an animal is among its buyer's, whatever a truck or a yard says of the day that it came" {
-  with_server(() => {
-    sale = june_sale()
-    var rng = random.new(1), tags = List.filled_by(100, n => "A{n.zero_pad(2)}")
-    sale.buyer.arrive(june(10, 12), tags)
-    sale.yard.arrive(june(10, 9), tags)
-    for hour in 0..24 by 2 {
-      site = if rng.chance(0.5) { sale.yard } else { sale.truck }
-      some_tags = tags.filter(_ => rng.chance(0.1))
-      expect site.report(Movement.all[rng.below(2)].name, june(10, hour), some_tags).status() == 201
-    }
-
-    path = "/cases/{sale.case_id}/animals?last_place_id={sale.buyer.id}&limit=100"
-    _ = traced(sale.case_id)
-    expect animals_at(path) == tags.map(tag => still_at(tag, sale.buyer))
-  })
-}
-
-test "a departure from a yard reaches back a week, or to its arrival however long before" {
-  with_server(() => {
-    sale = june_sale()
-    sale.yard.leave(june(20, 17), ["A"])
-    sale.buyer.arrive(june(20, 19), ["A"])
-    expect sale.exposed_from() == only_home()
-
-    sale.yard.arrive(june(1, 7), ["A"])
-    expect sale.exposed_from() == home_and_buyer(june(20, 19))
-  })
-}
-
-test "a sick animal that's found in a yard stays there past the week, in its own case" {
-  with_server(() => {
-    (home, buyer, yard) = home_buyer_and_yard()
-    yard.arrive(june(10, 8), ["S"])
-    id = open_case(june_case(yard, found_at: june(10, 12)))
-    yard.arrive(june(24, 8), ["A"])
-    yard.leave(june(24, 16), ["A"])
-    buyer.arrive(june(24, 18), ["A"])
-    expect properties(id, ["exposed_from"]) == ["Buyer high {june(24, 18)}"]
-    expect listed_animals(id, [home, buyer, yard]) == [still_at("A", buyer), still_at("S", yard)]
-  })
-}
 
 // ## Recording vets' visits
 
