@@ -32,6 +32,8 @@ These are the ones that neither SPEC.md nor README.md gives.
 
 ### Cases
 - A property is listed even if no other tagged animal was reported there. Trucks and saleyards carry chains, but aren't listed.
+- Properties with the same urgency and `earliest_contact` are listed in the order that they were registered.
+- A property that drops off the list and comes back gets a new `added_in_revision`.
 - An animal counts once in its case's total, and once at each property that it's traced to.
 - An animal that two places could have exposed at one instant was exposed where its chain shows, so a `contact` agrees with that chain.
 - A `clear` visit clears the animals that it names wherever their reports have them.
@@ -46,6 +48,7 @@ These are the ones that neither SPEC.md nor README.md gives.
 
 ### Repeats and races
 - Withdrawing a report or a visit that's already withdrawn gets 404, whoever made it, and even in a closed case.
+- Closing a case that's already closed gets 204, and leaves `closed_at` as it was.
 - A `POST /cases` that's retried under its `idempotency-key` gets the first reply, with `is_tag_reported` as it was then.
 - A handover waits for the reports and withdrawals that are under way at that place. A seller who retries one of those under its `idempotency-key` still gets the first reply, and nothing new is saved.
 - Closing a case waits for the visits and withdrawals that are under way in it, but not for their trace. If its list lacks one, it's never current again.

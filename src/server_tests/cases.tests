@@ -1,10 +1,12 @@
 // Opening and closing a case, and its list of properties as reports come in.
 import tasks
 import server/scenarios { becomes_true, wait }
+import /src/chains
 import /src/main { with_server }
 import ./helpers/replies { listed_animals, properties, still_at, traced }
 import ./helpers/scenes {
-  add_site, feb, feb_case, home_buyer_and_yard, officer, open_case, outbreak, post_case,
+  add_site, feb, feb_case, home_buyer_and_yard, june, june_case, officer, open_case, outbreak,
+  post_case,
 }
 
 with main
@@ -45,6 +47,26 @@ test "late reports add a property and take it off again, and others leave the re
     scene.buyer.leave(feb(11), ["MATE"])
     scene.buyer.arrive(feb(12), ["CALF"])
     expect properties(scene.case_id) == first_list()
+  })
+}
+
+test "properties that tie are in the order registered, and one that comes back counts as new" {
+  with_server(() => {
+    (home, near, far) = (add_site("Home"), add_site("Near"), add_site("Far"))
+    home.leave(june(11, 6), ["A", "B"])
+    far.arrive(june(11, 12), ["B"])
+    report_id = near.report("arrived", june(11, 12), ["A"]).int_at("id")
+    id = open_case(june_case(home))
+    expect properties(id, ["added_in_revision"]) == ["Home critical 1", "Near high 1", "Far high 1"]
+    expect traced(id).int_at("case.revision") == 1
+
+    expect near.keeper.delete("/reports/{report_id}").status() == 204
+    expect properties(id, ["added_in_revision"]) == ["Home critical 1", "Far high 1"]
+    expect traced(id).int_at("case.revision") == 2
+
+    near.arrive(june(11, 12), ["A"])
+    expect properties(id, ["added_in_revision"]) == ["Home critical 1", "Near high 3", "Far high 1"]
+    expect traced(id).int_at("case.revision") == 3
   })
 }
 
@@ -136,6 +158,25 @@ test "a closed case keeps its last list" {
     wait(10s)
     kept = officer().get("/cases/{scene.case_id}")
     expect kept.int_at("properties.size") == 3 and kept.json_at("case.is_current") == "false"
+  })
+}
+
+test "a case at a saleyard with no reports lists nothing, and closing it twice changes nothing" {
+  with_server(() => {
+    id = open_case(june_case(add_site("Roma", "saleyard")))
+    shown = traced(id)
+    expect shown.int_at("case.animals") == 1 and shown.int_at("case.revision") == 1
+    expect shown.json_at("properties") == "[]"
+    chains = officer().get("/cases/{id}/animals/S")
+    expect chains.json_at("from_sick") == "[]" and chains.json_at("to_sick") == "[]"
+
+    expect officer().post("/cases/{id}/close", "").status() == 204
+    closed = officer().get("/cases/{id}")
+    expect closed.text_at("case.closed_at").starts_with("2027-03-01")
+    wait(2s)
+    expect officer().post("/cases/{id}/close", "").status() == 204
+    expect officer().get("/cases/{id}").body == closed.body
+    expect officer().post("/cases/99/close", "").status() == 404
   })
 }
 

@@ -7,7 +7,7 @@ import ./helpers/replies {
   animals_at, gone_from, listed_animals, listing_of, properties, still_at, traced,
 }
 import ./helpers/scenes {
-  Sale, home_buyer_and_yard, june, june_case, june_sale, only_home, open_case,
+  Sale, add_site, home_buyer_and_yard, june, june_case, june_sale, only_home, open_case,
 }
 
 with main
@@ -88,6 +88,29 @@ test "a departure from a yard reaches back a week, or to its arrival however lon
 
     sale.yard.arrive(june(1, 7), ["A"])
     expect sale.exposed_from() == home_and_buyer(june(20, 19))
+  })
+}
+
+// README.md gives this as a limit.
+test "a yard that reports an animal in twice loses a contact between, until the repeat is withdrawn" {
+  with_server(() => {
+    (home, buyer, yard) = home_buyer_and_yard()
+    truck = add_site("Truck", "truck")
+    yard.arrive(june(10, 8), ["S"])
+    repeat = yard.report("arrived", june(10, 14), ["S"]).int_at("id")
+    yard.leave(june(10, 16), ["S"])
+    truck.arrive(june(10, 9), ["S"])
+    truck.leave(june(10, 10), ["S"])
+    home.arrive(june(10, 18), ["S"])
+
+    yard.arrive(june(10, 11), ["A"])
+    yard.leave(june(10, 12), ["A"])
+    buyer.arrive(june(10, 13), ["A"])
+    id = open_case(june_case(home))
+    expect properties(id) == only_home()
+
+    expect yard.keeper.delete("/reports/{repeat}").status() == 204
+    expect properties(id) == home_and_buyer(june(10, 13))
   })
 }
 

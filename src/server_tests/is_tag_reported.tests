@@ -5,7 +5,7 @@ import /src/main { with_server }
 import ./helpers/district { District }
 import ./helpers/replies { properties, traced }
 import ./helpers/scenes {
-  infected_at, june, june_case, june_sale, officer, open_case, post_case, post_visit,
+  add_site, infected_at, june, june_case, june_sale, officer, open_case, post_case, post_visit,
 }
 
 with main
@@ -52,6 +52,20 @@ test "that follows reports and withdrawals at once, even in a closed case, and n
     for field in ["properties", "case.revision"] {
       expect after.json_at(field) == before.json_at(field)
     }
+  })
+}
+
+test "a case that's retried under its key gets the first reply, though its tag is now reported" {
+  with_server(() => {
+    (home, caller) = (add_site("Home"), officer().with_header("idempotency-key", "k"))
+    first = post_case(june_case(home), caller)
+    expect first.status() == 201 and first.json_at("is_tag_reported") == "false"
+
+    home.arrive(june(1), ["S"])
+    again = post_case(june_case(home), caller)
+    expect again.status() == 201 and again.body == first.body
+    cases = officer().get("/cases")
+    expect cases.int_at("items.size") == 1 and cases.json_at("items.0.is_tag_reported") == "true"
   })
 }
 

@@ -50,6 +50,20 @@ test "a report that can't be right is refused whole" {
   })
 }
 
+test "a report may be 9 minutes ahead but not 11, and a tag's spellings are one animal" {
+  with_server(() => {
+    home = add_site("Home")
+    tags: List<Text> = ["982 0001", "982-0001", "9820001", "ab1"]
+    expect home.report("arrived", "{Clock.now() + 11m}", tags).status() == 400
+    added = home.report("arrived", "{Clock.now() + 9m}", tags)
+    expect added.status() == 201 and added.int_at("animals") == 2
+
+    listed = home.keeper.get("/places/{home.id}/reports")
+    expect listed.int_at("items.size") == 1 and listed.int_at("items.0.id") == added.int_at("id")
+    expect listed.json_at("items.0.tags") == `["9820001","AB1"]`
+  })
+}
+
 // The database has its own copy of the rule for stays, and would refuse a report if they differed.
 test "reports are accepted for hundreds of different histories, with gaps of about a day or a week" {
   // Each time is at one of these hours, or a microsecond later.
