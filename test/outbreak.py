@@ -12,7 +12,7 @@ import urllib.error
 from concurrent.futures import ThreadPoolExecutor
 from datetime import datetime, timedelta, timezone
 
-from service import add_places, call, running, send, wait_until
+from service import add_places, call, current_notices, open_case, running, send, traced, wait_until
 
 SALES = int(os.environ.get("SALES", 8))
 FARMS, MOB = 20, 250
@@ -39,17 +39,15 @@ def reports_of(sale, yard, farms, unscanned=0):
 def check_outbreak():
     [yard] = add_places("saleyard", "saleyard", 1)
     farms = add_places("property", "farmer", FARMS * (SALES + 1))
-    times = dict.fromkeys(["sources_from", "infectious_from", "found_at"], at(0, 0).isoformat())
-    case = "/cases/%d" % call("/cases", {"tag": "SICK", "place_id": farms[0], **times})["id"]
+    case = open_case("SICK", farms[0], at(0, 0), at(0, 0))
 
     reports = [report for sale in range(SALES) for report in reports_of(sale, yard, farms)]
     random.Random(1).shuffle(reports)
     started = time.monotonic()
     with ThreadPoolExecutor(6) as pool:
         list(pool.map(send, reports))
-    sent = time.monotonic()
-    wait_until(lambda: call(case)["case"]["is_current"])
-    print(f"reported in {sent - started:.1f} s, and current {time.monotonic() - sent:.1f} s later")
+    print(f"reported in {time.monotonic() - started:.1f} s")
+    [found] = traced([case])
 
     # Each buyer at the first sale gets some of the sick animal's own companions.
     urgencies = ["high", "medium"] + ["low"] * SALES
@@ -59,7 +57,6 @@ def check_outbreak():
         bought_and_bred = MOB if sale == SALES - 1 else 2 * MOB
         expected.append((farm, urgencies[sale], at(sale, 18), bought_and_bred))
 
-    found = call(case)
     assert found["case"]["animals"] == SALES * FARMS * MOB + 1
     for wanted, got in zip(expected, found["properties"], strict=True):
         contact = datetime.fromisoformat(got["earliest_contact"])
@@ -75,14 +72,9 @@ def check_outbreak():
 
 def check_contacts(farms):
     """Each buyer's first tag was exposed on the first of that sale's vendors, before it was sold."""
-    page = call("/notices?limit=50")
-    notices = page["items"]
-    while page.get("next"):
-        page = call(f"/notices?limit=50&after={page['next']}")
-        notices += page["items"]
-
+    notices = current_notices(page_size=50)
     assert [notice["place_id"] for notice in notices] == farms[:1] + farms[FARMS:]
-    assert page["is_current"] and "contact" not in notices[0]
+    assert "contact" not in notices[0]
     for n, notice in enumerate(notices[1:]):
         sale, contact = n // FARMS, notice["contact"]
         wanted = (at(sale - 1, 18) if sale else at(0, 0), "property", f"property {sale * FARMS}")
@@ -97,8 +89,8 @@ def check_visits(case, farms):
         return call(f"{case}/visits", body)["id"]
 
     def statuses():
-        wait_until(lambda: call(case)["case"]["is_current"])
-        return [(found["place_id"], found["status"]) for found in call(case)["properties"]]
+        [found] = traced([case])
+        return [(listed["place_id"], listed["status"]) for listed in found["properties"]]
 
     # Every chain goes through the first sale.
     everyone = statuses()
@@ -112,9 +104,8 @@ def check_visits(case, farms):
     started = time.monotonic()
     with ThreadPoolExecutor(6) as pool:
         list(pool.map(visit, farms, heads))
-    sent = time.monotonic()
+    print(f"visited in {time.monotonic() - started:.1f} s")
     assert statuses() == everyone[:-FARMS]
-    print(f"visited in {sent - started:.1f} s, and current {time.monotonic() - sent:.1f} s later")
 
     send((farms[0], "left", at(SALES, 0), ["SICK"]))
     assert statuses() == [(farms[0], "cleared")] + everyone[1:-FARMS]

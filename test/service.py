@@ -86,3 +86,15 @@ def traced(cases, seconds=300):
     wait_until(lambda: all(call(case)["case"]["is_current"] for case in cases), seconds)
     print(f"current in {time.monotonic() - started:.1f} s")
     return [call(case) for case in cases]
+
+
+def current_notices(page_size):
+    """Returns the notices of every page. Each page has to be current."""
+    notices, after = [], ""
+    while True:
+        page = call(f"/notices?limit={page_size}{after}")
+        assert page["is_current"]
+        notices += page["items"]
+        if not page.get("next"):
+            return notices
+        after = f"&after={page['next']}"

@@ -8,7 +8,7 @@ import os
 import time
 
 from outbreak import FARMS, MOB, at, reports_of
-from service import add_places, call, open_case, running, send, sql, traced
+from service import add_places, current_notices, open_case, running, send, sql, traced
 
 SALES = int(os.environ.get("SALES", 20))
 
@@ -26,13 +26,7 @@ def trace_sales():
 
 
 def check_notices():
-    page = call("/notices?limit=1000")
-    notices = page["items"]
-    while page.get("next"):
-        page = call(f"/notices?limit=1000&after={page['next']}")
-        notices += page["items"]
-
-    assert page["is_current"]
+    notices = current_notices(page_size=1000)
     assert ["contact" in notice for notice in notices] == [False] + [True] * SALES * FARMS
 
 
