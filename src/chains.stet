@@ -88,7 +88,7 @@ fn search<E>(origin: Origin, course: Course, fetch: fn(Wanted) -> List<Stay> fai
       prove every register: List<Stay> {
         if was_seen_in(register) {
           has_just_the_linked(register, origin, reached)
-            and has_just_their_visits(register, origin, presences)
+            and has_just_their_positions(register, origin, presences)
         }
       } by {
         last_round_has_all(register, origin, reached, presences, newest, round)
@@ -106,8 +106,8 @@ fn search<E>(origin: Origin, course: Course, fetch: fn(Wanted) -> List<Stay> fai
     fresh = not_yet_followed(newest, risky)
     hosts = hosts_by_place(fresh)
     spans = windows(hosts)
-    visitors = look(course, :during(copy spans), fetch)
-    next = meet(edit reached, round + 1, hosts, visitors)
+    guests = look(course, :during(copy spans), fetch)
+    next = meet(edit reached, round + 1, hosts, guests)
 
     prove every register: List<Stay> {
       if was_seen_in(register) {
@@ -116,10 +116,10 @@ fn search<E>(origin: Origin, course: Course, fetch: fn(Wanted) -> List<Stay> fai
           and has_counted(register, origin, reached, presences, round + 1)
       }
     } by {
-      round_runs_forward(register, origin, before, reached, round, own, fresh, hosts, visitors)
+      round_runs_forward(register, origin, before, reached, round, own, fresh, hosts, guests)
       round_is_followed(
         register, before, reached, listed, presences, newest, next, own, risky, fresh, hosts, spans,
-        visitors,
+        guests,
       )
       round_is_counted(register, origin, before, reached, listed, presences, round, own, risky)
     }
@@ -139,7 +139,7 @@ fn ask<E>(wanted: Wanted, fetch: fn(Wanted) -> List<Stay> fails E) -> List<Stay>
 pub spec fn Chains.are_right(self, register: [Stay], origin: Origin) -> Bool {
   runs_forward(register, origin, @reached)
     and has_just_the_linked(register, origin, @reached)
-    and has_just_their_visits(register, origin, @presences)
+    and has_just_their_positions(register, origin, @presences)
 }
 
 // Going this way, `first` comes no later than `second`.
@@ -247,15 +247,15 @@ pub spec fn has_just_the_linked(
 }
 
 // An animal's being at a place at one instant, when it's no more than this many links away.
-pub data Visit { tag: Text, place_id: Int, at: Moment, links: Size }
+pub data Position { tag: Text, place_id: Int, at: Moment, links: Size }
 
-pub spec fn Visit.is_real(self, register: [Stay], origin: Origin) -> Bool {
+pub spec fn Position.is_real(self, register: [Stay], origin: Origin) -> Bool {
   origin.course.covers(@at)
     and was_at(register, @tag, @place_id, @at)
     and is_linked(register, origin, @tag, @at, @links)
 }
 
-pub spec fn Visit.is_in(self, presences: [Presence]) -> Bool {
+pub spec fn Position.is_in(self, presences: [Presence]) -> Bool {
   any presence in presences {
     presence.stay.tag == @tag
       and presence.stay.place_id == @place_id
@@ -264,8 +264,14 @@ pub spec fn Visit.is_in(self, presences: [Presence]) -> Bool {
   }
 }
 
-pub spec fn has_just_their_visits(register: [Stay], origin: Origin, presences: [Presence]) -> Bool {
-  every visit: Visit { visit.is_in(presences) == visit.is_real(register, origin) }
+pub spec fn has_just_their_positions(
+  register: [Stay],
+  origin: Origin,
+  presences: [Presence],
+) -> Bool {
+  every position: Position {
+    position.is_in(presences) == position.is_real(register, origin)
+  }
 }
 
 pub spec fn was_at(stays: [Stay], tag: Text, place_id: Int, at: Moment) -> Bool {
@@ -321,8 +327,8 @@ fn not_yet_followed(newest: Newest, risky: [Stay]) -> List<Stay> {
   })
 }
 
-// A place's hosts are the risky stays that a visitor could meet first. Each starts no earlier than
-// the one before, and ends later.
+// A place's hosts are the risky stays that a guest, which is any other stay there, could meet
+// first. Each starts no earlier than the one before, and ends later.
 type Hosts = Map<Int, List<Stay>>
 
 // A stay that lies inside another is left out, since whoever meets it has met the other as early.
@@ -360,42 +366,42 @@ fn windows(hosts: Hosts) -> List<Window> {
 }
 
 // Of the hosts that this stay overlaps, the one that it meets first.
-fn first_met(hosts: Hosts, visitor: Stay) -> read Stay? {
+fn first_met(hosts: Hosts, guest: Stay) -> read Stay? {
   proved require are_in_order(hosts)
   claim if result is some(first) {
-    hosts_at(hosts, visitor.place_id).has(first) and overlap(first, visitor)
+    hosts_at(hosts, guest.place_id).has(first) and overlap(first, guest)
   }
 
-  claim every other in hosts_at(hosts, visitor.place_id) {
-    if overlap(other, visitor) { result is some(first) and first.starts_at <= other.starts_at }
+  claim every other in hosts_at(hosts, guest.place_id) {
+    if overlap(other, guest) { result is some(first) and first.starts_at <= other.starts_at }
   }
 
-  here = try hosts.get(visitor.place_id)
-  host = try here.get(here.partition_point(host => host.ends_at < visitor.starts_at))
-  if host.starts_at <= visitor.ends_at { host } else { none }
+  here = try hosts.get(guest.place_id)
+  host = try here.get(here.partition_point(host => host.ends_at < guest.starts_at))
+  if host.starts_at <= guest.ends_at { host } else { none }
 }
 
-fn meet(edit reached: Map<Text, Contact>, round: Size, hosts: Hosts, visitors: [Stay]) -> Newest {
+fn meet(edit reached: Map<Text, Contact>, round: Size, hosts: Hosts, guests: [Stay]) -> Newest {
   proved require are_in_order(hosts)
   claim only_gets_earlier(old reached, reached)
   claim every tag, contact in reached {
     (old reached).get(tag) == contact
-      or (contact.round == round and is_meeting(hosts, visitors, tag, contact))
+      or (contact.round == round and is_meeting(hosts, guests, tag, contact))
   }
 
-  claim every visitor in visitors { has_met_hosts(reached, hosts, visitor) }
+  claim every guest in guests { has_met_hosts(reached, hosts, guest) }
   claim are_changes(result, old reached, reached)
 
   var newest = Newest()
-  for visitor in visitors {
-    host = first_met(hosts, visitor) else continue
-    at = max(host.starts_at, visitor.starts_at)
-    known_at = reached.get(visitor.tag)?.at
+  for guest in guests {
+    host = first_met(hosts, guest) else continue
+    at = max(host.starts_at, guest.starts_at)
+    known_at = reached.get(guest.tag)?.at
     if known_at is some(known) and known <= at { continue }
 
-    if not newest.has(visitor.tag) { newest[visitor.tag] = known_at }
+    if not newest.has(guest.tag) { newest[guest.tag] = known_at }
     via = Meeting { tag: host.tag, place_id: host.place_id }
-    reached[visitor.tag] = Contact { at, via, round }
+    reached[guest.tag] = Contact { at, via, round }
   }
 
   newest

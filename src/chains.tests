@@ -62,14 +62,14 @@ fn plain_search(register: [Stay], since: Int) -> Map<Text, Contact> {
       if contact.round == round { stay.since(contact.at) } else { none }
     })
 
-    for visitor in register {
+    for guest in register {
       for host in hosts.sorted_by(stay => stay.starts_at) {
-        at = max(host.starts_at, visitor.starts_at)
-        if host.place_id != visitor.place_id or at > min(host.ends_at, visitor.ends_at) { continue }
-        if reached.get(visitor.tag) is some(known) and known.at <= at { continue }
+        at = max(host.starts_at, guest.starts_at)
+        if host.place_id != guest.place_id or at > min(host.ends_at, guest.ends_at) { continue }
+        if reached.get(guest.tag) is some(known) and known.at <= at { continue }
 
         via = Meeting { tag: host.tag, place_id: host.place_id }
-        reached[visitor.tag] = Contact { at, via, round: round + 1 }
+        reached[guest.tag] = Contact { at, via, round: round + 1 }
       }
     }
   }

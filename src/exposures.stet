@@ -97,7 +97,7 @@ spec fn are_on_chains(
 
 spec fn Exposure.leads_to(self, place_id: Int, register: [Stay], sick: SickAnimal) -> Bool {
   chains.was_at(register, @tag, @place_id, @at)
-    and (any giver: Visit {
+    and (any giver: Position {
       giver.tag != @tag
         and giver.place_id == @place_id
         and giver.at == @at

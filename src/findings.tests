@@ -21,7 +21,7 @@ test "the week doesn't end the stay that an animal is found in, however long ago
   expect spans_at(yard, [arrival, seen(farm, :arrived, 400)]) == [(hour(came), hour(424))]
 }
 
-test "its other visits to that yard reach only a week" {
+test "its other stops in that yard reach only a week" {
   history = [
     seen(yard, :arrived, -900),
     seen(yard, :arrived, -4),

@@ -37,7 +37,7 @@ pub type Instant = Moment where no_start <= it <= no_end
 // How far two places' times may disagree. A farmer often knows only the day.
 const clock_slack = 24h
 
-// A truck's or a yard's arrival and departure that are further apart may be from different visits.
+// A truck's or a yard's arrival and departure that are further apart may be from different stops.
 // One that has no other end reaches no further than this.
 pub const longest_stop = 168h
 

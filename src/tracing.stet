@@ -2,7 +2,7 @@
 // and ranks the places that they were at.
 import json { Json }
 import sql { Row }
-import ./chains { Chains, Contact, Origin, Presence, Visit, Wanted }
+import ./chains { Chains, Contact, Origin, Presence, Position, Wanted }
 import ./stays { Stay }
 
 part exposures, proofs/exposures, proofs/tracing
@@ -138,17 +138,22 @@ spec fn SickAnimal.origin(self, direction: Direction) -> Origin {
 }
 
 // The register has the animal at that place then, on a chain from the sick one or to it.
-spec fn SickAnimal.is_traced(self, register: [Stay], direction: Direction, visit: Visit) -> Bool {
+spec fn SickAnimal.is_traced(
+  self,
+  register: [Stay],
+  direction: Direction,
+  position: Position,
+) -> Bool {
   opaque
-  visit.is_real(register, @origin(direction))
+  position.is_real(register, @origin(direction))
 }
 
 // Every place that a chain reaches is listed, and all that's said of each is right.
 spec fn has_the_places(register: [Stay], sick: SickAnimal, places: [TracedPlace]) -> Bool {
   (every direction: Direction {
-    every visit: Visit {
-      if sick.is_traced(register, direction, visit) {
-        any place in places { place.place_id == visit.place_id }
+    every position: Position {
+      if sick.is_traced(register, direction, position) {
+        any place in places { place.place_id == position.place_id }
       }
     }
   })
@@ -162,16 +167,16 @@ spec fn has_the_places(register: [Stay], sick: SickAnimal, places: [TracedPlace]
 // Some chain to it calls for this urgency, and none calls for more.
 spec fn TracedPlace.has_its_urgency(self, register: [Stay], sick: SickAnimal) -> Bool {
   (any direction: Direction {
-    any visit: Visit {
-      visit.place_id == @place_id
-        and sick.is_traced(register, direction, visit)
-        and @urgency == scale(direction, visit.links)
+    any position: Position {
+      position.place_id == @place_id
+        and sick.is_traced(register, direction, position)
+        and @urgency == scale(direction, position.links)
     }
   })
     and every direction: Direction {
-      every visit: Visit {
-        if visit.place_id == @place_id and sick.is_traced(register, direction, visit) {
-          Int(@urgency) <= Int(scale(direction, visit.links))
+      every position: Position {
+        if position.place_id == @place_id and sick.is_traced(register, direction, position) {
+          Int(@urgency) <= Int(scale(direction, position.links))
         }
       }
     }
@@ -187,14 +192,14 @@ spec fn scale(direction: Direction, links: Size) -> Urgency {
 spec fn TracedPlace.has_its_first_contacts(self, register: [Stay], sick: SickAnimal) -> Bool {
   @has_the_earlier_contact() and every direction: Direction {
     first = if direction is :forward { @exposed_from } else { @source_from }
-    (first is none or any visit: Visit {
-      visit.place_id == @place_id
-        and sick.is_traced(register, direction, visit)
-        and first == visit.at
+    (first is none or any position: Position {
+      position.place_id == @place_id
+        and sick.is_traced(register, direction, position)
+        and first == position.at
     })
-      and every visit: Visit {
-        if visit.place_id == @place_id and sick.is_traced(register, direction, visit) {
-          first is some(at) and at <= visit.at
+      and every position: Position {
+        if position.place_id == @place_id and sick.is_traced(register, direction, position) {
+          first is some(at) and at <= position.at
         }
       }
   }
@@ -212,10 +217,10 @@ spec fn TracedPlace.counts_each_once(self, register: [Stay], sick: SickAnimal) -
   any tags: Set<Text> {
     tags.size == @animals and every tag: Text {
       tags.has(tag) == any direction: Direction {
-        any visit: Visit {
-          visit.tag == tag
-            and visit.place_id == @place_id
-            and sick.is_traced(register, direction, visit)
+        any position: Position {
+          position.tag == tag
+            and position.place_id == @place_id
+            and sick.is_traced(register, direction, position)
         }
       }
     }
@@ -227,10 +232,10 @@ spec fn has_the_counted(register: [Stay], sick: SickAnimal, presences: [Presence
   every tag: Text {
     every place_id: Int {
       is_present(tag, place_id, presences) == any direction: Direction {
-        any visit: Visit {
-          visit.tag == tag
-            and visit.place_id == place_id
-            and sick.is_traced(register, direction, visit)
+        any position: Position {
+          position.tag == tag
+            and position.place_id == place_id
+            and sick.is_traced(register, direction, position)
         }
       }
     }

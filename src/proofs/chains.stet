@@ -76,16 +76,16 @@ spec fn are_changes(newest: Newest, before: Map<Text, Contact>, after: Map<Text,
     and every tag, followed_from in newest { followed_from == before.get(tag)?.at }
 }
 
-spec fn is_meeting(hosts: Hosts, visitors: [Stay], tag: Text, contact: Contact) -> Bool {
+spec fn is_meeting(hosts: Hosts, guests: [Stay], tag: Text, contact: Contact) -> Bool {
   contact.via is some(via)
     and was_at(hosts_at(hosts, via.place_id), via.tag, via.place_id, contact.at)
-    and was_at(visitors, tag, via.place_id, contact.at)
+    and was_at(guests, tag, via.place_id, contact.at)
 }
 
-spec fn has_met_hosts(reached: Map<Text, Contact>, hosts: Hosts, visitor: Stay) -> Bool {
-  every host in hosts_at(hosts, visitor.place_id) {
-    if overlap(host, visitor) {
-      is_reached_by(reached, visitor.tag, max(host.starts_at, visitor.starts_at))
+spec fn has_met_hosts(reached: Map<Text, Contact>, hosts: Hosts, guest: Stay) -> Bool {
+  every host in hosts_at(hosts, guest.place_id) {
+    if overlap(host, guest) {
+      is_reached_by(reached, guest.tag, max(host.starts_at, guest.starts_at))
     }
   }
 }
@@ -133,12 +133,12 @@ proof fn round_runs_forward(
   own: [Stay],
   fresh: [Stay],
   hosts: Hosts,
-  visitors: [Stay],
+  guests: [Stay],
 ) {
   require origin.course is :forward, runs_forward(register, origin, before)
   require every _, contact in before { contact.round <= round }
   require every stay in own { register.has(stay) }
-  require every stay in visitors { register.has(stay) }
+  require every stay in guests { register.has(stay) }
   require every part in fresh {
     is_reached_by(before, part.tag, part.starts_at) and any stay in own { is_part_of(stay, part) }
   }
@@ -146,7 +146,7 @@ proof fn round_runs_forward(
   require are_among(hosts, fresh), only_gets_earlier(before, after)
   require every tag, contact in after {
     before.get(tag) == contact
-      or (contact.round == round + 1 and is_meeting(hosts, visitors, tag, contact))
+      or (contact.round == round + 1 and is_meeting(hosts, guests, tag, contact))
   }
 
   claim runs_forward(register, origin, after)
@@ -166,11 +166,11 @@ proof fn round_is_followed(
   fresh: [Stay],
   hosts: Hosts,
   spans: List<Window>,
-  visitors: [Stay],
+  guests: [Stay],
 ) {
   require has_followed(register, before, listed, newest)
   require answers(register, :of_animals(newest.keys()), own),
-    answers(register, :during(spans), visitors)
+    answers(register, :during(spans), guests)
   require every stay in own {
     if is_reached_by(before, stay.tag, stay.ends_at) {
       any part in risky { is_risky_part(before, stay, part) }
@@ -196,7 +196,7 @@ proof fn round_is_followed(
   }
 
   require only_gets_earlier(before, after), are_changes(next, before, after)
-  require every visitor in visitors { has_met_hosts(after, hosts, visitor) }
+  require every guest in guests { has_met_hosts(after, hosts, guest) }
   claim has_followed(register, after, presences, next)
   claim adds_all_companions(register, before, after)
   claim every stay in register { is_listed(before, presences, stay) }
@@ -244,7 +244,7 @@ spec fn is_within(
   }
 }
 
-// The search has the animals within `round` links, and the visits within one fewer.
+// The search has the animals within `round` links, and the positions within one fewer.
 spec fn has_counted(
   register: [Stay],
   origin: Origin,
@@ -255,11 +255,11 @@ spec fn has_counted(
   opaque
   is_within(register, origin, reached, round)
     and (every presence in presences { presence.links < round })
-    and (every visit: Visit {
-      if visit.is_in(presences) { visit.is_real(register, origin) }
+    and (every position: Position {
+      if position.is_in(presences) { position.is_real(register, origin) }
     })
-    and every visit: Visit {
-      if visit.links < round and visit.is_real(register, origin) { visit.is_in(presences) }
+    and every position: Position {
+      if position.links < round and position.is_real(register, origin) { position.is_in(presences) }
     }
 }
 
@@ -302,10 +302,12 @@ proof fn round_is_counted(
   require presences == listed + risky.map(stay => Presence { stay, links: round })
   claim has_counted(register, origin, after, presences, round + 1)
 
-  prove every visit: Visit {
-    if visit.is_in(presences) and not visit.is_in(listed) { visit.is_real(register, origin) }
+  prove every position: Position {
+    if position.is_in(presences) and not position.is_in(listed) {
+      position.is_real(register, origin)
+    }
   } by {
-    more_links_reach_as_far(register, origin, visit.tag, visit.at, round, visit.links)
+    more_links_reach_as_far(register, origin, position.tag, position.at, round, position.links)
   }
 }
 
@@ -336,7 +338,7 @@ proof fn last_round_has_all(
   require has_counted(register, origin, reached, presences, round)
   require has_followed(register, reached, presences, newest), newest.is_empty()
   claim has_just_the_linked(register, origin, reached)
-  claim has_just_their_visits(register, origin, presences)
+  claim has_just_their_positions(register, origin, presences)
 
   prove every links: Size {
     every tag: Text {

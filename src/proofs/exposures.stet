@@ -39,7 +39,7 @@ proof fn presence_is_brought(
   require forward.presences.has(presence), brought_by(place, forward.reached, presence.stay) == link
   claim link.was_brought_to(place, register, animals)
 
-  prove first_visit(presence).is_in(forward.presences)
+  prove first_position(presence).is_in(forward.presences)
 }
 
 proof fn brought_has_presence(
@@ -65,7 +65,7 @@ proof fn brought_has_presence(
 
   prove every links: Size {
     if chains.is_linked(register, sick.origin(:forward), link.tag, from, links) {
-      Visit { tag: link.tag, place_id: place.place_id, at: from, links }.is_in(forward.presences)
+      Position { tag: link.tag, place_id: place.place_id, at: from, links }.is_in(forward.presences)
     }
   }
 }
@@ -86,7 +86,7 @@ proof fn brought_is_on_chain(
   via = forward.reached.get(link.tag)?.via else return
   prove every links: Size {
     if chains.is_linked(register, sick.origin(:forward), via.tag, link.at, links) {
-      sick.is_traced(register, :forward, Visit {
+      sick.is_traced(register, :forward, Position {
         tag: via.tag,
         place_id: link.place_id,
         at: link.at,

@@ -83,7 +83,7 @@ proof fn mirror_is_right(register: [Stay], origin: Origin, reversed: Chains, res
   seen = origin.course.view(register)
   mirror_runs_forward(seen, register, origin, reversed, restored)
   mirror_has_the_linked(seen, register, origin, reversed, restored)
-  mirror_has_their_visits(seen, register, origin, reversed, restored)
+  mirror_has_their_positions(seen, register, origin, reversed, restored)
 }
 
 proof fn mirror_runs_forward(
@@ -124,7 +124,7 @@ proof fn mirror_has_the_linked(
   }
 }
 
-proof fn mirror_has_their_visits(
+proof fn mirror_has_their_positions(
   seen: [Stay],
   register: [Stay],
   origin: Origin,
@@ -132,15 +132,15 @@ proof fn mirror_has_their_visits(
   restored: Chains,
 ) {
   require is_reversed(seen, register, origin.course), restored.is_mirror_of(reversed)
-  require has_just_their_visits(seen, origin.as_forward(), reversed.presences)
-  claim has_just_their_visits(register, origin, restored.presences)
+  require has_just_their_positions(seen, origin.as_forward(), reversed.presences)
+  claim has_just_their_positions(register, origin, restored.presences)
 
-  prove every visit: Visit {
-    visit.is_in(restored.presences) == visit.is_real(register, origin)
+  prove every position: Position {
+    position.is_in(restored.presences) == position.is_real(register, origin)
   } by {
-    opposite = Visit { ..visit, at: mirror(visit.at) }
-    mirror_keeps_links(seen, register, origin, visit.tag, visit.at, visit.links)
-    prove visit.is_in(restored.presences) == opposite.is_in(reversed.presences)
-    prove visit.is_real(register, origin) == opposite.is_real(seen, origin.as_forward())
+    opposite = Position { ..position, at: mirror(position.at) }
+    mirror_keeps_links(seen, register, origin, position.tag, position.at, position.links)
+    prove position.is_in(restored.presences) == opposite.is_in(reversed.presences)
+    prove position.is_real(register, origin) == opposite.is_real(seen, origin.as_forward())
   }
 }

@@ -87,9 +87,9 @@ spec fn are_tallied(tallies: Map<Int, Tally>, forward: [Presence], backward: [Pr
 
 // ## From the search's presences to the register
 
-spec fn first_visit(presence: Presence) -> Visit {
+spec fn first_position(presence: Presence) -> Position {
   stay = presence.stay
-  Visit { tag: stay.tag, place_id: stay.place_id, at: stay.starts_at, links: presence.links }
+  Position { tag: stay.tag, place_id: stay.place_id, at: stay.starts_at, links: presence.links }
 }
 
 spec fn are_found(
@@ -98,9 +98,11 @@ spec fn are_found(
   direction: Direction,
   presences: [Presence],
 ) -> Bool {
-  (every presence in presences { sick.is_traced(register, direction, first_visit(presence)) })
-    and every visit: Visit {
-      if sick.is_traced(register, direction, visit) { visit.is_in(presences) }
+  (every presence in presences {
+    sick.is_traced(register, direction, first_position(presence))
+  })
+    and every position: Position {
+      if sick.is_traced(register, direction, position) { position.is_in(presences) }
     }
 }
 
@@ -126,8 +128,8 @@ proof fn places_are_right(
   backward: [Presence],
   places: [TracedPlace],
 ) {
-  require chains.has_just_their_visits(register, sick.origin(:forward), forward)
-  require chains.has_just_their_visits(register, sick.origin(:backward), backward)
+  require chains.has_just_their_positions(register, sick.origin(:forward), forward)
+  require chains.has_just_their_positions(register, sick.origin(:backward), backward)
   require lists_all(places, forward), lists_all(places, backward)
   require every place in places { place.sums_up(forward, backward) }
   claim has_the_places(register, sick, places)
@@ -147,8 +149,8 @@ proof fn presences_are_counted(
   forward: [Presence],
   backward: [Presence],
 ) {
-  require chains.has_just_their_visits(register, sick.origin(:forward), forward)
-  require chains.has_just_their_visits(register, sick.origin(:backward), backward)
+  require chains.has_just_their_positions(register, sick.origin(:forward), forward)
+  require chains.has_just_their_positions(register, sick.origin(:backward), backward)
   claim has_the_counted(register, sick, forward + backward)
 
   prove are_found(register, sick, :forward, forward)

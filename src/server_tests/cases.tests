@@ -95,9 +95,9 @@ test "a report from elsewhere at the instant that an animal is found doesn't hid
   with_server(() => {
     (home, buyer, next) = (add_site("Home"), add_site("Buyer"), add_site("Next"))
     expect home.report(movement, feb(12), ["SICK"]).status() == 201
-    buyer.arrive(feb(14), ["VISITOR"])
-    buyer.leave(feb(16), ["VISITOR"])
-    next.arrive(feb(16), ["VISITOR"])
+    buyer.arrive(feb(14), ["NEWCOMER"])
+    buyer.leave(feb(16), ["NEWCOMER"])
+    next.arrive(feb(16), ["NEWCOMER"])
     id = open_case(feb_case("SICK", buyer.id, 1, 5, 12))
     expect properties(id).has("Next high {feb(16)}")
 
@@ -112,7 +112,7 @@ test "an animal that leaves just as it's found sick isn't linked to one that com
   with_server(() => {
     home = add_site("Home")
     home.leave(feb(12), ["SICK"])
-    home.arrive(feb(14), ["VISITOR"])
+    home.arrive(feb(14), ["NEWCOMER"])
     expect traced(open_case(feb_case("SICK", home.id, 1, 5, 12))).int_at("case.animals") == 1
   })
 }
