@@ -10,8 +10,8 @@ part reversal, proofs/chains, proofs/reversal
 // The animal that a chain came through last, and where the two met.
 pub data Meeting { tag: Text, place_id: Int }
 
-// The earliest that any chain reaches an animal.
-pub data Contact {
+// The earliest that any chain reaches an animal, and how.
+pub data Reach {
   at: Moment,
   via: Meeting?,  // It's none for the animal that the chains start from.
   round: Size,    // How many links that chain has.
@@ -20,7 +20,7 @@ pub data Contact {
 // The part of a stay that comes after its animal was reached, by a chain with this many links.
 pub data Presence { stay: Stay, links: Size }
 
-pub data Chains { reached: Map<Text, Contact>, presences: List<Presence> }
+pub data Chains { reached: Map<Text, Reach>, presences: List<Presence> }
 
 pub data Window { place_id: Int, starts_at: Moment, ends_at: Moment }
 
@@ -70,12 +70,12 @@ fn search<E>(origin: Origin, course: Course, fetch: fn(Wanted) -> List<Stay> fai
     if succeeds and was_fetched_from(register) { was_seen_in(course.view(register)) }
   }
 
-  var reached = Map<Text, Contact>(), presences = List<Presence>()
-  reached[origin.tag] = Contact { at: origin.at, via: none, round: 0 }
+  var reached = Map<Text, Reach>(), presences = List<Presence>()
+  reached[origin.tag] = Reach { at: origin.at, via: none, round: 0 }
   var round: Size = 0, newest = Newest()
   newest[origin.tag] = none
   loop {
-    invariant every _, contact in reached { contact.round <= round }
+    invariant every _, reach in reached { reach.round <= round }
     invariant every register: List<Stay> {
       if was_seen_in(register) {
         runs_forward(register, origin, reached)
@@ -100,7 +100,7 @@ fn search<E>(origin: Origin, course: Course, fetch: fn(Wanted) -> List<Stay> fai
     spec before = reached
     spec listed = presences
     own = look(course, :of_animals(newest.keys()), fetch)
-    risky = after_contact(reached, own)
+    risky = since_reached(reached, own)
     presences += risky.map(stay => Presence { stay, links: round })
 
     fresh = not_yet_followed(newest, risky)
@@ -174,29 +174,29 @@ spec fn is_wanted(wanted: Wanted, stay: Stay) -> Bool {
 
 // Each animal but the first was reached at an instant when it shared a place with one that had
 // already been reached. The rounds break ties, so no chain goes in a circle.
-pub spec fn runs_forward(register: [Stay], origin: Origin, reached: Map<Text, Contact>) -> Bool {
-  every tag, contact in reached {
-    match contact.via {
-      none => tag == origin.tag and contact.at == origin.at
-      some(via) => was_at(register, tag, via.place_id, contact.at)
-        and was_at(register, via.tag, via.place_id, contact.at)
+pub spec fn runs_forward(register: [Stay], origin: Origin, reached: Map<Text, Reach>) -> Bool {
+  every tag, reach in reached {
+    match reach.via {
+      none => tag == origin.tag and reach.at == origin.at
+      some(via) => was_at(register, tag, via.place_id, reach.at)
+        and was_at(register, via.tag, via.place_id, reach.at)
         and reached.get(via.tag) is some(nearer)
-        and origin.course.has_in_order(nearer.at, contact.at)
-        and (nearer.at != contact.at or nearer.round < contact.round)
+        and origin.course.has_in_order(nearer.at, reach.at)
+        and (nearer.at != reach.at or nearer.round < reach.round)
     }
   }
 }
 
 // Whoever shared a place with an animal that had been reached was reached by then too.
-spec fn misses_no_contact(register: [Stay], reached: Map<Text, Contact>) -> Bool {
+spec fn misses_no_contact(register: [Stay], reached: Map<Text, Reach>) -> Bool {
   every giver in register {
     every taker in register { passes_on(reached, giver, taker) }
   }
 }
 
-spec fn passes_on(reached: Map<Text, Contact>, giver: Stay, taker: Stay) -> Bool {
-  contact = reached.get(giver.tag) else return true
-  at = max(contact.at, max(giver.starts_at, taker.starts_at))
+spec fn passes_on(reached: Map<Text, Reach>, giver: Stay, taker: Stay) -> Bool {
+  reach = reached.get(giver.tag) else return true
+  at = max(reach.at, max(giver.starts_at, taker.starts_at))
   giver.place_id != taker.place_id
     or at > min(giver.ends_at, taker.ends_at)
     or is_reached_by(reached, taker.tag, at)
@@ -207,7 +207,7 @@ spec fn misses_no_place(register: [Stay], found: Chains) -> Bool {
   every stay in register { is_listed(found.reached, found.presences, stay) }
 }
 
-spec fn is_listed(reached: Map<Text, Contact>, presences: [Presence], stay: Stay) -> Bool {
+spec fn is_listed(reached: Map<Text, Reach>, presences: [Presence], stay: Stay) -> Bool {
   not is_reached_by(reached, stay.tag, stay.ends_at)
     or any presence in presences { is_risky_part(reached, stay, presence.stay) }
 }
@@ -236,11 +236,11 @@ pub spec fn is_linked(register: [Stay], origin: Origin, tag: Text, at: Moment, l
 pub spec fn has_just_the_linked(
   register: [Stay],
   origin: Origin,
-  reached: Map<Text, Contact>,
+  reached: Map<Text, Reach>,
 ) -> Bool {
   every tag: Text {
     every at: Moment {
-      (reached.get(tag) is some(contact) and origin.course.has_in_order(contact.at, at))
+      (reached.get(tag) is some(reach) and origin.course.has_in_order(reach.at, at))
         == any links: Size { is_linked(register, origin, tag, at, links) }
     }
   }
@@ -280,8 +280,8 @@ pub spec fn was_at(stays: [Stay], tag: Text, place_id: Int, at: Moment) -> Bool 
   }
 }
 
-spec fn is_reached_by(reached: Map<Text, Contact>, tag: Text, at: Moment) -> Bool {
-  reached.get(tag) is some(contact) and contact.at <= at
+spec fn is_reached_by(reached: Map<Text, Reach>, tag: Text, at: Moment) -> Bool {
+  reached.get(tag) is some(reach) and reach.at <= at
 }
 
 // ## The steps of a round
@@ -291,7 +291,7 @@ spec fn is_reached_by(reached: Map<Text, Contact>, tag: Text, at: Moment) -> Boo
 type Newest = Map<Text, Moment?>
 
 // Cuts off the part of each stay that came before its animal was reached.
-fn after_contact(reached: Map<Text, Contact>, stays: [Stay]) -> List<Stay> {
+fn since_reached(reached: Map<Text, Reach>, stays: [Stay]) -> List<Stay> {
   claim every risky in result {
     any stay in stays { is_risky_part(reached, stay, risky) }
   }
@@ -303,8 +303,8 @@ fn after_contact(reached: Map<Text, Contact>, stays: [Stay]) -> List<Stay> {
   }
 
   stays.filter_map(stay => {
-    contact = try reached.get(stay.tag)
-    stay.since(contact.at)
+    reach = try reached.get(stay.tag)
+    stay.since(reach.at)
   })
 }
 
@@ -381,12 +381,12 @@ fn first_met(hosts: Hosts, guest: Stay) -> read Stay? {
   if host.starts_at <= guest.ends_at { host } else { none }
 }
 
-fn meet(edit reached: Map<Text, Contact>, round: Size, hosts: Hosts, guests: [Stay]) -> Newest {
+fn meet(edit reached: Map<Text, Reach>, round: Size, hosts: Hosts, guests: [Stay]) -> Newest {
   proved require are_in_order(hosts)
   claim only_gets_earlier(old reached, reached)
-  claim every tag, contact in reached {
-    (old reached).get(tag) == contact
-      or (contact.round == round and is_meeting(hosts, guests, tag, contact))
+  claim every tag, reach in reached {
+    (old reached).get(tag) == reach
+      or (reach.round == round and is_meeting(hosts, guests, tag, reach))
   }
 
   claim every guest in guests { has_met_hosts(reached, hosts, guest) }
@@ -401,7 +401,7 @@ fn meet(edit reached: Map<Text, Contact>, round: Size, hosts: Hosts, guests: [St
 
     if not newest.has(guest.tag) { newest[guest.tag] = known_at }
     via = Meeting { tag: host.tag, place_id: host.place_id }
-    reached[guest.tag] = Contact { at, via, round }
+    reached[guest.tag] = Reach { at, via, round }
   }
 
   newest

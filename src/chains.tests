@@ -1,7 +1,7 @@
 import random { Rng }
 import ./herds { drawn_register, hour, hours, last_hour, look_up, model, stay_at }
 
-fn from_a0(register: [Stay], since: Int = 0) -> Map<Text, Contact> {
+fn from_a0(register: [Stay], since: Int = 0) -> Map<Text, Reach> {
   follow(Origin { tag: "A0", at: hour(since) }, wanted => look_up(register, wanted)).reached
 }
 
@@ -21,8 +21,7 @@ test "a companion passes it only to its later companions" {
     stay_at("after", 3, 0, 9),
   ])
   expect reached.keys() == ["A0", "B", "after"]
-  expect reached["after"]
-    == Contact { at: hour(5), via: Meeting { tag: "B", place_id: 3 }, round: 2 }
+  expect reached["after"] == Reach { at: hour(5), via: Meeting { tag: "B", place_id: 3 }, round: 2 }
 }
 
 test "a longer chain that gets there earlier opens contacts that the short one missed" {
@@ -47,19 +46,19 @@ test "the animals reached, and when, agree with the model" {
       if not expected.has(mark.tag) { expected[mark.tag] = mark.at }
     }
 
-    expect Map.of_pairs(from_a0(register, since).map((tag, contact) => (copy tag, contact.at)))
+    expect Map.of_pairs(from_a0(register, since).map((tag, reach) => (copy tag, reach.at)))
       == expected
   }
 }
 
 // Each round follows its animals through the whole of their stays, and looks at every other stay.
-fn plain_search(register: [Stay], since: Int) -> Map<Text, Contact> {
-  var reached = Map<Text, Contact>()
-  reached["A0"] = Contact { at: hour(since), via: none, round: 0 }
+fn plain_search(register: [Stay], since: Int) -> Map<Text, Reach> {
+  var reached = Map<Text, Reach>()
+  reached["A0"] = Reach { at: hour(since), via: none, round: 0 }
   for round in 0..register.size {
     hosts = register.filter_map(stay => {
-      contact = try reached.get(stay.tag)
-      if contact.round == round { stay.since(contact.at) } else { none }
+      reach = try reached.get(stay.tag)
+      if reach.round == round { stay.since(reach.at) } else { none }
     })
 
     for guest in register {
@@ -69,7 +68,7 @@ fn plain_search(register: [Stay], since: Int) -> Map<Text, Contact> {
         if reached.get(guest.tag) is some(known) and known.at <= at { continue }
 
         via = Meeting { tag: host.tag, place_id: host.place_id }
-        reached[guest.tag] = Contact { at, via, round: round + 1 }
+        reached[guest.tag] = Reach { at, via, round: round + 1 }
       }
     }
   }

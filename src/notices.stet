@@ -18,15 +18,15 @@ data Notice {
   name: Text,
   urgency: Urgency,
   earliest_contact: Moment,
-  contact: Contact?,
+  contact: ShownContact?,
   keeper_id: Int = 0,
 }
 
 Notice is Json { skip keeper_id }
 
-// When and where the property's cattle met the disease.
-data Contact { at: Moment, kind: Kind, place: Text, keeper_id: Int = 0 }
-Contact is Json { skip keeper_id }
+// A `tracing.Contact` as it's shown: when and where the property's cattle met the disease.
+data ShownContact { at: Moment, kind: Kind, place: Text, keeper_id: Int = 0 }
+ShownContact is Json { skip keeper_id }
 
 // What a farmer is told in place of the name of someone else's property.
 const unnamed: Str = "another property"
@@ -69,8 +69,8 @@ fn notice_of(row: NoticeRow) -> Notice {
   }
 }
 
-fn contact_of(row: NoticeRow) -> Contact? {
-  Contact {
+fn contact_of(row: NoticeRow) -> ShownContact? {
+  ShownContact {
     at: try row.contact_at,
     kind: try row.contact_kind,
     place: row.contact_name else unnamed,

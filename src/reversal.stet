@@ -40,7 +40,7 @@ fn mirror_since(stay: Stay, start: Moment) -> Stay? { stay.since(start).map(mirr
 fn mirror_chains(take found: Chains) -> Chains {
   claim result.is_mirror_of(old found)
 
-  for _, edit contact in found.reached { contact.at = mirror(contact.at) }
+  for _, edit reach in found.reached { reach.at = mirror(reach.at) }
   for edit presence in found.presences { presence.stay = mirror_stay(presence.stay) }
 
   found

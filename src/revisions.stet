@@ -13,7 +13,7 @@ import ./chains { Wanted }
 import ./findings { Finding }
 import ./register
 import ./stays { Stay }
-import ./tracing { Exposure, SickAnimal, TracedAnimal }
+import ./tracing { Contact, SickAnimal, TracedAnimal }
 import ./vets { Listed, Visit }
 
 data Case is Row { id: Int, sick: SickAnimal, place_id: Int, closed_at: Moment?, revision: Int }
@@ -42,7 +42,7 @@ fn begin(edit _tx: Tx, case: Case, _was_cut_short: Bool) -> Case? { copy case }
 data Traced {
   list: List<Listed>,
   animals: Map<Text, TracedAnimal>,
-  exposures: Map<Int, Exposure>,
+  contacts: Map<Int, Contact>,
   edition: Int,
   visit_edition: Int,
   at: Moment,
@@ -67,7 +67,7 @@ fn trace_case(edit tx: Tx, case: Case) -> Traced {
 
   claim if succeeds {
     any tracing.of(sick, _) returned whole {
-      sick == case.sick and identical(result.exposures, whole.exposures)
+      sick == case.sick and identical(result.contacts, whole.contacts)
     }
   }
 
@@ -115,7 +115,7 @@ fn trace_case(edit tx: Tx, case: Case) -> Traced {
   Traced {
     list: vets.list(found.places, found.presences, visits, remaining),
     animals: found.animals,
-    exposures: found.exposures,
+    contacts: found.contacts,
     edition,
     visit_edition,
     at,
@@ -164,8 +164,8 @@ fn save(edit tx: Tx, found: Case?, traced: Traced) {
     found?.id == case_id and identical(animals, traced.animals)
   }
 
-  claim before save_list(_, own, list, exposures) {
-    found?.id == own.id and list == traced.list and identical(exposures, traced.exposures)
+  claim before save_list(_, own, list, contacts) {
+    found?.id == own.id and list == traced.list and identical(contacts, traced.contacts)
   }
 
   claim before db.Tx.must_change(_, _) { save_animals returned _ and save_list returned _ }
@@ -174,7 +174,7 @@ fn save(edit tx: Tx, found: Case?, traced: Traced) {
   if case.closed_at is not none { return }
 
   save_animals(edit tx, case.id, traced.animals)
-  revision = save_list(edit tx, case, traced.list, traced.exposures)
+  revision = save_list(edit tx, case, traced.list, traced.contacts)
   tx.must_change("""
     update {access.results().cases}
     set revision = {revision}, traced_edition = {traced.edition}, traced_at = {traced.at},
@@ -194,7 +194,7 @@ data Listing is Row {
 
 // Returns the list's revision, which only goes up if the list has changed. Only notices show the
 // contacts, so those don't count.
-fn save_list(edit tx: Tx, case: Case, list: [Listed], exposures: Map<Int, Exposure>) -> Int {
+fn save_list(edit tx: Tx, case: Case, list: [Listed], contacts: Map<Int, Contact>) -> Int {
   listings = access.results().listings
   before = tx.all<Listing>("select * from {listings} where case_id = {case.id} order by rank")
   is_same = case.revision > 0 and before.map(listing => listing.listed) == list
@@ -208,8 +208,8 @@ fn save_list(edit tx: Tx, case: Case, list: [Listed], exposures: Map<Int, Exposu
       rank,
       listed: list[rank],
       added_in_revision: added_in.get(place_id) else revision,
-      contact_at: exposures.get(place_id)?.at,
-      contact_place_id: exposures.get(place_id)?.place_id,
+      contact_at: contacts.get(place_id)?.at,
+      contact_place_id: contacts.get(place_id)?.place_id,
     }
   })
 

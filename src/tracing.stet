@@ -2,7 +2,7 @@
 // and ranks the places that they were at.
 import json { Json }
 import sql { Row }
-import ./chains { Chains, Contact, Origin, Presence, Position, Wanted }
+import ./chains { Chains, Origin, Position, Presence, Reach, Wanted }
 import ./stays { Stay }
 
 part exposures, proofs/exposures, proofs/tracing
@@ -54,14 +54,14 @@ pub fn TracedPlace.unreached(place_id: Int, level: Urgency, at: Moment) -> Trace
 
 // `exposure` is the earliest that it could have caught the disease from the sick animal, and
 // `source` is the latest that it could have passed the disease toward it.
-pub data TracedAnimal { exposure: Contact? = none, source: Contact? = none }
+pub data TracedAnimal { exposure: Reach? = none, source: Reach? = none }
 
 // A place counts the animals that have one of `presences` there.
 pub data Trace {
   places: List<TracedPlace>,
   animals: Map<Text, TracedAnimal>,
   presences: List<Presence>,
-  exposures: Map<Int, Exposure>,  // By the place that they were brought to.
+  contacts: Map<Int, Contact>,  // By the place that they were brought to.
 }
 
 pub fn of<E>(sick: SickAnimal, fetch: fn(Wanted) -> List<Stay> fails E) -> Trace fails E {
@@ -77,8 +77,8 @@ pub fn of<E>(sick: SickAnimal, fetch: fn(Wanted) -> List<Stay> fails E) -> Trace
 
   claim every register: List<Stay> {
     if succeeds and chains.was_fetched_from(register) {
-      has_the_exposures(register, result.places, result.animals, result.exposures)
-        and are_on_chains(register, sick, result.places, result.exposures)
+      has_the_contacts(register, result.places, result.animals, result.contacts)
+        and are_on_chains(register, sick, result.places, result.contacts)
     }
   }
 
@@ -104,26 +104,26 @@ pub fn of<E>(sick: SickAnimal, fetch: fn(Wanted) -> List<Stay> fails E) -> Trace
   }
 
   animals = animals_of(forward.reached, backward.reached)
-  exposures = exposures_of(places, forward)
+  contacts = contacts_of(places, forward)
   prove every register: List<Stay> {
     if chains.was_fetched_from(register) {
-      has_the_exposures(register, places, animals, exposures)
-        and are_on_chains(register, sick, places, exposures)
+      has_the_contacts(register, places, animals, contacts)
+        and are_on_chains(register, sick, places, contacts)
     }
   } by {
-    exposures_are_right(register, sick, forward, places, animals, exposures)
+    contacts_are_right(register, sick, forward, places, animals, contacts)
   }
 
-  Trace { places, animals, presences: forward.presences + backward.presences, exposures }
+  Trace { places, animals, presences: forward.presences + backward.presences, contacts }
 }
 
-fn animals_of(exposed: Map<Text, Contact>, sources: Map<Text, Contact>) -> Map<Text, TracedAnimal> {
-  claim are_contacts_of(exposed, :forward, result) and are_contacts_of(sources, :backward, result)
+fn animals_of(exposed: Map<Text, Reach>, sources: Map<Text, Reach>) -> Map<Text, TracedAnimal> {
+  claim are_reaches_of(exposed, :forward, result) and are_reaches_of(sources, :backward, result)
   claim every _, animal in result { animal.exposure is not none or animal.source is not none }
 
   var animals = Map<Text, TracedAnimal>()
-  for tag, contact in exposed { animals[tag] = TracedAnimal { exposure: contact } }
-  for tag, contact in sources { animals.get_or_insert(tag, TracedAnimal {}).source = contact }
+  for tag, reach in exposed { animals[tag] = TracedAnimal { exposure: reach } }
+  for tag, reach in sources { animals.get_or_insert(tag, TracedAnimal {}).source = reach }
 
   animals
 }
@@ -159,7 +159,7 @@ spec fn has_the_places(register: [Stay], sick: SickAnimal, places: [TracedPlace]
   })
     and every place in places {
       place.has_its_urgency(register, sick)
-        and place.has_its_first_contacts(register, sick)
+        and place.has_its_first_times(register, sick)
         and place.counts_each_once(register, sick)
     }
 }
@@ -189,7 +189,7 @@ spec fn scale(direction: Direction, links: Size) -> Urgency {
 }
 
 // In each direction, a traced animal was there at the time given, and none was there earlier.
-spec fn TracedPlace.has_its_first_contacts(self, register: [Stay], sick: SickAnimal) -> Bool {
+spec fn TracedPlace.has_its_first_times(self, register: [Stay], sick: SickAnimal) -> Bool {
   @has_the_earlier_contact() and every direction: Direction {
     first = if direction is :forward { @exposed_from } else { @source_from }
     (first is none or any position: Position {
@@ -257,16 +257,16 @@ spec fn has_the_animals(
 ) -> Bool {
   (every _, animal in animals { animal.exposure is not none or animal.source is not none })
     and every direction: Direction {
-      any reached: Map<Text, Contact> {
-        are_contacts_of(reached, direction, animals)
+      any reached: Map<Text, Reach> {
+        are_reaches_of(reached, direction, animals)
           and chains.runs_forward(register, sick.origin(direction), reached)
           and chains.has_just_the_linked(register, sick.origin(direction), reached)
       }
     }
 }
 
-spec fn are_contacts_of(
-  reached: Map<Text, Contact>,
+spec fn are_reaches_of(
+  reached: Map<Text, Reach>,
   direction: Direction,
   animals: Map<Text, TracedAnimal>,
 ) -> Bool {

@@ -57,33 +57,31 @@ test "the places, their order and the animals agree with the model" {
 
 // ## Where a place's cattle met the disease
 
-fn exposure(tag: Str, at: Int, place_id: Int) -> Exposure {
-  Exposure { tag, at: hour(at), place_id }
-}
+fn contact(tag: Str, at: Int, place_id: Int) -> Contact { Contact { tag, at: hour(at), place_id } }
 
 // A0 is at place 1 and then at 2, and may be at both in the 4th hour.
-fn exposure_at_9(others: [Stay]) -> Exposure? {
-  trace_a0([stay_at("A0", 1, 0, 4), stay_at("A0", 2, 4, 8)] + others, 0, 0, 8).exposures.get(9)
+fn contact_at_9(others: [Stay]) -> Contact? {
+  trace_a0([stay_at("A0", 1, 0, 4), stay_at("A0", 2, 4, 8)] + others, 0, 0, 8).contacts.get(9)
 }
 
 test "of the animals that reach a place first, the earliest exposed counts, and then the first tag" {
   at_9 = ["C", "B", "D"].map(tag => stay_at(tag, 9, 10, 20))
   met = [stay_at("C", 1, 3, 3), stay_at("B", 2, 5, 6)]
-  expect exposure_at_9(at_9 + met) == exposure("C", 3, 1)
-  expect exposure_at_9(at_9 + met + [stay_at("B", 9, 9, 9)]) == exposure("B", 5, 2)
+  expect contact_at_9(at_9 + met) == contact("C", 3, 1)
+  expect contact_at_9(at_9 + met + [stay_at("B", 9, 9, 9)]) == contact("B", 5, 2)
 
   tied = at_9 + [stay_at("D", 1, 4, 4), stay_at("B", 2, 4, 4), stay_at("C", 1, 4, 4)]
-  expect exposure_at_9(tied) == exposure("B", 4, 2)
-  expect exposure_at_9(tied.reversed()) == exposure("B", 4, 2)
+  expect contact_at_9(tied) == contact("B", 4, 2)
+  expect contact_at_9(tied.reversed()) == contact("B", 4, 2)
 }
 
-test "neither the sick animal nor one that's exposed at the place itself brings it an exposure" {
+test "neither the sick animal nor one that's exposed at the place itself brings it a contact" {
   sick_first = [stay_at("A0", 9, 10, 20), stay_at("B", 9, 0, 20), stay_at("C", 1, 1, 2)]
-  expect exposure_at_9(sick_first + [stay_at("C", 9, 11, 20)]) is none
-  expect exposure_at_9(sick_first + [stay_at("C", 9, 10, 20)]) == exposure("C", 1, 1)
+  expect contact_at_9(sick_first + [stay_at("C", 9, 11, 20)]) is none
+  expect contact_at_9(sick_first + [stay_at("C", 9, 10, 20)]) == contact("C", 1, 1)
 }
 
-test "an exposure is the link that the animal's chain ends with, though a shorter one comes later" {
+test "a contact is the link that the animal's chain ends with, though a shorter one comes later" {
   register = [
     stay_at("B", 1, 0, 1),
     stay_at("B", 3, 2, 3),
@@ -91,5 +89,5 @@ test "an exposure is the link that the animal's chain ends with, though a shorte
     stay_at("C", 2, 6, 7),
     stay_at("C", 9, 10, 20),
   ]
-  expect exposure_at_9(register) == exposure("C", 2, 3)
+  expect contact_at_9(register) == contact("C", 2, 3)
 }

@@ -17,11 +17,11 @@ spec fn is_part_of(stay: Stay, part: Stay) -> Bool {
     and part.ends_at <= stay.ends_at
 }
 
-spec fn is_risky_part(reached: Map<Text, Contact>, stay: Stay, risky: Stay) -> Bool {
-  reached.get(stay.tag) is some(contact)
+spec fn is_risky_part(reached: Map<Text, Reach>, stay: Stay, risky: Stay) -> Bool {
+  reached.get(stay.tag) is some(reach)
     and risky.tag == stay.tag
     and risky.place_id == stay.place_id
-    and risky.starts_at == max(stay.starts_at, contact.at)
+    and risky.starts_at == max(stay.starts_at, reach.at)
     and risky.ends_at == stay.ends_at
 }
 
@@ -65,24 +65,24 @@ spec fn has_host_around(hosts: Hosts, stay: Stay) -> Bool {
   }
 }
 
-spec fn only_gets_earlier(before: Map<Text, Contact>, after: Map<Text, Contact>) -> Bool {
+spec fn only_gets_earlier(before: Map<Text, Reach>, after: Map<Text, Reach>) -> Bool {
   every tag, was in before {
     after.get(tag) is some(now) and (now == was or now.at < was.at)
   }
 }
 
-spec fn are_changes(newest: Newest, before: Map<Text, Contact>, after: Map<Text, Contact>) -> Bool {
-  (every tag, contact in after { newest.has(tag) or before.get(tag) == contact })
+spec fn are_changes(newest: Newest, before: Map<Text, Reach>, after: Map<Text, Reach>) -> Bool {
+  (every tag, reach in after { newest.has(tag) or before.get(tag) == reach })
     and every tag, followed_from in newest { followed_from == before.get(tag)?.at }
 }
 
-spec fn is_meeting(hosts: Hosts, guests: [Stay], tag: Text, contact: Contact) -> Bool {
-  contact.via is some(via)
-    and was_at(hosts_at(hosts, via.place_id), via.tag, via.place_id, contact.at)
-    and was_at(guests, tag, via.place_id, contact.at)
+spec fn is_meeting(hosts: Hosts, guests: [Stay], tag: Text, reach: Reach) -> Bool {
+  reach.via is some(via)
+    and was_at(hosts_at(hosts, via.place_id), via.tag, via.place_id, reach.at)
+    and was_at(guests, tag, via.place_id, reach.at)
 }
 
-spec fn has_met_hosts(reached: Map<Text, Contact>, hosts: Hosts, guest: Stay) -> Bool {
+spec fn has_met_hosts(reached: Map<Text, Reach>, hosts: Hosts, guest: Stay) -> Bool {
   every host in hosts_at(hosts, guest.place_id) {
     if overlap(host, guest) {
       is_reached_by(reached, guest.tag, max(host.starts_at, guest.starts_at))
@@ -96,7 +96,7 @@ spec fn has_met_hosts(reached: Map<Text, Contact>, hosts: Hosts, guest: Stay) ->
 // companions from the time that those rounds gave them.
 spec fn has_followed(
   register: [Stay],
-  reached: Map<Text, Contact>,
+  reached: Map<Text, Reach>,
   presences: [Presence],
   newest: Newest,
 ) -> Bool {
@@ -108,16 +108,11 @@ spec fn has_followed(
   }
 }
 
-spec fn followed_since(reached: Map<Text, Contact>, newest: Newest, tag: Text) -> Moment? {
+spec fn followed_since(reached: Map<Text, Reach>, newest: Newest, tag: Text) -> Moment? {
   if newest.get(tag) is some(followed_from) { followed_from } else { reached.get(tag)?.at }
 }
 
-spec fn passes_on_from(
-  from: Moment,
-  reached: Map<Text, Contact>,
-  giver: Stay,
-  taker: Stay,
-) -> Bool {
+spec fn passes_on_from(from: Moment, reached: Map<Text, Reach>, giver: Stay, taker: Stay) -> Bool {
   at = max(from, max(giver.starts_at, taker.starts_at))
   giver.place_id != taker.place_id
     or at > min(giver.ends_at, taker.ends_at)
@@ -127,8 +122,8 @@ spec fn passes_on_from(
 proof fn round_runs_forward(
   register: [Stay],
   origin: Origin,
-  before: Map<Text, Contact>,
-  after: Map<Text, Contact>,
+  before: Map<Text, Reach>,
+  after: Map<Text, Reach>,
   round: Int,
   own: [Stay],
   fresh: [Stay],
@@ -136,7 +131,7 @@ proof fn round_runs_forward(
   guests: [Stay],
 ) {
   require origin.course is :forward, runs_forward(register, origin, before)
-  require every _, contact in before { contact.round <= round }
+  require every _, reach in before { reach.round <= round }
   require every stay in own { register.has(stay) }
   require every stay in guests { register.has(stay) }
   require every part in fresh {
@@ -144,9 +139,8 @@ proof fn round_runs_forward(
   }
 
   require are_among(hosts, fresh), only_gets_earlier(before, after)
-  require every tag, contact in after {
-    before.get(tag) == contact
-      or (contact.round == round + 1 and is_meeting(hosts, guests, tag, contact))
+  require every tag, reach in after {
+    before.get(tag) == reach or (reach.round == round + 1 and is_meeting(hosts, guests, tag, reach))
   }
 
   claim runs_forward(register, origin, after)
@@ -155,8 +149,8 @@ proof fn round_runs_forward(
 
 proof fn round_is_followed(
   register: [Stay],
-  before: Map<Text, Contact>,
-  after: Map<Text, Contact>,
+  before: Map<Text, Reach>,
+  after: Map<Text, Reach>,
   listed: [Presence],
   presences: [Presence],
   newest: Newest,
@@ -206,21 +200,21 @@ proof fn round_is_followed(
 
 spec fn adds_only_companions(
   register: [Stay],
-  before: Map<Text, Contact>,
-  after: Map<Text, Contact>,
+  before: Map<Text, Reach>,
+  after: Map<Text, Reach>,
 ) -> Bool {
-  every tag, contact in after {
-    before.get(tag) == contact
-      or (contact.via is some(via)
-        and Link { other: via.tag, place_id: via.place_id, at: contact.at }.is_to(tag, register)
-        and is_reached_by(before, via.tag, contact.at))
+  every tag, reach in after {
+    before.get(tag) == reach
+      or (reach.via is some(via)
+        and Link { other: via.tag, place_id: via.place_id, at: reach.at }.is_to(tag, register)
+        and is_reached_by(before, via.tag, reach.at))
   }
 }
 
 spec fn adds_all_companions(
   register: [Stay],
-  before: Map<Text, Contact>,
-  after: Map<Text, Contact>,
+  before: Map<Text, Reach>,
+  after: Map<Text, Reach>,
 ) -> Bool {
   every tag: Text {
     every link: Link {
@@ -231,12 +225,7 @@ spec fn adds_all_companions(
   }
 }
 
-spec fn is_within(
-  register: [Stay],
-  origin: Origin,
-  reached: Map<Text, Contact>,
-  links: Int,
-) -> Bool {
+spec fn is_within(register: [Stay], origin: Origin, reached: Map<Text, Reach>, links: Int) -> Bool {
   origin.course is :forward and every tag: Text {
     every at: Moment {
       is_reached_by(reached, tag, at) == is_linked(register, origin, tag, at, links)
@@ -248,7 +237,7 @@ spec fn is_within(
 spec fn has_counted(
   register: [Stay],
   origin: Origin,
-  reached: Map<Text, Contact>,
+  reached: Map<Text, Reach>,
   presences: [Presence],
   round: Int,
 ) -> Bool {
@@ -282,8 +271,8 @@ proof fn more_links_reach_as_far(
 proof fn round_is_counted(
   register: [Stay],
   origin: Origin,
-  before: Map<Text, Contact>,
-  after: Map<Text, Contact>,
+  before: Map<Text, Reach>,
+  after: Map<Text, Reach>,
   listed: [Presence],
   presences: [Presence],
   round: Size,
@@ -314,7 +303,7 @@ proof fn round_is_counted(
 proof fn no_chain_goes_further(
   register: [Stay],
   origin: Origin,
-  reached: Map<Text, Contact>,
+  reached: Map<Text, Reach>,
   round: Size,
   links: Int,
 ) {
@@ -330,7 +319,7 @@ proof fn no_chain_goes_further(
 proof fn last_round_has_all(
   register: [Stay],
   origin: Origin,
-  reached: Map<Text, Contact>,
+  reached: Map<Text, Reach>,
   presences: [Presence],
   newest: Newest,
   round: Size,

@@ -1,12 +1,12 @@
 part of tracing
 
-// ## The terms that `exposures_of` uses
+// ## The terms that `contacts_of` uses
 
 spec fn is_first_for(
   place: TracedPlace,
-  reached: Map<Text, Contact>,
+  reached: Map<Text, Reach>,
   presences: [Presence],
-  chosen: Exposure?,
+  chosen: Contact?,
 ) -> Bool {
   (if chosen is some(first) {
     any presence in presences { brought_by(place, reached, presence.stay) == first }
@@ -18,9 +18,9 @@ spec fn is_first_for(
     }
 }
 
-spec fn brought_by(place: TracedPlace, reached: Map<Text, Contact>, stay: Stay) -> Exposure? {
+spec fn brought_by(place: TracedPlace, reached: Map<Text, Reach>, stay: Stay) -> Contact? {
   if stay.place_id != place.place_id or place.exposed_from != stay.starts_at { return none }
-  exposure_elsewhere(reached, stay)
+  contact_elsewhere(reached, stay)
 }
 
 // ## From the search's presences to the register
@@ -32,10 +32,10 @@ proof fn presence_is_brought(
   place: TracedPlace,
   animals: Map<Text, TracedAnimal>,
   presence: Presence,
-  link: Exposure,
+  link: Contact,
 ) {
   require forward.are_right(register, sick.origin(:forward))
-  require are_contacts_of(forward.reached, :forward, animals)
+  require are_reaches_of(forward.reached, :forward, animals)
   require forward.presences.has(presence), brought_by(place, forward.reached, presence.stay) == link
   claim link.was_brought_to(place, register, animals)
 
@@ -48,10 +48,10 @@ proof fn brought_has_presence(
   forward: Chains,
   place: TracedPlace,
   animals: Map<Text, TracedAnimal>,
-  link: Exposure,
+  link: Contact,
 ) {
   require forward.are_right(register, sick.origin(:forward))
-  require are_contacts_of(forward.reached, :forward, animals)
+  require are_reaches_of(forward.reached, :forward, animals)
   require is_first_of(place.exposed_from, place.place_id, forward.presences)
   require link.was_brought_to(place, register, animals)
   claim any presence in forward.presences {
@@ -76,10 +76,10 @@ proof fn brought_is_on_chain(
   forward: Chains,
   place: TracedPlace,
   animals: Map<Text, TracedAnimal>,
-  link: Exposure,
+  link: Contact,
 ) {
   require forward.are_right(register, sick.origin(:forward))
-  require are_contacts_of(forward.reached, :forward, animals)
+  require are_reaches_of(forward.reached, :forward, animals)
   require link.was_brought_to(place, register, animals)
   claim link.leads_to(place.place_id, register, sick)
 
@@ -96,27 +96,27 @@ proof fn brought_is_on_chain(
   }
 }
 
-proof fn exposures_are_right(
+proof fn contacts_are_right(
   register: [Stay],
   sick: SickAnimal,
   forward: Chains,
   places: [TracedPlace],
   animals: Map<Text, TracedAnimal>,
-  exposures: Map<Int, Exposure>,
+  contacts: Map<Int, Contact>,
 ) {
   require forward.are_right(register, sick.origin(:forward))
-  require are_contacts_of(forward.reached, :forward, animals)
+  require are_reaches_of(forward.reached, :forward, animals)
   require every place in places {
     is_first_of(place.exposed_from, place.place_id, forward.presences)
-      and is_first_for(place, forward.reached, forward.presences, exposures.get(place.place_id))
+      and is_first_for(place, forward.reached, forward.presences, contacts.get(place.place_id))
   }
 
-  claim has_the_exposures(register, places, animals, exposures)
-  claim are_on_chains(register, sick, places, exposures)
+  claim has_the_contacts(register, places, animals, contacts)
+  claim are_on_chains(register, sick, places, contacts)
 
   prove every place in places {
     every presence in forward.presences {
-      every link: Exposure {
+      every link: Contact {
         if brought_by(place, forward.reached, presence.stay) == link {
           link.was_brought_to(place, register, animals)
         }
@@ -127,7 +127,7 @@ proof fn exposures_are_right(
   }
 
   prove every place in places {
-    every link: Exposure {
+    every link: Contact {
       if link.was_brought_to(place, register, animals) {
         link.leads_to(place.place_id, register, sick) and any presence in forward.presences {
           brought_by(place, forward.reached, presence.stay) == link

@@ -3,7 +3,7 @@ part of chains
 spec fn Chains.is_mirror_of(self, other: Chains) -> Bool {
   (every tag: Text {
     @reached.get(tag)
-      == other.reached.get(tag).map(contact => Contact { ..contact, at: mirror(contact.at) })
+      == other.reached.get(tag).map(reach => Reach { ..reach, at: mirror(reach.at) })
   })
     and @presences
       == other.presences.map(presence => Presence { ..presence, stay: mirror_stay(presence.stay) })

@@ -117,7 +117,7 @@ proof fn place_is_right(
     are_found(register, sick, :backward, backward)
   require place.sums_up(forward, backward)
   claim place.has_its_urgency(register, sick)
-  claim place.has_its_first_contacts(register, sick)
+  claim place.has_its_first_times(register, sick)
   claim place.counts_each_once(register, sick)
 }
 
@@ -136,7 +136,7 @@ proof fn places_are_right(
 
   prove every place in places {
     place.has_its_urgency(register, sick)
-      and place.has_its_first_contacts(register, sick)
+      and place.has_its_first_times(register, sick)
       and place.counts_each_once(register, sick)
   } by {
     place_is_right(register, sick, forward, backward, place)

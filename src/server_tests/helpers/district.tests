@@ -259,14 +259,14 @@ fn Expected.contact(self, place: Property, last_links: Map<Text, Link>) -> Link?
 // A property as one case lists it, with the contact that the case gives it.
 data Entry { case_id: Int, place: Property, link: Link? }
 
-data Contact { at: Moment, kind: Text, place: Text }
+data ShownContact { at: Moment, kind: Text, place: Text }
 
 data Notice is Json {
   place_id: Int,
   name: Text,
   urgency: Urgency,
   earliest_contact: Moment,
-  contact: Contact?,
+  contact: ShownContact?,
 }
 
 // Each farmer keeps just one property, so only an officer is told another's name.
@@ -284,9 +284,9 @@ fn notice_for(place_id: Int, entries: [Entry], is_officer: Bool) -> Notice? {
   }
 }
 
-fn contact_of(link: Link, is_officer: Bool) -> Contact {
+fn contact_of(link: Link, is_officer: Bool) -> ShownContact {
   is_property = properties.has(link.place_id)
-  Contact {
+  ShownContact {
     at: link.at,
     kind: if is_property {
       "property"
