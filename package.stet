@@ -8,5 +8,7 @@ limits src/main.stet
   // One file says which rows a statement can reach. Plain SQL can reach any.
   only src/access may use server/tables
   only src/register may use src/access.register, src/access.register_to_write
-  only src/revisions may use src/access.results, src/access.visits_in_force
+  only src/revisions, src/saved_traces may use src/access.results
+  only src/case_traces may use src/access.visits_in_force
+  only src/revisions may use src/case_traces.trace_case, src/saved_traces.save
   nobody may use db.unchecked

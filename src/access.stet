@@ -268,7 +268,8 @@ pub data Results {
   animals: sql.Writable<TracedAnimals, sql.Everyone>,
 }
 
-// Every case's, with no caller. package.stet lets only revisions.stet call this.
+// Every case's, with no caller. package.stet lets only revisions.stet and saved_traces.stet call
+// this.
 pub fn results() -> Results {
   Results { cases: Cases.rows(), listings: Listings.rows(), animals: TracedAnimals.rows() }
 }
@@ -284,7 +285,7 @@ Visits is tables.Shared {
 
 pub fn visits(_: Officer) -> sql.Writable<Visits, sql.Everyone> { Visits.rows() }
 
-// With no caller. package.stet lets only revisions.stet call this.
+// With no caller. package.stet lets only case_traces.stet call this.
 pub fn visits_in_force(case_id: Int) -> sql.Rows<Visits> {
   Visits.rows().where("case_id = {case_id} and withdrawn_at is null").read_only()
 }

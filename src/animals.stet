@@ -8,11 +8,11 @@ import server/http
 import server/owned
 import server/verbs { Verbs }
 import ./access { Officer }
+import ./animal_links { AnimalLinks }
 import ./cases { Standing }
 import ./codes { Code }
 import ./findings { Finding }
 import ./register
-import ./revisions { AnimalLinks }
 
 pub fn add_routes(edit router: http.Router<Text>) {
   router.query("GET /cases/:id/animals", list_animals)

@@ -1,7 +1,11 @@
 import fake_net
+import sql { Row }
 import server/db { Schema }
+import server/row
 import server/test_db
 import ./database
+import ./register
+import ./saved_traces { save }
 
 with fake_net.Network = test_db.network(),
   Net = fake_net.FakeNet {},
