@@ -72,7 +72,7 @@ pub fn trace_case(edit tx: Tx, case: Case) -> Traced {
   claim never uses access.results
 
   at = Clock.now()
-  register.prefer_indexes(edit tx)
+  register.prefer_indexes_in_snapshot(edit tx)
   edition = register.edition(edit tx)
   visit_edition = visit_edition_of(edit tx, case.id)
   visits = tx.all<Visit>("select * from {access.visits_in_force(case.id)}")

@@ -12,6 +12,8 @@ data Animal is Row { tag: Text }
 data Mention is Row { tag: Text, report_id: Int }
 data Seen is Row { tag: Text, sighting: Sighting }
 
+// ## Writing
+
 // Takes in a report that this transaction has saved.
 pub fn add(edit tx: Tx, report_id: Int, tags: [Text]) {
   _ = tx.insert_all(access.register_to_write().mentions, tags.map(tag => Mention {
@@ -22,7 +24,7 @@ pub fn add(edit tx: Tx, report_id: Int, tags: [Text]) {
   revise(edit tx, tags)
 }
 
-// Call this after any change to these animals' reports, or check_register.sql refuses the commit.
+// Call this after any change to these animals' reports, or the database refuses the commit.
 pub fn revise(edit tx: Tx, tags: [Text]) {
   // This locks the animals, in one order. Of two reports that race, the second then sees the first.
   animals = tags.sorted().map(tag => Animal { tag })
@@ -32,7 +34,7 @@ pub fn revise(edit tx: Tx, tags: [Text]) {
     "(tag) do update set tag = excluded.tag",
   )
 
-  tx.execute("select {quick_plans}")
+  prefer_indexes_in_change(edit tx)
   for batch in in_batches(mobs_among(edit tx, tags)) { revise_mobs(edit tx, batch) }
 }
 
@@ -70,47 +72,62 @@ fn in_batches(take mobs: List<Mob>) -> List<List<Mob>> {
   batches
 }
 
-// A report changes few of an animal's stays, so this writes only those that differ.
 fn revise_mobs(edit tx: Tx, mobs: [Mob]) {
   firsts = mobs.map(mob => copy mob.tags[0])
   reported = histories(edit tx, firsts)
   saved = look_up(edit tx, :of_animals(firsts)).group_by(stay => copy stay.tag)
 
-  var stale = List<Stay>(), added = List<Stay>(), last_places = List<LastPlace>()
+  var changes = Changes {}
   for mob in mobs {
-    first = mob.tags[0]
-    history: [Sighting] = reported.get(first) else []
-    if stays.is_ambiguous(history) {
-      fail error.conflict("an animal can't both arrive at a place and leave it at one instant")
-    }
-
-    (before, after) = (Set.of(saved.get(first) else []), Set.of(stays.of_animal(first, history)))
-    for stay in before.difference(after) { stale += mob.tags.map(tag => Stay { ..stay, tag }) }
-    for stay in after.difference(before) { added += mob.tags.map(tag => Stay { ..stay, tag }) }
-    if stays.last_place(first, history) is some(last) {
-      last_places += mob.tags.map(tag => LastPlace { ..last, tag })
-    }
+    history: [Sighting] = reported.get(mob.tags[0]) else []
+    refuse_if_ambiguous(history)
+    changes.add_mob(mob, history, saved.get(mob.tags[0]) else [])
   }
 
-  tables = access.register_to_write()
+  replace_stays(edit tx, changes.stale, changes.added)
+  replace_last_places(edit tx, mobs.flat_map(mob => copy mob.tags), changes.last_places)
+}
+
+fn refuse_if_ambiguous(history: [Sighting]) {
+  if stays.is_ambiguous(history) {
+    fail error.conflict("an animal can't both arrive at a place and leave it at one instant")
+  }
+}
+
+// A report changes few of an animal's stays, so only those that differ are written.
+data Changes { stale: List<Stay> = [], added: List<Stay> = [], last_places: List<LastPlace> = [] }
+
+// `history` and `saved` are those of the mob's first animal.
+fn Changes.add_mob(edit self, mob: Mob, history: [Sighting], saved: [Stay]) {
+  first = mob.tags[0]
+  (before, after) = (Set.of(saved), Set.of(stays.of_animal(first, history)))
+  for stay in before.difference(after) { @stale += mob.tags.map(tag => Stay { ..stay, tag }) }
+  for stay in after.difference(before) { @added += mob.tags.map(tag => Stay { ..stay, tag }) }
+  if stays.last_place(first, history) is some(last) {
+    @last_places += mob.tags.map(tag => LastPlace { ..last, tag })
+  }
+}
+
+fn replace_stays(edit tx: Tx, stale: [Stay], added: [Stay]) {
+  rows = access.register_to_write().stays
   tx.execute("""
-    delete from {tables.stays} where (tag, place_id, starts_at) in (
+    delete from {rows} where (tag, place_id, starts_at) in (
       select * from unnest(
         {stale.map(stay => copy stay.tag)}::text[],
         {stale.map(stay => stay.place_id)}::bigint[],
         {stale.map(stay => stay.starts_at)}::timestamptz[]))
     """)
-  _ = tx.insert_all(tables.stays, added)
-
-  tags = mobs.flat_map(mob => copy mob.tags)
-  tx.execute("delete from {tables.last_places} where tag = any({tags})")
-  _ = tx.insert_all(tables.last_places, last_places)
+  _ = tx.insert_all(rows, added)
 }
 
-// Two snapshots with the same edition have the same reports and stays. The database raises it.
-pub fn edition(edit tx: Tx) -> Int {
-  row.required(tx.one<Int>("select number from {access.edition()}"))
+// An animal whose reports have all been withdrawn is among `tags`, but has no last place.
+fn replace_last_places(edit tx: Tx, tags: [Text], last_places: [LastPlace]) {
+  rows = access.register_to_write().last_places
+  tx.execute("delete from {rows} where tag = any({tags})")
+  _ = tx.insert_all(rows, last_places)
 }
+
+// ## Query plans
 
 // Going by its statistics, Postgres may read a whole table for a look-up, or spend longer planning
 // it, compiling it or starting workers than running it. These last until the transaction ends.
@@ -120,8 +137,19 @@ const quick_plans: Sql = """
   set_config('plan_cache_mode', 'force_generic_plan', true)
   """
 
-// Call this first in a snapshot that makes many look-ups.
-pub fn prefer_indexes(edit tx: Tx) { _ = tx.one<Text>("select concat({quick_plans})") }
+// `execute` sends them along with the next statement, which saves each report a round trip.
+fn prefer_indexes_in_change(edit tx: Tx) { tx.execute("select {quick_plans}") }
+
+// Call this first in a snapshot that makes many look-ups. A snapshot can't call `execute`, which
+// counts as a write, so this sends them as a query, with `concat` to make them one column.
+pub fn prefer_indexes_in_snapshot(edit tx: Tx) { _ = tx.one<Text>("select concat({quick_plans})") }
+
+// ## Reading
+
+// Two snapshots with the same edition have the same reports and stays. The database raises it.
+pub fn edition(edit tx: Tx) -> Int {
+  row.required(tx.one<Int>("select number from {access.edition()}"))
+}
 
 // The order settles ties between chains, so it mustn't depend on when the reports came.
 pub fn look_up(edit tx: Tx, wanted: Wanted) -> List<Stay> {
