@@ -59,10 +59,7 @@ fn search<E>(origin: Origin, course: Course, fetch: fn(Wanted) -> List<Stay> fai
   proved require origin.course is :forward
   claim every register: List<Stay> {
     if succeeds and was_seen_in(register) {
-      is_reached_by(result.reached, origin.tag, origin.at)
-        and misses_no_contact(register, result.reached)
-        and misses_no_place(register, result)
-        and result.are_right(register, origin)
+      result.are_right(register, origin) and result.keep_stays_whole(register)
     }
   }
 
@@ -187,24 +184,10 @@ pub spec fn runs_forward(register: [Stay], origin: Origin, reached: Map<Text, Re
   }
 }
 
-// Whoever shared a place with an animal that had been reached was reached by then too.
-spec fn misses_no_contact(register: [Stay], reached: Map<Text, Reach>) -> Bool {
-  every giver in register {
-    every taker in register { passes_on(reached, giver, taker) }
-  }
-}
-
-spec fn passes_on(reached: Map<Text, Reach>, giver: Stay, taker: Stay) -> Bool {
-  reach = reached.get(giver.tag) else return true
-  at = max(reach.at, max(giver.starts_at, taker.starts_at))
-  giver.place_id != taker.place_id
-    or at > min(giver.ends_at, taker.ends_at)
-    or is_reached_by(reached, taker.tag, at)
-}
-
-// Wherever an animal was once it had been reached, it has a presence from that first instant.
-spec fn misses_no_place(register: [Stay], found: Chains) -> Bool {
-  every stay in register { is_listed(found.reached, found.presences, stay) }
+// `are_right` speaks only of instants, so it would let a stay be given in pieces. `search` gives
+// each as one presence, from when its animal was reached.
+spec fn Chains.keep_stays_whole(self, register: [Stay]) -> Bool {
+  every stay in register { is_listed(@reached, @presences, stay) }
 }
 
 spec fn is_listed(reached: Map<Text, Reach>, presences: [Presence], stay: Stay) -> Bool {
