@@ -70,7 +70,7 @@ fn search<E>(origin: Origin, course: Course, fetch: fn(Wanted) -> List<Stay> fai
   var reached = Map<Text, Reach>(), presences = List<Presence>()
   reached[origin.tag] = Reach { at: origin.at, via: none, round: 0 }
   var round: Size = 0, newest = Newest()
-  newest[origin.tag] = none
+  newest[origin.tag] = :not_yet
   loop {
     invariant every _, reach in reached { reach.round <= round }
     invariant every register: List<Stay> {
@@ -269,9 +269,11 @@ spec fn is_reached_by(reached: Map<Text, Reach>, tag: Text, at: Moment) -> Bool 
 
 // ## The steps of a round
 
-// The animals that the last round reached. Any that had been reached before has that later time,
-// from which it has already been followed.
-type Newest = Map<Text, Moment?>
+// The animals that the last round reached, for the first time or earlier than before.
+type Newest = Map<Text, Followed>
+
+// How much of an animal's time the earlier rounds have followed.
+type Followed = not_yet | since(Moment)
 
 // Cuts off the part of each stay that came before its animal was reached.
 fn since_reached(reached: Map<Text, Reach>, stays: [Stay]) -> List<Stay> {
@@ -305,8 +307,8 @@ fn not_yet_followed(newest: Newest, risky: [Stay]) -> List<Stay> {
   }
 
   risky.filter_map(stay => match try newest.get(stay.tag) {
-    some(followed_from) => stay.before(followed_from)
-    none => some(copy stay)
+    :since(from) => stay.before(from)
+    :not_yet => some(copy stay)
   })
 }
 
@@ -379,10 +381,17 @@ fn meet(edit reached: Map<Text, Reach>, round: Size, hosts: Hosts, guests: [Stay
   for guest in guests {
     host = first_met(hosts, guest) else continue
     at = max(host.starts_at, guest.starts_at)
-    known_at = reached.get(guest.tag)?.at
-    if known_at is some(known) and known <= at { continue }
+    followed: Followed = if reached.get(guest.tag) is some(known) {
+      :since(known.at)
+    } else {
+      :not_yet
+    }
 
-    if not newest.has(guest.tag) { newest[guest.tag] = known_at }
+    if followed is :since(from) and from <= at { continue }
+
+    // If this round has already reached it, that time hasn't been followed, so the first entry
+    // stands.
+    if not newest.has(guest.tag) { newest[guest.tag] = followed }
     via = Meeting { tag: host.tag, place_id: host.place_id }
     reached[guest.tag] = Reach { at, via, round }
   }

@@ -26,17 +26,17 @@ spec fn is_risky_part(reached: Map<Text, Reach>, stay: Stay, risky: Stay) -> Boo
 }
 
 spec fn has_fresh_part(newest: Newest, stay: Stay) -> Bool {
-  newest.get(stay.tag) is some(followed_from)
-    and not (followed_from is some(from) and from <= stay.starts_at)
+  newest.get(stay.tag) is some(followed)
+    and not (followed is :since(from) and from <= stay.starts_at)
 }
 
 spec fn is_fresh_part(newest: Newest, stay: Stay, fresh: Stay) -> Bool {
-  newest.get(stay.tag) is some(followed_from)
+  newest.get(stay.tag) is some(followed)
     and fresh.tag == stay.tag
     and fresh.place_id == stay.place_id
     and fresh.starts_at == stay.starts_at
     and fresh.ends_at
-      == if followed_from is some(from) { min(stay.ends_at, from - 1us) } else { stay.ends_at }
+      == if followed is :since(from) { min(stay.ends_at, from - 1us) } else { stay.ends_at }
 }
 
 spec fn hosts_at(hosts: Hosts, place_id: Int) -> [Stay] { hosts.get(place_id) else [] }
@@ -73,7 +73,11 @@ spec fn only_gets_earlier(before: Map<Text, Reach>, after: Map<Text, Reach>) -> 
 
 spec fn are_changes(newest: Newest, before: Map<Text, Reach>, after: Map<Text, Reach>) -> Bool {
   (every tag, reach in after { newest.has(tag) or before.get(tag) == reach })
-    and every tag, followed_from in newest { followed_from == before.get(tag)?.at }
+    and every tag, followed in newest { followed.start() == before.get(tag)?.at }
+}
+
+spec fn Followed.start(self) -> Moment? {
+  if self is :since(from) { from } else { none }
 }
 
 spec fn is_meeting(hosts: Hosts, guests: [Stay], tag: Text, reach: Reach) -> Bool {
@@ -109,7 +113,7 @@ spec fn has_followed(
 }
 
 spec fn followed_since(reached: Map<Text, Reach>, newest: Newest, tag: Text) -> Moment? {
-  if newest.get(tag) is some(followed_from) { followed_from } else { reached.get(tag)?.at }
+  if newest.get(tag) is some(followed) { followed.start() } else { reached.get(tag)?.at }
 }
 
 spec fn passes_on_from(from: Moment, reached: Map<Text, Reach>, giver: Stay, taker: Stay) -> Bool {
