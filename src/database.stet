@@ -5,11 +5,29 @@ import server/db_rules
 import server/idempotency_sql
 import server/jobs_sql
 
-const check_register: Sql = embed "check_register.sql"
-const reported_stays: Sql = embed "reported_stays.sql"
-const last_place: Sql = embed "last_place.sql"
-const half_stops: Sql = embed "half_stops.sql"
-pub const fill_contacts: Sql = embed "fill_contacts.sql"
+// ## The check that stays match reports
+// Before each commit, the trigger function `check_register` calls `stays_match_reports`, which has
+// the database's own copy of the rule for stays. Each of the next four files defines that function,
+// in place of the one before. They can't be edited, not even their comments, so each still reads as
+// it did when it shipped. The one in force is in half_stops.sql.
+
+// Its table and triggers, which note what a commit changes, are still in force. Its
+// `check_register` and `stays_match_reports` aren't.
+const check_register: Sql = embed "migrations/partly_replaced/check_register.sql"
+
+// None of this is still in force.
+const reported_stays: Sql = embed "migrations/replaced/reported_stays.sql"
+
+// Its table, its triggers and its `check_register` are still in force. Its `stays_match_reports`
+// isn't.
+const last_place: Sql = embed "migrations/partly_replaced/last_place.sql"
+
+// All of this is in force.
+const half_stops: Sql = embed "migrations/half_stops.sql"
+
+// ## The migrations
+
+pub const fill_contacts: Sql = embed "migrations/fill_contacts.sql"
 
 pub type Migrations {}
 

@@ -70,6 +70,19 @@ test "a commit is refused unless the stays and last places match the reports" {
   expect commit([withdraw, clear_all]) == "saved"
 }
 
+// If this fails, bring database.stet's comments and the folders in migrations/ up to date.
+test "the check's functions in force are those that database.stet names" {
+  (name, file) = each(("stays_match_reports", copy half_stops), ("check_register", copy last_place))
+  body = test_db.connect(
+    db.all_read_committed(),
+    connection => with db.Pool = db.new_pool(), db.Db = connection {
+      db.one<Text>(db.unchecked("select prosrc from pg_proc where proname = {name}"))
+    },
+  )
+
+  expect body is some(text) and file.with_placeholders().contains(text)
+}
+
 test "a change that would get round that check is refused" {
   set_up()
   expect commit(["update stay set ends_at = starts_at"]).contains("stay_is_only_replaced")
