@@ -45,6 +45,14 @@ pub fn sign_in(request: http.SignInRequest, admin_token: keys.Key) -> auth.SignI
   })
 }
 
+pub fn account_id(user: User) -> Int { number_of(user.caller.id) }
+
+pub fn officer_id(officer: Officer) -> Int { number_of(officer.id) }
+
+fn number_of(id: Str) -> Int {
+  id.to_int() else panic("sign_in only gives out account numbers")
+}
+
 // ## Accounts
 
 pub type Accounts {}
@@ -71,18 +79,8 @@ pub fn places(user: User) -> sql.Rows<Places> {
   Places.rows().where("keeper_id = {account_id(user)}").read_only()
 }
 
-// Call this before checking whose a place is, if you'll then write for it. A handover waits for the
-// commit, so nothing of the seller's is saved after it. It isn't a lock on the row, since later
-// `for share` locks pass a waiting update, and a stream of reports could hold a handover off.
-pub fn hold_keeper(edit tx: Tx, place_id: Int) {
-  tx.execute("select pg_advisory_xact_lock_shared(hashtextextended('keeper', {place_id}))")
-}
-
-pub fn lock_keeper(edit tx: Tx, _: Officer, place_id: Int) {
-  tx.execute("select pg_advisory_xact_lock(hashtextextended('keeper', {place_id}))")
-}
-
-// A second check on that, for replies that name places, which doesn't rest on any SQL.
+// `places` keeps other keepers' places out of a reply by SQL, which no proof sees. So a route that
+// names places checks their keepers again here, and fails if one has slipped through.
 pub fn check_keepers(user: User, keeper_ids: [Int]) {
   claim succeeds == every keeper_id in keeper_ids { may_see(user, keeper_id) }
 
@@ -95,12 +93,18 @@ pub spec fn may_see(user: User, keeper_id: Int) -> Bool {
   user.staff is not none or user.caller.id.to_int() == keeper_id
 }
 
-pub fn account_id(user: User) -> Int { number_of(user.caller.id) }
+// ## Handovers
 
-pub fn officer_id(officer: Officer) -> Int { number_of(officer.id) }
+// Call this before checking whose a place is, if you'll then write for it. A handover waits for the
+// commit, so nothing of the seller's is saved after it. It isn't a lock on the row, since later
+// `for share` locks pass a waiting update, and a stream of reports could hold a handover off.
+pub fn hold_keeper(edit tx: Tx, place_id: Int) {
+  tx.execute("select pg_advisory_xact_lock_shared(hashtextextended('keeper', {place_id}))")
+}
 
-fn number_of(id: Str) -> Int {
-  id.to_int() else panic("sign_in only gives out account numbers")
+// A handover takes this, and so waits for every `hold_keeper` on that place.
+pub fn lock_keeper(edit tx: Tx, _: Officer, place_id: Int) {
+  tx.execute("select pg_advisory_xact_lock(hashtextextended('keeper', {place_id}))")
 }
 
 // ## Reports

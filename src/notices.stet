@@ -19,13 +19,23 @@ data Notice {
   urgency: Urgency,
   earliest_contact: Moment,
   contact: ShownContact?,
-  keeper_id: Int = 0,
+  keeper_id: Int = 0,  // Who keeps this property.
 }
 
+// No caller is sent a `keeper_id`, here or in a contact. It's there so that `list_notices` can
+// check the very records that it sends, and so that its claims can say whose places they name. A
+// skipped field needs a default, but the 0 is never used, since `notice_of` and `contact_of` set
+// both.
 Notice is Json { skip keeper_id }
 
 // A `tracing.Contact` as it's shown: when and where the property's cattle met the disease.
-data ShownContact { at: Moment, kind: Kind, place: Text, keeper_id: Int = 0 }
+data ShownContact {
+  at: Moment,
+  kind: Kind,
+  place: Text,
+  keeper_id: Int = 0,  // Who keeps the place where they met it.
+}
+
 ShownContact is Json { skip keeper_id }
 
 // What a farmer is told in place of the name of someone else's property.
