@@ -1,6 +1,10 @@
 # Livestock contact tracing
 
-An HTTP service on Postgres that follows cattle through properties, trucks and saleyards in time order, to decide which herds need a veterinary visit. Farmers, carriers and saleyards (*keepers*) report tagged animals arriving and leaving. An officer opens a case on a sick animal, and gets a list of properties, most urgent first, which is revised as late reports and vets' results come in.
+When a sick animal is found, this service tells a tracing officer which herds need a veterinary visit. It's an HTTP API that keeps its data in Postgres.
+
+Farmers, carriers and saleyards (*keepers*) report tagged cattle arriving and leaving. An officer opens a *case* on the sick animal. The service follows its companions and its possible sources through properties, trucks and saleyards in time order, and lists the properties that they reach, most urgent first. It revises that list as late reports and vets' results come in. Each farmer gets a *notice* about their own property alone.
+
+Read [Limits](#limits) before you rely on a list.
 
 ## Running it
 
@@ -32,7 +36,7 @@ The steer was Ironbark's only link, so only Wattle Downs is left.
 
 ## Routes
 
-Each takes a bearer token, except `GET /healthz`. A write may have an `idempotency-key` header, so that a retry isn't done twice. A list has `items` and `next`, and takes `?limit=` and `?after=`.
+Each route takes a bearer token, except `GET /healthz`. A write may have an `idempotency-key` header, so that a retry isn't done twice. A list has `items` and `next`, and takes `?limit=` and `?after=`.
 
 | Route | Who | What it does |
 |-|-|-|
@@ -57,11 +61,7 @@ Each takes a bearer token, except `GET /healthz`. A write may have an `idempoten
 
 ## Reading a case
 
-**If a case's `is_tag_reported` is false, check its tag.** A homebred animal may truly have no reports. But a mistyped tag has none either, and its list looks sound while it lacks the real animal's contacts. If so, close the case and open another. A slip onto another reported tag isn't caught.
-
-That field is true just when a report that isn't withdrawn names the tag, at any place and any time. A vet's visit isn't a report. It goes by the reports at the time of the call, even in a case that's behind or closed, and has no bearing on the list, `revision` or `is_current`.
-
-Companions are traced forward from `infectious_from`, with no end. Possible sources are traced backward from `found_at` to `sources_from`. A *link* is two animals being at one place at the same instant.
+A *link* is two animals being at one place at the same instant, and a *chain* is a series of links in time order. Companions are traced forward from `infectious_from`, with no end. Possible sources are traced backward from `found_at` to `sources_from`.
 
 | Urgency | Forward, the property had | Or backward, it had |
 |-|-|-|
@@ -76,11 +76,11 @@ Cases are traced in the background. `is_current` is false until the list has eve
 
 `revision` is 0 before the first trace, and goes up whenever the list changes, even if only a `status` does. A property's `added_in_revision` shows which are new.
 
+`is_tag_reported` is true just when a report that isn't withdrawn names the case's tag, at any place and any time. It goes by the reports at the time of the call, even in a case that's behind or closed, and has no bearing on the list, `revision` or `is_current`.
+
 An animal's `exposed_at` is the earliest that it could have caught the disease, and its `source_at` the latest that it could have passed it toward the sick one. Its `last_place_id` comes from its reports, and it has a `left_at` if nobody has reported where it went next. If they leave it in more than one place, a property comes before a truck or a yard.
 
 In its own case, the sick animal's last place is where it was found, with no `left_at`, until it moves. It has moved if a report that isn't withdrawn is dated after `found_at`, or has it leaving that place at `found_at` exactly. Then its reports decide, as they do in every other case.
-
-On four cores, a case of 40,000 animals was current 2 s after its last report. One of 500,000 animals on 2,000 properties took 8 to 30 s and about 550 MB, and its `?last_place_id=` took 1 s. With two years of weekly sales, one that size took 40 s. After a visit at each of the 2,000 properties, it was current in 22 s, and recording one didn't wait for a trace. A chain of 729 links through a depot to one feedlot took 2 s with 146,000 animals, and two such cases of 584,000 took 20 s together.
 
 ## Vets' visits
 
@@ -113,37 +113,72 @@ Of several cases, the notice has the `contact` with the earliest `at`, and then 
 
 ## A stop that's reported at only one end
 
-An animal with no reported departure stays until a report from elsewhere stands in for it, and likewise back from a departure with no arrival. For a truck or a saleyard, there are two more rules:
+A *stay* is an animal's time at one place, and a *stop* is a stay on a truck or in a saleyard. If a stay's arrival or departure is missing, a report from elsewhere stands in for it, as NOTES.md sets out. A stop has two more rules:
 
 - **An extra day.** A property's report that stands in for a missing departure counts as 24 hours later, since a farmer often knows only the day. A truck's or a yard's counts at its own time, and whichever then comes first ends the stay. A missing arrival gets no extra day.
 - **A week's limit.** A stay reaches at most 168 hours on from an arrival, or back from a departure, that instant included. There's no limit if that place's own next report (for a departure, its previous one) is the other end, however far off. Nor does the limit end a sick animal's stay where it was found, in its own case.
 
 So if a yard reports a steer in at 18:00 and never out, and its buyer reports it arriving at 00:00, it's traced in the yard for the whole of the sale day too. Neither rule changes a stay on a property, or shows in `last_place_id` or `left_at`.
 
-## Limits that an officer should know
+## Limits
 
-- **Urgency counts only links and time.** It takes no account of the disease, the size of a herd or how long a contact lasted.
-- **No chain starts from an `infected` visit.** Open another case on that animal to trace it.
-- **`cleared` goes only by traced animals.** Once they've gone, any `clear` visit clears the property, however few of its other cattle were tested. An animal whose departure was never reported counts as still there. That goes for the property where the sick animal was found too, but an `infected` visit there keeps its notice.
-- **A `contact` is only the first.** Cattle that were exposed elsewhere may have come later, and the notice doesn't mention them.
-- **A `contact` can hint at another property.** A buyer who knows where an animal was at that time can tell which one is meant. Trucks and saleyards are always named, so don't register one under a property's name.
-- **A closed case isn't traced again,** so wait until it's current before you close it.
-- **On a busy day a case is seldom `is_current`.** Before closing one, check that its `traced_at` is later than the last report that matters.
-- **A possible source's other buyers aren't traced from it.** That takes another case.
+### What can leave a herd off the list
+
+An officer has to do these things:
+- **Check the tag if `is_tag_reported` is false.** A homebred animal may truly have no reports. But a mistyped tag has none either, and its list looks sound while it lacks the real animal's contacts. Close that case and open another. A slip onto another reported tag isn't caught.
+- **Open another case on an animal that tests `infected`.** No chain starts from a visit.
+- **Open another case to trace a possible source's other buyers.** They aren't traced from it.
+- **Wait until a case is current before closing it,** since a closed case isn't traced again.
+- **On a busy day, go by `traced_at`,** since a case is then seldom `is_current`. Before closing one, check that it's later than the last report that matters.
+
+These mistakes in reports can lose a herd:
+- **Keepers are trusted.** They can report any tag at their own places, so a mistyped tag can end that animal's stay on someone else's property until the report is withdrawn. Every report stays on record, with who made it and who withdrew it, though the earliest withdrawals have no `withdrawn_by`.
+- **One tag is one animal.** A replacement tag, or a tag's printed number in place of its electronic one, counts as another animal and breaks the chain.
 - **A truck or a yard that reports an animal in twice is taken to have had it twice.** That can lose a contact between the two, until the repeat is withdrawn.
 - **Cattle that come home unsold need a time of return that's later than their departure.** The day alone can leave their herd off the list.
+- **Links make no allowance for clocks.** If a carrier's clock is slow, an exposed animal's trip can seem to end before it was exposed, and the others on the truck aren't traced.
+
+So can the service's own assumptions:
 - **An empty truck or yard passes nothing on.** Animals are linked only if they were there together. For a disease that lingers in a place, such as foot-and-mouth, the list will be too short.
 - **A missing report is filled in toward more visits,** since a needless visit costs less than a missed one. An animal is taken to have been at a place until it's next reported elsewhere, or since it last was, so some visits will be needless, and a late report can take a property off the list. A place where the animal was never reported or found can't be filled in.
 - **The extra day and the week are guesses.** The day can link an animal to the next day's stock, and doesn't make up for a buyer who's more than a day early. An animal that really spends ten days in a yard, which never reports it out, isn't linked there for the last three, though that's still shown as its last place.
+
+And so can these rare corners:
 - **A sick animal that's found on a truck or in a yard that never reported it in reaches back a week.** That's counted from `found_at`, so an animal that was there eight days before isn't linked.
 - **A property's report inside a fully reported stop gets no extra day.** A yard reports an animal in on Monday and out on Friday, and a property reports it in and out on Wednesday. No departure is missing, so those Wednesday hours are cut from the stop. If the stop is over a week long, the report does get the day.
 - **A missing arrival doesn't reach back past a sighting elsewhere.** A homebred animal is found sick at a yard on the 12th, and its only report has it leaving Home on the 14th. It's taken to have been at Home only since the 12th, so a buyer of its herd mates on the 8th isn't listed.
-- **Links make no allowance for clocks.** If a carrier's clock is slow, an exposed animal's trip can seem to end before it was exposed, and the others on the truck aren't traced.
 - **A week is the longest stop that's kept whole against other places' reports.** A yard reports an animal in at 08:00 on the 1st, and out on the 12th. If a carrier with a fast clock reports the trip there as 09:00 to 12:00, those hours are cut from the stop.
-- **A report or a withdrawal has 10 minutes, which is what limits its animals' history.** On four cores, 500 head with the same 2,400 reports took 3 s, and 5,000 took 65 s. A case on those 5,000 took three minutes. If no two have the same history, it's 10 to 15 s for each million of head times reports. That puts the limit at roughly 40 million, or 8,000 reports for each of 5,000 head. Past that, a report has to be split, and a withdrawal can't be made.
+
+### What a list or a notice doesn't say
+- **Urgency counts only links and time.** It takes no account of the disease, the size of a herd or how long a contact lasted.
+- **`cleared` goes only by traced animals.** Once they've gone, any `clear` visit clears the property, however few of its other cattle were tested. An animal whose departure was never reported counts as still there. That goes for the property where the sick animal was found too, but an `infected` visit there keeps its notice.
+- **A `contact` is only the first.** Cattle that were exposed elsewhere may have come later, and the notice doesn't mention them.
+
+### What a farmer can work out
+- **A `contact` can hint at another property.** A buyer who knows where an animal was at that time can tell which one is meant. Trucks and saleyards are always named, so don't register one under a property's name.
+- **A false report can reveal a trace.** A farmer who reports a neighbour's tag could tell from their own notice that the animal is traced.
+
+### Size and speed
+- **A report or a withdrawal has 10 minutes, which limits its animals' history.** Head times reports can be roughly 40 million, or 8,000 reports for each of 5,000 head. That's extrapolated from the times below. Past that, a report has to be split, and a withdrawal can't be made.
 - **A trace is slower if longer and longer chains keep reaching one large herd earlier,** since the herd is traced again for each. That takes mobs arriving in the opposite order to the one in which they were exposed.
-- **One tag is one animal.** A replacement tag, or a tag's printed number in place of its electronic one, counts as another animal and breaks the chain.
-- **Keepers are trusted.** They can report any tag at their own places, so a mistyped tag can end that animal's stay on someone else's property until the report is withdrawn. A farmer who falsely reports a neighbour's tag could tell from their own notice that the animal is traced. Every report stays on record, with who made it and who withdrew it. Withdrawals from before that was recorded have no `withdrawn_by`.
+
+These times were measured on four cores.
+
+| Job | Time |
+|-|-|
+| Tracing 40,000 animals, after their last report | 2 s |
+| Tracing 500,000 animals on 2,000 properties | 8 to 30 s, in about 550 MB |
+| The same after a visit at each property (recording one doesn't wait for a trace) | 22 s |
+| Listing that case's animals by `?last_place_id=` | 1 s |
+| Tracing 500,000 animals through two years of weekly sales | 40 s |
+| Tracing 146,000 animals along 729 links, through a depot to one feedlot | 2 s |
+| Tracing two such cases of 584,000 animals together | 20 s |
+| Reporting 500 head that have the same 2,400 reports | 3 s |
+| Reporting 5,000 such head | 65 s |
+| Tracing those 5,000 | 3 minutes |
+| Reporting animals whose histories all differ | 10 to 15 s for each million of head times reports |
+
+The database's check of the stays adds about 10% to the time of a small report, and 30% to that of a large mob. It can double the time if thousands of animals all have different histories.
 
 ## What's proved, and what's tested
 
@@ -191,7 +226,7 @@ The rules' numbers are those in NOTES.md.
 ### Checked as it runs
 
 By the database, which refuses a commit that breaks one of these:
-- The stays and the last place of each animal that the commit touches are exactly what its reports give (rule 5). Rows from before this check are checked when their animal next changes. It adds about 10% to the time of a small report and 30% to that of a large mob, and can double it if thousands of animals all have different histories.
+- The stays and the last place of each animal that the commit touches are exactly what its reports give (rule 5). Rows from before this check are checked when their animal next changes.
 - Each such commit raises the edition, so it leaves no list marked current. The edition never falls, and no list is ever ahead of it (rule 5). The database doesn't trace a list again to check its contents.
 - A visit is never deleted, and is changed only as it's withdrawn, once. So each visit and withdrawal leaves its case behind until it's traced again (rule 5).
 - No case has an animal or a property twice (rule 3).
