@@ -180,72 +180,70 @@ These times were measured on four cores.
 
 The database's check of the stays adds about 10% to the time of a small report, and 30% to that of a large mob. It can double the time if thousands of animals all have different histories.
 
-## What's proved, and what's tested
+## What's proved, and what's only tested
 
-The rules' numbers are those in NOTES.md.
+`stet prove` checks the proofs, and `stet test --scripts` runs the tests, for which you need `psql`. The rules' numbers are those in NOTES.md.
 
 ### Proved
 
-**No proof sees the database.** Each takes the reports, stays and visits that it's handed to be the right ones. Fetching those, saving a trace and showing it to a caller are only tested, except where this section or the next says otherwise. The proofs also go by what was reported, so the limits above still apply.
+**No proof sees the database.** Each assumes that it's given the right reports, stays and visits. Fetching those, saving a trace and showing it to a caller are only tested, unless this section or the next says otherwise. The limits above still apply.
 
-**Where an animal was** (rules 2, 5 and 9). A *stay* is its time at one place, and a *stop* is a stay on a truck or in a yard.
+**An animal's stays follow from its reports** (rules 2, 5 and 9).
 - It's traced just where and when the rules here and in NOTES.md put it. The order of its reports, and sending one twice, make no difference.
 - It's wherever it was reported, and is never at a place between leaving it and coming back.
 - After an arrival it stays at least until it's next reported, though a stop may end after a week.
-- If a place reports it arriving, and **that place's next report** has it leaving, it's there throughout. Only a report from elsewhere that's more than a day from both ends can cut into that. For a stop, this is promised only if it lasts a week or less.
-- The extra day and the week's limit take nothing from a stop that's reported in that way, however long it is, and change no stay on a property.
-- Those two promises don't cover the time between two arrivals in a row, or two departures. So a yard that scans an animal in twice can lose contacts between the two scans.
+- If a place reports it arriving, and that place's next report has it leaving, it's there throughout. Only a report from elsewhere that's more than a day from both ends can cut into that. For a stop, this is promised only if it lasts a week or less.
+- The extra day and the week's limit take nothing from a stop that's reported in that way, however long it is, and change no stay on a property. Neither this promise nor the last covers the time between two arrivals in a row, or two departures.
 - If a stop has no departure, a property's report that's up to a day early can't cut its first week short.
 - Its last place and `left_at` are where and when its latest stay ends, without the extra day or the week's limit. If it's still on a property, its last place is a property. Other ties are only tested.
 
-**The trace** (rules 1 to 4 and 11), forward and backward, before any `infected` visit is added. Nothing proves that it finishes, or how soon.
-- Every chain runs forward in time, and each link is an instant at which both animals were at that place.
-- It has just the animals and the places that chains reach, each once. An animal's `exposed_at` is the earliest that any chain gives, and its `source_at` the latest.
-- A place has the urgency that the table above gives for the fewest links to it, and the earliest contact times that any chain gives. It counts each of its animals once.
+**A trace finds just what chains reach,** forward and backward (rules 1 to 4 and 11). This is before any `infected` visit is added. Nothing proves that a trace finishes, or how soon.
+- Every chain runs forward in time, and both animals of each link were at that place at that instant.
+- Each animal and each place that a chain reaches is there once. An animal's `exposed_at` is the earliest that any chain gives, and its `source_at` is the latest.
+- A place has the urgency of the fewest links to it, and the earliest times that any chain gives. It counts each of its animals once.
 - The most urgent properties come first, and then the earliest.
-- In each case, a traced place gets just the `contact` that "Notices" describes, or none. That's a real meeting with an animal that a chain had reached, and the exposed animal was at the place then or later. Who gets a notice, and the choice between cases, are only tested.
+- In each case, a place gets just the `contact` that "Notices" describes, or none. That's a real meeting with an animal that a chain had reached, and the exposed animal was at the place then or later. Who gets a notice, and the choice between cases, are only tested.
 
-**Vets' visits** (rules 2 to 4 and 10):
-- A visit puts no animal anywhere. It hides one only if it's `clear` and names it, and then for just the time before its `clear_before`. It never hides the sick animal, or one that an `infected` visit names. That the trace is run with those animals hidden is only tested.
-- The list has each property that a chain still reaches or that has an `infected` visit, once, and no other.
-- A property with no `infected` visit is just as the trace gave it. One that has such a visit is never less urgent, or later, than its chains make it.
-- Each `status`, and an infected property's fields, are what "Vets' visits" says, and the list stays in order.
+**A vet's visit changes only what it should** (rules 2 to 4 and 10).
+- A visit puts no animal anywhere. It hides one only if it's `clear` and names it, and then only before its `clear_before`. It never hides the sick animal, or one that an `infected` visit names. That the trace is run with those animals hidden is only tested.
+- The list has just the properties that a chain still reaches or that have an `infected` visit, once each and in order.
+- A property with no `infected` visit is just as the trace gave it. One with such a visit is never less urgent, or later, than its chains make it.
+- Each `status`, and an infected property's fields, are what "Vets' visits" says.
 
-**The sick animal** (rule 7), in its own case:
+**In its own case, the sick animal is where it was found until it moves** (rule 7).
 - It's taken to have moved just when "Reading a case" says so.
 - Until then, any page of animals that has it shows it where it was found, with no `left_at`. That it's on one of the pages, and that `?last_place_id=` agrees, are only tested.
-- So long as it hasn't moved, its stays keep it there. They always have it wherever it was reported, at those instants. The rest of its stays, and that the trace uses them, are only tested.
+- Its stays keep it there until it moves, and always have it wherever it was reported, at those instants. The rest of its stays, and that the trace uses them, are only tested.
 
-**Who can do what:**
-- Only the routes marked above for keepers or for all, and `/healthz`, admit anyone but an officer (rule 6). Telling an officer from a keeper is only tested.
+**Routes and cases are kept apart** (rules 6 and 8).
+- Only `/healthz`, and the routes marked above for keepers or for all, admit anyone but an officer. Telling an officer from a keeper is only tested.
 - Apart from migrations, only making or withdrawing a report changes the stays that all cases share.
-- Opening a case can't write a report or a list. Working out a trace writes nothing, can't read any case's saved list, and asks for no other case's visits. That opening a case and saving its trace leave every other case alone is only tested (rule 8).
+- Opening a case can't write a report or a list. Working out a trace writes nothing, can't read any case's saved list, and asks for no other case's visits. That opening a case and saving its trace leave other cases alone is only tested.
 
-**Whether a list is current** (rule 5). The database's *edition* is a number that rises whenever the reports change. A trace notes it before it reads any report or stay, and does the same for its case's visits. Only that order is proved. That `is_current` comes out right is partly checked as it runs, and otherwise tested.
+**A trace notes how up to date it is before it reads anything** (rule 5). The database's *edition* is a number that rises whenever the reports change. A trace notes it before it reads any report or stay, and does the same for its case's visits. Only that order is proved. That `is_current` comes out right is partly checked as it runs, and otherwise tested.
 
 ### Checked as it runs
 
-By the database, which refuses a commit that breaks one of these:
-- The stays and the last place of each animal that the commit touches are exactly what its reports give (rule 5). Rows from before this check are checked when their animal next changes.
-- Each such commit raises the edition, so it leaves no list marked current. The edition never falls, and no list is ever ahead of it (rule 5). The database doesn't trace a list again to check its contents.
-- A visit is never deleted, and is changed only as it's withdrawn, once. So each visit and withdrawal leaves its case behind until it's traced again (rule 5).
+The database refuses a commit that breaks one of these rules:
+- Each animal that the commit touches has exactly the stays and the last place that its reports give (rule 5). Rows from before this check are checked when their animal next changes.
+- Each such commit raises the edition, so it leaves no list marked current. The edition never falls, and no list is ahead of it (rule 5). The database doesn't check a list's contents.
+- A visit is never deleted, and is changed only by being withdrawn, once. So each visit and withdrawal leaves its case behind until it's traced again (rule 5).
 - No case has an animal or a property twice (rule 3).
 - A withdrawal names the report's maker or an officer. That it names the caller is only tested.
 
-By the server, on every call:
-- `GET /places` and `GET /notices` fail rather than send a keeper someone else's place (rule 6). Notices also fail rather than name someone else's property in a `contact`, going by the kind and the keeper that the database gives. They're the only replies to keepers that name a place.
+The server checks rule 6 on every call of `GET /places` and `GET /notices`, which are the only replies to keepers that name a place. They fail rather than list someone else's place, or name someone else's property in a `contact`. That check trusts the kind and the keeper that the database gives.
 
 ### Only tested
 
-- Against a model that works from the reports and visits alone, on drawn reports, visits, withdrawals and cases: the server's properties, statuses, traced animals, chains and notices, and that any of those that's marked current has every report and visit. The model knows nothing of their order, or of another case's visits (rules 5 and 8). For a `contact`, it takes each animal's last link from the server's chain, once it has found that chain real and earliest (rule 11).
-- On drawn reports and withdrawals, that `is_tag_reported` is right in all three replies straight after each (rule 12).
-- That a trace reads each stay only a few times on drawn routes with long chains, and settles ties between chains as a plain search does.
-- That a change of `contact` alone leaves `revision` as it was, and that an upgrade gives open cases the contacts that a trace would.
-- Against another: where each animal is listed, the sick one included, and that opening a case changes no other.
-- That a visit leaves another case current and at the same revision (rule 8), and in a race, that no visit or withdrawal is saved after its case is closed.
-- That only an account's newest token works.
-- On drawn reports, withdrawals and handovers, that only a place's present keeper and officers can see it or report for it (rule 6), and in a race, that nothing of the seller's is saved after a handover.
-- That the look-up returns just the stays asked for, which the trace's proof assumes.
-- That no reply to a keeper depends on another property's name, even one where their `contact` was, or on whether one further down a chain is traced. A farmer's, a carrier's and a saleyard's replies are compared in two worlds that differ only in that, and every route is tried as another farmer.
-- On the whole server: the rest of the SQL and the replies, late and withdrawn reports, races, crashes and lost replies, and a large outbreak on two copies.
-- On the built server: how soon a long chain is traced and a large database is upgraded, and that a herd with years of reports can be sold. Those scripts need `psql`. slow/ has larger ones, which are run by hand, as in `DATA=$(mktemp -d) PROGRAM=tmp/main PORT=8090 kit/bin/with-database slow/old_herds.py`.
+Everything else is only tested. src/server_tests has a file for each subject, whose tests run the whole server on Postgres.
+
+- **The server's answers match a simple model.** Tests send random reports, visits, withdrawals and cases. Each list, traced animal, chain and notice that's marked current has to match what the model works out afresh for that case (rules 5, 8 and 11). Since chains can tie, the model takes each animal's last link from the server, once it has found that chain real and earliest.
+- **Each animal's last place matches a second model,** the sick animal's included (rule 7).
+- **`is_tag_reported` is right** straight after each report and withdrawal (rule 12).
+- **Opening a case or recording a visit changes no other case** (rule 8), and a change of `contact` alone leaves `revision` as it was (rule 11).
+- **Keepers learn nothing of other properties** (rule 6). Their replies stay the same when another property's name changes, or when one further down a chain is traced. Every route is also tried as another farmer.
+- **Access ends when it should.** Only an account's newest token works, and only a place's present keeper and officers can see it or report for it (rule 6). Nothing of the seller's is saved after a handover, and no visit is saved or withdrawn after its case is closed.
+- **The database returns just the stays that a trace asks for,** which the proofs assume. A trace reads each stay only a few times, and settles ties as a plain search does.
+- **Races, crashes and lost replies lose no report,** and a retry under its key isn't saved twice.
+- **Older builds' databases are upgraded,** and their open cases get the contacts that a trace would give.
+- **The built server copes with large inputs.** The scripts in test/ run a large outbreak on two copies, a long chain, a large upgrade, and the sale of a herd with years of reports. Those in slow/ are larger, and are run by hand, as in `DATA=$(mktemp -d) PROGRAM=tmp/main PORT=8090 kit/bin/with-database slow/old_herds.py`.
