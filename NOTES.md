@@ -28,16 +28,24 @@ These are the ones that neither SPEC.md nor README.md gives.
 
 ### The sick animal, in its own case
 - It's taken to be where it was found, even if no report puts it there. It's traced as staying on there even if another place reports it at that very instant. Unless its reports already keep it there, being found counts as a report from that place, extra day included.
+- It has moved if a report in force is dated after `found_at`, or has it leaving that place at `found_at` exactly. Its reports then give its last place, as they do in every other case. Until then it has no `left_at`.
 - A repeated arrival doesn't end the stay that it was found in. Its other stops on that truck or in that yard have the week's limit.
 
 ### Cases
 - A property is listed even if no other tagged animal was reported there. Trucks and saleyards carry chains, but aren't listed.
 - Properties with the same urgency and `earliest_contact` are listed in the order that they were registered.
+- `revision` is 0 before the first trace, and goes up even if only a `status` changes.
 - A property that drops off the list and comes back gets a new `added_in_revision`.
 - An animal counts once in its case's total, and once at each property that it's traced to.
-- An animal that two places could have exposed at one instant was exposed where its chain shows, so a `contact` agrees with that chain.
+- If an animal's reports leave it in more than one place, its last place is a property before a truck or a yard.
+- `is_tag_reported` goes by the reports at the time of the call, even in a case that's behind or closed. It has no bearing on the list, `revision` or `is_current`.
 - A `clear` visit clears the animals that it names wherever their reports have them.
 - A closed case keeps its animals, but their last places go on following the reports.
+
+### Notices
+- To find a property's `contact`, take the animals that were there at its `exposed_from`, and had been exposed at another place by then. Choose the one with the earliest `exposed_at`, and then the first tag. The `contact` is the last link of the chain that's shown for that animal from the sick one, even if another chain ties with it.
+- Of several cases, the notice has the `contact` with the earliest `at`, and then that of the case that was opened first.
+- A page of notices is current if no open case is behind, and that's the same for every caller.
 
 ### Input
 - A time has to be after the start of 1970, and no more than 10 minutes ahead of the server's clock.

@@ -8,14 +8,15 @@ Read [Limits](#limits) before you rely on a list.
 
 ## Running it
 
-`stet build` writes tmp/main. This starts it at 127.0.0.1:8080 on a development database, for which Postgres 14 or later has to be installed:
+This builds the server and starts it at 127.0.0.1:8080 on a development database, for which Postgres 14 or later has to be installed:
 
+    stet build
     export ADMIN_TOKEN=$(openssl rand -hex 16)
     kit/bin/with-database tmp/main &
 
 In production, run the program itself with DATABASE_URL, ADMIN_TOKEN, HOST, PORT and HOSTS (the names that it answers to). Several copies can share a database, but stop them all before starting a newer build, since its migrations may change the rules. ADMIN_TOKEN is the first officer's only token. To replace it, change that setting and restart every copy.
 
-Once it's listening, this sells a steer, and then finds a sick animal in the herd that it left:
+Once it's listening, this sells a steer, and then finds a sick homebred animal, which no report names, in the herd that it left:
 
     api() { path=$1; shift; curl -s -w '\n' "127.0.0.1:8080$path" -H "Authorization: Bearer $ADMIN_TOKEN" "$@"; }
     api /accounts --json '{"name":"Ann","role":"farmer"}'
@@ -70,17 +71,13 @@ A *link* is two animals being at one place at the same instant, and a *chain* is
 | `medium` | An animal two links away | An animal one link away |
 | `low` | Any further one | Any further one |
 
-Within one urgency, the `earliest_contact` comes first. That's the earlier of `exposed_from`, when an animal that may have caught the disease was first there, and `source_from`, when a possible source was. An `infected` visit can make it more urgent, and that time earlier, as below.
+Within one urgency, the `earliest_contact` comes first. That's the earlier of `exposed_from`, when an animal that may have caught the disease was first there, and `source_from`, when a possible source was. An `infected` visit can make a property more urgent, and that time earlier, as below.
 
-Cases are traced in the background. `is_current` is false until the list has every report, visit and withdrawal, and `traced_at` says how far it has got. Every page of its animals, and an animal's chains, have both too. Every page of notices has `is_current`, which is true when every open case is current or none is open, and is the same for every caller. An animal that isn't traced yet gets a plain 404 for its chains, so check the case before you rely on that.
+Cases are traced in the background. `is_current` is false until the list has every report, visit and withdrawal, and `traced_at` says how far it has got. A case's animals and chains have both fields too, and notices say whether every open case is current. An animal that isn't traced yet gets a plain 404 for its chains, so check the case before you rely on that.
 
-`revision` is 0 before the first trace, and goes up whenever the list changes, even if only a `status` does. A property's `added_in_revision` shows which are new.
+`revision` goes up whenever the list changes, and a property's `added_in_revision` shows which are new. `is_tag_reported` says whether any report that isn't withdrawn names the case's tag.
 
-`is_tag_reported` is true just when a report that isn't withdrawn names the case's tag, at any place and any time. It goes by the reports at the time of the call, even in a case that's behind or closed, and has no bearing on the list, `revision` or `is_current`.
-
-An animal's `exposed_at` is the earliest that it could have caught the disease, and its `source_at` the latest that it could have passed it toward the sick one. Its `last_place_id` comes from its reports, and it has a `left_at` if nobody has reported where it went next. If they leave it in more than one place, a property comes before a truck or a yard.
-
-In its own case, the sick animal's last place is where it was found, with no `left_at`, until it moves. It has moved if a report that isn't withdrawn is dated after `found_at`, or has it leaving that place at `found_at` exactly. Then its reports decide, as they do in every other case.
+An animal's `exposed_at` is the earliest that it could have caught the disease, and its `source_at` the latest that it could have passed it toward the sick one. Its `last_place_id` comes from its reports, and it has a `left_at` if nobody has reported where it went next. In its own case, the sick animal's last place is where it was found, until it moves.
 
 ## Vets' visits
 
@@ -96,7 +93,7 @@ Each listed property has the first `status` that fits:
 | `cleared` | It has a `clear` visit, and none of the animals that it counts is there at or after that visit's `clear_before`, not even a possible source that stayed on or came back. This case gives it no notice |
 | `due` | Otherwise. A late report can make a `cleared` property `due` again |
 
-**One untested traced animal keeps its whole herd `due`.** While it's still there, it exposes its tested herd mates again from their `clear_before`, or, if it's only a possible source, it may still have the disease itself. `GET /cases/:id/animals?last_place_id=` lists the traced animals that were last there.
+**One untested traced animal keeps its whole herd `due`.** While it's still there, it exposes its tested herd mates again from their `clear_before`, or, if it's only a possible source, it may still have the disease itself. A case's animals with `?last_place_id=` are those that were last there.
 
 ## Notices
 
@@ -105,11 +102,9 @@ A property has one notice, with the greatest urgency and the earliest contact of
     {"place_id":7,"name":"Myall Creek","urgency":"high","earliest_contact":"2026-06-10T18:00:00.000Z",
      "contact":{"at":"2026-06-10T08:00:00.000Z","kind":"saleyard","place":"Roma Saleyards"}}
 
-`contact` tells the farmer which mob to keep apart. Take the animals that were on the property at its `exposed_from`, and had been exposed at another place by then. Choose the one with the earliest `exposed_at`, and then the first tag. `contact` is the last link of that animal's chain from the sick one: its time, its place's `kind`, and that place's name. With no such animal there's no `contact`, as when only the sick animal came, or only a possible source was there.
+`contact` tells the farmer which mob to keep apart. It says when and where the first exposed cattle to come there had met the disease. There's none if only the sick animal came, or only a possible source was there.
 
-**If the link was on someone else's property, `place` is `another property`,** since a farmer never sees the name of another traced one. Officers get the name, and so does that property's present keeper.
-
-Of several cases, the notice has the `contact` with the earliest `at`, and then that of the case that was opened first. It follows late reports, visits and withdrawals, and a change of `contact` alone doesn't raise a case's `revision`.
+**If that was on someone else's property, `place` is `another property`,** since a farmer never sees the name of another traced one. Officers get the name, and so does that property's present keeper.
 
 ## A stop that's reported at only one end
 
@@ -122,39 +117,37 @@ So if a yard reports a steer in at 18:00 and never out, and its buyer reports it
 
 ## Limits
 
-### What can leave a herd off the list
+The first four groups can leave a herd off the list, or without a visit.
 
-An officer has to do these things:
+### What an officer has to do
 - **Check the tag if `is_tag_reported` is false.** A homebred animal may truly have no reports. But a mistyped tag has none either, and its list looks sound while it lacks the real animal's contacts. Close that case and open another. A slip onto another reported tag isn't caught.
 - **Open another case on an animal that tests `infected`.** No chain starts from a visit.
 - **Open another case to trace a possible source's other buyers.** They aren't traced from it.
 - **Wait until a case is current before closing it,** since a closed case isn't traced again.
 - **On a busy day, go by `traced_at`,** since a case is then seldom `is_current`. Before closing one, check that it's later than the last report that matters.
 
-These mistakes in reports can lose a herd:
+### Mistakes in reports
 - **Keepers are trusted.** They can report any tag at their own places, so a mistyped tag can end that animal's stay on someone else's property until the report is withdrawn. Every report stays on record, with who made it and who withdrew it, though the earliest withdrawals have no `withdrawn_by`.
 - **One tag is one animal.** A replacement tag, or a tag's printed number in place of its electronic one, counts as another animal and breaks the chain.
 - **A truck or a yard that reports an animal in twice is taken to have had it twice.** That can lose a contact between the two, until the repeat is withdrawn.
 - **Cattle that come home unsold need a time of return that's later than their departure.** The day alone can leave their herd off the list.
 - **Links make no allowance for clocks.** If a carrier's clock is slow, an exposed animal's trip can seem to end before it was exposed, and the others on the truck aren't traced.
 
-So can the service's own assumptions:
+### What the service assumes
 - **An empty truck or yard passes nothing on.** Animals are linked only if they were there together. For a disease that lingers in a place, such as foot-and-mouth, the list will be too short.
-- **A missing report is filled in toward more visits,** since a needless visit costs less than a missed one. An animal is taken to have been at a place until it's next reported elsewhere, or since it last was, so some visits will be needless, and a late report can take a property off the list. A place where the animal was never reported or found can't be filled in.
+- **A missing report is filled in toward more visits,** since a needless visit costs less than a missed one. So a late report can take a property off the list. A place where the animal was never reported or found can't be filled in.
+- **`cleared` goes only by traced animals.** Once they've gone, any `clear` visit clears the property, however few of its other cattle were tested. An animal whose departure was never reported counts as still there. That goes for the property where the sick animal was found too, but an `infected` visit there keeps its notice.
 - **The extra day and the week are guesses.** The day can link an animal to the next day's stock, and doesn't make up for a buyer who's more than a day early. An animal that really spends ten days in a yard, which never reports it out, isn't linked there for the last three, though that's still shown as its last place.
 
-And so can these rare corners:
+### Rare corners
 - **A sick animal that's found on a truck or in a yard that never reported it in reaches back a week.** That's counted from `found_at`, so an animal that was there eight days before isn't linked.
 - **A property's report inside a fully reported stop gets no extra day.** A yard reports an animal in on Monday and out on Friday, and a property reports it in and out on Wednesday. No departure is missing, so those Wednesday hours are cut from the stop. If the stop is over a week long, the report does get the day.
 - **A missing arrival doesn't reach back past a sighting elsewhere.** A homebred animal is found sick at a yard on the 12th, and its only report has it leaving Home on the 14th. It's taken to have been at Home only since the 12th, so a buyer of its herd mates on the 8th isn't listed.
 - **A week is the longest stop that's kept whole against other places' reports.** A yard reports an animal in at 08:00 on the 1st, and out on the 12th. If a carrier with a fast clock reports the trip there as 09:00 to 12:00, those hours are cut from the stop.
 
-### What a list or a notice doesn't say
+### What a list or a notice does and doesn't reveal
 - **Urgency counts only links and time.** It takes no account of the disease, the size of a herd or how long a contact lasted.
-- **`cleared` goes only by traced animals.** Once they've gone, any `clear` visit clears the property, however few of its other cattle were tested. An animal whose departure was never reported counts as still there. That goes for the property where the sick animal was found too, but an `infected` visit there keeps its notice.
 - **A `contact` is only the first.** Cattle that were exposed elsewhere may have come later, and the notice doesn't mention them.
-
-### What a farmer can work out
 - **A `contact` can hint at another property.** A buyer who knows where an animal was at that time can tell which one is meant. Trucks and saleyards are always named, so don't register one under a property's name.
 - **A false report can reveal a trace.** A farmer who reports a neighbour's tag could tell from their own notice that the animal is traced.
 
@@ -202,7 +195,7 @@ The database's check of the stays adds about 10% to the time of a small report, 
 - Each animal and each place that a chain reaches is there once. An animal's `exposed_at` is the earliest that any chain gives, and its `source_at` is the latest.
 - A place has the urgency of the fewest links to it, and the earliest times that any chain gives. It counts each of its animals once.
 - The most urgent properties come first, and then the earliest.
-- In each case, a place gets just the `contact` that "Notices" describes, or none. That's a real meeting with an animal that a chain had reached, and the exposed animal was at the place then or later. Who gets a notice, and the choice between cases, are only tested.
+- In each case, a place gets just the `contact` that NOTES.md describes, or none. That's a real meeting with an animal that a chain had reached, and the exposed animal was at the place then or later. Who gets a notice, and the choice between cases, are only tested.
 
 **A vet's visit changes only what it should** (rules 2 to 4 and 10).
 - A visit puts no animal anywhere. It hides one only if it's `clear` and names it, and then only before its `clear_before`. It never hides the sick animal, or one that an `infected` visit names. That the trace is run with those animals hidden is only tested.
@@ -211,12 +204,12 @@ The database's check of the stays adds about 10% to the time of a small report, 
 - Each `status`, and an infected property's fields, are what "Vets' visits" says.
 
 **In its own case, the sick animal is where it was found until it moves** (rule 7).
-- It's taken to have moved just when "Reading a case" says so.
+- It's taken to have moved just when NOTES.md says so.
 - Until then, any page of animals that has it shows it where it was found, with no `left_at`. That it's on one of the pages, and that `?last_place_id=` agrees, are only tested.
 - Its stays keep it there until it moves, and always have it wherever it was reported, at those instants. The rest of its stays, and that the trace uses them, are only tested.
 
 **Routes and cases are kept apart** (rules 6 and 8).
-- Only `/healthz`, and the routes marked above for keepers or for all, admit anyone but an officer. Telling an officer from a keeper is only tested.
+- Only officers are admitted, except to `/healthz` and the routes marked above for keepers or for all. Telling an officer from a keeper is only tested.
 - Apart from migrations, only making or withdrawing a report changes the stays that all cases share.
 - Opening a case can't write a report or a list. Working out a trace writes nothing, can't read any case's saved list, and asks for no other case's visits. That opening a case and saving its trace leave other cases alone is only tested.
 
